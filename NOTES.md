@@ -1,0 +1,48 @@
+# Notes
+
+## Open questions
+1. **Does a repair discount a trip for the partner too?** We say no. Otherwise new bulbs in a tractor
+   would clear a trailer that really shakes.
+2. **Does a repair discount every symptom, or just the one that was worked on?** Every symptom, since
+   the brief makes no exception.
+3. **Is a trip earlier than a repair that was made halfway through it?** We say yes. A trip goes by when
+   it set off. One that set off at the very moment a repair was finished isn't earlier, so it counts.
+4. **Do good trips, or time, clear a suspect?** We say no, since these faults come and go. A mechanic
+   who finds nothing wrong records that inspection as a repair.
+5. **When does the evidence point at both?** When a trip with a symptom still counts for both of its
+   units, and either neither is a suspect for that symptom, or both are.
+
+## Rules that always hold
+- Only a mechanic can record a repair or take one back. A manager can't.
+- A trip that set off before a unit's repair never counts for that unit, however late it's reported.
+- A unit is a suspect for a symptom exactly when trips that count for it show that same symptom with two
+  different partners. No number of bad trips with one partner is enough.
+- Repairing one unit never clears another.
+- A suggested partner is trouble-free: some trip counts for it, and none that counts had any symptom.
+  It's also in service, and of the other kind.
+- Every trip joins one tractor and one trailer of the fleet, and every repair is of a unit in the fleet.
+- Nobody reports a trip or records a repair in someone else's name, or dates one in the future.
+- A trip or a repair is never rewritten. Only its driver or a manager can take a trip back.
+- Only mechanics and managers change the list of units. A unit is never deleted, and never changes kind.
+- A driver can't find out who drove someone else's trip, or read their note.
+
+| | Visitor | Driver | Mechanic | Manager |
+|-|-|-|-|-|
+| See the board, the units, their trips and their repairs | no | yes | yes | yes |
+| Report a trip that they drove, and take it back | no | yes | yes | yes |
+| See who drove a trip, and their note | no | their own | yes | yes |
+| See suggested swaps | no | no | yes | yes |
+| Add, edit and retire units | no | no | yes | yes |
+| Record a repair, or take one back | no | no | yes | no |
+| Take back someone else's trip | no | no | no | yes |
+| Invite people, give roles and disable accounts | no | no | no | yes |
+
+## Other rules
+- Nobody joins without an invitation, since a stranger's reports could make any unit a suspect.
+- Drivers pick units from the fleet's list, so that a mistyped number can't pass for a second partner.
+- Two tractors can't share a number, and nor can two trailers. Case, spaces and dashes make no difference.
+- The time that a trip set off has no default, since "now" would put a late report after a repair.
+- Times are typed and shown by the clock of the device.
+- The same person can't report the same pair with the same time twice.
+- A retired unit isn't named as a suspect or put in a swap, but its trips still count for its partners.
+  A trip that set off before it was retired can still be reported.
