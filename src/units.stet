@@ -1,0 +1,51 @@
+// The fleet's list of tractors and trailers.
+import calls
+import fields
+import unicode
+import server/backend { Tx, User }
+import ../share/terms { Description, Kind, UnitNumber }
+import ./access
+import ./state { State, Unit }
+
+pub data ListedUnit { key id: Text, kind: Kind, number: Text, description: Text }
+
+pub ListedUnit is fields.Fields
+
+export query list(_: User, db: State) -> List<ListedUnit> {
+  db.units.all().to_list().map(((id, unit)) => {
+    ListedUnit { id, kind: unit.kind, number: unit.number, description: unit.description }
+  })
+}
+
+// Adds all of these units, or none if any number is refused.
+export mutation add(
+  edit db: State,
+  edit tx: Tx,
+  kind: Kind,
+  numbers: List<Text>,
+  description: Description,
+) {
+  access.permit(tx.role, :change_units)
+  if numbers.is_empty() {
+    fail calls.invalid("Enter at least one number.", field: "numbers")
+  }
+
+  for typed in numbers {
+    id = tx.new_id()
+    number = free_number(db, kind, typed, id, field: "numbers")
+    db.units.insert(id, Unit { kind, number, description })
+  }
+}
+
+// Returns the number as it should be saved, unless it belongs to a unit other than `id`.
+fn free_number(db: State, kind: Kind, typed: Str, id: Str, field: Str) -> UnitNumber {
+  number = UnitNumber.of(Text(unicode.trim(typed)))
+    else fail calls.invalid("Enter a number of up to 12 characters.", field: field)
+
+  if db.units.find(it => it.number, state.number_key(kind, number)) is some((other_id, other))
+      and other_id != id {
+    fail calls.invalid("{kind.title} {other.number} is already listed.", field: field)
+  }
+
+  number
+}
