@@ -5,8 +5,20 @@ pub table Kind | title: Str {
   trailer      | "Trailer"
 }
 
+// `past` fits a sentence such as "Trailer 12 shook with two tractors".
+pub table Symptom | title: Str          | past: Str {
+  shake           | "Shake"             | "shook"
+  pull            | "Sideways pull"     | "pulled sideways"
+  flicker         | "Flickering lights" | "had flickering lights"
+}
+
 // A form shows the message that follows each `where`.
 pub type UnitNumber = Text
   where not it.is_blank() and it.char_count() <= 12, "Enter a number of up to 12 characters."
 
 pub type Description = Text where it.char_count() <= 80, "Keep the description to 80 characters."
+
+pub type Note = Text where it.char_count() <= 500, "Keep the note to 500 characters."
+
+pub type Work = Text
+  where not it.is_blank() and it.char_count() <= 500, "Say what was done, in up to 500 characters."

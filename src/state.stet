@@ -1,35 +1,26 @@
 // What the server saves, and the rules that it follows. Rows are held in memory, and each change is
 // synced to a log on disk before the reply is sent.
-import unicode
 import server/members
+import server/private_rows { Private }
 import server/saved_state
 import server/store
-import ../share/terms { Description, Kind, UnitNumber }
+import ../share/terms { Note }
+import ./records { Repair, RepairIndexes, Trip, TripIndexes, Unit, UnitIndexes }
 import ./roles { Role }
 
 // A form shows the message that follows each `where`.
 pub type UserName = Text
   where not it.is_blank() and it.char_count() <= 100, "Enter a name of up to 100 characters."
 
-pub data Unit { kind: Kind, number: UnitNumber, description: Description = "" }
-
-pub data UnitIndexes { number: store.Index<(Text, Text)> }
-
-pub UnitIndexes is store.Indexes<Text, Unit> {
-  fn add_keys(edit self, _id: Text, unit: Unit) {
-    @number.add_unique(number_key(unit.kind, unit.number))
-  }
-}
-
-// "R-12" and "r 12" are one unit. If it were listed twice, it could pass for two partners.
-pub fn number_key(kind: Kind, number: Str) -> (Text, Text) {
-  (kind.name, unicode.name_key(number).replace(" ", "").replace("-", ""))
-}
-
 pub type State {
   // By user id. Show these to others, and not email addresses.
   pub names: store.Table<Text, UserName> = store.Table(),
-  pub units: store.Table<Text, Unit, store.InMemory, UnitIndexes> = store.Table(),  // by id
+  pub units: store.Table<Text, Unit, store.InMemory, UnitIndexes> = store.Table(),        // by id
+  pub trips: store.Table<Text, Trip, store.InMemory, TripIndexes> = store.Table(),        // by id
+  pub repairs: store.Table<Text, Repair, store.InMemory, RepairIndexes> = store.Table(),  // by id
+
+  // What drivers wrote, by trip id. Only access.note can read one.
+  pub notes: store.Table<Text, Private<Note>> = store.Table(),
 }
 
 pub State is store.Tables
@@ -53,7 +44,7 @@ pub State is saved_state.Stored {
   // This runs after every change, whichever mutation made it. If a rule is broken, nothing is
   // saved. Each `proved require` has `stet prove` show that no mutation breaks that rule.
   fn rules(before: State, after: State, edit tx: saved_state.Tx) {
-    State { names, units } = after
+    State { names, units, trips, repairs, notes } = after
     is_manager = tx.role >= Role.manager.rank()
     is_mechanic = tx.role == Role.mechanic.rank()
 
@@ -71,5 +62,52 @@ pub State is saved_state.Stored {
       units.all_changes(before.units, (_, was, unit) => was is none or unit?.kind == was?.kind),
     )
     proved require kept_units
+
+    kept_repair_roles = tx.keeps_rule(
+      "only a mechanic can record a repair or take one back",
+      repairs.all_changes(before.repairs, (_, _, _) => is_mechanic),
+    )
+    proved require kept_repair_roles
+
+    in_own_name = trips.all_new_values(before.trips, trip => trip.driver_id, id => id == tx.user_id)
+      and repairs.all_new_values(before.repairs, it => it.mechanic_id, id => id == tx.user_id)
+    kept_names = tx.keeps_rule("nothing is recorded in someone else's name", in_own_name)
+    proved require kept_names
+
+    has_happened = trips.all_new_values(before.trips, trip => trip.set_off, time => time <= tx.now)
+      and repairs.all_new_values(before.repairs, repair => repair.done_at, time => time <= tx.now)
+    kept_times = tx.keeps_rule("nothing is dated in the future", has_happened)
+    proved require kept_times
+
+    not_rewritten = trips.all_changes(before.trips, (_, was, trip) => was is none or trip is none)
+      and repairs.all_changes(before.repairs, (_, was, repair) => was is none or repair is none)
+      and notes.all_changes(before.notes, (id, _, _) => trips.has(id) != before.trips.has(id))
+    kept_history = tx.keeps_rule("a trip or a repair is never rewritten", not_rewritten)
+    proved require kept_history
+
+    kept_trip_owners = tx.keeps_rule(
+      "only its driver or a manager can take a trip back",
+      trips.all_old_rows(before.trips, trip => trip.driver_id == tx.user_id or is_manager),
+    )
+    proved require kept_trip_owners
+  }
+
+  // These are also tested on all of the saved rows when a new release starts.
+  fn invariants(before: State, after: State, edit checks: saved_state.Checks) {
+    State { units, trips, repairs, .. } = after
+
+    are_pairs = trips.all_changes(before.trips, (_, _, changed) => {
+      trip = changed else return true
+      units.get(trip.tractor_id)?.kind == :tractor and units.get(trip.trailer_id)?.kind == :trailer
+    })
+
+    kept_pairs = checks.keeps_rule("a trip joins a tractor and a trailer of the fleet", are_pairs)
+    proved require kept_pairs
+
+    kept_repaired_units = checks.keeps_rule(
+      "a repair is of a unit in the fleet",
+      repairs.all_new_values(before.repairs, repair => repair.unit_id, id => units.has(id)),
+    )
+    proved require kept_repaired_units
   }
 }

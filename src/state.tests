@@ -9,7 +9,18 @@ fn small_fleet() -> State {
   fleet.units.insert("a", Unit { kind: :tractor, number: "A" })
   fleet.units.insert("x", Unit { kind: :trailer, number: "X" })
   fleet.units.insert("spare", Unit { kind: :trailer, number: "S" })
+  fleet.trips.insert("1", trip_by("dee"))
+  fleet.notes.insert("1", Private<Note>("dee", "Worst at 60 mph"))
+  fleet.repairs.insert("1", repair_by("mo"))
   fleet
+}
+
+fn trip_by(driver_id: Str) -> Trip {
+  Trip { tractor_id: "a", trailer_id: "x", driver_id, set_off: now, symptoms: [:shake] }
+}
+
+fn repair_by(mechanic_id: Str) -> Repair {
+  Repair { unit_id: "x", mechanic_id, done_at: now, work: "Balanced the wheels" }
 }
 
 table role_of(user_id: Str) -> Role {
@@ -41,4 +52,48 @@ test "only mechanics and managers change the list of units" {
 test "a unit is never deleted, and never changes kind" {
   expect not is_allowed("boss", db => db.units.remove("spare"))
   expect not is_allowed("boss", db => db.units.put("spare", Unit { kind: :tractor, number: "S" }))
+}
+
+test "only a mechanic can record a repair or take one back" {
+  user_id = each("mo", "max", "dee", "boss")
+  is_mechanic = user_id is "mo" | "max"
+  expect is_allowed(user_id, db => db.repairs.put("2", repair_by(user_id))) == is_mechanic
+  expect is_allowed(user_id, db => db.repairs.remove("1")) == is_mechanic
+}
+
+test "nothing is recorded in someone else's name" {
+  expect is_allowed("dan", db => db.trips.put("2", trip_by("dan")))
+  expect not is_allowed(each("dan", "boss"), db => db.trips.put("2", trip_by("dee")))
+  expect not is_allowed("max", db => db.repairs.put("2", repair_by("mo")))
+}
+
+test "nothing is dated in the future" {
+  soon = now + 1ms
+  expect not is_allowed("dee", db => db.trips.put("2", Trip { ..trip_by("dee"), set_off: soon }))
+  expect not is_allowed("mo", db => db.repairs.put("2", Repair {
+    ..repair_by("mo"),
+    done_at: soon,
+  }))
+}
+
+test "a trip or a repair is never rewritten" {
+  expect not is_allowed("dee", db => db.trips.put("1", Trip { ..trip_by("dee"), symptoms: [] }))
+  expect not is_allowed("dee", db => db.notes.put("1", Private<Note>("dee", "Fine")))
+  expect not is_allowed("dan", db => db.notes.remove("1"))
+  expect not is_allowed("mo", db => db.repairs.put("1", Repair { ..repair_by("mo"), work: "No" }))
+}
+
+test "only its driver or a manager can take a trip back" {
+  expect is_allowed(each("dee", "boss"), db => db.trips.remove("1"))
+  expect not is_allowed(each("dan", "mo"), db => db.trips.remove("1"))
+}
+
+test "a trip joins a tractor and a trailer of the fleet" {
+  (tractor_id, trailer_id) = each(("a", "a"), ("x", "x"), ("x", "a"), ("a", "?"), ("?", "x"))
+  trip = Trip { ..trip_by("dee"), tractor_id, trailer_id }
+  expect not is_allowed("dee", db => db.trips.put("2", trip))
+}
+
+test "a repair is of a unit in the fleet" {
+  expect not is_allowed("mo", db => db.repairs.put("2", Repair { ..repair_by("mo"), unit_id: "?" }))
 }

@@ -5,7 +5,8 @@ import unicode
 import server/backend { Tx, User }
 import ../share/terms { Description, Kind, UnitNumber }
 import ./access
-import ./state { State, Unit }
+import ./records { Unit }
+import ./state { State }
 
 pub data ListedUnit { key id: Text, kind: Kind, number: Text, description: Text }
 
@@ -42,7 +43,7 @@ fn free_number(db: State, kind: Kind, typed: Str, id: Str, field: Str) -> UnitNu
   number = UnitNumber.of(Text(unicode.trim(typed)))
     else fail calls.invalid("Enter a number of up to 12 characters.", field: field)
 
-  if db.units.find(it => it.number, state.number_key(kind, number)) is some((other_id, other))
+  if db.units.find(it => it.number, records.number_key(kind, number)) is some((other_id, other))
       and other_id != id {
     fail calls.invalid("{kind.title} {other.number} is already listed.", field: field)
   }

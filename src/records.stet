@@ -1,0 +1,51 @@
+// The rows that the server saves, and the indexes that find them.
+import unicode
+import server/store
+import ../share/terms { Description, Kind, Symptom, UnitNumber, Work }
+
+pub data Unit { kind: Kind, number: UnitNumber, description: Description = "" }
+
+pub data UnitIndexes { number: store.Index<(Text, Text)> }
+
+pub UnitIndexes is store.Indexes<Text, Unit> {
+  fn add_keys(edit self, _id: Text, unit: Unit) {
+    @number.add_unique(number_key(unit.kind, unit.number))
+  }
+}
+
+// "R-12" and "r 12" are one unit. If it were listed twice, it could pass for two partners.
+pub fn number_key(kind: Kind, number: Str) -> (Text, Text) {
+  (kind.name, unicode.name_key(number).replace(" ", "").replace("-", ""))
+}
+
+// A good trip has no symptoms. The time of the report isn't here, so no verdict can depend on it.
+pub data Trip {
+  tractor_id: Text,
+  trailer_id: Text,
+  driver_id: Text,
+  set_off: Moment,
+  symptoms: List<Symptom>,
+}
+
+pub data TripIndexes {
+  unit: store.Index<Text>,
+  driver: store.Index<(Text, Moment)>,
+  time: store.Index<Moment>,
+}
+
+pub TripIndexes is store.Indexes<Text, Trip> {
+  fn add_keys(edit self, _id: Text, trip: Trip) {
+    @unit.add(trip.tractor_id)
+    @unit.add(trip.trailer_id)
+    @driver.add((trip.driver_id, trip.set_off))
+    @time.add(trip.set_off)
+  }
+}
+
+pub data Repair { unit_id: Text, mechanic_id: Text, done_at: Moment, work: Work }
+
+pub data RepairIndexes { unit: store.Index<Text> }
+
+pub RepairIndexes is store.Indexes<Text, Repair> {
+  fn add_keys(edit self, _id: Text, repair: Repair) { @unit.add(repair.unit_id) }
+}
