@@ -12,6 +12,7 @@ pub view AddUnits(on.close) {
   <dialog.Dialog aria-label="Add to the fleet" on.close={on.close()}>
     <form
       on.submit={
+        // allow(unchecked-edit): This form only adds units, and starts out blank.
         await Server.units.add(form)
         toasts.show("Added to the fleet.", kind: :success)
         on.close()

@@ -1,0 +1,97 @@
+// What a unit's trips say about it. The brief's two rules about suspects are stated and proved at
+// the end, in terms of the saved rows.
+import ../share/terms { Symptom }
+import ./records { Trip }
+import ./state { State }
+
+// `trips` has just those that count, which are the unit's trips since its last repair.
+pub type Evidence {
+  pub readonly unit_id: Text,
+  pub readonly repaired_at: Moment?,
+  pub readonly trips: List<Trip>,
+}
+
+pub fn about(db: State, unit_id: Str) -> Evidence {
+  claim result.unit_id == unit_id
+  claim every trip: Trip { result.trips.has(trip) == counts_for(db, unit_id, trip) }
+
+  repaired_at = last_repaired(db, unit_id)
+  var trips = trips_of(db, unit_id)
+  trips.retain(trip => not is_discounted(trip, repaired_at))
+  Evidence { unit_id, repaired_at, trips }
+}
+
+fn trips_of(db: State, unit_id: Str) -> List<Trip> {
+  claim every trip: Trip { result.has(trip) == was_on(db, unit_id, trip) }
+
+  db.trips.all_with_key(it => it.unit, unit_id).values()
+}
+
+// This goes by when the work was done, since repairs can be recorded out of order.
+pub fn last_repaired(db: State, unit_id: Str) -> Moment? {
+  claim every trip: Trip {
+    is_discounted(trip, result) == precedes_a_repair(db, unit_id, trip)
+  }
+
+  db.repairs.all_with_key(it => it.unit, unit_id).values().map(repair => repair.done_at).max()
+}
+
+pub fn is_discounted(trip: Trip, repaired_at: Moment?) -> Bool {
+  repaired_at is some(time) and trip.set_off < time
+}
+
+pub fn Evidence.partner_on(self, trip: Trip) -> Text {
+  if trip.tractor_id == @unit_id { trip.trailer_id } else { trip.tractor_id }
+}
+
+// The ids of the different partners with which the unit has shown this symptom.
+pub fn Evidence.partners_with(self, symptom: Symptom) -> Set<Text> {
+  Set.of(@trips.filter(trip => trip.symptoms.has(symptom)).map(trip => @partner_on(trip)))
+}
+
+pub fn Evidence.is_suspect(self, symptom: Symptom) -> Bool {
+  first = @trips.first_where(trip => trip.symptoms.has(symptom)) else return false
+  @trips.any(trip => trip.symptoms.has(symptom) and @partner_on(trip) != @partner_on(first))
+}
+
+// A unit that hasn't been out since its repair has shown nothing, so it isn't trouble-free yet.
+pub fn Evidence.is_trouble_free(self) -> Bool {
+  not @trips.is_empty() and @trips.all(trip => trip.symptoms.is_empty())
+}
+
+// ## What's proved
+
+// A saved trip counts for a unit that was on it, unless it set off before one of that unit's
+// repairs.
+pub spec fn counts_for(db: State, unit_id: Str, trip: Trip) -> Bool {
+  was_on(db, unit_id, trip) and not precedes_a_repair(db, unit_id, trip)
+}
+
+spec fn was_on(db: State, unit_id: Str, trip: Trip) -> Bool {
+  (trip.tractor_id == unit_id or trip.trailer_id == unit_id)
+    and any id: Text { db.trips.row(id) == trip }
+}
+
+spec fn precedes_a_repair(db: State, unit_id: Str, trip: Trip) -> Bool {
+  any id: Text {
+    db.repairs.row(id) is some(repair)
+      and repair.unit_id == unit_id
+      and trip.set_off < repair.done_at
+  }
+}
+
+pub proof fn a_suspect_takes_two_partners(db: State, unit_id: Str, symptom: Symptom) {
+  claim about(db, unit_id).is_suspect(symptom) == any first: Trip {
+    any second: Trip {
+      counts_for(db, unit_id, first)
+        and counts_for(db, unit_id, second)
+        and first.symptoms.has(symptom)
+        and second.symptoms.has(symptom)
+        and other_unit(first, unit_id) != other_unit(second, unit_id)
+    }
+  }
+}
+
+spec fn other_unit(trip: Trip, unit_id: Str) -> Text {
+  if trip.trailer_id == unit_id { trip.tractor_id } else { trip.trailer_id }
+}

@@ -1,0 +1,92 @@
+import ./records { Repair, Unit }
+
+// ## Helpers
+
+pub fn at_hour(hour: Int) -> Moment { Moment.epoch() + 1h * hour }
+
+// The tractors are A to D, and the trailers are W to Z. Each one's id is its number.
+pub fn lettered_fleet() -> State {
+  var db = State {}
+  for id in ["A", "B", "C", "D"] { db.units.insert(id, Unit { kind: :tractor, number: id }) }
+  for id in ["W", "X", "Y", "Z"] { db.units.insert(id, Unit { kind: :trailer, number: id }) }
+  db
+}
+
+// `pair` is a tractor's letter and then a trailer's, as in "AX".
+pub fn drive(edit db: State, pair: Str, hour: Int, symptoms: List<Symptom> = []) {
+  trip = Trip {
+    tractor_id: pair[..1],
+    trailer_id: pair[1..],
+    driver_id: "dee",
+    set_off: at_hour(hour),
+    symptoms,
+  }
+
+  db.trips.insert("{db.trips.size()}", trip)
+}
+
+pub fn mend(edit db: State, unit_id: Str, hour: Int) {
+  repair = Repair { unit_id, mechanic_id: "mo", done_at: at_hour(hour), work: "Fixed" }
+  db.repairs.insert("{db.repairs.size()}", repair)
+}
+
+fn suspects(db: State, symptom: Symptom = :shake) -> Text {
+  db.units.all().keys().filter(id => about(db, id).is_suspect(symptom)).join("")
+}
+
+// ## Tests
+
+test "it takes two different partners, however many trips there are with one" {
+  var db = lettered_fleet()
+  for hour in 1..=5 { drive(edit db, "AX", hour, [:shake]) }
+  expect suspects(db) == ""
+  (pair, suspect) = each(("BX", "X"), ("AY", "A"), ("BY", ""))
+  drive(edit db, pair, 6, [:shake])
+  expect suspects(db) == suspect
+}
+
+test "different symptoms don't add up" {
+  var db = lettered_fleet()
+  drive(edit db, "AX", 1, [:shake, :flicker])
+  drive(edit db, "BX", 2, [:pull, :flicker])
+  expect Symptom.all.map(symptom => suspects(db, symptom)) == ["", "", "X"]
+}
+
+test "a repair discounts trips that set off before it, even those that are reported later" {
+  var db = lettered_fleet()
+  mend(edit db, "X", 10)
+  drive(edit db, "AX", 20, [:shake])
+  (hour, suspect) = each((9, ""), (10, "X"), (11, "X"))
+  drive(edit db, "BX", hour, [:shake])
+  expect suspects(db) == suspect
+}
+
+test "an older repair that's recorded late doesn't bring trips back" {
+  var db = lettered_fleet()
+  drive(edit db, "AX", 5, [:shake])
+  drive(edit db, "BX", 6, [:shake])
+  mend(edit db, "X", 10)
+  mend(edit db, "X", 2)
+  expect suspects(db) == ""
+}
+
+test "neither good trips nor a partner's repair clear a suspect" {
+  var db = lettered_fleet()
+  drive(edit db, "AX", 1, [:shake])
+  drive(edit db, "BX", 2, [:shake])
+  mend(edit db, "A", 3)
+  for pair in ["AX", "BX", "CX"] { drive(edit db, pair, 4) }
+  expect suspects(db) == "X"
+}
+
+test "a unit is trouble-free once it has been out, and nothing has gone wrong since its repair" {
+  var db = lettered_fleet()
+  expect not about(db, "X").is_trouble_free()
+  drive(edit db, "AX", 1)
+  drive(edit db, "AX", 2, [:flicker])
+  expect not about(db, "X").is_trouble_free()
+  mend(edit db, "X", 3)
+  expect not about(db, "X").is_trouble_free()
+  drive(edit db, "AX", 4)
+  expect about(db, "X").is_trouble_free() and not about(db, "A").is_trouble_free()
+}
