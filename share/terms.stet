@@ -5,6 +5,11 @@ pub table Kind | title: Str {
   trailer      | "Trailer"
 }
 
+// Enough to name a unit and link to it.
+pub data UnitTag { key id: Text, kind: Kind, number: Text }
+
+pub fn UnitTag.name(self) -> Text { "{@kind.title} {@number}" }
+
 // `past` fits a sentence such as "Trailer 12 shook with two tractors".
 pub table Symptom | title: Str          | past: Str {
   shake           | "Shake"             | "shook"

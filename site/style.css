@@ -2,7 +2,10 @@
 
 @palette { color: #1d4f91; gray: cool }
 
-:root { --radius: 0.5rem }
+:root {
+  --radius: 0.5rem;
+  --bad: light-dark(#c62828, #ff7b72);
+}
 
 .form { max-width: 38rem }
 .field-group { display: grid; gap: 0.375rem; align-content: start }

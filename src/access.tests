@@ -13,6 +13,7 @@ test "each route keeps users apart" with scenarios {
     :shared("/_calls/account/join"),
     :shared("/_calls/reset/*"),
     :shared("/_calls/units/list"),
+    :shared("/_calls/units/tags"),
   ])
 }
 
@@ -41,7 +42,10 @@ fn set_up_users(name: Str) -> Customer {
   Customer {
     people: [user],
     staff: [copy admin, copy mechanic],  // They may see every user's data.
-    staff_only: ["/_calls/people/*", "/_calls/units/* except /_calls/units/list"],
+    staff_only: [
+      "/_calls/people/*",
+      "/_calls/units/* except /_calls/units/list /_calls/units/tags",
+    ],
     refused: [(signed_out, "/_calls/account/me"), (mechanic, "/_calls/people/*")],
     leavers: [(leaver, admin.new_call(Server.people.set_disabled(leaver_id, true)))],
   }

@@ -3,7 +3,7 @@ import calls
 import fields
 import unicode
 import server/backend { Tx, User }
-import ../share/terms { Description, Kind, UnitNumber }
+import ../share/terms { Description, Kind, UnitNumber, UnitTag }
 import ./access
 import ./records { Unit }
 import ./state { State }
@@ -16,6 +16,20 @@ export query list(_: User, db: State) -> List<ListedUnit> {
   db.units.all().to_list().map(((id, unit)) => {
     ListedUnit { id, kind: unit.kind, number: unit.number, description: unit.description }
   })
+}
+
+// What a form needs to offer the units.
+export query tags(_: User, db: State) -> List<UnitTag> {
+  db.units.all().keys().map(id => tag(db, id))
+}
+
+pub fn find(db: State, id: Str) -> Unit {
+  db.units.get(id) else fail calls.not_found("There's no such unit in the fleet.")
+}
+
+pub fn tag(db: State, id: Str) -> UnitTag {
+  unit = find(db, id)
+  UnitTag { id, kind: unit.kind, number: unit.number }
 }
 
 // Adds all of these units, or none if any number is refused.

@@ -42,6 +42,7 @@ pub view Shell(children: view()) in Layout {
       <a class="brand" href="/"><Icon name={icons.truck}/>"Tractor or Trailer"</a>
       <nav>
         <NavLink section="" label="Fleet" icon={icons.truck}/>
+        <NavLink section="report" label="Report" icon={icons.clipboard_pen}/>
         if @me.may.has(:manage_people) {
           <NavLink section="people" label="People" icon={icons.users}/>
         }

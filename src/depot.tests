@@ -1,0 +1,44 @@
+// A small fleet and its people, for scenes to start from.
+import time
+import server/scenarios { TestClient }
+import ../share/terms { Note, Symptom }
+import ./account { signed_in }
+import ./people { invited }
+import ./trips { Report }
+import ./units
+
+// Mo is a mechanic and Dee is a driver. `ids` has each unit's id by its number.
+pub data Depot { manager: TestClient, mo: TestClient, dee: TestClient, ids: Map<Text, Text> }
+
+// The tractors are A to D, and the trailers are W to Z.
+pub fn open_depot() -> Depot {
+  manager = signed_in("admin")
+  manager.send(Server.units.add(:tractor, ["A", "B", "C", "D"], "Sleeper"))
+  manager.send(Server.units.add(:trailer, ["W", "X", "Y", "Z"], "Dry van"))
+  ids = Map.of(manager.send(Server.units.tags()), unit => (unit.number, unit.id))
+  Depot { manager, mo: invited("mo", :mechanic).0, dee: invited("dee").0, ids }
+}
+
+pub fn Depot.id(self, number: Str) -> Text { @ids.get(number) else panic("no such unit") }
+
+// This counts back from the start of every scene, which is 2027-03-01 at 09:00 UTC.
+pub fn hours_ago(hours: Int) -> Moment {
+  (time.parse("2027-03-01T09:00:00Z") else never) - 1h * hours
+}
+
+// `pair` is a tractor's letter and then a trailer's, as in "AX".
+pub fn Depot.trip(
+  self,
+  pair: Str,
+  hours: Int,
+  symptoms: List<Symptom> = [],
+  note: Note = "",
+) -> Report {
+  (tractor_id, trailer_id) = (@id(pair[..1]), @id(pair[1..]))
+  Report { tractor_id, trailer_id, set_off: hours_ago(hours), symptoms, note }
+}
+
+// Has Dee report a trip that set off so many hours ago.
+pub fn Depot.drive(self, pair: Str, hours: Int, symptoms: List<Symptom> = [], note: Note = "") {
+  _ = @dee.send(Server.trips.report(@trip(pair, hours, symptoms, note)))
+}

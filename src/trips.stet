@@ -1,0 +1,62 @@
+// Reporting a trip.
+import calls
+import server/backend { Tx }
+import server/private_rows { Private }
+import ../share/terms { Kind, Note, Symptom, UnitTag }
+import ./evidence
+import ./records { Trip }
+import ./state { State }
+import ./units
+
+pub data Report {
+  tractor_id: Text,
+  trailer_id: Text,
+  set_off: Moment,
+  symptoms: List<Symptom> = [],
+  note: Note = "",
+}
+
+// `discounted_for` has the units that were repaired after the trip set off.
+pub data Receipt { id: Text, discounted_for: List<UnitTag> }
+
+export mutation report(edit db: State, edit tx: Tx, sent: Report) -> Receipt {
+  trip = Trip {
+    tractor_id: sent.tractor_id,
+    trailer_id: sent.trailer_id,
+    driver_id: tx.user_id,
+    set_off: sent.set_off,
+    symptoms: Symptom.all.filter(symptom => sent.symptoms.has(symptom)),
+  }
+
+  check_unit(db, trip.tractor_id, :tractor)
+  check_unit(db, trip.trailer_id, :trailer)
+  if trip.set_off > tx.now {
+    fail calls.invalid("That's in the future. Enter the time that you set off.", field: "set_off")
+  }
+
+  if is_reported(db, trip) {
+    fail calls.invalid("You've already reported this trip. To change it, take it back first.")
+  }
+
+  id = tx.new_id()
+  db.trips.insert(id, trip)
+  if not sent.note.is_blank() { db.notes.insert(id, Private(tx.user_id, sent.note)) }
+  Receipt { id, discounted_for: discounted_for(db, trip) }
+}
+
+fn check_unit(db: State, id: Str, kind: Kind) {
+  if db.units.get(id)?.kind != kind {
+    fail calls.invalid("Choose a {kind.name} from the list.", field: "{kind.name}_id")
+  }
+}
+
+fn is_reported(db: State, trip: Trip) -> Bool {
+  at_same_time = db.trips.all_with_key(it => it.driver, (trip.driver_id, trip.set_off)).values()
+  at_same_time.any(it => it.tractor_id == trip.tractor_id and it.trailer_id == trip.trailer_id)
+}
+
+pub fn discounted_for(db: State, trip: Trip) -> List<UnitTag> {
+  [trip.tractor_id, trip.trailer_id]
+    .filter(id => evidence.is_discounted(trip, evidence.last_repaired(db, id)))
+    .map(id => units.tag(db, id))
+}
