@@ -9,6 +9,11 @@
 
 .form { max-width: 38rem }
 .field-group { display: grid; gap: 0.375rem; align-content: start }
+.badges { display: flex; flex-wrap: wrap; gap: 0.25rem }
+.aside { display: block; color: var(--muted-foreground); overflow-wrap: anywhere }
+.unit-link { font-weight: 600; white-space: nowrap; text-decoration: none }
+.unit-link:hover { text-decoration: underline }
+
 .masthead { display: grid; justify-items: center; gap: 0.25rem; margin-top: 8vh; text-align: center }
 .masthead svg { width: 3rem; height: 3rem; color: var(--primary-text) }
 .masthead strong { font-size: 1.75rem; letter-spacing: -0.02em }

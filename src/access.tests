@@ -2,8 +2,12 @@ import server/access_test { Customer }
 import server/scenarios { anonymous }
 import server/two_worlds
 import ./account { joined, signed_in }
+import ./depot { hours_ago, open_depot }
 import ./main { play }
 import ./people { invited }
+import ./trip_log { all_trips }
+import ./trips { Report }
+import ./units
 
 // This fails if a driver can see or change what's another's, or use what's only for mechanics and
 // managers. It finds each export by itself.
@@ -12,6 +16,7 @@ test "each route keeps users apart" with scenarios {
   access_test.run(play, set_up_users, [
     :shared("/_calls/account/join"),
     :shared("/_calls/reset/*"),
+    :shared("/_calls/trip_log/page"),
     :shared("/_calls/units/list"),
     :shared("/_calls/units/tags"),
   ])
@@ -22,13 +27,31 @@ test "each route keeps users apart" with scenarios {
 test "only a manager can tell what someone's email address is" with scenarios {
   set_time_limit(5m)
   two_worlds.run(play, worlds => {
-    (admin, (bo, _)) = (signed_in("admin"), invited("bo"))
+    depot = open_depot()
+    (admin, bo) = (depot.manager, depot.dee)
+    depot.drive("AX", 1)
     _ = worlds.secretly_either(
       owner: admin,
       outsiders: [bo, anonymous()],
       () => admin.post_call(Server.people.invite("Ann", "ann@example.com", :driver)),
       () => admin.post_call(Server.people.invite("Ann", "amy@example.com", :driver)),
     )
+  })
+}
+
+test "a driver can't tell who drove someone else's trip, or what they wrote" with scenarios {
+  set_time_limit(5m)
+  two_worlds.run(play, worlds => {
+    (depot, (dan, _), (di, _)) = (open_depot(), invited("dan"), invited("di"))
+    _ = worlds.secretly_either(
+      owner: depot.mo,
+      outsiders: [depot.dee, anonymous()],
+      () => dan.post_call(Server.trips.report(depot.trip("AX", 5, [:shake], "Slept in Reno"))),
+      () => di.post_call(Server.trips.report(depot.trip("AX", 5, [:shake], "Hit a curb"))),
+    )
+
+    depot.drive("AX", 5, [:shake])
+    expect all_trips(depot.dee).size == 2
   })
 }
 
@@ -39,6 +62,11 @@ fn set_up_users(name: Str) -> Customer {
   expect signed_out.post("/_calls/sign_out", "").status() == 204
   (mechanic, _) = invited("mechanic-{name}", :mechanic)
   (leaver, leaver_id) = invited("left-{name}", :mechanic)
+  admin.send(Server.units.add(:tractor, [name], ""))
+  admin.send(Server.units.add(:trailer, [name], ""))
+  ids = admin.send(Server.units.tags()).filter(unit => unit.number == name).map(unit => unit.id)
+  trip = Report { tractor_id: ids[0], trailer_id: ids[1], set_off: hours_ago(1), note: "By {name}" }
+  for driver in [copy user, copy leaver] { _ = driver.send(Server.trips.report(trip)) }
   Customer {
     people: [user],
     staff: [copy admin, copy mechanic],  // They may see every user's data.

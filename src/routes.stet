@@ -6,6 +6,7 @@ import ./account_mail
 import ./people
 import ./reset
 import ./state { database }
+import ./trip_log
 import ./trips
 import ./units
 
@@ -20,6 +21,7 @@ pub fn add(edit router: backend.Router) {
   account.add_routes(edit router)
   people.add_routes(edit router)
   reset.add_routes(edit router)
+  trip_log.add_routes(edit router)
   trips.add_routes(edit router)
   units.add_routes(edit router)
   backend.add_sign_out(edit router, database)

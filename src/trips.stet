@@ -1,8 +1,9 @@
-// Reporting a trip.
+// Reporting a trip, and taking a report back.
 import calls
 import server/backend { Tx }
 import server/private_rows { Private }
 import ../share/terms { Kind, Note, Symptom, UnitTag }
+import ./access
 import ./evidence
 import ./records { Trip }
 import ./state { State }
@@ -59,4 +60,14 @@ pub fn discounted_for(db: State, trip: Trip) -> List<UnitTag> {
   [trip.tractor_id, trip.trailer_id]
     .filter(id => evidence.is_discounted(trip, evidence.last_repaired(db, id)))
     .map(id => units.tag(db, id))
+}
+
+export mutation take_back(edit db: State, edit tx: Tx, id: Text) {
+  trip = db.trips.get(id) else fail calls.not_found("That report has already been taken back.")
+  if not access.may_take_back(tx.user_id, tx.role, trip) {
+    fail calls.forbidden(access.Action.take_back_any_trip.refusal)
+  }
+
+  db.trips.remove(id)
+  db.notes.remove(id)
 }

@@ -9,6 +9,7 @@ import ./people_screen
 import ./report_screen
 import ./reset_screens
 import ./sign_in { SignInForm }
+import ./trips_screen
 
 const config = site.Config {}
 

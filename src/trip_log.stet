@@ -1,0 +1,84 @@
+// The trips that have been reported, a page at a time.
+import fields
+import text_search
+import extra/data_table { Query, ServerPage }
+import server/backend { User }
+import ../share/terms { Symptom, UnitTag }
+import ./access
+import ./records { Trip }
+import ./state { State }
+import ./trips
+import ./units
+
+// `driver` and `note` are empty for someone who may not see them.
+pub data LoggedTrip {
+  key id: Text,
+  set_off: Moment,
+  tractor: UnitTag,
+  trailer: UnitTag,
+  symptoms: List<Symptom>,
+  discounted_for: List<UnitTag>,
+  driver: Text,
+  note: Text,
+  may_take_back: Bool,
+}
+
+pub LoggedTrip is fields.Fields
+
+pub type Scope = mine | everyone | of_unit(Text)
+
+export query page(user: User, db: State, scope: Scope, query: Query) -> ServerPage<LoggedTrip> {
+  var ids = oldest_first(db, user, scope)
+  if query.is_filtered() { ids = matching(db, ids, query) }
+  if query.order("-set_off").is_descending { ids.reverse() }
+  shown = query.page_of(ids)
+  ServerPage { rows: shown.rows.map(id => logged(db, user, id)), total: shown.total, query }
+}
+
+fn oldest_first(db: State, user: User, scope: Scope) -> List<Text> {
+  match scope {
+    :mine => db.trips.all_by(it => it.driver).under(user.id).keys()
+    :everyone => db.trips.all_by(it => it.time).keys()
+    :of_unit(unit_id) => {
+      db.trips.all_with_key(it => it.unit, unit_id).keys().sorted_by(id => saved(db, id).set_off)
+    }
+  }
+}
+
+// This searches only the units' numbers, so that it can't give away a driver or a note.
+fn matching(db: State, ids: [Text], query: Query) -> List<Text> {
+  outcomes = query.filter_values("outcome")
+  units_by_word = query.search_words().map(word => units_numbered_like(db, word))
+  ids.filter(id => {
+    trip = saved(db, id)
+    (outcomes.is_empty() or outcomes.any(outcome => had_outcome(trip, outcome)))
+      and units_by_word.all(found => found.has(trip.tractor_id) or found.has(trip.trailer_id))
+  })
+}
+
+fn units_numbered_like(db: State, word: Str) -> Set<Text> {
+  Set.of(db.units.all().keys().filter(id => text_search.contains(units.find(db, id).number, word)))
+}
+
+// An outcome is a symptom's name, or "fine".
+fn had_outcome(trip: Trip, outcome: Str) -> Bool {
+  if outcome == "fine" { return trip.symptoms.is_empty() }
+  trip.symptoms.any(symptom => symptom.name == outcome)
+}
+
+fn saved(db: State, id: Str) -> Trip { db.trips.get(id) else panic("an index gave this id") }
+
+fn logged(db: State, user: User, id: Str) -> LoggedTrip {
+  trip = saved(db, id)
+  LoggedTrip {
+    id,
+    set_off: trip.set_off,
+    tractor: units.tag(db, trip.tractor_id),
+    trailer: units.tag(db, trip.trailer_id),
+    symptoms: trip.symptoms,
+    discounted_for: trips.discounted_for(db, trip),
+    driver: access.driver_name(db, user, trip) else "",
+    note: access.note(db, user, id) else "",
+    may_take_back: access.may_take_back(user.id, user.role, trip),
+  }
+}

@@ -1,0 +1,94 @@
+import test_tabs { BrowserTab, css, open_blank_tab }
+import server/scenarios { TestClient }
+import ./account { sign_in_by_form }
+import ./depot { open_depot }
+import ./main { play }
+import ./people { invited }
+import ./trips { fill_in_trip }
+
+with scenarios
+
+pub fn all_trips(viewer: TestClient, query: Query = Query {}) -> List<LoggedTrip> {
+  viewer.send(Server.trip_log.page(:everyone, query)).rows
+}
+
+fn pairs(viewer: TestClient, query: Query) -> Text {
+  all_trips(viewer, query).map(trip => "{trip.tractor.number}{trip.trailer.number}").join(" ")
+}
+
+pub fn trip_rows(tab: BrowserTab) -> List<Text> { tab.texts(css(".trips tbody tr")) }
+
+test "a trip is logged as it was reported, by the driver's own clock" with test_tabs {
+  play(() => {
+    depot = open_depot()
+    tab = open_blank_tab()
+    tab.set_time_zone("America/Denver")
+    tab.visit("/report")
+    sign_in_by_form(tab, "dee", "a-password")
+    fill_in_trip(tab, "B", "Y", "2027-02-28T06:30")
+    tab.click("Flickering lights")
+    tab.click("Shake")
+    tab.type("Note for the mechanics", "Over 60 mph")
+    tab.click("Send report")
+    tab.click("Trips")
+    expect trip_rows(tab)
+      == ["Feb 28, 2027, 6:30 AM Tractor B Trailer Y Shake Flickering lights dee “Over 60 mph”"]
+    expect "{all_trips(depot.mo)[0].set_off}" == "2027-02-28T13:30:00.000Z"
+  })
+}
+
+test "the log goes by when trips set off, and can be searched, filtered and paged" {
+  play(() => {
+    depot = open_depot()
+    depot.drive("AX", 2, [:shake, :pull])
+    depot.drive("BX", 900_000, [:pull])
+    depot.drive("AY", 1)
+    expect pairs(depot.mo, Query {}) == "AY AX BX"
+    expect pairs(depot.mo, Query { sort: "set_off" }) == "BX AX AY"
+    expect pairs(depot.mo, Query { search: "x" }) == "AX BX"
+    expect pairs(depot.mo, Query { search: "x a" }) == "AX"
+    expect pairs(depot.mo, Query { filter: "outcome:fine,outcome:shake" }) == "AY AX"
+    expect pairs(depot.mo, Query { page: 2, page_size: 2 }) == "BX"
+  })
+}
+
+test "a driver sees another's trip without its name or note, which the staff see" with test_tabs {
+  play(() => {
+    depot = open_depot()
+    depot.drive("AX", 1, [], "Slept in Reno")
+    tab = invited("dan").0.open_tab("/trips")
+    expect tab.is_visible("No trips have been reported yet.")
+    tab.click("Everyone's")
+    expect trip_rows(tab) == ["Mar 1, 2027, 8:00 AM Tractor A Trailer X Ran fine Someone else"]
+    for viewer in [depot.mo, depot.manager] {
+      expect all_trips(viewer).map(trip => "{trip.driver}: {trip.note}") == ["dee: Slept in Reno"]
+    }
+  })
+}
+
+test "a trip is taken back by its driver or a manager, once they've confirmed it" with test_tabs {
+  play(() => {
+    depot = open_depot()
+    depot.drive("AX", 1, [:shake], "Wrong trailer")
+    tab = each(depot.dee, depot.manager).open_tab("/trips")
+    tab.click("Take back Tractor A with Trailer X")
+    tab.click("Cancel")
+    expect all_trips(depot.mo).size == 1
+    tab.click("Take back Tractor A with Trailer X")
+    tab.click(css("dialog button", text: "Take back"))
+    expect tab.is_visible("No trips have been reported yet.")
+  })
+}
+
+test "nobody else is offered to take a trip back, or can" {
+  play(() => {
+    depot = open_depot()
+    depot.drive("AX", 1)
+    for other in [copy depot.mo, invited("dan").0] {
+      trip = copy all_trips(other)[0]
+      expect not trip.may_take_back
+      expect other.send(Server.trips.take_back(trip.id)) fails e
+        and e.message == "Only its driver or a manager can take a trip back."
+    }
+  })
+}
