@@ -10,6 +10,7 @@ import ./state { State }
 
 // What only some roles may do.
 pub table Action     | refusal: Str {
+  record_repairs     | "Only a mechanic can record a repair or take one back."
   change_units       | "Only a mechanic or a manager can change the list of units."
   read_reports       | "Only a mechanic or a manager can read someone else's report."
   take_back_any_trip | "Only its driver or a manager can take a trip back."
@@ -18,6 +19,7 @@ pub table Action     | refusal: Str {
 
 // The first row that matches wins.
 table role_may(role: Role, action: Action) -> Bool {
+  :mechanic             | :record_repairs     => true
   :mechanic or :manager | :change_units       => true
   :mechanic or :manager | :read_reports       => true
   :manager              | :take_back_any_trip => true

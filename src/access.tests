@@ -8,6 +8,7 @@ import ./people { invited }
 import ./trip_log { all_trips }
 import ./trips { Report }
 import ./units
+import ./repairs
 
 // This fails if a driver can see or change what's another's, or use what's only for mechanics and
 // managers. It finds each export by itself.
@@ -16,6 +17,7 @@ test "each route keeps users apart" with scenarios {
   access_test.run(play, set_up_users, [
     :shared("/_calls/account/join"),
     :shared("/_calls/reset/*"),
+    :shared("/_calls/repairs/list"),
     :shared("/_calls/trip_log/page"),
     :shared("/_calls/units/list"),
     :shared("/_calls/units/tags"),
@@ -62,19 +64,28 @@ fn set_up_users(name: Str) -> Customer {
   expect signed_out.post("/_calls/sign_out", "").status() == 204
   (mechanic, _) = invited("mechanic-{name}", :mechanic)
   (leaver, leaver_id) = invited("left-{name}", :mechanic)
-  admin.send(Server.units.add(:tractor, [name], ""))
-  admin.send(Server.units.add(:trailer, [name], ""))
-  ids = admin.send(Server.units.tags()).filter(unit => unit.number == name).map(unit => unit.id)
+
+  // Everyone may see a unit's number, so it mustn't have the user's name in it.
+  number = "{admin.send(Server.units.tags()).size}"
+  admin.send(Server.units.add(:tractor, [number], ""))
+  admin.send(Server.units.add(:trailer, [number], ""))
+  ids = admin.send(Server.units.tags()).filter(unit => unit.number == number).map(unit => unit.id)
   trip = Report { tractor_id: ids[0], trailer_id: ids[1], set_off: hours_ago(1), note: "By {name}" }
   for driver in [copy user, copy leaver] { _ = driver.send(Server.trips.report(trip)) }
+  mechanic.send(Server.repairs.record(ids[0], "Fixed it", none))
   Customer {
     people: [user],
     staff: [copy admin, copy mechanic],  // They may see every user's data.
     staff_only: [
       "/_calls/people/*",
+      "/_calls/repairs/* except /_calls/repairs/list",
       "/_calls/units/* except /_calls/units/list /_calls/units/tags",
     ],
-    refused: [(signed_out, "/_calls/account/me"), (mechanic, "/_calls/people/*")],
+    refused: [
+      (signed_out, "/_calls/account/me"),
+      (mechanic, "/_calls/people/*"),
+      (copy admin, "/_calls/repairs/* except /_calls/repairs/list"),
+    ],
     leavers: [(leaver, admin.new_call(Server.people.set_disabled(leaver_id, true)))],
   }
 }

@@ -4,6 +4,7 @@ import server/scenarios { TestClient }
 import ../share/terms { Note, Symptom }
 import ./account { signed_in }
 import ./people { invited }
+import ./repairs
 import ./trips { Report }
 import ./units
 
@@ -41,4 +42,9 @@ pub fn Depot.trip(
 // Has Dee report a trip that set off so many hours ago.
 pub fn Depot.drive(self, pair: Str, hours: Int, symptoms: List<Symptom> = [], note: Note = "") {
   _ = @dee.send(Server.trips.report(@trip(pair, hours, symptoms, note)))
+}
+
+// Has Mo record a repair that was finished so many hours ago.
+pub fn Depot.mend(self, number: Str, hours: Int) {
+  @mo.send(Server.repairs.record(@id(number), "Fixed it", hours_ago(hours)))
 }

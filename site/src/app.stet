@@ -6,6 +6,7 @@ import ./layout { Plain }
 import ./account_screen
 import ./fleet_screen
 import ./people_screen
+import ./repairs_screen
 import ./report_screen
 import ./reset_screens
 import ./sign_in { SignInForm }

@@ -46,6 +46,7 @@ pub view Shell(children: view()) in Layout {
         <NavLink section="" label="Fleet" icon={icons.truck}/>
         <NavLink section="report" label="Report" icon={icons.clipboard_pen}/>
         <NavLink section="trips" label="Trips" icon={icons.route}/>
+        <NavLink section="repairs" label="Repairs" icon={icons.wrench}/>
         if @me.may.has(:manage_people) {
           <NavLink section="people" label="People" icon={icons.users}/>
         }

@@ -1,0 +1,55 @@
+// The dialog in which a mechanic records a repair.
+import widgets/dialog
+import widgets/toasts
+import ../../share/terms { UnitTag }
+import ../../src/repairs
+import ../../src/units
+import ./unit_picker { UnitPicker }
+
+// With no `unit`, the mechanic picks one.
+pub view RecordRepair(unit: UnitTag?, on.close) {
+  <dialog.Dialog aria-label="New repair" on.close={on.close()}>
+    <form
+      on.submit={
+        // allow(unchecked-edit): This form only adds a repair, and replaces nothing.
+        await Server.repairs.record(form)
+        toasts.show("The repair has been recorded.", kind: :success)
+        on.close()
+      }
+    >
+      if unit is some(known) {
+        <h2>"Record a repair of {known.name()}"</h2>
+        <input type="hidden" name="unit_id" value={known.id}/>
+      } else {
+        <h2>"Record a repair"</h2>
+        <AnyUnit/>
+      }
+      <div>
+        <label>
+          "What was done?"
+          <textarea
+            name="work"
+            required
+            placeholder="Or what you checked, if you found no fault"
+          ></textarea>
+        </label>
+      </div>
+      <div class="field-group">
+        <label>"When was it finished?" <input name="done_at" type="datetime-local"/></label>
+        <small class="muted">
+          "Leave this blank for just now. Trips that set off earlier stop counting for this unit, even if they're reported later."
+        </small>
+      </div>
+      <footer>
+        <button type="button" on.click={on.close()}>"Cancel"</button>
+        <button class="primary">"Record repair"</button>
+      </footer>
+    </form>
+  </dialog.Dialog>
+}
+
+view AnyUnit() {
+  live fleet = Server.units.tags()
+
+  <UnitPicker name="unit_id" kind={none} fleet={@fleet else []}/>
+}

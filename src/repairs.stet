@@ -1,0 +1,54 @@
+// Repairs, which only mechanics record. evidence.stet says what one does to a unit's trips.
+import calls
+import fields
+import server/backend { Tx, User }
+import ../share/terms { UnitTag, Work }
+import ./access
+import ./account
+import ./records { Repair }
+import ./state { State }
+import ./units
+
+pub data ListedRepair { key id: Text, unit: UnitTag, done_at: Moment, work: Text, mechanic: Text }
+
+pub ListedRepair is fields.Fields
+
+// Gives one unit's repairs, or else the whole fleet's.
+export query list(_: User, db: State, unit_id: Text?) -> List<ListedRepair> {
+  rows = match unit_id {
+    some(id) => db.repairs.all_with_key(it => it.unit, id).to_list()
+    none => db.repairs.all().to_list()
+  }
+
+  rows.map(((id, repair)) => ListedRepair {
+    id,
+    unit: units.tag(db, repair.unit_id),
+    done_at: repair.done_at,
+    work: repair.work,
+    mechanic: account.name_of(db, repair.mechanic_id),
+  })
+}
+
+// With no `done_at`, the work has only just been finished.
+export mutation record(edit db: State, edit tx: Tx, unit_id: Text, work: Work, done_at: Moment?) {
+  access.permit(tx.role, :record_repairs)
+  if not db.units.has(unit_id) {
+    fail calls.invalid("Choose a unit from the list.", field: "unit_id")
+  }
+
+  repair = Repair { unit_id, mechanic_id: tx.user_id, done_at: done_at else tx.now, work }
+  if repair.done_at > tx.now {
+    fail calls.invalid("That's in the future. Record a repair once it's done.", field: "done_at")
+  }
+
+  db.repairs.insert(tx.new_id(), repair)
+}
+
+export mutation take_back(edit db: State, edit tx: Tx, id: Text) {
+  access.permit(tx.role, :record_repairs)
+  if not db.repairs.has(id) {
+    fail calls.not_found("That repair has already been taken back.")
+  }
+
+  db.repairs.remove(id)
+}

@@ -1,0 +1,91 @@
+import test_tabs { css }
+import server/scenarios { anonymous, wait }
+import ./depot { open_depot }
+import ./main { play }
+import ./people { invited }
+import ./trip_log { trip_rows }
+import ./trips { fill_in_trip }
+
+with scenarios
+
+const only_mechanics = "Only a mechanic can record a repair or take one back."
+
+test "a mechanic records a repair, and takes it back" with test_tabs {
+  play(() => {
+    tab = open_depot().mo.open_tab("/repairs")
+    tab.click("Record a repair")
+    tab.type(css("dialog [role=combobox]"), "Trailer X")
+    tab.type("What was done?", "Balanced the wheels")
+    tab.type("When was it finished?", "2027-03-02T08:00")
+    tab.click("Record repair")
+    expect tab.is_visible("That's in the future. Record a repair once it's done.")
+    tab.type("When was it finished?", "2027-02-27T16:00")
+    tab.click("Record repair")
+    expect tab.texts(css(".repairs tbody tr"))
+      == ["Feb 27, 2027, 4:00 PM Trailer X Balanced the wheels mo"]
+
+    tab.click("Take back the repair of Trailer X")
+    tab.click(css("dialog button", text: "Take back"))
+    expect tab.is_visible("No repairs have been recorded yet.")
+  })
+}
+
+test "a driver or a manager isn't offered repairs, and is refused" with test_tabs {
+  play(() => {
+    depot = open_depot()
+    depot.mend("X", 1)
+    recording = Server.repairs.record(depot.id("A"), "Kicked the tires", none)
+    taking_back = Server.repairs.take_back(depot.mo.send(Server.repairs.list(none))[0].id)
+    for other in [depot.dee, depot.manager] {
+      tab = other.open_tab("/repairs")
+      expect tab.is_visible("Trailer X") and not tab.is_visible("Record a repair")
+      expect not tab.is_visible("Take back the repair of Trailer X")
+      expect other.send(recording) fails e and e.message == only_mechanics
+      expect other.send(taking_back) fails e and e.message == only_mechanics
+    }
+
+    expect anonymous().send(recording) fails e and e.kind is :signed_out
+  })
+}
+
+test "a mechanic who is made a driver can't record a repair that was on its way" with test_tabs {
+  play(() => {
+    (depot, (max, max_id)) = (open_depot(), invited("max", :mechanic))
+    tab = max.open_tab("/repairs")
+    tab.click("Record a repair")
+    tab.type(css("dialog [role=combobox]"), "Trailer X")
+    tab.type("What was done?", "New shocks")
+    tab.set_network(:late_request(5s))
+    tab.click("Record repair")
+    depot.manager.send(Server.people.set_role(max_id, :driver))
+    wait(20s)
+    expect tab.is_visible(only_mechanics)
+    expect depot.mo.send(Server.repairs.list(none)).is_empty()
+  })
+}
+
+test "a repair of a unit that isn't in the fleet is refused" {
+  play(() => {
+    expect open_depot().mo.send(Server.repairs.record("unknown", "Fixed", none)) fails e
+      and e.message == "Choose a unit from the list."
+  })
+}
+
+test "a driver who reports late is told that a repair discounts their trip" with test_tabs {
+  play(() => {
+    depot = open_depot()
+    depot.mend("X", 3)
+    tab = depot.dee.open_tab("/report")
+    fill_in_trip(tab, "A", "X", "2027-03-01T05:59")
+    tab.click("Shake")
+    tab.click("Send report")
+    expect tab.is_visible("Trailer X has been repaired since, so this trip doesn't count for it.")
+
+    depot.drive("BX", 3, [:shake])
+    tab.click("Trips")
+    expect trip_rows(tab) == [
+      "Mar 1, 2027, 6:00 AM Tractor B Trailer X Shake dee",
+      "Mar 1, 2027, 5:59 AM Tractor A Trailer X Shake Discounted for Trailer X, repaired since dee",
+    ]
+  })
+}
