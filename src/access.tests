@@ -20,6 +20,7 @@ test "each route keeps users apart" with scenarios {
     :shared("/_calls/repairs/list"),
     :shared("/_calls/trip_log/page"),
     :shared("/_calls/units/list"),
+    :shared("/_calls/units/profile"),
     :shared("/_calls/units/tags"),
   ])
 }
@@ -79,7 +80,7 @@ fn set_up_users(name: Str) -> Customer {
     staff_only: [
       "/_calls/people/*",
       "/_calls/repairs/* except /_calls/repairs/list",
-      "/_calls/units/* except /_calls/units/list /_calls/units/tags",
+      "/_calls/units/* except /_calls/units/list /_calls/units/profile /_calls/units/tags",
     ],
     refused: [
       (signed_out, "/_calls/account/me"),

@@ -3,7 +3,12 @@ import unicode
 import server/store
 import ../share/terms { Description, Kind, Symptom, UnitNumber, Work }
 
-pub data Unit { kind: Kind, number: UnitNumber, description: Description = "" }
+pub data Unit {
+  kind: Kind,
+  number: UnitNumber,
+  description: Description = "",
+  retired_at: Moment? = none,
+}
 
 pub data UnitIndexes { number: store.Index<(Text, Text)> }
 

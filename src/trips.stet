@@ -29,8 +29,8 @@ export mutation report(edit db: State, edit tx: Tx, sent: Report) -> Receipt {
     symptoms: Symptom.all.filter(symptom => sent.symptoms.has(symptom)),
   }
 
-  check_unit(db, trip.tractor_id, :tractor)
-  check_unit(db, trip.trailer_id, :trailer)
+  check_unit(db, trip.tractor_id, :tractor, trip.set_off)
+  check_unit(db, trip.trailer_id, :trailer, trip.set_off)
   if trip.set_off > tx.now {
     fail calls.invalid("That's in the future. Enter the time that you set off.", field: "set_off")
   }
@@ -45,9 +45,15 @@ export mutation report(edit db: State, edit tx: Tx, sent: Report) -> Receipt {
   Receipt { id, discounted_for: discounted_for(db, trip) }
 }
 
-fn check_unit(db: State, id: Str, kind: Kind) {
-  if db.units.get(id)?.kind != kind {
-    fail calls.invalid("Choose a {kind.name} from the list.", field: "{kind.name}_id")
+fn check_unit(db: State, id: Str, kind: Kind, set_off: Moment) {
+  field: Text = "{kind.name}_id"
+  unit = db.units.get(id)
+  if unit?.kind != kind {
+    fail calls.invalid("Choose a {kind.name} from the list.", field: field)
+  }
+
+  if unit?.retired_at is some(retired_at) and retired_at < set_off {
+    fail calls.invalid("That {kind.name} had been retired by then.", field: field)
   }
 }
 

@@ -1,5 +1,5 @@
 // The fleet's list of tractors and trailers.
-import calls
+import calls { Edit, Seen }
 import fields
 import unicode
 import server/backend { Tx, User }
@@ -16,6 +16,17 @@ export query list(_: User, db: State) -> List<ListedUnit> {
   db.units.all().to_list().map(((id, unit)) => {
     ListedUnit { id, kind: unit.kind, number: unit.number, description: unit.description }
   })
+}
+
+pub data Details { number: UnitNumber, description: Description }
+pub data Profile { unit: UnitTag, details: Details, is_retired: Bool }
+
+export query profile(_: User, db: State, id: Text) -> Profile { profile_of(db, id) }
+
+fn profile_of(db: State, id: Str) -> Profile {
+  unit = find(db, id)
+  details = Details { number: unit.number, description: unit.description }
+  Profile { unit: tag(db, id), details, is_retired: unit.retired_at is not none }
 }
 
 // What a form needs to offer the units.
@@ -50,6 +61,25 @@ export mutation add(
     number = free_number(db, kind, typed, id, field: "numbers")
     db.units.insert(id, Unit { kind, number, description })
   }
+}
+
+export mutation update(edit db: State, edit tx: Tx, id: Text, change: Edit<Details>) -> Details {
+  access.permit(tx.role, :change_units)
+  var unit = find(db, id)
+  typed = change.over(profile_of(db, id).details)
+  unit.number = free_number(db, unit.kind, typed.number, id, field: "number")
+  unit.description = typed.description
+  db.units.put(id, unit)
+  profile_of(db, id).details
+}
+
+export mutation set_retired(edit db: State, edit tx: Tx, seen: Seen<Profile>, is_retired: Bool) {
+  access.permit(tx.role, :change_units)
+  id = seen.value.unit.id
+  seen.check_unchanged(profile_of(db, id))
+  var unit = find(db, id)
+  unit.retired_at = if is_retired { unit.retired_at else tx.now } else { none }
+  db.units.put(id, unit)
 }
 
 // Returns the number as it should be saved, unless it belongs to a unit other than `id`.

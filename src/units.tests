@@ -1,8 +1,10 @@
 import test_tabs { css }
 import server/scenarios
 import ./account { signed_in }
+import ./depot { open_depot }
 import ./main { play }
 import ./people { invited }
+import ./trip_log { trip_rows }
 
 test "a mechanic pastes in several trailers at once" with scenarios, test_tabs {
   play(() => {
@@ -35,5 +37,73 @@ test "a driver isn't offered to add units, and is refused" with scenarios, test_
     expect not dee.open_tab("/").is_visible("Add units")
     expect dee.send(Server.units.add(:tractor, ["1"], "")) fails e
       and e.message == "Only a mechanic or a manager can change the list of units."
+  })
+}
+
+test "a unit's screen has just its own trips and repairs" with scenarios, test_tabs {
+  play(() => {
+    depot = open_depot()
+    depot.drive("AX", 1, [:pull])
+    depot.drive("AY", 2)
+    depot.drive("BX", 3)
+    depot.mend("X", 5)
+    depot.mend("Z", 6)
+    tab = depot.mo.open_tab("/fleet/{depot.id("X")}")
+    expect trip_rows(tab) == [
+      "Mar 1, 2027, 8:00 AM Tractor A Trailer X Sideways pull dee",
+      "Mar 1, 2027, 6:00 AM Tractor B Trailer X Ran fine dee",
+    ]
+    expect tab.texts(css(".repairs tbody tr")) == ["Mar 1, 2027, 4:00 AM Trailer X Fixed it mo"]
+    tab.visit("/fleet/unknown")
+    expect tab.is_visible("There's no such unit in the fleet.")
+  })
+}
+
+test "a unit is renumbered, but not to a number in use, or over another's edit"
+    with scenarios, test_tabs {
+  play(() => {
+    depot = open_depot()
+    before = depot.manager.send(Server.units.profile(depot.id("X"))).details
+    tab = depot.mo.open_tab("/fleet/{depot.id("X")}")
+    tab.click("Edit")
+    tab.type("Number", "y")
+    tab.click("Save")
+    expect tab.is_visible("Trailer Y is already listed.")
+    tab.type("Number", "5301")
+    tab.type("Description", "Reefer")
+    tab.click("Save")
+    expect tab.texts(css("hgroup")) == ["Trailer 5301 Reefer"]
+
+    late = Edit.of(before, Details { ..before, number: "77" })
+    expect depot.manager.send(Server.units.update(depot.id("X"), late)) fails e
+      and e.code == "changed_elsewhere"
+  })
+}
+
+test "a retired unit takes late reports, but no new trips until it returns"
+    with scenarios, test_tabs {
+  play(() => {
+    depot = open_depot()
+    tab = depot.manager.open_tab("/fleet/{depot.id("X")}")
+    tab.click("Retire")
+    scenarios.wait(3h)
+    depot.drive("AX", 1)
+    expect depot.drive("AX", -1) fails e and e.message == "That trailer had been retired by then."
+    tab.click("Return to service")
+    depot.drive("AX", -1)
+  })
+}
+
+test "a driver isn't offered to edit, retire or repair a unit, and is refused"
+    with scenarios, test_tabs {
+  play(() => {
+    depot = open_depot()
+    (dee, id) = (depot.dee, depot.id("X"))
+    tab = dee.open_tab("/fleet/{id}")
+    expect not ["Edit", "Retire", "Record a repair"].any(label => tab.is_visible(label))
+    seen = dee.send(Server.units.profile(id))
+    change = Edit.of(seen.details, Details { number: "1", description: "" })
+    expect dee.send(Server.units.update(id, change)) fails e and e.kind is :forbidden
+    expect dee.send(Server.units.set_retired(Seen.of(seen), true)) fails e and e.kind is :forbidden
   })
 }

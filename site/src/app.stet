@@ -11,6 +11,7 @@ import ./report_screen
 import ./reset_screens
 import ./sign_in { SignInForm }
 import ./trips_screen
+import ./unit_screen
 
 const config = site.Config {}
 

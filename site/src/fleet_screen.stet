@@ -33,6 +33,13 @@ view FleetScreen() at "/" in Shell {
     table={@table}
     label="Units"
     empty="No units yet. A mechanic or a manager can add them."
-  />
+  >
+    view cell(unit, field) {
+      match field {
+        "number" => <a class="row-link unit-link" href="/fleet/{unit.id}">{unit.number}</a>
+        else => "{@table.cell_text(unit, field)}"
+      }
+    }
+  </DataTable>
   if @is_adding { <AddUnits on.close={@is_adding = false}/> }
 }

@@ -1,9 +1,10 @@
 // The dialogs that change the list of units.
+import editing { Draft }
 import widgets/combobox
 import widgets/dialog
 import widgets/toasts
 import ../../share/terms { Kind }
-import ../../src/units
+import ../../src/units { Profile }
 import ./layout { Field }
 
 pub view AddUnits(on.close) {
@@ -42,6 +43,29 @@ pub view AddUnits(on.close) {
       <footer>
         <button type="button" on.click={on.close()}>"Cancel"</button>
         <button class="primary">"Add"</button>
+      </footer>
+    </form>
+  </dialog.Dialog>
+}
+
+pub view EditUnit(profile: Profile, on.close) {
+  var draft = Draft.of(profile.details)
+
+  <dialog.Dialog aria-label="Edit {profile.unit.name()}" on.close={on.close()}>
+    <form
+      edits={edit @draft}
+      key={profile.unit.id}
+      on.submit={
+        await Server.units.update(profile.unit.id, form)
+        on.close()
+      }
+    >
+      <h2>"Edit {profile.unit.name()}"</h2>
+      <Field label="Number" value={edit @draft.number} required/>
+      <Field label="Description" value={edit @draft.description}/>
+      <footer>
+        <button type="button" on.click={on.close()}>"Cancel"</button>
+        <button class="primary">"Save"</button>
       </footer>
     </form>
   </dialog.Dialog>
