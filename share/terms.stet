@@ -17,6 +17,16 @@ pub table Symptom | title: Str          | past: Str {
   flicker         | "Flickering lights" | "had flickering lights"
 }
 
+// What the evidence says of a unit, with the most urgent first.
+pub table Standing | title: Str {
+  suspect          | "Suspect"
+  undecided        | "Undecided"    // It's in a pair where the evidence points at both.
+  had_trouble      | "Had trouble"  // But its partner is the suspect, or has been repaired.
+  trouble_free     | "Trouble-free"
+  untested         | "Untested"  // No trip counts for it.
+  retired          | "Retired"
+}
+
 // A form shows the message that follows each `where`.
 pub type UnitNumber = Text
   where not it.is_blank() and it.char_count() <= 12, "Enter a number of up to 12 characters."

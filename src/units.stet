@@ -3,18 +3,41 @@ import calls { Edit, Seen }
 import fields
 import unicode
 import server/backend { Tx, User }
-import ../share/terms { Description, Kind, UnitNumber, UnitTag }
+import ../share/terms { Description, Kind, Standing, UnitNumber, UnitTag }
 import ./access
+import ./findings { Survey }
 import ./records { Unit }
 import ./state { State }
 
-pub data ListedUnit { key id: Text, kind: Kind, number: Text, description: Text }
+// `trips` and `bad_trips` are of those that count for the unit.
+pub data ListedUnit {
+  key id: Text,
+  kind: Kind,
+  number: Text,
+  description: Text,
+  standing: Standing,
+  trips: Int,
+  bad_trips: Int,
+  repaired_at: Moment?,
+}
 
 pub ListedUnit is fields.Fields
 
 export query list(_: User, db: State) -> List<ListedUnit> {
-  db.units.all().to_list().map(((id, unit)) => {
-    ListedUnit { id, kind: unit.kind, number: unit.number, description: unit.description }
+  survey = Survey(db)
+  survey.standings().map((id, standing) => {
+    unit = find(db, id)
+    known = survey.dossier(id).evidence
+    ListedUnit {
+      id,
+      kind: unit.kind,
+      number: unit.number,
+      description: unit.description,
+      standing,
+      trips: known.trips.size,
+      bad_trips: known.trips.count(trip => not trip.symptoms.is_empty()),
+      repaired_at: known.repaired_at,
+    }
   })
 }
 

@@ -107,3 +107,23 @@ test "a driver isn't offered to edit, retire or repair a unit, and is refused"
     expect dee.send(Server.units.set_retired(Seen.of(seen), true)) fails e and e.kind is :forbidden
   })
 }
+
+test "the fleet's table has each unit's standing and the trips that count"
+    with scenarios, test_tabs {
+  play(() => {
+    depot = open_depot()
+    for pair in ["AX", "BX", "CY"] { depot.drive(pair, 30, [:shake]) }
+    depot.drive("DX", 5)
+    depot.mend("B", 24)
+    expect depot.dee.open_tab("/").texts(css("tbody tr")) == [
+      "X Trailer Dry van Suspect 3 2",
+      "C Tractor Sleeper Undecided 1 1",
+      "Y Trailer Dry van Undecided 1 1",
+      "A Tractor Sleeper Had trouble 1 1",
+      "D Tractor Sleeper Trouble-free 1 0",
+      "B Tractor Sleeper Untested 0 0 Feb 28, 2027",
+      "W Trailer Dry van Untested 0 0",
+      "Z Trailer Dry van Untested 0 0",
+    ]
+  })
+}

@@ -1,20 +1,19 @@
 // Every tractor and trailer.
 import icons { Icon }
-import extra/data_table { DataTable }
+import locale
+import extra/data_table { Column, DataTable, FilterOption }
+import ../../share/terms { Kind, Standing }
 import ../../src/account
-import ../../src/units
+import ../../src/units { ListedUnit }
+import ./labels { StandingBadge }
 import ./layout { Shell }
 import ./unit_forms { AddUnits }
 
 view FleetScreen() at "/" in Shell {
   live me = await Server.account.me()
   live fleet = await Server.units.list()
-  live columns = [
-    data_table.column("number", "Number"),
-    data_table.column("kind", "Kind", filter: true),
-    data_table.column("description", "Description"),
-  ]
-  live table = data_table.table(@fleet, unit => unit.id, @columns, default_sort: "kind,number")
+  live table =
+    data_table.table(@fleet, unit => unit.id, columns(), default_sort: "standing,kind,number")
   var is_adding = false
 
   <title>"Fleet"</title>
@@ -33,13 +32,33 @@ view FleetScreen() at "/" in Shell {
     table={@table}
     label="Units"
     empty="No units yet. A mechanic or a manager can add them."
-  >
-    view cell(unit, field) {
-      match field {
-        "number" => <a class="row-link unit-link" href="/fleet/{unit.id}">{unit.number}</a>
-        else => "{@table.cell_text(unit, field)}"
-      }
-    }
-  </DataTable>
+    cell={UnitCell}
+  />
   if @is_adding { <AddUnits on.close={@is_adding = false}/> }
+}
+
+fn columns() -> List<Column> {
+  kinds = Kind.all.map(kind => FilterOption { value: kind.name, label: kind.title })
+  standings = Standing.all.map(it => FilterOption { value: it.name, label: it.title })
+  [
+    data_table.column("number", "Number"),
+    data_table.column("kind", "Kind", options: kinds),
+    data_table.column("description", "Description", cell_class: "wrap"),
+    data_table.column("standing", "Standing", options: standings, cell_class: "card-top"),
+    data_table.column("trips", "Trips that count", searchable: false),
+    data_table.column("bad_trips", "Bad trips", searchable: false),
+    data_table.column("repaired_at", "Last repair", searchable: false),
+  ]
+}
+
+view UnitCell(unit: ListedUnit, field: Text) {
+  match field {
+    "number" => <a class="row-link unit-link" href="/fleet/{unit.id}">{unit.number}</a>
+    "kind" => "{unit.kind.title}"
+    "description" => "{unit.description}"
+    "standing" => <StandingBadge standing={unit.standing}/>
+    "trips" => "{unit.trips}"
+    "bad_trips" => "{unit.bad_trips}"
+    else => if unit.repaired_at is some(time) { {locale.moment_date(time)} }
+  }
 }

@@ -1,6 +1,6 @@
 // How units and symptoms are shown, wherever they appear.
 import icons { Icon }
-import ../../share/terms { Kind, Symptom, UnitTag }
+import ../../share/terms { Kind, Standing, Symptom, UnitTag }
 
 pub table symptom_icon(symptom: Symptom) -> icons.Drawing {
   :shake   => icons.activity
@@ -19,4 +19,15 @@ pub view SymptomBadge(symptom: Symptom) {
 
 pub view UnitLink(unit: UnitTag) {
   <a class="unit-link" href="/fleet/{unit.id}">{unit.name()}</a>
+}
+
+table tone(standing: Standing) -> Literal {
+  :suspect      => "danger"
+  :undecided    => "warning"
+  :trouble_free => "success"
+  else          => "neutral"
+}
+
+pub view StandingBadge(standing: Standing) {
+  <span class="badge {tone(standing)}">{standing.title}</span>
 }

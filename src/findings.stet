@@ -1,0 +1,135 @@
+// What the evidence adds up to across the fleet: the suspects, and the pairs that it can't split.
+import ../share/terms { Standing, Symptom, UnitTag }
+import ./evidence
+import ./evidence { Evidence }
+import ./state { State }
+import ./units
+
+pub data Dossier { unit: UnitTag, is_retired: Bool, evidence: Evidence }
+
+// The evidence about every unit, by its id. It's gathered once for each query, and never saved.
+pub type Survey { pub readonly dossiers: Map<Text, Dossier> }
+
+pub fn Survey.new(db: State) -> Survey {
+  var dossiers = Map<Text, Dossier>()
+  for id in db.units.all().keys() {
+    dossiers[id] = Dossier {
+      unit: units.tag(db, id),
+      is_retired: units.find(db, id).retired_at is not none,
+      evidence: evidence.about(db, id),
+    }
+  }
+
+  Survey { dossiers }
+}
+
+pub fn Survey.dossier(self, id: Str) -> read Dossier {
+  @dossiers.get(id) else panic("a trip's units are always in the fleet")
+}
+
+// ## Suspects
+
+// `partners` are those that it showed the symptom with, on `bad_trips` of the `trips` that count.
+pub data Suspect {
+  unit: UnitTag,
+  symptom: Symptom,
+  partners: List<UnitTag>,
+  bad_trips: Size,
+  trips: Size,
+}
+
+// Those that showed their symptom with the most partners come first.
+pub fn Survey.suspects(self) -> List<Suspect> {
+  var found = List<Suspect>()
+  for _, dossier in @dossiers {
+    for symptom in Symptom.all {
+      if not dossier.is_retired and dossier.evidence.is_suspect(symptom) {
+        found.push(@case_against(dossier, symptom))
+      }
+    }
+  }
+
+  found.sorted_by(suspect => (-suspect.partners.size, -suspect.bad_trips))
+}
+
+fn Survey.case_against(self, dossier: Dossier, symptom: Symptom) -> Suspect {
+  var partners = List<UnitTag>()
+  for id in dossier.evidence.partners_with(symptom) { partners.push(@dossier(id).unit) }
+  Suspect {
+    unit: dossier.unit,
+    symptom,
+    partners,
+    bad_trips: dossier.evidence.trips.count(trip => trip.symptoms.has(symptom)),
+    trips: dossier.evidence.trips.size,
+  }
+}
+
+// ## Toss-ups
+
+// A pair whose symptom points at both: either neither is a suspect for it, or they both are.
+pub data TossUp {
+  tractor: UnitTag,
+  trailer: UnitTag,
+  symptom: Symptom,
+  are_suspects: Bool,
+  bad_trips: Size,
+  last_seen: Moment,
+}
+
+// The most recent come first.
+pub fn Survey.toss_ups(self) -> List<TossUp> {
+  var found = List<TossUp>()
+  for _, tractor in @dossiers {
+    if tractor.unit.kind != :tractor { continue }
+    for symptom in Symptom.all {
+      for trailer_id in tractor.evidence.partners_with(symptom) {
+        if toss_up(tractor, @dossier(trailer_id), symptom) is some(pair) { found.push(pair) }
+      }
+    }
+  }
+
+  found.sorted_by(pair => -pair.last_seen.ms())
+}
+
+fn toss_up(tractor: Dossier, trailer: Dossier, symptom: Symptom) -> TossUp? {
+  if tractor.is_retired and trailer.is_retired { return none }
+  are_suspects = tractor.evidence.is_suspect(symptom)
+  if trailer.evidence.is_suspect(symptom) != are_suspects { return none }
+
+  against_both = tractor.evidence.trips.filter(trip => {
+    trip.trailer_id == trailer.unit.id
+      and trip.symptoms.has(symptom)
+      and not evidence.is_discounted(trip, trailer.evidence.repaired_at)
+  })
+
+  TossUp {
+    tractor: tractor.unit,
+    trailer: trailer.unit,
+    symptom,
+    are_suspects,
+    bad_trips: against_both.size,
+    last_seen: try against_both.map(trip => trip.set_off).max(),
+  }
+}
+
+pub fn TossUp.involves(self, unit_id: Str) -> Bool {
+  @tractor.id == unit_id or @trailer.id == unit_id
+}
+
+// ## Standings
+
+// Where each unit stands, by its id.
+pub fn Survey.standings(self) -> Map<Text, Standing> {
+  undecided = Set.of(@toss_ups().flat_map(pair => [pair.tractor.id, pair.trailer.id]))
+  var standings = Map<Text, Standing>()
+  for id, dossier in @dossiers { standings[id] = standing(dossier, undecided.has(id)) }
+  standings
+}
+
+fn standing(dossier: Dossier, is_undecided: Bool) -> Standing {
+  if dossier.is_retired { return :retired }
+  if Symptom.all.any(symptom => dossier.evidence.is_suspect(symptom)) { return :suspect }
+  if is_undecided { return :undecided }
+  if dossier.evidence.trips.is_empty() { return :untested }
+  if dossier.evidence.is_trouble_free() { :trouble_free } else { :had_trouble }
+}
