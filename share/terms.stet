@@ -5,6 +5,10 @@ pub table Kind | title: Str {
   trailer      | "Trailer"
 }
 
+pub fn Kind.other(self) -> Kind {
+  if self is :tractor { :trailer } else { :tractor }
+}
+
 // Enough to name a unit and link to it.
 pub data UnitTag { key id: Text, kind: Kind, number: Text }
 

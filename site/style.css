@@ -14,6 +14,8 @@
 .unit-link { font-weight: 600; white-space: nowrap; text-decoration: none }
 .unit-link:hover { text-decoration: underline }
 
+.symptom-cards { display: grid; grid-template-columns: repeat(auto-fit, minmax(16rem, 1fr)); gap: 1rem }
+
 .masthead { display: grid; justify-items: center; gap: 0.25rem; margin-top: 8vh; text-align: center }
 .masthead svg { width: 3rem; height: 3rem; color: var(--primary-text) }
 .masthead strong { font-size: 1.75rem; letter-spacing: -0.02em }

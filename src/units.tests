@@ -8,7 +8,7 @@ import ./trip_log { trip_rows }
 
 test "a mechanic pastes in several trailers at once" with scenarios, test_tabs {
   play(() => {
-    tab = invited("mo", :mechanic).0.open_tab("/")
+    tab = invited("mo", :mechanic).0.open_tab("/fleet")
     expect tab.is_visible("No units yet. A mechanic or a manager can add them.")
     tab.click("Add units")
     tab.click("Trailers")
@@ -34,7 +34,7 @@ test "a number is listed once for each kind, however it's spelled" with scenario
 test "a driver isn't offered to add units, and is refused" with scenarios, test_tabs {
   play(() => {
     (dee, _) = invited("dee")
-    expect not dee.open_tab("/").is_visible("Add units")
+    expect not dee.open_tab("/fleet").is_visible("Add units")
     expect dee.send(Server.units.add(:tractor, ["1"], "")) fails e
       and e.message == "Only a mechanic or a manager can change the list of units."
   })
@@ -115,7 +115,7 @@ test "the fleet's table has each unit's standing and the trips that count"
     for pair in ["AX", "BX", "CY"] { depot.drive(pair, 30, [:shake]) }
     depot.drive("DX", 5)
     depot.mend("B", 24)
-    expect depot.dee.open_tab("/").texts(css("tbody tr")) == [
+    expect depot.dee.open_tab("/fleet").texts(css("tbody tr")) == [
       "X Trailer Dry van Suspect 3 2",
       "C Tractor Sleeper Undecided 1 1",
       "Y Trailer Dry van Undecided 1 1",

@@ -4,6 +4,7 @@ import calls { CallError }
 import site
 import ./layout { Plain }
 import ./account_screen
+import ./board_screen
 import ./fleet_screen
 import ./people_screen
 import ./repairs_screen

@@ -9,7 +9,7 @@ import ./labels { StandingBadge }
 import ./layout { Shell }
 import ./unit_forms { AddUnits }
 
-view FleetScreen() at "/" in Shell {
+view FleetScreen() at "/fleet" in Shell {
   live me = await Server.account.me()
   live fleet = await Server.units.list()
   live table =

@@ -43,9 +43,10 @@ pub view Shell(children: view()) in Layout {
     <header>
       <a class="brand" href="/"><Icon name={icons.truck}/>"Tractor or Trailer"</a>
       <nav>
-        <NavLink section="" label="Fleet" icon={icons.truck}/>
+        <NavLink section="" label="Board" icon={icons.waypoints}/>
         <NavLink section="report" label="Report" icon={icons.clipboard_pen}/>
         <NavLink section="trips" label="Trips" icon={icons.route}/>
+        <NavLink section="fleet" label="Fleet" icon={icons.truck}/>
         <NavLink section="repairs" label="Repairs" icon={icons.wrench}/>
         if @me.may.has(:manage_people) {
           <NavLink section="people" label="People" icon={icons.users}/>

@@ -1,0 +1,46 @@
+// The first screen: the suspects for each symptom, and the pairs where the evidence points at both.
+import icons { Icon }
+import ../../share/terms { Symptom, UnitTag }
+import ../../src/account
+import ../../src/board
+import ./finding_cards { SuspectsCard, TossUpCard }
+import ./layout { Shell }
+import ./repair_form { RecordRepair }
+
+view BoardScreen() at "/" in Shell {
+  live me = await Server.account.me()
+  live found = await Server.board.current()
+  var repairing: UnitTag? = none
+
+  <title>"Tractor or Trailer"</title>
+  <header>
+    <hgroup>
+      <h1>"Suspects"</h1>
+      <p>"These units have shown the same symptom with two or more different partners."</p>
+    </hgroup>
+    <a class="button primary" href="/report"><Icon name={icons.clipboard_pen}/>"Report a trip"</a>
+  </header>
+  <div class="symptom-cards">
+    for symptom in Symptom.all {
+      <SuspectsCard
+        symptom={symptom}
+        suspects={@found.suspects.filter(suspect => suspect.symptom == symptom)}
+        may_repair={@me.may.has(:record_repairs)}
+        on.repair={@repairing = value}
+      />
+    }
+  </div>
+  <div class="board">
+    <section class="stack">
+      <hgroup>
+        <h2>"Points at both"</h2>
+        <p>"The trouble could be in either unit."</p>
+      </hgroup>
+      if @found.toss_ups.is_empty() { <p class="empty">"There's no pair to split."</p> }
+      for pair in @found.toss_ups key (pair.tractor.id, pair.trailer.id, pair.symptom) {
+        <TossUpCard pair={pair}/>
+      }
+    </section>
+  </div>
+  if @repairing is some(unit) { <RecordRepair unit={unit} on.close={@repairing = none}/> }
+}

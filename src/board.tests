@@ -1,0 +1,79 @@
+import test_tabs { BrowserTab, css }
+import server/scenarios { becomes_true }
+import ./depot { open_depot }
+import ./main { play }
+import ./repairs
+import ./trip_log { all_trips }
+import ./trips
+
+with scenarios
+
+fn suspect_cards(tab: BrowserTab) -> List<Text> { tab.texts(css(".suspects")) }
+
+// Waits for the board to name just these suspects, since it follows other people's changes.
+fn comes_to_name(tab: BrowserTab, names: List<Text>) -> Bool {
+  becomes_true(15s, () => tab.texts(css(".suspects h3")) == names)
+}
+
+test "a board with no trips says that there's nothing to look into" with test_tabs {
+  play(() => {
+    tab = open_depot().dee.open_tab("/")
+    expect suspect_cards(tab)
+      == ["Shake No suspects", "Sideways pull No suspects", "Flickering lights No suspects"]
+    expect tab.is_visible("There's no pair to split.")
+  })
+}
+
+test "the board names each symptom's suspects and the toss-ups, with the evidence" with test_tabs {
+  play(() => {
+    depot = open_depot()
+    depot.drive("BX", 90, [:shake])
+    depot.drive("AX", 80, [:shake, :flicker])
+    depot.drive("AX", 70, [:shake])
+    depot.drive("DX", 60)
+    depot.drive("AW", 50, [:flicker])
+    for hours in [20, 40] { depot.drive("CY", hours, [:pull]) }
+    tab = depot.dee.open_tab("/")
+    expect suspect_cards(tab) == [
+      "Shake Trailer X It shook with tractors A and B, on 3 of 4 trips.",
+      "Sideways pull No suspects",
+      "Flickering lights Tractor A It had flickering lights with trailers W and X, on 2 of 3 trips.",
+    ]
+    expect tab.texts(css(".toss-up"))
+      == ["Tractor C or Trailer Y? Sideways pull 2 bad trips together, the last on Feb 28, 2027."]
+    expect not tab.is_visible("Repair Trailer X")
+  })
+}
+
+test "a repair clears a suspect on everyone's board, and late reports don't bring it back"
+    with test_tabs {
+  play(() => {
+    depot = open_depot()
+    for pair in ["AX", "BX"] { depot.drive(pair, 9, [:shake]) }
+    (shop, cab) = (depot.mo.open_tab("/"), depot.dee.open_tab("/"))
+    shop.click("Repair Trailer X")
+    shop.type("What was done?", "Replaced a bent rim")
+    shop.click("Record repair")
+    expect comes_to_name(cab, [])
+
+    scenarios.wait(3h)
+    for pair in ["CX", "DX"] { depot.drive(pair, 1, [:shake]) }
+    depot.drive("AX", -1, [:shake])
+    expect depot.dee.send(Server.board.current()).suspects.is_empty()
+    depot.drive("BX", -2, [:shake])
+    expect comes_to_name(shop, ["Trailer X"])
+  })
+}
+
+test "taking back a repair or a report changes the verdict" with test_tabs {
+  play(() => {
+    depot = open_depot()
+    for pair in ["AX", "BX"] { depot.drive(pair, 9, [:shake]) }
+    depot.mend("X", 1)
+    tab = depot.manager.open_tab("/")
+    depot.mo.send(Server.repairs.take_back(depot.mo.send(Server.repairs.list(none))[0].id))
+    expect comes_to_name(tab, ["Trailer X"]) and not tab.is_visible("Repair Trailer X")
+    depot.dee.send(Server.trips.take_back(all_trips(depot.dee)[0].id))
+    expect comes_to_name(tab, [])
+  })
+}
