@@ -12,6 +12,7 @@ import ./state { State }
 pub table Action     | refusal: Str {
   record_repairs     | "Only a mechanic can record a repair or take one back."
   change_units       | "Only a mechanic or a manager can change the list of units."
+  see_swaps          | "Only a mechanic or a manager can see suggested swaps."
   read_reports       | "Only a mechanic or a manager can read someone else's report."
   take_back_any_trip | "Only its driver or a manager can take a trip back."
   manage_people      | "Only a manager can change people's accounts."
@@ -21,6 +22,7 @@ pub table Action     | refusal: Str {
 table role_may(role: Role, action: Action) -> Bool {
   :mechanic             | :record_repairs     => true
   :mechanic or :manager | :change_units       => true
+  :mechanic or :manager | :see_swaps          => true
   :mechanic or :manager | :read_reports       => true
   :manager              | :take_back_any_trip => true
   :manager              | :manage_people      => true

@@ -36,9 +36,9 @@ view BoardScreen() at "/" in Shell {
         <h2>"Points at both"</h2>
         <p>"The trouble could be in either unit."</p>
       </hgroup>
-      if @found.toss_ups.is_empty() { <p class="empty">"There's no pair to split."</p> }
-      for pair in @found.toss_ups key (pair.tractor.id, pair.trailer.id, pair.symptom) {
-        <TossUpCard pair={pair}/>
+      if @found.swaps.is_empty() { <p class="empty">"There's no pair to split."</p> }
+      for swap in @found.swaps key (swap.pair.tractor.id, swap.pair.trailer.id, swap.pair.symptom) {
+        <TossUpCard pair={swap.pair} runs={swap.runs}/>
       }
     </section>
   </div>

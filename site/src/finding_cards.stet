@@ -3,7 +3,9 @@ import icons { Icon }
 import locale
 import ../../share/terms { Symptom, UnitTag }
 import ../../src/findings { Suspect, TossUp }
+import ../../src/swaps { TrialRun }
 import ./labels { SymptomBadge, UnitLink }
+import ./swap_advice { SwapAdvice }
 
 const max_named_partners = 5
 
@@ -49,7 +51,7 @@ fn grounds(suspect: Suspect) -> Text {
   "It {suspect.symptom.past} with {partners}, on {suspect.bad_trips} of {suspect.trips} trips."
 }
 
-pub view TossUpCard(pair: TossUp) {
+pub view TossUpCard(pair: TossUp, runs: List<TrialRun>) {
   <article class="card toss-up">
     <div class="title">
       <h3><UnitLink unit={pair.tractor}/>" or "<UnitLink unit={pair.trailer}/>"?"</h3>
@@ -64,5 +66,6 @@ pub view TossUpCard(pair: TossUp) {
       }
       if pair.are_suspects { " Both are suspects." }
     </p>
+    if not runs.is_empty() { <SwapAdvice runs={runs}/> }
   </article>
 }
