@@ -31,6 +31,14 @@ pub table Standing | title: Str {
   retired          | "Retired"
 }
 
+// How far back the drawing goes.
+pub table Period | title: Str     | days: Int? {
+  week           | "Last 7 days"  | 7
+  month          | "Last 30 days" | 30
+  quarter        | "Last 90 days" | 90
+  ever           | "All time"     | none
+}
+
 // A form shows the message that follows each `where`.
 pub type UnitNumber = Text
   where not it.is_blank() and it.char_count() <= 12, "Enter a number of up to 12 characters."

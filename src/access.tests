@@ -18,6 +18,7 @@ test "each route keeps users apart" with scenarios {
     :shared("/_calls/account/join"),
     :shared("/_calls/reset/*"),
     :shared("/_calls/board/current"),
+    :shared("/_calls/pairings/drawing"),
     :shared("/_calls/repairs/list"),
     :shared("/_calls/trip_log/page"),
     :shared("/_calls/units/list"),

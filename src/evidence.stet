@@ -40,6 +40,9 @@ pub fn is_discounted(trip: Trip, repaired_at: Moment?) -> Bool {
   repaired_at is some(time) and trip.set_off < time
 }
 
+// Whether one of this unit's trips still counts for it.
+pub fn Evidence.counts(self, trip: Trip) -> Bool { not is_discounted(trip, @repaired_at) }
+
 pub fn Evidence.partner_on(self, trip: Trip) -> Text {
   if trip.tractor_id == @unit_id { trip.trailer_id } else { trip.tractor_id }
 }

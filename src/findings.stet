@@ -99,7 +99,7 @@ fn toss_up(tractor: Dossier, trailer: Dossier, symptom: Symptom) -> TossUp? {
   against_both = tractor.evidence.trips.filter(trip => {
     trip.trailer_id == trailer.unit.id
       and trip.symptoms.has(symptom)
-      and not evidence.is_discounted(trip, trailer.evidence.repaired_at)
+      and trailer.evidence.counts(trip)
   })
 
   TossUp {

@@ -1,0 +1,121 @@
+// Which tractors ran with which trailers, for the page to draw in two columns.
+import server/backend { Now, User }
+import ../share/terms { Period, Symptom, UnitTag }
+import ./findings { Survey }
+import ./records { Trip }
+import ./state { State }
+
+// `trouble` is the suspects and the toss-ups, or the whole fleet if there are none.
+pub type Focus = trouble | fleet | unit(Text)
+
+pub data Node { unit: UnitTag, suspect_for: List<Symptom> = [], undecided_for: List<Symptom> = [] }
+
+// All of one pair's bad trips, or all of its good ones. It counts for a unit if any of them does.
+pub data Link {
+  tractor: UnitTag,
+  trailer: UnitTag,
+  is_bad: Bool,
+  trips: Size = 0,
+  counts_for_tractor: Bool = false,
+  counts_for_trailer: Bool = false,
+}
+
+// `left_out` is how many more links there were than could be drawn.
+pub data Drawing { nodes: List<Node>, links: List<Link>, left_out: Int }
+
+// More lines than this can't be told apart.
+const max_links = 150
+
+// With a `symptom`, only a trip that had it is bad.
+export query drawing(
+  _: User,
+  db: State,
+  now: Now,
+  focus: Focus,
+  symptom: Symptom?,
+  period: Period,
+) -> Drawing {
+  since = period.days.map(days => now - 24h * days)
+  draw(db, Choice { focus, symptom, since }, max_links)
+}
+
+data Choice { focus: Focus = :fleet, symptom: Symptom? = none, since: Moment? = none }
+
+fn Choice.covers(self, symptom: Symptom) -> Bool { @symptom is none or @symptom == symptom }
+
+fn draw(db: State, choice: Choice, limit: Size) -> Drawing {
+  survey = Survey(db)
+  in_question = nodes_in_question(survey, choice)
+  var links = links_of(db, survey, choice, in_question)
+  left_out = max(0, links.size - limit)
+  links.sort_by(link => not link.is_bad)
+  links.truncate(limit)
+
+  var nodes = Map<Text, Node>()
+  for unit in links.flat_map(link => [link.tractor, link.trailer]) {
+    nodes[unit.id] = in_question.get(unit.id) else Node { unit }
+  }
+
+  Drawing { nodes: nodes.values(), links, left_out }
+}
+
+// The suspects and the units in toss-ups, by id.
+fn nodes_in_question(survey: Survey, choice: Choice) -> Map<Text, Node> {
+  var nodes = Map<Text, Node>()
+  for suspect in survey.suspects().filter(it => choice.covers(it.symptom)) {
+    nodes.get_or_insert(suspect.unit.id, Node { unit: suspect.unit }).suspect_for
+      .push(suspect.symptom)
+  }
+
+  for pair in survey.toss_ups().filter(it => choice.covers(it.symptom)) {
+    for unit in [pair.tractor, pair.trailer] {
+      nodes.get_or_insert(unit.id, Node { unit }).undecided_for.push(pair.symptom)
+    }
+  }
+
+  nodes
+}
+
+// The links that were last driven come first.
+fn links_of(db: State, survey: Survey, choice: Choice, in_question: Map<Text, Node>) -> List<Link> {
+  var links = Map<(Text, Text, Bool), Link>()
+  for row in db.trips.all_by(it => it.time).reversed() {
+    trip = row.value()
+    if not is_in_focus(trip, choice.focus, in_question) { continue }
+    is_old = choice.since is some(since) and trip.set_off < since
+    if is_old and not is_behind_a_finding(trip, survey, in_question) { continue }
+
+    tractor = survey.dossier(trip.tractor_id)
+    trailer = survey.dossier(trip.trailer_id)
+    is_bad = trip.symptoms.any(symptom => choice.covers(symptom))
+    edit link = links.get_or_insert((trip.tractor_id, trip.trailer_id, is_bad), Link {
+      tractor: tractor.unit,
+      trailer: trailer.unit,
+      is_bad,
+    })
+
+    link.trips += 1
+    if tractor.evidence.counts(trip) { link.counts_for_tractor = true }
+    if trailer.evidence.counts(trip) { link.counts_for_trailer = true }
+  }
+
+  links.values()
+}
+
+fn is_in_focus(trip: Trip, focus: Focus, in_question: Map<Text, Node>) -> Bool {
+  match focus {
+    :trouble =>
+      in_question.size == 0 or in_question.has(trip.tractor_id) or in_question.has(trip.trailer_id)
+    :fleet => true
+    :unit(id) => trip.tractor_id == id or trip.trailer_id == id
+  }
+}
+
+// Such a trip is drawn however old it is, so that no suspect appears without its evidence.
+fn is_behind_a_finding(trip: Trip, survey: Survey, in_question: Map<Text, Node>) -> Bool {
+  trip.symptoms.any(symptom => [trip.tractor_id, trip.trailer_id].any(id => {
+    in_question.get(id) is some(node)
+      and (node.suspect_for.has(symptom) or node.undecided_for.has(symptom))
+      and survey.dossier(id).evidence.counts(trip)
+  }))
+}
