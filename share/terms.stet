@@ -15,10 +15,10 @@ pub data UnitTag { key id: Text, kind: Kind, number: Text }
 pub fn UnitTag.name(self) -> Text { "{@kind.title} {@number}" }
 
 // `past` fits a sentence such as "Trailer 12 shook with two tractors".
-pub table Symptom | title: Str          | past: Str {
-  shake           | "Shake"             | "shook"
-  pull            | "Sideways pull"     | "pulled sideways"
-  flicker         | "Flickering lights" | "had flickering lights"
+pub table Symptom | title: Str          | short: Str | past: Str {
+  shake           | "Shake"             | "Shake"    | "shook"
+  pull            | "Sideways pull"     | "Pull"     | "pulled sideways"
+  flicker         | "Flickering lights" | "Lights"   | "had flickering lights"
 }
 
 // What the evidence says of a unit, with the most urgent first.

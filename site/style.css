@@ -5,6 +5,8 @@
 :root {
   --radius: 0.5rem;
   --bad: light-dark(#c62828, #ff7b72);
+  --good: light-dark(#2e8b6a, #56c596);
+  --undecided: light-dark(#d48806, #e3b341);
 }
 
 .form { max-width: 38rem }
@@ -15,6 +17,11 @@
 .unit-link:hover { text-decoration: underline }
 
 .symptom-cards { display: grid; grid-template-columns: repeat(auto-fit, minmax(16rem, 1fr)); gap: 1rem }
+.board { display: grid; grid-template-columns: minmax(0, 1fr); gap: 1rem; align-items: start }
+@media (width >= 60rem) {
+  .board { grid-template-columns: repeat(3, minmax(0, 1fr)) }
+  .board > :first-child { grid-column: span 2 }
+}
 
 .masthead { display: grid; justify-items: center; gap: 0.25rem; margin-top: 8vh; text-align: center }
 .masthead svg { width: 3rem; height: 3rem; color: var(--primary-text) }

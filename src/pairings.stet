@@ -67,7 +67,7 @@ fn nodes_in_question(survey: Survey, choice: Choice) -> Map<Text, Node> {
       .push(suspect.symptom)
   }
 
-  for pair in survey.toss_ups().filter(it => choice.covers(it.symptom)) {
+  for pair in survey.toss_ups().filter(it => choice.covers(it.symptom) and not it.are_suspects) {
     for unit in [pair.tractor, pair.trailer] {
       nodes.get_or_insert(unit.id, Node { unit }).undecided_for.push(pair.symptom)
     }

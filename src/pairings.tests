@@ -1,4 +1,8 @@
+import test_tabs { BrowserTab, css }
+import server/scenarios
+import ./depot { open_depot }
 import ./evidence { at_hour, drive, lettered_fleet, mend }
+import ./main { play }
 
 // A unit is in brackets if the link doesn't count for it.
 fn lines(db: State, choice: Choice = Choice {}, limit: Size = 100) -> List<Text> {
@@ -54,4 +58,51 @@ test "an old trip is drawn only while a finding rests on it" {
 test "if there are too many links, the oldest good ones are left out" {
   expect lines(busy_fleet(), limit: 4) == ["CY 1 bad", "BX 1 bad", "AX 2 bad", "AZ 1 good"]
   expect draw(busy_fleet(), Choice {}, 4).left_out == 1
+}
+
+// ## Through the page
+
+fn plates(tab: BrowserTab, class: Str) -> Text {
+  tab.texts(css(".plate{class} b")).sorted().join("")
+}
+
+test "the board draws the units and their trips, and follows its filters"
+    with scenarios, test_tabs {
+  play(() => {
+    depot = open_depot()
+    for pair in ["AX", "BX"] { depot.drive(pair, 9, [:shake]) }
+    depot.drive("CY", 8, [:pull])
+    depot.drive("DZ", 7)
+    depot.drive("DX", 8 * 24)
+    tab = depot.dee.open_tab("/")
+    expect plates(tab, ".tractor") == "ABCD" and plates(tab, ".trailer") == "XY"
+    expect plates(tab, ".suspect") == "X" and plates(tab, ".undecided") == "CY"
+    expect tab.count(css(".line")) == 4 and tab.count(css(".line.bad")) == 3
+
+    tab.focus("Trailer X. Suspect: shake")
+    expect tab.count(css(".line.faded")) == 1
+    tab.type("Period", "Last 7 days")
+    expect plates(tab, "") == "ABCXY"
+    tab.click("Pull")
+    expect plates(tab, "") == "CY"
+    tab.click("Whole fleet")
+    expect plates(tab, "") == "ABCDXYZ" and tab.count(css(".line.bad")) == 1
+  })
+}
+
+test "a line joins its two units, and is dashed at the end that was repaired"
+    with scenarios, test_tabs {
+  play(() => {
+    depot = open_depot()
+    depot.drive("AX", 9, [:shake])
+    depot.drive("BX", 8)
+    depot.mend("A", 1)
+    tab = depot.dee.open_tab("/")
+    expect tab.attribute(css(".plate", text: "A"), "style") == "top: 24px;"
+    expect tab.attribute(css(".plate", text: "X"), "style") == "top: 48px;"
+    expect tab.attribute(css(".line.bad .discounted"), "d") == "M 0 20 Q 28 20 50 32"
+    expect tab.attribute(css(".line.bad path:not(.discounted)"), "d") == "M 100 44 Q 72 44 50 32"
+    expect tab.name_of(css(".line.bad"))
+      == "Tractor A with Trailer X: 1 bad trip, before the tractor's repair"
+  })
 }

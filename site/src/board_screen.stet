@@ -5,6 +5,7 @@ import ../../src/account
 import ../../src/board
 import ./finding_cards { SuspectsCard, TossUpCard }
 import ./layout { Shell }
+import ./pairings_panel { PairingsPanel }
 import ./repair_form { RecordRepair }
 
 view BoardScreen() at "/" in Shell {
@@ -31,6 +32,7 @@ view BoardScreen() at "/" in Shell {
     }
   </div>
   <div class="board">
+    <PairingsPanel/>
     <section class="stack">
       <hgroup>
         <h2>"Points at both"</h2>
