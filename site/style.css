@@ -20,7 +20,9 @@
 .board { display: grid; grid-template-columns: minmax(0, 1fr); gap: 1rem; align-items: start }
 @media (width >= 60rem) {
   .board { grid-template-columns: repeat(3, minmax(0, 1fr)) }
-  .board > :first-child { grid-column: span 2 }
+  .board > * { grid-row: 1 }
+  .board > :last-child { grid-column: 1 / 3 }
+  .board > :only-child { grid-column: 1 / -1 }
 }
 
 .masthead { display: grid; justify-items: center; gap: 0.25rem; margin-top: 8vh; text-align: center }

@@ -17,7 +17,7 @@ test "each route keeps users apart" with scenarios {
   access_test.run(play, set_up_users, [
     :shared("/_calls/account/join"),
     :shared("/_calls/reset/*"),
-    :shared("/_calls/board/current"),
+    :shared("/_calls/board/*"),
     :shared("/_calls/pairings/drawing"),
     :shared("/_calls/repairs/list"),
     :shared("/_calls/trip_log/page"),

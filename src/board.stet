@@ -1,19 +1,47 @@
-// The findings that the board shows.
+// The findings that the board and each unit's screen show.
 import server/backend { User }
+import ../share/terms { Standing, Symptom }
 import ./access
 import ./findings { Survey, Suspect }
 import ./state { State }
 import ./swaps { Swap }
+import ./units
 
-// There's a swap for each toss-up. It has no runs for someone who may not see them.
-pub data Findings { suspects: List<Suspect>, swaps: List<Swap> }
+pub data Findings { has_units: Bool, suspects: List<Suspect>, swaps: List<Swap> }
 
 export query current(user: User, db: State) -> Findings {
   survey = Survey(db)
-  var planned = swaps.plan(survey)
-  if not access.may(user.role, :see_swaps) {
-    planned = planned.map(swap => Swap { ..swap, runs: [] })
+  Findings {
+    has_units: db.units.size() > 0,
+    suspects: survey.suspects(),
+    swaps: swaps_for(user, survey),
   }
+}
 
-  Findings { suspects: survey.suspects(), swaps: planned }
+pub data Tally { key symptom: Symptom, bad_trips: Int, partners: Int, is_suspect: Bool }
+
+// `trips` and the tallies are of the trips that count for the unit.
+pub data Verdict { standing: Standing, trips: Int, tallies: List<Tally>, swaps: List<Swap> }
+
+export query verdict(user: User, db: State, id: Text) -> Verdict {
+  _ = units.find(db, id)
+  survey = Survey(db)
+  known = survey.dossier(id).evidence
+  Verdict {
+    standing: survey.standings().get(id) else panic("every unit has one"),
+    trips: known.trips.size,
+    tallies: Symptom.all.map(symptom => Tally {
+      symptom,
+      bad_trips: known.trips.count(trip => trip.symptoms.has(symptom)),
+      partners: known.partners_with(symptom).size,
+      is_suspect: known.is_suspect(symptom),
+    }),
+    swaps: swaps_for(user, survey).filter(swap => swap.pair.involves(id)),
+  }
+}
+
+// There's a swap for each toss-up. Someone who may not see swaps gets them with no runs.
+fn swaps_for(user: User, survey: Survey) -> List<Swap> {
+  if access.may(user.role, :see_swaps) { return swaps.plan(survey) }
+  survey.toss_ups().map(pair => Swap { pair, runs: [] })
 }

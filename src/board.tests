@@ -77,3 +77,24 @@ test "taking back a repair or a report changes the verdict" with test_tabs {
     expect comes_to_name(tab, [])
   })
 }
+
+test "a unit's screen has its standing, its tallies and its own toss-ups" with test_tabs {
+  play(() => {
+    depot = open_depot()
+    depot.drive("DX", 99, [:shake, :flicker])
+    depot.mend("X", 50)
+    for hours in [10, 20] { depot.drive("AX", hours, [:shake]) }
+    depot.drive("BX", 30, [:shake, :pull])
+    depot.drive("CX", 40)
+    depot.drive("CY", 5, [:flicker])
+    tab = depot.mo.open_tab("/fleet/{depot.id("X")}")
+    expect tab.texts(css("h1 .badge")) == ["Suspect"]
+    expect tab.texts(css(".stats div")) == [
+      "Shake 2 partners On 3 of 4 trips",
+      "Sideways pull 1 partner On 1 of 4 trips",
+      "Flickering lights None On 0 of 4 trips",
+    ]
+    expect tab.texts(css(".toss-up h3")) == ["Tractor B or Trailer X?"]
+    expect tab.texts(css(".plate b")).sorted() == ["A", "B", "C", "D", "X"]
+  })
+}

@@ -72,7 +72,7 @@ test "a unit is renumbered, but not to a number in use, or over another's edit"
     tab.type("Number", "5301")
     tab.type("Description", "Reefer")
     tab.click("Save")
-    expect tab.texts(css("hgroup")) == ["Trailer 5301 Reefer"]
+    expect tab.texts(css("hgroup")) == ["Trailer 5301 Untested Reefer"]
 
     late = Edit.of(before, Details { ..before, number: "77" })
     expect depot.manager.send(Server.units.update(depot.id("X"), late)) fails e

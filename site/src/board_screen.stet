@@ -3,7 +3,7 @@ import icons { Icon }
 import ../../share/terms { Symptom, UnitTag }
 import ../../src/account
 import ../../src/board
-import ./finding_cards { SuspectsCard, TossUpCard }
+import ./finding_cards { SuspectsCard, TossUps }
 import ./layout { Shell }
 import ./pairings_panel { PairingsPanel }
 import ./repair_form { RecordRepair }
@@ -21,6 +21,11 @@ view BoardScreen() at "/" in Shell {
     </hgroup>
     <a class="button primary" href="/report"><Icon name={icons.clipboard_pen}/>"Report a trip"</a>
   </header>
+  if not @found.has_units {
+    <div class="alert primary">
+      <p>"To begin, a mechanic or a manager lists the tractors and trailers under "<a href="/fleet">"Fleet"</a>"."</p>
+    </div>
+  }
   <div class="symptom-cards">
     for symptom in Symptom.all {
       <SuspectsCard
@@ -32,17 +37,8 @@ view BoardScreen() at "/" in Shell {
     }
   </div>
   <div class="board">
+    <TossUps swaps={@found.swaps}/>
     <PairingsPanel/>
-    <section class="stack">
-      <hgroup>
-        <h2>"Points at both"</h2>
-        <p>"The trouble could be in either unit."</p>
-      </hgroup>
-      if @found.swaps.is_empty() { <p class="empty">"There's no pair to split."</p> }
-      for swap in @found.swaps key (swap.pair.tractor.id, swap.pair.trailer.id, swap.pair.symptom) {
-        <TossUpCard pair={swap.pair} runs={swap.runs}/>
-      }
-    </section>
   </div>
   if @repairing is some(unit) { <RecordRepair unit={unit} on.close={@repairing = none}/> }
 }

@@ -1,18 +1,15 @@
-h3 { font-size: 1rem; font-weight: 400 }
-p { font-size: 0.875rem }
+section { display: grid; gap: 0.75rem; align-content: start; --tone: var(--muted-foreground) }
+.has-suspects { --tone: var(--bad) }
+.has-toss-ups { --tone: var(--undecided) }
 
-.suspects { display: grid; gap: 0.75rem; align-content: start; --tone: var(--muted-foreground) }
-.suspects.has-suspects { --tone: var(--bad) }
-.suspects h2 { display: flex; align-items: center; gap: 0.625rem; font-size: 1rem }
-.suspects h3 { font-size: 1.25rem }
-.suspects article {
-  display: grid;
-  grid-template-columns: minmax(0, 1fr) auto;
-  align-items: start;
-  gap: 0.75rem;
-  padding-top: 0.75rem;
-  border-top: 1px solid var(--border);
-}
+h2 { display: flex; align-items: center; gap: 0.625rem; margin: 0; font-size: 1rem }
+h3 { margin: 0; font-size: 1rem; font-weight: 400 }
+p, button { margin: 0 }
+article { display: grid; gap: 0.5rem; padding-top: 0.75rem; border-top: 1px solid var(--border) }
+
+.suspects h3 { margin-bottom: 0.25rem; font-size: 1.25rem }
+.suspects article { grid-template-columns: minmax(0, 1fr) auto; align-items: start }
+
 .emblem {
   display: grid;
   place-items: center;
@@ -23,5 +20,4 @@ p { font-size: 0.875rem }
   background: color-mix(in srgb, var(--tone) 12%, transparent);
 }
 
-.toss-up { display: grid; gap: 0.5rem; padding: 1rem }
 .title { display: flex; flex-wrap: wrap; align-items: center; justify-content: space-between; gap: 0.25rem 0.5rem }

@@ -3,7 +3,7 @@ import icons { Icon }
 import locale
 import ../../share/terms { Symptom, UnitTag }
 import ../../src/findings { Suspect, TossUp }
-import ../../src/swaps { TrialRun }
+import ../../src/swaps { Swap, TrialRun }
 import ./labels { SymptomBadge, UnitLink }
 import ./swap_advice { SwapAdvice }
 
@@ -15,7 +15,7 @@ pub view SuspectsCard(
   may_repair: Bool,
   on.repair: UnitTag,
 ) {
-  <section class="card suspects {symptom.name}" class.has-suspects={not suspects.is_empty()}>
+  <section class="card suspects" class.has-suspects={not suspects.is_empty()}>
     <h2><span class="emblem"><Icon name={labels.symptom_icon(symptom)}/></span>{symptom.title}</h2>
     if suspects.is_empty() { <p class="status success">"No suspects"</p> }
     for suspect in suspects key suspect.unit.id {
@@ -51,8 +51,18 @@ fn grounds(suspect: Suspect) -> Text {
   "It {suspect.symptom.past} with {partners}, on {suspect.bad_trips} of {suspect.trips} trips."
 }
 
-pub view TossUpCard(pair: TossUp, runs: List<TrialRun>) {
-  <article class="card toss-up">
+pub view TossUps(swaps: List<Swap>) {
+  <section class="card toss-ups" class.has-toss-ups={not swaps.is_empty()}>
+    <h2><span class="emblem"><Icon name={icons.scale}/></span>"Points at both"</h2>
+    if swaps.is_empty() { <p class="status success">"There's no pair to split."</p> }
+    for swap in swaps key (swap.pair.tractor.id, swap.pair.trailer.id, swap.pair.symptom) {
+      <TossUpCard pair={swap.pair} runs={swap.runs}/>
+    }
+  </section>
+}
+
+view TossUpCard(pair: TossUp, runs: List<TrialRun>) {
+  <article class="toss-up">
     <div class="title">
       <h3><UnitLink unit={pair.tractor}/>" or "<UnitLink unit={pair.trailer}/>"?"</h3>
       <SymptomBadge symptom={pair.symptom}/>

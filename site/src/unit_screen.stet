@@ -2,9 +2,13 @@
 import calls
 import icons { Icon }
 import ../../src/account
+import ../../src/board { Verdict }
 import ../../src/repairs
 import ../../src/units { Profile }
+import ./finding_cards { TossUps }
+import ./labels { StandingBadge }
 import ./layout { Shell }
+import ./pairings_panel { PairingsPanel }
 import ./repair_form { RecordRepair }
 import ./repair_table { RepairTable }
 import ./trip_table { TripTable }
@@ -13,6 +17,7 @@ import ./unit_forms { EditUnit }
 view UnitScreen(id: Text) at "/fleet/{id}" in Shell {
   live me = await Server.account.me()
   live profile = await Server.units.profile(id)
+  live verdict = await Server.board.verdict(id)
   live repaired = await Server.repairs.list(id)
   live is_mechanic = @me.may.has(:record_repairs)
   var is_recording = false
@@ -22,7 +27,7 @@ view UnitScreen(id: Text) at "/fleet/{id}" in Shell {
     <hgroup>
       <h1 class="row">
         {@profile.unit.name()}
-        if @profile.is_retired { <span class="badge">"Retired"</span> }
+        <StandingBadge standing={@verdict.standing}/>
       </h1>
       <p>{@profile.details.description}</p>
     </hgroup>
@@ -33,6 +38,11 @@ view UnitScreen(id: Text) at "/fleet/{id}" in Shell {
       </button>
     }
   </header>
+  <Tallies verdict={@verdict}/>
+  <div class="board">
+    if not @verdict.swaps.is_empty() { <TossUps swaps={@verdict.swaps}/> }
+    <PairingsPanel unit_id={id}/>
+  </div>
   <section>
     <h2>"Trips"</h2>
     <TripTable scope={:of_unit(id)} empty="Nobody has reported a trip with this unit yet."/>
@@ -44,6 +54,22 @@ view UnitScreen(id: Text) at "/fleet/{id}" in Shell {
   if @is_recording {
     <RecordRepair unit={@profile.unit} on.close={@is_recording = false}/>
   }
+}
+
+view Tallies(verdict: Verdict) {
+  <dl class="stats">
+    for tally in verdict.tallies {
+      <div>
+        <dt>{tally.symptom.title}</dt>
+        <dd class.danger={tally.is_suspect}>
+          if tally.partners == 0 { "None" } else { {tally.partners.with_noun("partner", "partners")} }
+        </dd>
+        <dd>
+          if verdict.trips == 0 { "No trips count yet" } else { "On {tally.bad_trips} of {verdict.trips.with_noun("trip", "trips")}" }
+        </dd>
+      </div>
+    }
+  </dl>
 }
 
 view UnitButtons(profile: Profile) {
