@@ -11,12 +11,14 @@
 
 .form { max-width: 38rem }
 .field-group { display: grid; gap: 0.375rem; align-content: start }
+.field-group [role=combobox]:not(.multi-select *) { width: 100%; min-width: 0 }
 .badges { display: flex; flex-wrap: wrap; gap: 0.25rem }
 .aside { display: block; color: var(--muted-foreground); overflow-wrap: anywhere }
 .unit-link { font-weight: 600; white-space: nowrap; text-decoration: none }
 .unit-link:hover { text-decoration: underline }
 
 .symptom-cards { display: grid; grid-template-columns: repeat(auto-fit, minmax(16rem, 1fr)); gap: 1rem }
+.stats + .board { margin-top: 1.5rem }
 .board { display: grid; grid-template-columns: minmax(0, 1fr); gap: 1rem; align-items: start }
 @media (width >= 60rem) {
   .board { grid-template-columns: repeat(3, minmax(0, 1fr)) }
@@ -29,6 +31,13 @@
 .masthead svg { width: 3rem; height: 3rem; color: var(--primary-text) }
 .masthead strong { font-size: 1.75rem; letter-spacing: -0.02em }
 .account-link { color: inherit; text-decoration: none; --gap: 0.5rem }
+
+/* The bar has the yellow of a road's center line. On a tablet it has no room for the names. */
+.shell > header { box-shadow: inset 0 3px #f5b301; white-space: nowrap }
+.shell > header .row { flex-wrap: nowrap }
+.account-name { max-width: 10rem; overflow: hidden; text-overflow: ellipsis }
+@media (width < 66rem) { .account-name { display: none } }
+@media (40rem < width < 56rem) { .brand span { display: none } }
 
 .sign-in { width: 100%; max-width: 24rem; margin-inline: auto }
 .signed-out { visibility: hidden }

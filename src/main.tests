@@ -1,6 +1,8 @@
 // Scenes run the real main on a simulated network, disk and clock.
+import test_tabs { css }
 import server/scenarios
 import ./account { joined }  // so that stet eval has it
+import ./depot { open_depot }
 
 // Starts the server and runs a scene.
 pub fn play(scene: fn()) {
@@ -13,4 +15,28 @@ pub fn play(scene: fn()) {
   ]
 
   scenarios.run(main, settings: settings, scene)
+}
+
+test "no screen is wider than a phone or a tablet" with scenarios, test_tabs {
+  set_time_limit(3m)
+  play(() => {
+    depot = open_depot()
+    for pair in ["AX", "BX", "CY"] { depot.drive(pair, 9, [:shake, :flicker], "Worse in the wet") }
+    tab = depot.manager.open_tab("/")
+    for address in [
+      "/",
+      "/report",
+      "/trips",
+      "/fleet",
+      "/fleet/{depot.id("X")}",
+      "/repairs",
+      "/people",
+    ] {
+      tab.visit(address)
+      for width in [360, 780] {
+        tab.resize(width, 800)
+        expect not tab.overflows_horizontally(css("body"))
+      }
+    }
+  })
 }

@@ -23,7 +23,10 @@ view BoardScreen() at "/" in Shell {
   </header>
   if not @found.has_units {
     <div class="alert primary">
-      <p>"To begin, a mechanic or a manager lists the tractors and trailers under "<a href="/fleet">"Fleet"</a>"."</p>
+      <p>
+        "To begin, a mechanic or a manager lists the tractors and trailers under "
+        <a href="/fleet">"Fleet"</a>"."
+      </p>
     </div>
   }
   <div class="symptom-cards">

@@ -4,7 +4,7 @@ section { display: grid; gap: 0.75rem; align-content: start; --tone: var(--muted
 
 h2 { display: flex; align-items: center; gap: 0.625rem; margin: 0; font-size: 1rem }
 h3 { margin: 0; font-size: 1rem; font-weight: 400 }
-p, button { margin: 0 }
+p, article > * { margin: 0 }
 article { display: grid; gap: 0.5rem; padding-top: 0.75rem; border-top: 1px solid var(--border) }
 
 .suspects h3 { margin-bottom: 0.25rem; font-size: 1.25rem }

@@ -22,7 +22,9 @@ pub view Layout(children: view()) {
 }
 
 // Goes around the screens that a visitor can reach.
-pub view Plain(children: view()) in Layout {
+pub view Plain(children: view()) in Layout { <Masthead>children()</Masthead> }
+
+pub view Masthead(children: view()) {
   <main class="flow narrow">
     <div class="masthead">
       <Icon name={icons.truck}/>
@@ -41,7 +43,9 @@ pub view Shell(children: view()) in Layout {
 
   <div class="shell">
     <header>
-      <a class="brand" href="/"><Icon name={icons.truck}/>"Tractor or Trailer"</a>
+      <a class="brand" href="/" aria-label="Tractor or Trailer">
+        <Icon name={icons.truck}/><span>"Tractor or Trailer"</span>
+      </a>
       <nav>
         <NavLink section="" label="Board" icon={icons.waypoints}/>
         <NavLink section="report" label="Report" icon={icons.clipboard_pen}/>
@@ -55,7 +59,7 @@ pub view Shell(children: view()) in Layout {
       <div class="row">
         <a class="row account-link" href="/account" aria-label="Your account">
           <Avatar name={@me.name}/>
-          <span class="wide-only">{@me.name}</span>
+          <span class="account-name">{@me.name}</span>
         </a>
         <button
           class="ghost icon"

@@ -25,6 +25,7 @@ view ReportForm(fleet: List<UnitTag>) {
   <form
     class="card form"
     on.submit={
+      // allow(unchecked-edit): This form only adds a trip, and starts out blank.
       receipt = await Server.trips.report(form)
       form.reset()
       acknowledge(receipt)

@@ -13,7 +13,7 @@ view TripsScreen() at "/trips" in Shell {
   <header>
     <hgroup>
       <h1>"Trips"</h1>
-      <p>"To correct a report, take it back and send it again."</p>
+      <p>"Search by a unit's number. To correct a report, take it back and send it again."</p>
     </hgroup>
     <a class="button primary" href="/report">"Report a trip"</a>
   </header>

@@ -62,10 +62,18 @@ view Tallies(verdict: Verdict) {
       <div>
         <dt>{tally.symptom.title}</dt>
         <dd class.danger={tally.is_suspect}>
-          if tally.partners == 0 { "None" } else { {tally.partners.with_noun("partner", "partners")} }
+          if tally.partners == 0 {
+            "None"
+          } else {
+            {tally.partners.with_noun("partner", "partners")}
+          }
         </dd>
         <dd>
-          if verdict.trips == 0 { "No trips count yet" } else { "On {tally.bad_trips} of {verdict.trips.with_noun("trip", "trips")}" }
+          if verdict.trips == 0 {
+            "No trips count yet"
+          } else {
+            "On {tally.bad_trips} of {verdict.trips.with_noun("trip", "trips")}"
+          }
         </dd>
       </div>
     }
@@ -76,13 +84,12 @@ view UnitButtons(profile: Profile) {
   live decision = calls.deciding_on(profile)
   var is_editing = false
 
-  <button class="ghost" on.click={@is_editing = true}>"Edit"</button>
-  <button
-    class="ghost"
-    on.click={await Server.units.set_retired(@decision.seen, not profile.is_retired)}
-  >
-    if profile.is_retired { "Return to service" } else { "Retire" }
-  </button>
+  <div class="row">
+    <button on.click={@is_editing = true}>"Edit"</button>
+    <button on.click={await Server.units.set_retired(@decision.seen, not profile.is_retired)}>
+      if profile.is_retired { "Return to service" } else { "Retire" }
+    </button>
+  </div>
   if @is_editing {
     <EditUnit profile={profile} on.close={@is_editing = false}/>
   }
