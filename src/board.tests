@@ -1,5 +1,6 @@
+import tasks
 import test_tabs { BrowserTab, css }
-import server/scenarios { becomes_true }
+import server/scenarios { becomes_true, kill, start, wait }
 import ./depot { open_depot }
 import ./main { play }
 import ./repairs
@@ -56,7 +57,7 @@ test "a repair clears a suspect on everyone's board, and late reports don't brin
     shop.click("Record repair")
     expect comes_to_name(cab, [])
 
-    scenarios.wait(3h)
+    wait(3h)
     for pair in ["CX", "DX"] { depot.drive(pair, 1, [:shake]) }
     depot.drive("AX", -1, [:shake])
     expect depot.dee.send(Server.board.current()).suspects.is_empty()
@@ -96,5 +97,25 @@ test "a unit's screen has its standing, its tallies and its own toss-ups" with t
     ]
     expect tab.texts(css(".toss-up h3")) == ["Tractor B or Trailer X?"]
     expect tab.texts(css(".plate b")).sorted() == ["A", "B", "C", "D", "X"]
+  })
+}
+
+test "reports that race a repair give one verdict in any order, which survives a restart" {
+  set_time_limit(3m)
+  play(() => {
+    depot = open_depot()
+    pairs = ["AX", "BX", "AY"]
+    simulate(only: [], () => {
+      _ = tasks.map_index(4, i => if i == 3 {
+        depot.mend("X", 1)
+      } else {
+        depot.drive(pairs[i], 9, [:shake])
+      })
+    })
+
+    kill()
+    start([])
+    found = depot.dee.send(Server.board.current())
+    expect found.suspects.map(suspect => suspect.unit.number) == ["A"] and found.swaps.is_empty()
   })
 }

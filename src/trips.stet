@@ -9,9 +9,10 @@ import ./records { Trip }
 import ./state { State }
 import ./units
 
+// A unit is none until the driver has picked one.
 pub data Report {
-  tractor_id: Text,
-  trailer_id: Text,
+  tractor_id: Text?,
+  trailer_id: Text?,
   set_off: Moment,
   symptoms: List<Symptom> = [],
   note: Note = "",
@@ -22,15 +23,13 @@ pub data Receipt { id: Text, discounted_for: List<UnitTag> }
 
 export mutation report(edit db: State, edit tx: Tx, sent: Report) -> Receipt {
   trip = Trip {
-    tractor_id: sent.tractor_id,
-    trailer_id: sent.trailer_id,
+    tractor_id: usable_unit(db, sent.tractor_id, :tractor, sent.set_off),
+    trailer_id: usable_unit(db, sent.trailer_id, :trailer, sent.set_off),
     driver_id: tx.user_id,
     set_off: sent.set_off,
     symptoms: Symptom.all.filter(symptom => sent.symptoms.has(symptom)),
   }
 
-  check_unit(db, trip.tractor_id, :tractor, trip.set_off)
-  check_unit(db, trip.trailer_id, :trailer, trip.set_off)
   if trip.set_off > tx.now {
     fail calls.invalid("That's in the future. Enter the time that you set off.", field: "set_off")
   }
@@ -45,16 +44,18 @@ export mutation report(edit db: State, edit tx: Tx, sent: Report) -> Receipt {
   Receipt { id, discounted_for: discounted_for(db, trip) }
 }
 
-fn check_unit(db: State, id: Str, kind: Kind, set_off: Moment) {
+// Returns the id that was picked, if it's a unit of this kind that hadn't been retired yet.
+fn usable_unit(db: State, picked: Text?, kind: Kind, set_off: Moment) -> Text {
   field: Text = "{kind.name}_id"
-  unit = db.units.get(id)
-  if unit?.kind != kind {
-    fail calls.invalid("Choose a {kind.name} from the list.", field: field)
+  if picked is some(id) and db.units.get(id) is some(unit) and unit.kind == kind {
+    if unit.retired_at is some(retired_at) and retired_at < set_off {
+      fail calls.invalid("That {kind.name} had been retired by then.", field: field)
+    }
+
+    return id
   }
 
-  if unit?.retired_at is some(retired_at) and retired_at < set_off {
-    fail calls.invalid("That {kind.name} had been retired by then.", field: field)
-  }
+  fail calls.invalid("Choose a {kind.name} from the list.", field: field)
 }
 
 fn is_reported(db: State, trip: Trip) -> Bool {

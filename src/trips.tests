@@ -1,7 +1,9 @@
-import test_tabs { BrowserTab }
-import server/scenarios { anonymous }
-import ./depot { hours_ago, open_depot }
+import tasks
+import test_tabs { BrowserTab, css }
+import server/scenarios { anonymous, wait }
+import ./depot { open_depot }
 import ./main { play }
+import ./trip_log { all_trips }
 
 with scenarios
 
@@ -56,5 +58,63 @@ test "a driver can't report the same trip twice, but their co-driver can report 
     depot.drive("AX", 5)
     expect depot.drive("AX", 5, [:pull]) fails e and e.message.contains("already reported")
     _ = depot.mo.send(Server.trips.report(depot.trip("AX", 5)))
+  })
+}
+
+// ## Between people, and through failures
+
+test "a trip is reported once, whatever the network does" with test_tabs {
+  play(() => {
+    depot = open_depot()
+    tab = depot.dee.open_tab("/report")
+    fill_in_trip(tab, "A", "X", "2027-02-28T06:30")
+    tab.set_network(each(:lost_request(1), :lost_reply(1), :repeat(5s)))
+    tab.click("Send report")
+    wait(45s)
+    expect all_trips(depot.mo).size == 1 and tab.value("Tractor") == ""
+  })
+}
+
+test "a report that was typed with no signal is still there after a reload" with test_tabs {
+  play(() => {
+    depot = open_depot()
+    tab = depot.dee.open_tab("/report")
+    fill_in_trip(tab, "A", "X", "2027-02-28T06:30")
+    tab.click("Shake")
+    tab.set_network(:offline)
+    tab.click("Send report")
+    wait(2m)
+    expect tab.has_text(css("body"), "can't be reached")
+    tab.set_network(:ok)
+    tab.reload()
+    tab.click("Send report")
+    expect all_trips(depot.mo).map(trip => trip.symptoms) == [[:shake]]
+  })
+}
+
+test "a trip and its note are saved once, even if the server crashes or its disk fails" {
+  set_time_limit(3m)
+  play(() => {
+    depot = open_depot()
+    same_call = depot.dee.with_header("idempotency-key", "first-report")
+    reporting = Server.trips.report(depot.trip("AX", 1, [:pull], "To the left"))
+    _ = simulate(() => same_call.post_call(reporting))
+    _ = same_call.send(reporting)
+    expect all_trips(depot.mo).map(trip => trip.note) == ["To the left"]
+  })
+}
+
+test "of a driver and a manager who take a trip back at once, one is told that it's gone" {
+  set_time_limit(3m)
+  play(() => {
+    depot = open_depot()
+    id = depot.dee.send(Server.trips.report(depot.trip("AX", 1))).id
+    callers = [depot.dee, depot.manager]
+    simulate(only: [], () => {
+      replies = tasks.map_index(2, i => callers[i].post_call(Server.trips.take_back(id)))
+      expect replies.count(reply => reply.contains("has already been taken back")) == 1
+    })
+
+    expect all_trips(depot.mo).is_empty()
   })
 }

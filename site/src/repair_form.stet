@@ -3,8 +3,7 @@ import widgets/dialog
 import widgets/toasts
 import ../../share/terms { UnitTag }
 import ../../src/repairs
-import ../../src/units
-import ./unit_picker { UnitPicker }
+import ./unit_picker { AnyUnitPicker }
 
 // With no `unit`, the mechanic picks one.
 pub view RecordRepair(unit: UnitTag?, on.close) {
@@ -22,7 +21,7 @@ pub view RecordRepair(unit: UnitTag?, on.close) {
         <input type="hidden" name="unit_id" value={known.id}/>
       } else {
         <h2>"Record a repair"</h2>
-        <AnyUnit/>
+        <AnyUnitPicker/>
       }
       <div>
         <label>
@@ -46,10 +45,4 @@ pub view RecordRepair(unit: UnitTag?, on.close) {
       </footer>
     </form>
   </dialog.Dialog>
-}
-
-view AnyUnit() {
-  live fleet = Server.units.tags()
-
-  <UnitPicker name="unit_id" kind={none} fleet={@fleet else []}/>
 }

@@ -1,8 +1,10 @@
 // Where a driver reports a trip, usually on a phone.
+import drafts
+import editing { Draft }
 import icons { Icon }
 import widgets/toasts
 import ../../share/terms { Symptom, UnitTag }
-import ../../src/trips { Receipt }
+import ../../src/trips { Receipt, Report }
 import ../../src/units
 import ./labels
 import ./layout { Shell }
@@ -21,44 +23,52 @@ view ReportScreen() at "/report" in Shell {
   <ReportForm fleet={@fleet}/>
 }
 
+// The draft is kept on the device until it's sent, since a driver may have no signal.
 view ReportForm(fleet: List<UnitTag>) {
+  var draft = Draft<Report>.blank()
+
   <form
     class="card form"
+    edits={edit @draft}
+    key={1}
     on.submit={
-      // allow(unchecked-edit): This form only adds a trip, and starts out blank.
       receipt = await Server.trips.report(form)
       form.reset()
       acknowledge(receipt)
     }
   >
     <div class="pair">
-      <UnitPicker name="tractor_id" kind={:tractor} fleet={fleet}/>
-      <UnitPicker name="trailer_id" kind={:trailer} fleet={fleet}/>
+      <UnitPicker unit_id={edit @draft.tractor_id} kind={:tractor} fleet={fleet}/>
+      <UnitPicker unit_id={edit @draft.trailer_id} kind={:trailer} fleet={fleet}/>
     </div>
     <div>
       <label>
         "When did you set off?"
-        <input name="set_off" type="datetime-local" required/>
+        <input value={edit @draft.set_off} type="datetime-local" required/>
       </label>
     </div>
-    <SymptomChoices/>
+    <SymptomChoices symptoms={edit @draft.symptoms}/>
     <div>
       <label>
         "Note for the mechanics"
-        <textarea name="note" placeholder="At what speed? Loaded or empty? In the wet?"></textarea>
+        <textarea
+          value={edit @draft.note}
+          placeholder="At what speed? Loaded or empty? In the wet?"
+        ></textarea>
       </label>
     </div>
+    <drafts.Autosave name="report"/>
     <button class="primary send">"Send report"</button>
   </form>
 }
 
-view SymptomChoices() {
-  <fieldset name="symptoms">
+view SymptomChoices(edit symptoms: Draft<List<Symptom>>) {
+  <fieldset>
     <legend>"Did anything go wrong?"</legend>
     <div class="symptoms">
       for symptom in Symptom.all {
         <label>
-          <input type="checkbox" name="symptoms" value={symptom.name}/>
+          <input type="checkbox" value={symptom.name} checked={edit @symptoms}/>
           <Icon name={labels.symptom_icon(symptom)}/>
           {symptom.title}
         </label>
