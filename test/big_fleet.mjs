@@ -1,0 +1,83 @@
+#!/usr/bin/env node
+// Reports a large fleet's trips to the built server, with one trailer that always shakes. It checks
+// that the board names just that trailer, and prints how long the heaviest queries take.
+import assert from "node:assert/strict";
+import { spawn } from "node:child_process";
+import { setTimeout as sleep } from "node:timers/promises";
+
+const tripCount = Number(process.env.TRIPS ?? 20_000);
+const login = { email: "admin@example.com", password: "a-long-password" };
+let cookie = "";
+
+async function call(name, body = {}) {
+  const reply = await fetch(`${process.env.URL}/_calls/${name}`, {
+    method: "POST",
+    headers: { "content-type": "application/json", origin: process.env.URL, cookie },
+    body: JSON.stringify(body),
+  });
+  const text = await reply.text();
+  assert(reply.ok, `${name} got ${reply.status}: ${text}`);
+  cookie ||= reply.headers.getSetCookie().map((line) => line.split(";")[0]).join("; ");
+  return text && JSON.parse(text);
+}
+
+async function timed(name, body) {
+  const start = performance.now();
+  const result = await call(name, body);
+  console.log(`${name} took ${Math.round(performance.now() - start)} ms`);
+  return result;
+}
+
+async function waitForServer() {
+  for (let tries = 0; tries < 300; tries++) {
+    if (await fetch(`${process.env.URL}/healthz`).then((reply) => reply.ok, () => false)) return;
+    await sleep(100);
+  }
+  assert.fail("the server didn't start");
+}
+
+async function addUnits(kind, count) {
+  const numbers = Array.from({ length: count }, (_, i) => `${i}`);
+  await call("units/add", { kind, numbers, description: "" });
+  return (await call("units/tags")).filter((unit) => unit.kind === kind);
+}
+
+async function reportTrips(tractors, trailers) {
+  const now = Date.now();
+  let reported = 0;
+  async function driver() {
+    while (reported < tripCount) {
+      const i = ++reported;
+      const trailer = trailers[i % trailers.length];
+      const sent = {
+        tractor_id: tractors[i % tractors.length].id,
+        trailer_id: trailer.id,
+        set_off: new Date(now - i * 600_000).toISOString(),
+        symptoms: trailer.number === "7" ? ["shake"] : [],
+      };
+      await call("trips/report", { sent });
+    }
+  }
+  await Promise.all(Array.from({ length: 32 }, driver));
+}
+
+const server = spawn(process.env.PROGRAM, {
+  env: { ...process.env, ADMIN_EMAIL: login.email, ADMIN_PASSWORD: login.password },
+  stdio: "ignore",
+  timeout: 300_000,
+});
+
+try {
+  await waitForServer();
+  await call("account/sign_in", login);
+  await reportTrips(await addUnits("tractor", 200), await addUnits("trailer", 499));
+
+  const board = await timed("board/current");
+  assert.deepEqual(board.suspects.map(({ unit }) => `${unit.kind} ${unit.number}`), ["trailer 7"]);
+  const drawing = await timed("pairings/drawing", { focus: "fleet", period: "ever" });
+  assert.equal(drawing.links.length, 150);
+  const log = await timed("trip_log/page", { scope: "everyone", query: {} });
+  assert.equal(log.total, tripCount);
+} finally {
+  server.kill();
+}
