@@ -1,7 +1,7 @@
 // What a unit's trips say about it. The brief's two rules about suspects are stated and proved at
 // the end, in terms of the saved rows.
 import ../share/terms { Symptom }
-import ./records { Trip }
+import ./records { Repair, Trip }
 import ./state { State }
 
 // `trips` has just those that count, which are the unit's trips since its last repair.
@@ -97,4 +97,48 @@ pub proof fn a_suspect_takes_two_partners(db: State, unit_id: Str, symptom: Symp
 
 spec fn other_unit(trip: Trip, unit_id: Str) -> Text {
   if trip.trailer_id == unit_id { trip.tractor_id } else { trip.trailer_id }
+}
+
+// A faulty unit never slips off the board because of someone else's repair, or a later report.
+pub proof fn only_its_own_repair_clears_a_suspect(
+  before: State,
+  after: State,
+  unit_id: Str,
+  symptom: Symptom,
+) {
+  require every id: Text {
+    if before.trips.row(id) is some(trip) { after.trips.row(id) == trip }
+  }
+
+  require every id: Text {
+    if after.repairs.row(id) is some(repair) and repair.unit_id == unit_id {
+      before.repairs.row(id) == repair
+    }
+  }
+
+  claim if about(before, unit_id).is_suspect(symptom) { about(after, unit_id).is_suspect(symptom) }
+}
+
+// A unit isn't sent back to the shop for trouble from before its repair.
+pub proof fn a_repair_clears_old_trouble(
+  db: State,
+  repair_id: Text,
+  repair: Repair,
+  symptom: Symptom,
+) {
+  require db.repairs.row(repair_id) == repair
+  require every trip: Trip {
+    if was_on(db, repair.unit_id, trip) and trip.symptoms.has(symptom) {
+      trip.set_off < repair.done_at
+    }
+  }
+
+  claim not about(db, repair.unit_id).is_suspect(symptom)
+}
+
+pub proof fn trouble_free_means_only_good_trips(db: State, unit_id: Str) {
+  claim about(db, unit_id).is_trouble_free()
+    == ((any trip: Trip { counts_for(db, unit_id, trip) }) and every trip: Trip {
+      if counts_for(db, unit_id, trip) { trip.symptoms.is_empty() }
+    })
 }

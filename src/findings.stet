@@ -11,6 +11,19 @@ pub data Dossier { unit: UnitTag, is_retired: Bool, evidence: Evidence }
 pub type Survey { pub readonly dossiers: Map<Text, Dossier> }
 
 pub fn Survey.new(db: State) -> Survey {
+  claim if succeeds {
+    every id: Text { result.dossiers.has(id) == (db.units.row(id) is not none) }
+  }
+
+  claim if succeeds {
+    every id, dossier in result.dossiers {
+      dossier.unit.id == id
+        and dossier.unit.kind == db.units.row(id)?.kind
+        and dossier.is_retired == (db.units.row(id)?.retired_at is not none)
+        and dossier.evidence == evidence.about(db, id)
+    }
+  }
+
   var dossiers = Map<Text, Dossier>()
   for id in db.units.all().keys() {
     dossiers[id] = Dossier {
@@ -40,19 +53,36 @@ pub data Suspect {
 
 // Those that showed their symptom with the most partners come first.
 pub fn Survey.suspects(self) -> List<Suspect> {
+  claim every suspect in result { @bears_out(suspect) }
+  claim every _, dossier in @dossiers { dossier.is_named_in(result) }
+
   var found = List<Suspect>()
   for _, dossier in @dossiers {
-    for symptom in Symptom.all {
-      if not dossier.is_retired and dossier.evidence.is_suspect(symptom) {
-        found.push(@case_against(dossier, symptom))
-      }
-    }
+    invariant every suspect in found { @bears_out(suspect) }
+    invariant every id, done in @dossiers { _rest.has(id) or done.is_named_in(found) }
+
+    found.append(@cases_against(dossier))
   }
 
   found.sorted_by(suspect => (-suspect.partners.size, -suspect.bad_trips))
 }
 
+fn Survey.cases_against(self, dossier: Dossier) -> List<Suspect> {
+  claim every it in result {
+    it.unit == dossier.unit and dossier.should_be_named(it.symptom)
+  }
+
+  claim dossier.is_named_in(result)
+
+  if dossier.is_retired { return [] }
+  Symptom.all
+    .filter(symptom => dossier.evidence.is_suspect(symptom))
+    .map(symptom => @case_against(dossier, symptom))
+}
+
 fn Survey.case_against(self, dossier: Dossier, symptom: Symptom) -> Suspect {
+  claim result.unit == dossier.unit and result.symptom == symptom
+
   var partners = List<UnitTag>()
   for id in dossier.evidence.partners_with(symptom) { partners.push(@dossier(id).unit) }
   Suspect {
@@ -61,6 +91,24 @@ fn Survey.case_against(self, dossier: Dossier, symptom: Symptom) -> Suspect {
     partners,
     bad_trips: dossier.evidence.trips.count(trip => trip.symptoms.has(symptom)),
     trips: dossier.evidence.trips.size,
+  }
+}
+
+spec fn Dossier.should_be_named(self, symptom: Symptom) -> Bool {
+  @evidence.is_suspect(symptom) and not @is_retired
+}
+
+spec fn Survey.bears_out(self, suspect: Suspect) -> Bool {
+  any _, it in @dossiers {
+    it.unit == suspect.unit and it.should_be_named(suspect.symptom)
+  }
+}
+
+spec fn Dossier.is_named_in(self, suspects: [Suspect]) -> Bool {
+  every symptom: Symptom {
+    if @should_be_named(symptom) {
+      any it in suspects { it.unit == @unit and it.symptom == symptom }
+    }
   }
 }
 

@@ -55,12 +55,28 @@ fn assign_partners(survey: Survey, units: [UnitTag]) -> Map<Text, Partner> {
 // Takes the partner that has had the fewest offers, so that the runs can go at the same time, and
 // of those the one with the most good trips.
 fn best_partner(spares: [Partner], for_kind: Kind, offers: Map<Text, Int>) -> Partner? {
+  claim if result is some(partner) {
+    spares.has(partner) and partner.unit.kind != for_kind
+  } else {
+    every spare in spares { spare.unit.kind == for_kind }
+  }
+
   spares
     .filter(it => it.unit.kind != for_kind)
     .min_by(it => (offers.get(it.unit.id) else 0, -it.good_trips))
 }
 
 fn trouble_free(survey: Survey) -> List<Partner> {
+  // A swap never sends a driver out with a second unit that has had trouble of its own.
+  claim every partner in result {
+    any _, it in survey.dossiers {
+      it.unit == partner.unit
+        and not it.is_retired
+        and it.evidence.trips.size > 0
+        and every trip in it.evidence.trips { trip.symptoms.is_empty() }
+    }
+  }
+
   var found = List<Partner>()
   for _, it in survey.dossiers {
     if not it.is_retired and it.evidence.is_trouble_free() {
