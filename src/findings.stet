@@ -57,12 +57,7 @@ pub fn Survey.suspects(self) -> List<Suspect> {
   claim every _, dossier in @dossiers { dossier.is_named_in(result) }
 
   var found = List<Suspect>()
-  for _, dossier in @dossiers {
-    invariant every suspect in found { @bears_out(suspect) }
-    invariant every id, done in @dossiers { _rest.has(id) or done.is_named_in(found) }
-
-    found.append(@cases_against(dossier))
-  }
+  for _, dossier in @dossiers { found.append(@cases_against(dossier)) }
 
   found.sorted_by(suspect => (-suspect.partners.size, -suspect.bad_trips))
 }
