@@ -46,3 +46,13 @@
 - The same person can't report the same pair with the same time twice.
 - A retired unit isn't named as a suspect or put in a swap, but its trips still count for its partners.
   A trip that set off before it was retired can still be reported.
+- A repair with no time is taken to have been finished just now. Any mechanic can take any repair back.
+- A swap offers each of its two units the trouble-free partner with the most good trips. A partner is
+  offered to two units only when there aren't enough to go around.
+- If one unit of such a pair has since run without the symptom with another partner, the other's run is
+  suggested first.
+- The board draws the trips of suspects and undecided pairs, or the whole fleet's if there are none or
+  that's asked for. It covers the chosen period, and any older trip that a suspect or such a pair rests on.
+- A pair has one line for its bad trips and one for its good ones. A line is dashed at a unit's end if
+  none of its trips counts for that unit.
+- The drawing has at most 150 lines, with bad ones and then recent ones first. It says how many it left out.

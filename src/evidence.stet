@@ -1,4 +1,4 @@
-// What a unit's trips say about it. The brief's two rules about suspects are stated and proved at
+// What a unit's trips say about it. The rules about suspects and repairs are stated and proved at
 // the end, in terms of the saved rows.
 import ../share/terms { Symptom }
 import ./records { Repair, Trip }

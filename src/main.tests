@@ -1,7 +1,6 @@
 // Scenes run the real main on a simulated network, disk and clock.
 import test_tabs { css }
 import server/scenarios
-import ./account { joined }  // so that stet eval has it
 import ./depot { open_depot }
 
 // Starts the server and runs a scene.
