@@ -46,6 +46,20 @@ test "the board names each symptom's suspects and the toss-ups, with the evidenc
   })
 }
 
+test "a suspect's partners are counted when there are too many to name" with test_tabs {
+  play(() => {
+    var depot = open_depot()
+    depot.mo.send(Server.units.add(:tractor, ["E", "F"], ""))
+    depot.ids = Map.of(depot.mo.send(Server.units.tags()), unit => (unit.number, unit.id))
+    for hours, tractor in ["A", "A", "B", "C", "D", "E", "F"] {
+      depot.drive("{tractor}X", hours, [:shake])
+    }
+
+    expect suspect_cards(depot.dee.open_tab("/"))[0]
+      == "Shake Trailer X It shook with 6 tractors, on 7 of 7 trips."
+  })
+}
+
 test "a repair clears a suspect on everyone's board, and late reports don't bring it back"
     with test_tabs {
   play(() => {

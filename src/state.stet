@@ -90,6 +90,12 @@ pub State is saved_state.Stored {
       trips.all_old_rows(before.trips, trip => trip.driver_id == tx.user_id or is_manager),
     )
     proved require kept_trip_owners
+
+    kept_notes = tx.keeps_rule(
+      "a trip that's taken back leaves no note behind",
+      trips.all_changes(before.trips, (id, _, trip) => trip is not none or not notes.has(id)),
+    )
+    proved require kept_notes
   }
 
   // These are also tested on all of the saved rows when a new release starts.

@@ -83,9 +83,18 @@ test "a trip or a repair is never rewritten" {
   expect not is_allowed("mo", db => db.repairs.put("1", Repair { ..repair_by("mo"), work: "No" }))
 }
 
+fn take_back(edit db: State) {
+  db.trips.remove("1")
+  db.notes.remove("1")
+}
+
+test "a trip that's taken back leaves no note behind" {
+  expect not is_allowed("dee", db => db.trips.remove("1"))
+}
+
 test "only its driver or a manager can take a trip back" {
-  expect is_allowed(each("dee", "boss"), db => db.trips.remove("1"))
-  expect not is_allowed(each("dan", "mo"), db => db.trips.remove("1"))
+  expect is_allowed(each("dee", "boss"), db => take_back(edit db))
+  expect not is_allowed(each("dan", "mo"), db => take_back(edit db))
 }
 
 test "a trip joins a tractor and a trailer of the fleet" {

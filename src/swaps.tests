@@ -47,6 +47,12 @@ test "a unit isn't offered if it's retired, untested since a repair, or has had 
   expect advice(db) == ["A- XB"]
 }
 
+test "a retired unit isn't sent out, but its old partner still is" {
+  var db = shaky_fleet()
+  retire(edit db, "X")
+  expect advice(db) == ["AY"]
+}
+
 test "partners are shared out, and are offered twice only when there are too few" {
   var db = shaky_fleet()
   drive(edit db, "CW", 5, [:pull])

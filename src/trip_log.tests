@@ -52,6 +52,17 @@ test "the log goes by when trips set off, and can be searched, filtered and page
   })
 }
 
+test "a long log says how many trips there are, and shows ten at a time" with test_tabs {
+  play(() => {
+    depot = open_depot()
+    for hours in 1..=11 { depot.drive("AX", hours) }
+    tab = depot.dee.open_tab("/trips")
+    expect trip_rows(tab).size == 10 and tab.is_visible("1–10 of 11")
+    tab.click("Next page")
+    expect trip_rows(tab) == ["Feb 28, 2027, 10:00 PM Tractor A Trailer X Ran fine dee"]
+  })
+}
+
 test "a driver sees another's trip without its name or note, which the staff see" with test_tabs {
   play(() => {
     depot = open_depot()
