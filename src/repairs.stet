@@ -6,6 +6,7 @@ import ../share/terms { UnitTag, Work }
 import ./access
 import ./account
 import ./records { Repair }
+import ./roles { Role }
 import ./state { State }
 import ./units
 
@@ -31,6 +32,29 @@ export query list(_: User, db: State, unit_id: Text?) -> List<ListedRepair> {
 
 // With no `done_at`, the work has only just been finished.
 export mutation record(edit db: State, edit tx: Tx, unit_id: Text, work: Work, done_at: Moment?) {
+  spec sent = Repair {
+    unit_id,
+    mechanic_id: old tx.user_id,
+    done_at: done_at else old tx.now,
+    work,
+  }
+
+  claim succeeds
+    == (old tx.role == Role.mechanic.rank()
+      and (old db).units.row(unit_id) is not none
+      and sent.done_at <= old tx.now)
+
+  // It adds one repair, just as it was sent.
+  claim if succeeds {
+    any id: Text {
+      (old db).repairs.row(id) is none
+        and db.repairs.row(id) == sent
+        and db.repairs.differs_only_at((old db).repairs, id)
+    }
+  }
+
+  claim identical(db, State { ..old db, repairs: db.repairs })
+
   access.permit(tx.role, :record_repairs)
   if not db.units.has(unit_id) {
     fail calls.invalid("Choose a unit from the list.", field: "unit_id")
@@ -45,6 +69,13 @@ export mutation record(edit db: State, edit tx: Tx, unit_id: Text, work: Work, d
 }
 
 export mutation take_back(edit db: State, edit tx: Tx, id: Text) {
+  claim succeeds == (tx.role == Role.mechanic.rank() and (old db).repairs.row(id) is not none)
+  claim if succeeds {
+    db.repairs.row(id) is none and db.repairs.differs_only_at((old db).repairs, id)
+  }
+
+  claim identical(db, State { ..old db, repairs: db.repairs })
+
   access.permit(tx.role, :record_repairs)
   if not db.repairs.has(id) {
     fail calls.not_found("That repair has already been taken back.")

@@ -1,6 +1,7 @@
-import test_tabs { css }
+import test_tabs { css, open_blank_tab }
 import server/scenarios { anonymous, wait }
-import ./depot { open_depot }
+import ./account { sign_in_by_form }
+import ./depot { hours_ago, open_depot }
 import ./main { play }
 import ./people { invited }
 import ./trip_log { trip_rows }
@@ -27,6 +28,24 @@ test "a mechanic records a repair, and takes it back" with test_tabs {
     tab.click("Take back the repair of Trailer X")
     tab.click(css("dialog button", text: "Take back"))
     expect tab.is_visible("No repairs have been recorded yet.")
+  })
+}
+
+// If this form and the driver's disagreed about the time zone, a repair would discount the wrong
+// trips.
+test "a repair's time goes by the mechanic's own clock" with test_tabs {
+  play(() => {
+    depot = open_depot()
+    tab = open_blank_tab()
+    tab.set_time_zone("America/Denver")
+    tab.visit("/fleet/{depot.id("X")}")
+    sign_in_by_form(tab, "mo", "a-password")
+    tab.click("Record a repair")
+    tab.type("What was done?", "New shocks")
+    tab.type("When was it finished?", "2027-02-28T23:00")
+    tab.click("Record repair")
+    saved = depot.mo.send(Server.repairs.list(none))
+    expect saved.map(it => "{it.unit.number} at {it.done_at}") == ["X at {hours_ago(3)}"]
   })
 }
 

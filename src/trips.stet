@@ -6,6 +6,7 @@ import ../share/terms { Kind, Note, Symptom, UnitTag }
 import ./access
 import ./evidence
 import ./records { Trip }
+import ./roles { Role }
 import ./state { State }
 import ./units
 
@@ -22,6 +23,24 @@ pub data Report {
 pub data Receipt { id: Text, discounted_for: List<UnitTag> }
 
 export mutation report(edit db: State, edit tx: Tx, sent: Report) -> Receipt {
+  claim succeeds == is_acceptable(old db, sent, old tx.user_id, old tx.now)
+
+  // It adds one trip, just as it was sent, however long ago that set off.
+  claim if succeeds {
+    (old db).trips.row(result.id) is none
+      and db.trips.differs_only_at((old db).trips, result.id)
+      and db.trips.row(result.id) is some(saved)
+      and is_same_trip(saved, sent, old tx.user_id)
+      and every symptom: Symptom { saved.symptoms.has(symptom) == sent.symptoms.has(symptom) }
+  }
+
+  // The note is saved as its author's, which is what hides it from other drivers.
+  claim if succeeds and not sent.note.is_blank() {
+    db.notes.row(result.id) == Private<Note>(old tx.user_id, sent.note)
+  }
+
+  claim identical(db, State { ..old db, trips: db.trips, notes: db.notes })
+
   trip = Trip {
     tractor_id: usable_unit(db, sent.tractor_id, :tractor, sent.set_off),
     trailer_id: usable_unit(db, sent.trailer_id, :trailer, sent.set_off),
@@ -44,8 +63,34 @@ export mutation report(edit db: State, edit tx: Tx, sent: Report) -> Receipt {
   Receipt { id, discounted_for: discounted_for(db, trip) }
 }
 
+// A report is refused for no other reasons than these. Being late isn't one of them.
+spec fn is_acceptable(db: State, sent: Report, driver_id: Str, now: Moment) -> Bool {
+  could_set_off(db, sent.tractor_id, :tractor, sent.set_off)
+    and could_set_off(db, sent.trailer_id, :trailer, sent.set_off)
+    and sent.set_off <= now
+    and not any id: Text {
+      db.trips.row(id) is some(trip) and is_same_trip(trip, sent, driver_id)
+    }
+}
+
+spec fn could_set_off(db: State, picked: Text?, kind: Kind, time: Moment) -> Bool {
+  id = picked else return false
+  unit = db.units.row(id) else return false
+  unit.kind == kind and time <= (unit.retired_at else time)
+}
+
+spec fn is_same_trip(trip: Trip, sent: Report, driver_id: Str) -> Bool {
+  trip.tractor_id == sent.tractor_id
+    and trip.trailer_id == sent.trailer_id
+    and trip.set_off == sent.set_off
+    and trip.driver_id == driver_id
+}
+
 // Returns the id that was picked, if it's a unit of this kind that hadn't been retired yet.
 fn usable_unit(db: State, picked: Text?, kind: Kind, set_off: Moment) -> Text {
+  claim succeeds == could_set_off(db, picked, kind, set_off)
+  claim if succeeds { picked == result }
+
   field: Text = "{kind.name}_id"
   if picked is some(id) and db.units.get(id) is some(unit) and unit.kind == kind {
     if unit.retired_at is some(retired_at) and retired_at < set_off {
@@ -70,6 +115,15 @@ pub fn discounted_for(db: State, trip: Trip) -> List<UnitTag> {
 }
 
 export mutation take_back(edit db: State, edit tx: Tx, id: Text) {
+  claim succeeds
+    == ((old db).trips.row(id) is some(saved)
+      and (saved.driver_id == tx.user_id or tx.role == Role.manager.rank()))
+  claim if succeeds {
+    db.trips.row(id) is none and db.trips.differs_only_at((old db).trips, id)
+  }
+
+  claim identical(db, State { ..old db, trips: db.trips, notes: db.notes })
+
   trip = db.trips.get(id) else fail calls.not_found("That report has already been taken back.")
   if not access.may_take_back(tx.user_id, tx.role, trip) {
     fail calls.forbidden(access.Action.take_back_any_trip.refusal)
