@@ -2,7 +2,8 @@
 import server/backend { User }
 import ../share/terms { Standing, Symptom }
 import ./access
-import ./findings { Survey, Suspect }
+import ./definitions { is_suspect }
+import ./findings { Survey, Suspect, are_the_suspects }
 import ./state { State }
 import ./swaps { Swap }
 import ./units
@@ -10,6 +11,8 @@ import ./units
 pub data Findings { has_units: Bool, suspects: List<Suspect>, swaps: List<Swap> }
 
 export query current(user: User, db: State) -> Findings {
+  claim succeeds and are_the_suspects(db, result.suspects)
+
   survey = Survey(db)
   Findings {
     has_units: db.units.size() > 0,
@@ -24,6 +27,12 @@ pub data Tally { key symptom: Symptom, bad_trips: Int, partners: Int, is_suspect
 pub data Verdict { standing: Standing, trips: Int, tallies: List<Tally>, swaps: List<Swap> }
 
 export query verdict(user: User, db: State, id: Text) -> Verdict {
+  claim succeeds == (db.units.row(id) is not none)
+  claim if succeeds {
+    result.tallies.map(tally => tally.symptom) == Symptom.all
+      and every tally in result.tallies { tally.is_suspect == is_suspect(db, id, tally.symptom) }
+  }
+
   _ = units.find(db, id)
   survey = Survey(db)
   known = survey.dossier(id).evidence

@@ -1,6 +1,7 @@
-// What a unit's trips say about it. The rules about suspects and repairs are stated and proved at
-// the end, in terms of the saved rows.
+// What a unit's trips say about it. The rules about suspects and repairs are proved at the end, in
+// the terms of definitions.stet.
 import ../share/terms { Symptom }
+import ./definitions { counts_for, is_suspect, is_trouble_free, precedes_a_repair, was_on }
 import ./records { Repair, Trip }
 import ./state { State }
 
@@ -64,39 +65,8 @@ pub fn Evidence.is_trouble_free(self) -> Bool {
 
 // ## What's proved
 
-// A saved trip counts for a unit that was on it, unless it set off before one of that unit's
-// repairs.
-pub spec fn counts_for(db: State, unit_id: Str, trip: Trip) -> Bool {
-  was_on(db, unit_id, trip) and not precedes_a_repair(db, unit_id, trip)
-}
-
-spec fn was_on(db: State, unit_id: Str, trip: Trip) -> Bool {
-  (trip.tractor_id == unit_id or trip.trailer_id == unit_id)
-    and any id: Text { db.trips.row(id) == trip }
-}
-
-spec fn precedes_a_repair(db: State, unit_id: Str, trip: Trip) -> Bool {
-  any id: Text {
-    db.repairs.row(id) is some(repair)
-      and repair.unit_id == unit_id
-      and trip.set_off < repair.done_at
-  }
-}
-
 pub proof fn a_suspect_takes_two_partners(db: State, unit_id: Str, symptom: Symptom) {
-  claim about(db, unit_id).is_suspect(symptom) == any first: Trip {
-    any second: Trip {
-      counts_for(db, unit_id, first)
-        and counts_for(db, unit_id, second)
-        and first.symptoms.has(symptom)
-        and second.symptoms.has(symptom)
-        and other_unit(first, unit_id) != other_unit(second, unit_id)
-    }
-  }
-}
-
-spec fn other_unit(trip: Trip, unit_id: Str) -> Text {
-  if trip.trailer_id == unit_id { trip.tractor_id } else { trip.trailer_id }
+  claim about(db, unit_id).is_suspect(symptom) == is_suspect(db, unit_id, symptom)
 }
 
 // A faulty unit never slips off the board because of someone else's repair, or a later report.
@@ -137,8 +107,5 @@ pub proof fn a_repair_clears_old_trouble(
 }
 
 pub proof fn trouble_free_means_only_good_trips(db: State, unit_id: Str) {
-  claim about(db, unit_id).is_trouble_free()
-    == ((any trip: Trip { counts_for(db, unit_id, trip) }) and every trip: Trip {
-      if counts_for(db, unit_id, trip) { trip.symptoms.is_empty() }
-    })
+  claim about(db, unit_id).is_trouble_free() == is_trouble_free(db, unit_id)
 }

@@ -1,39 +1,55 @@
 // What the evidence adds up to across the fleet: the suspects, and the pairs that it can't split.
 import ../share/terms { Standing, Symptom, UnitTag }
+import ./definitions {
+  counts_for, is_in_service, is_listed, is_suspect, is_trouble_free, precedes_a_repair,
+}
 import ./evidence
 import ./evidence { Evidence }
+import ./records { Trip }
 import ./state { State }
 import ./units
 
 pub data Dossier { unit: UnitTag, is_retired: Bool, evidence: Evidence }
 
+fn Dossier.new(db: State, id: Str) -> Dossier {
+  claim succeeds == (db.units.row(id) is not none)
+  claim if succeeds { result.unit.id == id and result.agrees_with(db) }
+
+  Dossier {
+    unit: units.tag(db, id),
+    is_retired: units.find(db, id).retired_at is not none,
+    evidence: evidence.about(db, id),
+  }
+}
+
+pub spec fn Dossier.agrees_with(self, db: State) -> Bool {
+  id = @unit.id
+  is_listed(db, @unit)
+    and @is_retired != is_in_service(db, id)
+    and @evidence.unit_id == id
+    and (every trip: Trip { @evidence.trips.has(trip) == counts_for(db, id, trip) })
+    and (every trip: Trip { @evidence.counts(trip) != precedes_a_repair(db, id, trip) })
+    and (every symptom: Symptom { @evidence.is_suspect(symptom) == is_suspect(db, id, symptom) })
+    and @evidence.is_trouble_free() == is_trouble_free(db, id)
+}
+
 // The evidence about every unit, by its id. It's gathered once for each query, and never saved.
-pub type Survey { pub readonly dossiers: Map<Text, Dossier> }
+// Only claims can read `db`, which is the rows that it was gathered from.
+pub type Survey { pub readonly dossiers: Map<Text, Dossier>, pub readonly db: ProofOnly<State> }
+  claim every id: Text { @dossiers.has(id) == (@db.units.row(id) is not none) }
+  claim every id, dossier in @dossiers { dossier.unit.id == id and dossier.agrees_with(@db) }
 
 pub fn Survey.new(db: State) -> Survey {
-  claim if succeeds {
-    every id: Text { result.dossiers.has(id) == (db.units.row(id) is not none) }
-  }
-
-  claim if succeeds {
-    every id, dossier in result.dossiers {
-      dossier.unit.id == id
-        and dossier.unit.kind == db.units.row(id)?.kind
-        and dossier.is_retired == (db.units.row(id)?.retired_at is not none)
-        and dossier.evidence == evidence.about(db, id)
-    }
-  }
+  claim succeeds and identical(result.db, db)
 
   var dossiers = Map<Text, Dossier>()
   for id in db.units.all().keys() {
-    dossiers[id] = Dossier {
-      unit: units.tag(db, id),
-      is_retired: units.find(db, id).retired_at is not none,
-      evidence: evidence.about(db, id),
-    }
+    invariant every key, it in dossiers { it.unit.id == key and it.agrees_with(db) }
+
+    dossiers[id] = Dossier(db, id)
   }
 
-  Survey { dossiers }
+  Survey { dossiers, db: proof_only(db) }
 }
 
 pub fn Survey.dossier(self, id: Str) -> read Dossier {
@@ -51,10 +67,27 @@ pub data Suspect {
   trips: Size,
 }
 
+// The list names every suspect that's in service, and no other unit.
+pub spec fn are_the_suspects(db: State, named: [Suspect]) -> Bool {
+  (every it in named {
+    is_listed(db, it.unit)
+      and is_in_service(db, it.unit.id)
+      and is_suspect(db, it.unit.id, it.symptom)
+  })
+    and every id: Text {
+      every symptom: Symptom {
+        if is_in_service(db, id) and is_suspect(db, id, symptom) {
+          any it in named { it.unit.id == id and it.symptom == symptom }
+        }
+      }
+    }
+}
+
 // Those that showed their symptom with the most partners come first.
 pub fn Survey.suspects(self) -> List<Suspect> {
   claim every suspect in result { @bears_out(suspect) }
   claim every _, dossier in @dossiers { dossier.is_named_in(result) }
+  claim are_the_suspects(@db, result)
 
   var found = List<Suspect>()
   for _, dossier in @dossiers { found.append(@cases_against(dossier)) }
