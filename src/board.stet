@@ -2,8 +2,8 @@
 import server/backend { User }
 import ../share/terms { Standing, Symptom }
 import ./access
-import ./definitions { is_suspect }
-import ./findings { Survey, Suspect, are_the_suspects }
+import ./definitions { is_suspect, is_toss_up }
+import ./findings { Survey, Suspect, are_the_suspects, are_the_toss_ups }
 import ./state { State }
 import ./swaps { Swap }
 import ./units
@@ -12,6 +12,7 @@ pub data Findings { has_units: Bool, suspects: List<Suspect>, swaps: List<Swap> 
 
 export query current(user: User, db: State) -> Findings {
   claim succeeds and are_the_suspects(db, result.suspects)
+  claim if succeeds and db.is_valid() { are_the_toss_ups(db, result.swaps.map(swap => swap.pair)) }
 
   survey = Survey(db)
   Findings {
@@ -33,6 +34,22 @@ export query verdict(user: User, db: State, id: Text) -> Verdict {
       and every tally in result.tallies { tally.is_suspect == is_suspect(db, id, tally.symptom) }
   }
 
+  // It has every toss-up that the unit is in, and no other pair.
+  claim if succeeds and db.is_valid() {
+    every swap in result.swaps {
+      swap.pair.agrees_with(db) and (swap.pair.tractor.id == id or swap.pair.trailer.id == id)
+    }
+  }
+
+  claim if succeeds and db.is_valid() {
+    every other: Text {
+      every symptom: Symptom {
+        has_if_due(db, result.swaps, id, other, symptom)
+          and has_if_due(db, result.swaps, other, id, symptom)
+      }
+    }
+  }
+
   _ = units.find(db, id)
   survey = Survey(db)
   known = survey.dossier(id).evidence
@@ -49,8 +66,21 @@ export query verdict(user: User, db: State, id: Text) -> Verdict {
   }
 }
 
+spec fn has_if_due(
+  db: State,
+  shown: [Swap],
+  tractor_id: Str,
+  trailer_id: Str,
+  symptom: Symptom,
+) -> Bool {
+  not is_toss_up(db, tractor_id, trailer_id, symptom)
+    or any swap in shown { swap.pair.is_of(tractor_id, trailer_id, symptom) }
+}
+
 // There's a swap for each toss-up. Someone who may not see swaps gets them with no runs.
 fn swaps_for(user: User, survey: Survey) -> List<Swap> {
+  claim if survey.db.is_valid() { are_the_toss_ups(survey.db, result.map(swap => swap.pair)) }
+
   if access.may(user.role, :see_swaps) { return swaps.plan(survey) }
   survey.toss_ups().map(pair => Swap { pair, runs: [] })
 }

@@ -63,3 +63,30 @@ pub spec fn is_trouble_free(db: State, unit_id: Str) -> Bool {
     if counts_for(db, unit_id, trip) { trip.symptoms.is_empty() }
   }
 }
+
+// A trip that the two made together had the symptom and still counts for both, and either neither
+// is a suspect for it or both are.
+pub spec fn points_at_both(db: State, tractor_id: Str, trailer_id: Str, symptom: Symptom) -> Bool {
+  is_suspect(db, tractor_id, symptom) == is_suspect(db, trailer_id, symptom)
+    and any trip: Trip { is_against_both(db, tractor_id, trailer_id, symptom, trip) }
+}
+
+pub spec fn is_against_both(
+  db: State,
+  tractor_id: Str,
+  trailer_id: Str,
+  symptom: Symptom,
+  trip: Trip,
+) -> Bool {
+  trip.tractor_id == tractor_id
+    and trip.trailer_id == trailer_id
+    and trip.symptoms.has(symptom)
+    and counts_for(db, tractor_id, trip)
+    and counts_for(db, trailer_id, trip)
+}
+
+// Once both units are retired, there's nothing left to decide.
+pub spec fn is_toss_up(db: State, tractor_id: Str, trailer_id: Str, symptom: Symptom) -> Bool {
+  points_at_both(db, tractor_id, trailer_id, symptom)
+    and (is_in_service(db, tractor_id) or is_in_service(db, trailer_id))
+}

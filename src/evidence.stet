@@ -50,6 +50,10 @@ pub fn Evidence.partner_on(self, trip: Trip) -> Text {
 
 // The ids of the different partners with which the unit has shown this symptom.
 pub fn Evidence.partners_with(self, symptom: Symptom) -> Set<Text> {
+  claim every trip in @trips {
+    if trip.symptoms.has(symptom) { result.has(@partner_on(trip)) }
+  }
+
   Set.of(@trips.filter(trip => trip.symptoms.has(symptom)).map(trip => @partner_on(trip)))
 }
 

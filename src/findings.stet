@@ -1,7 +1,8 @@
 // What the evidence adds up to across the fleet: the suspects, and the pairs that it can't split.
 import ../share/terms { Standing, Symptom, UnitTag }
 import ./definitions {
-  counts_for, is_in_service, is_listed, is_suspect, is_trouble_free, precedes_a_repair,
+  counts_for, is_against_both, is_toss_up, is_in_service, is_listed, is_suspect, is_trouble_free,
+  precedes_a_repair,
 }
 import ./evidence
 import ./evidence { Evidence }
@@ -152,22 +153,101 @@ pub data TossUp {
   last_seen: Moment,
 }
 
+pub spec fn TossUp.agrees_with(self, db: State) -> Bool {
+  is_toss_up(db, @tractor.id, @trailer.id, @symptom)
+    and is_listed(db, @tractor)
+    and is_listed(db, @trailer)
+    and @are_suspects == is_suspect(db, @tractor.id, @symptom)
+}
+
+pub spec fn TossUp.is_of(self, tractor_id: Str, trailer_id: Str, symptom: Symptom) -> Bool {
+  @tractor.id == tractor_id and @trailer.id == trailer_id and @symptom == symptom
+}
+
+// The list has every toss-up, and no other pair.
+pub spec fn are_the_toss_ups(db: State, pairs: [TossUp]) -> Bool {
+  (every pair in pairs { pair.agrees_with(db) }) and every tractor_id: Text {
+    every symptom: Symptom { has_all_of(db, pairs, tractor_id, symptom) }
+  }
+}
+
 // The most recent come first.
 pub fn Survey.toss_ups(self) -> List<TossUp> {
+  claim if @db.is_valid() { are_the_toss_ups(@db, result) }
+
   var found = List<TossUp>()
   for _, tractor in @dossiers {
-    if tractor.unit.kind != :tractor { continue }
-    for symptom in Symptom.all {
-      for trailer_id in tractor.evidence.partners_with(symptom) {
-        if toss_up(tractor, @dossier(trailer_id), symptom) is some(pair) { found.push(pair) }
+    invariant if @db.is_valid() {
+      every pair in found { pair.agrees_with(@db) }
+    }
+
+    invariant if @db.is_valid() {
+      every id: Text {
+        every symptom: Symptom { _rest.has(id) or has_all_of(@db, found, id, symptom) }
       }
     }
+
+    if tractor.unit.kind == :tractor { found.append(@toss_ups_of(tractor)) }
   }
 
   found.sorted_by(pair => -pair.last_seen.ms())
 }
 
-fn toss_up(tractor: Dossier, trailer: Dossier, symptom: Symptom) -> TossUp? {
+fn Survey.toss_ups_of(self, tractor: Dossier) -> List<TossUp> {
+  proved require tractor.agrees_with(@db) and tractor.unit.kind == :tractor
+  claim if @db.is_valid() {
+    every pair in result { pair.agrees_with(@db) }
+  }
+
+  claim if @db.is_valid() {
+    every symptom: Symptom { has_all_of(@db, result, tractor.unit.id, symptom) }
+  }
+
+  Symptom.all.flat_map(symptom => @toss_ups_over(tractor, symptom))
+}
+
+fn Survey.toss_ups_over(self, tractor: Dossier, symptom: Symptom) -> List<TossUp> {
+  proved require tractor.agrees_with(@db) and tractor.unit.kind == :tractor
+  claim if @db.is_valid() {
+    every pair in result { pair.agrees_with(@db) }
+  }
+
+  claim if @db.is_valid() { has_all_of(@db, result, tractor.unit.id, symptom) }
+
+  var found = List<TossUp>()
+  trailer_ids = tractor.evidence.partners_with(symptom)
+  for trailer_id in trailer_ids {
+    invariant every id: Text {
+      if @db.is_valid() and is_toss_up(@db, tractor.unit.id, id, symptom) {
+        _rest.has(id) or any pair in found { pair.is_of(tractor.unit.id, id, symptom) }
+      }
+    }
+
+    if @toss_up(tractor, @dossier(trailer_id), symptom) is some(pair) { found.push(pair) }
+  }
+
+  found
+}
+
+spec fn has_all_of(db: State, pairs: [TossUp], tractor_id: Str, symptom: Symptom) -> Bool {
+  every trailer_id: Text {
+    if is_toss_up(db, tractor_id, trailer_id, symptom) {
+      any pair in pairs { pair.is_of(tractor_id, trailer_id, symptom) }
+    }
+  }
+}
+
+fn Survey.toss_up(self, tractor: Dossier, trailer: Dossier, symptom: Symptom) -> TossUp? {
+  proved require tractor.agrees_with(@db) and tractor.unit.kind == :tractor
+  proved require trailer.agrees_with(@db)
+  claim if @db.is_valid() {
+    if result is some(pair) {
+      pair.agrees_with(@db) and pair.is_of(tractor.unit.id, trailer.unit.id, symptom)
+    } else {
+      not is_toss_up(@db, tractor.unit.id, trailer.unit.id, symptom)
+    }
+  }
+
   if tractor.is_retired and trailer.is_retired { return none }
   are_suspects = tractor.evidence.is_suspect(symptom)
   if trailer.evidence.is_suspect(symptom) != are_suspects { return none }

@@ -57,12 +57,6 @@ pub State is saved_state.Stored {
     )
     proved require kept_unit_roles
 
-    kept_units = tx.keeps_rule(
-      "a unit is never deleted, and never changes kind",
-      units.all_changes(before.units, (_, was, unit) => was is none or unit?.kind == was?.kind),
-    )
-    proved require kept_units
-
     kept_repair_roles = tx.keeps_rule(
       "only a mechanic can record a repair or take one back",
       repairs.all_changes(before.repairs, (_, _, _) => is_mechanic),
@@ -102,6 +96,12 @@ pub State is saved_state.Stored {
   fn invariants(before: State, after: State, edit checks: saved_state.Checks) {
     State { units, trips, repairs, .. } = after
 
+    kept_units = checks.keeps_rule(
+      "a unit is never deleted, and never changes kind",
+      units.all_changes(before.units, (_, was, unit) => was is none or unit?.kind == was?.kind),
+    )
+    proved require kept_units
+
     are_pairs = trips.all_changes(before.trips, (_, _, changed) => {
       trip = changed else return true
       units.get(trip.tractor_id)?.kind == :tractor and units.get(trip.trailer_id)?.kind == :trailer
@@ -115,5 +115,26 @@ pub State is saved_state.Stored {
       repairs.all_new_values(before.repairs, repair => repair.unit_id, id => units.has(id)),
     )
     proved require kept_repaired_units
+
+    prove if checks.have_passed() {
+      every id: Text {
+        if before.units.row(id) is some(unit) { units.row(id)?.kind == unit.kind }
+      }
+    }
+
+    proved require if before.is_valid() and checks.have_passed() { after.is_valid() }
   }
 }
+
+// What the claims about queries may take for granted. A new server starts out with it, and the last
+// line of `invariants` proves that every change and every start keeps it.
+pub spec fn State.is_valid(self) -> Bool {
+  every id: Text {
+    if @trips.row(id) is some(trip) {
+      @units.row(trip.tractor_id)?.kind == :tractor
+        and @units.row(trip.trailer_id)?.kind == :trailer
+    }
+  }
+}
+
+pub proof fn a_new_state_is_valid() { claim State {}.is_valid() }

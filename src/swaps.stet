@@ -1,7 +1,7 @@
 // Suggests how to split a toss-up: send each of its units out with a trouble-free partner, and see
 // which one the symptom follows.
 import ../share/terms { Kind, UnitTag }
-import ./findings { Dossier, Survey, TossUp }
+import ./findings { Dossier, Survey, TossUp, are_the_toss_ups }
 
 pub data Partner { unit: UnitTag, good_trips: Size }
 
@@ -13,6 +13,8 @@ pub data TrialRun { unit: UnitTag, partner: Partner?, has_run_clean: Bool }
 pub data Swap { pair: TossUp, runs: List<TrialRun> }
 
 pub fn plan(survey: Survey) -> List<Swap> {
+  claim if survey.db.is_valid() { are_the_toss_ups(survey.db, result.map(swap => swap.pair)) }
+
   toss_ups = survey.toss_ups()
   partners = assign_partners(survey, toss_ups.flat_map(pair => in_service(survey, pair)))
   toss_ups.map(pair => {
