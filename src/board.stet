@@ -2,7 +2,7 @@
 import server/backend { User }
 import ../share/terms { Standing, Symptom }
 import ./access
-import ./definitions { is_suspect, is_toss_up }
+import ./definitions { has_standing, is_suspect, is_toss_up }
 import ./findings { Survey, Suspect, are_the_suspects, are_the_toss_ups }
 import ./state { State }
 import ./swaps { Swap }
@@ -29,6 +29,7 @@ pub data Verdict { standing: Standing, trips: Int, tallies: List<Tally>, swaps: 
 
 export query verdict(user: User, db: State, id: Text) -> Verdict {
   claim succeeds == (db.units.row(id) is not none)
+  claim if succeeds and db.is_valid() { has_standing(db, id, result.standing) }
   claim if succeeds {
     result.tallies.map(tally => tally.symptom) == Symptom.all
       and every tally in result.tallies { tally.is_suspect == is_suspect(db, id, tally.symptom) }

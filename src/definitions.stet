@@ -1,6 +1,6 @@
 // What the words in NOTES.md mean, in terms of the saved rows. The claims are written with these.
 // They never run, and they mustn't call the code that they judge, or one slip would change both.
-import ../share/terms { Symptom, UnitTag }
+import ../share/terms { Standing, Symptom, UnitTag }
 import ./records { Trip }
 import ./state { State }
 
@@ -89,4 +89,40 @@ pub spec fn is_against_both(
 pub spec fn is_toss_up(db: State, tractor_id: Str, trailer_id: Str, symptom: Symptom) -> Bool {
   points_at_both(db, tractor_id, trailer_id, symptom)
     and (is_in_service(db, tractor_id) or is_in_service(db, trailer_id))
+}
+
+// ## Standings
+
+pub spec fn has_standing(db: State, unit_id: Str, standing: Standing) -> Bool {
+  if not is_in_service(db, unit_id) { return standing == :retired }
+  is_accused = any symptom: Symptom { is_suspect(db, unit_id, symptom) }
+  match standing {
+    :suspect => is_accused
+    :undecided => is_in_a_toss_up(db, unit_id) and not is_accused
+    :had_trouble =>
+      has_had_trouble(db, unit_id) and not is_in_a_toss_up(db, unit_id) and not is_accused
+    :trouble_free => is_trouble_free(db, unit_id)
+    :untested => not is_tested(db, unit_id)
+    :retired => false
+  }
+}
+
+pub spec fn is_in_a_toss_up(db: State, unit_id: Str) -> Bool {
+  any other: Text {
+    any symptom: Symptom {
+      is_toss_up(db, unit_id, other, symptom) or is_toss_up(db, other, unit_id, symptom)
+    }
+  }
+}
+
+spec fn has_had_trouble(db: State, unit_id: Str) -> Bool {
+  any trip: Trip {
+    counts_for(db, unit_id, trip) and not trip.symptoms.is_empty()
+  }
+}
+
+pub proof fn only_one_standing_fits(db: State, unit_id: Str, first: Standing, second: Standing) {
+  require has_standing(db, unit_id, first) and has_standing(db, unit_id, second)
+
+  claim first == second
 }

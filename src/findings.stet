@@ -1,8 +1,8 @@
 // What the evidence adds up to across the fleet: the suspects, and the pairs that it can't split.
 import ../share/terms { Standing, Symptom, UnitTag }
 import ./definitions {
-  counts_for, is_against_both, is_toss_up, is_in_service, is_listed, is_suspect, is_trouble_free,
-  precedes_a_repair,
+  counts_for, has_standing, is_in_a_toss_up, is_against_both, is_toss_up, is_in_service, is_listed,
+  is_suspect, is_trouble_free, precedes_a_repair,
 }
 import ./evidence
 import ./evidence { Evidence }
@@ -276,13 +276,34 @@ pub fn TossUp.involves(self, unit_id: Str) -> Bool {
 
 // Where each unit stands, by its id.
 pub fn Survey.standings(self) -> Map<Text, Standing> {
-  undecided = Set.of(@toss_ups().flat_map(pair => [pair.tractor.id, pair.trailer.id]))
+  claim every id: Text { result.has(id) == (@db.units.row(id) is not none) }
+  claim if @db.is_valid() {
+    every id, it in result { has_standing(@db, id, it) }
+  }
+
+  undecided = @in_toss_ups()
   var standings = Map<Text, Standing>()
-  for id, dossier in @dossiers { standings[id] = standing(dossier, undecided.has(id)) }
+  for id, dossier in @dossiers { standings[id] = @standing(dossier, undecided.has(id)) }
   standings
 }
 
-fn standing(dossier: Dossier, is_undecided: Bool) -> Standing {
+fn Survey.in_toss_ups(self) -> Set<Text> {
+  claim if @db.is_valid() {
+    every id: Text { result.has(id) == is_in_a_toss_up(@db, id) }
+  }
+
+  pairs = @toss_ups()
+  ids = Set.of(pairs.flat_map(pair => [pair.tractor.id, pair.trailer.id]))
+  prove every pair in pairs { ids.has(pair.tractor.id) and ids.has(pair.trailer.id) }
+  ids
+}
+
+fn Survey.standing(self, dossier: Dossier, is_undecided: Bool) -> Standing {
+  proved require dossier.agrees_with(@db)
+  claim if is_undecided == is_in_a_toss_up(@db, dossier.unit.id) {
+    has_standing(@db, dossier.unit.id, result)
+  }
+
   if dossier.is_retired { return :retired }
   if Symptom.all.any(symptom => dossier.evidence.is_suspect(symptom)) { return :suspect }
   if is_undecided { return :undecided }

@@ -5,6 +5,7 @@ import unicode
 import server/backend { Tx, User }
 import ../share/terms { Description, Kind, Standing, UnitNumber, UnitTag }
 import ./access
+import ./definitions { has_standing }
 import ./findings { Survey }
 import ./records { Unit }
 import ./state { State }
@@ -24,6 +25,14 @@ pub data ListedUnit {
 pub ListedUnit is fields.Fields
 
 export query list(_: User, db: State) -> List<ListedUnit> {
+  claim succeeds and every id: Text {
+    (any it in result { it.id == id }) == (db.units.row(id) is not none)
+  }
+
+  claim if succeeds and db.is_valid() {
+    every it in result { has_standing(db, it.id, it.standing) }
+  }
+
   survey = Survey(db)
   survey.standings().map((id, standing) => {
     unit = find(db, id)
