@@ -2,8 +2,10 @@
 import server/backend { User }
 import ../share/terms { Standing, Symptom }
 import ./access
-import ./definitions { has_standing, is_suspect, is_toss_up }
+import ./definitions { counts_for, has_standing, is_in_service, is_suspect, is_toss_up }
 import ./findings { Survey, Suspect, are_the_suspects, are_the_toss_ups }
+import ./records { Trip }
+import ./roles { Role }
 import ./state { State }
 import ./swaps { Swap }
 import ./units
@@ -13,6 +15,10 @@ pub data Findings { has_units: Bool, suspects: List<Suspect>, swaps: List<Swap> 
 export query current(user: User, db: State) -> Findings {
   claim succeeds and are_the_suspects(db, result.suspects)
   claim if succeeds and db.is_valid() { are_the_toss_ups(db, result.swaps.map(swap => swap.pair)) }
+
+  claim if succeeds and db.is_valid() {
+    every swap in result.swaps { is_right_for(user, db, swap) }
+  }
 
   survey = Survey(db)
   Findings {
@@ -51,6 +57,10 @@ export query verdict(user: User, db: State, id: Text) -> Verdict {
     }
   }
 
+  claim if succeeds and db.is_valid() {
+    every swap in result.swaps { is_right_for(user, db, swap) }
+  }
+
   _ = units.find(db, id)
   survey = Survey(db)
   known = survey.dossier(id).evidence
@@ -82,6 +92,32 @@ spec fn has_if_due(
 fn swaps_for(user: User, survey: Survey) -> List<Swap> {
   claim if survey.db.is_valid() { are_the_toss_ups(survey.db, result.map(swap => swap.pair)) }
 
+  claim if survey.db.is_valid() {
+    every swap in result { is_right_for(user, survey.db, swap) }
+  }
+
   if access.may(user.role, :see_swaps) { return swaps.plan(survey) }
   survey.toss_ups().map(pair => Swap { pair, runs: [] })
+}
+
+// Mechanics and managers are given sound advice, and nobody else is given any.
+spec fn is_right_for(user: User, db: State, swap: Swap) -> Bool {
+  if user.role == Role.mechanic.rank() or user.role == Role.manager.rank() {
+    swap.is_sound(db)
+  } else {
+    swap.runs.is_empty()
+  }
+}
+
+// Until one of its units is repaired or retired, a bad trip always leaves one of them on the board.
+pub proof fn no_bad_trip_goes_unnoticed(user: User, db: State, trip: Trip, symptom: Symptom) {
+  require db.is_valid() and trip.symptoms.has(symptom)
+  require counts_for(db, trip.tractor_id, trip) and is_in_service(db, trip.tractor_id)
+  require counts_for(db, trip.trailer_id, trip) and is_in_service(db, trip.trailer_id)
+
+  claim if current(user, db) returns shown {
+    (any it in shown.suspects {
+      it.symptom == symptom and (it.unit.id == trip.tractor_id or it.unit.id == trip.trailer_id)
+    }) or any it in shown.swaps { it.pair.is_of(trip.tractor_id, trip.trailer_id, symptom) }
+  }
 }

@@ -126,3 +126,23 @@ pub proof fn only_one_standing_fits(db: State, unit_id: Str, first: Standing, se
 
   claim first == second
 }
+
+// ## Partners
+
+pub spec fn is_spare_for(db: State, partner_id: Str, unit_id: Str) -> Bool {
+  is_trouble_free(db, partner_id)
+    and is_in_service(db, partner_id)
+    and db.units.row(partner_id)?.kind != db.units.row(unit_id)?.kind
+}
+
+// A swap would settle nothing if the new partner were in question too, as the old one is.
+pub proof fn a_spare_is_never_in_question(
+  db: State,
+  partner_id: Str,
+  unit_id: Str,
+  symptom: Symptom,
+) {
+  require is_spare_for(db, partner_id, unit_id)
+
+  claim not is_suspect(db, partner_id, symptom) and not is_in_a_toss_up(db, partner_id)
+}

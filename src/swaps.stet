@@ -1,7 +1,9 @@
 // Suggests how to split a toss-up: send each of its units out with a trouble-free partner, and see
 // which one the symptom follows.
 import ../share/terms { Kind, UnitTag }
+import ./definitions { is_in_service, is_listed, is_spare_for, is_trouble_free }
 import ./findings { Dossier, Survey, TossUp, are_the_toss_ups }
+import ./state { State }
 
 pub data Partner { unit: UnitTag, good_trips: Size }
 
@@ -14,21 +16,43 @@ pub data Swap { pair: TossUp, runs: List<TrialRun> }
 
 pub fn plan(survey: Survey) -> List<Swap> {
   claim if survey.db.is_valid() { are_the_toss_ups(survey.db, result.map(swap => swap.pair)) }
+  claim if survey.db.is_valid() {
+    every swap in result { swap.is_sound(survey.db) }
+  }
 
   toss_ups = survey.toss_ups()
-  partners = assign_partners(survey, toss_ups.flat_map(pair => in_service(survey, pair)))
-  toss_ups.map(pair => {
-    runs = in_service(survey, pair).map(unit => TrialRun {
-      unit,
-      partner: partners.get(unit.id),
-      has_run_clean: has_run_clean(survey.dossier(unit.id), pair),
-    })
+  partners = assign_partners(survey, to_be_tried(survey, toss_ups))
+  prove if survey.db.is_valid() {
+    every pair in toss_ups { has_right_offers(survey.db, pair, partners) }
+  }
 
-    Swap { pair, runs: runs.sorted_by(run => run.has_run_clean) }
+  toss_ups.map(pair => swap_for(survey, pair, partners))
+}
+
+fn swap_for(survey: Survey, pair: TossUp, partners: Map<Text, Partner>) -> Swap {
+  claim result.pair == pair
+  claim if has_right_offers(survey.db, pair, partners) { result.is_sound(survey.db) }
+
+  runs = in_service(survey, pair).map(unit => TrialRun {
+    unit,
+    partner: partners.get(unit.id),
+    has_run_clean: has_run_clean(survey.dossier(unit.id), pair),
   })
+
+  Swap { pair, runs: runs.sorted_by(run => run.has_run_clean) }
+}
+
+fn to_be_tried(survey: Survey, pairs: [TossUp]) -> List<UnitTag> {
+  claim every unit: UnitTag {
+    result.has(unit) == any pair in pairs { is_to_be_tried(survey.db, pair, unit) }
+  }
+
+  pairs.flat_map(pair => in_service(survey, pair))
 }
 
 fn in_service(survey: Survey, pair: TossUp) -> List<UnitTag> {
+  claim every unit: UnitTag { result.has(unit) == is_to_be_tried(survey.db, pair, unit) }
+
   [pair.tractor, pair.trailer].filter(unit => not survey.dossier(unit.id).is_retired)
 }
 
@@ -42,9 +66,24 @@ fn has_run_clean(dossier: Dossier, pair: TossUp) -> Bool {
 
 // Gives each unit one partner, by the unit's id, however many toss-ups it's in.
 fn assign_partners(survey: Survey, units: [UnitTag]) -> Map<Text, Partner> {
+  spec are_listed = every unit in units { is_listed(survey.db, unit) }
+  claim if are_listed {
+    every unit in units { is_right_offer(survey.db, unit.id, result.get(unit.id)) }
+  }
+
   spares = trouble_free(survey)
   var partners = Map<Text, Partner>(), offers = Map<Text, Int>()
-  for unit in units {
+  for at, unit in units {
+    invariant if are_listed {
+      every id, partner in partners { is_right_offer(survey.db, id, partner) }
+    }
+
+    invariant if are_listed {
+      every it in units[..at] {
+        partners.has(it.id) or is_right_offer(survey.db, it.id, none)
+      }
+    }
+
     if partners.has(unit.id) { continue }
     partner = best_partner(spares, unit.kind, offers) else continue
     offers.get_or_insert(partner.unit.id, 0) += 1
@@ -79,6 +118,18 @@ fn trouble_free(survey: Survey) -> List<Partner> {
     }
   }
 
+  claim every it in result {
+    is_listed(survey.db, it.unit)
+      and is_in_service(survey.db, it.unit.id)
+      and is_trouble_free(survey.db, it.unit.id)
+  }
+
+  claim every id: Text {
+    if is_in_service(survey.db, id) and is_trouble_free(survey.db, id) {
+      any it in result { it.unit.id == id }
+    }
+  }
+
   var found = List<Partner>()
   for _, it in survey.dossiers {
     if not it.is_retired and it.evidence.is_trouble_free() {
@@ -87,4 +138,36 @@ fn trouble_free(survey: Survey) -> List<Partner> {
   }
 
   found
+}
+
+// ## What's proved
+
+pub spec fn Swap.is_sound(self, db: State) -> Bool {
+  @sends_those_in_service(db)
+    and every run in @runs { is_right_offer(db, run.unit.id, run.partner) }
+}
+
+spec fn Swap.sends_those_in_service(self, db: State) -> Bool {
+  every unit: UnitTag {
+    (any run in @runs { run.unit == unit }) == is_to_be_tried(db, @pair, unit)
+  }
+}
+
+spec fn is_to_be_tried(db: State, pair: TossUp, unit: UnitTag) -> Bool {
+  (unit == pair.tractor or unit == pair.trailer) and is_in_service(db, unit.id)
+}
+
+spec fn has_right_offers(db: State, pair: TossUp, partners: Map<Text, Partner>) -> Bool {
+  every unit: UnitTag {
+    if is_to_be_tried(db, pair, unit) { is_right_offer(db, unit.id, partners.get(unit.id)) }
+  }
+}
+
+// The unit is offered a spare, unless the fleet has none.
+spec fn is_right_offer(db: State, unit_id: Str, offer: Partner?) -> Bool {
+  if offer is some(partner) {
+    is_listed(db, partner.unit) and is_spare_for(db, partner.unit.id, unit_id)
+  } else {
+    not any id: Text { is_spare_for(db, id, unit_id) }
+  }
 }
