@@ -19,7 +19,8 @@
   different partners. No number of bad trips with one partner is enough.
 - Repairing one unit never clears another.
 - A suggested partner is trouble-free: some trip counts for it, and none that counts had any symptom.
-  It's also in service, and of the other kind.
+  It's also in service, and of the other kind. One is offered whenever the fleet has one.
+- While a bad trip counts for two units in service, the board names one as a suspect or lists the pair.
 - Every trip joins one tractor and one trailer of the fleet, and every repair is of a unit in the fleet.
 - Nobody reports a trip or records a repair in someone else's name, or dates one in the future.
 - A trip or a repair is never rewritten. Only its driver or a manager can take a trip back.
@@ -45,12 +46,14 @@
 - Times are typed and shown by the clock of the device.
 - The same person can't report the same pair with the same time twice.
 - A retired unit isn't named as a suspect or put in a swap, but its trips still count for its partners.
-  A trip that set off before it was retired can still be reported.
+  A trip that set off before it was retired can still be reported. A pair that points at both stays on
+  the board until both are retired.
 - A repair with no time is taken to have been finished just now. Any mechanic can take any repair back.
 - A swap offers each of its two units the trouble-free partner with the most good trips. A partner is
-  offered to two units only when there aren't enough to go around.
-- If one unit of such a pair has since run without the symptom with another partner, the other's run is
-  suggested first.
+  offered to two units only when there aren't enough to go around, and the latest pair has first pick.
+  A unit that's in several pairs is offered the same partner in each.
+- If one unit of such a pair has since run with other partners, and never with the symptom, the other's
+  run is suggested first. If both have, or neither, the tractor's is.
 - The board draws the trips of suspects and undecided pairs, or the whole fleet's if there are none or
   that's asked for. It covers the chosen period, and any older trip that a suspect or such a pair rests on.
 - A pair has one line for its bad trips and one for its good ones. A line is dashed at a unit's end if

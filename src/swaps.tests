@@ -1,6 +1,5 @@
 import test_tabs { css }
 import server/scenarios
-import ../share/terms { Symptom }
 import ./depot { open_depot }
 import ./evidence { drive, lettered_fleet, mend }
 import ./findings { retire }
@@ -106,68 +105,4 @@ test "a driver sees the toss-up, but not the swap" with scenarios, test_tabs {
     expect depot.dee.send(Server.board.current()).swaps[0].runs.is_empty()
     expect depot.manager.send(Server.board.current()).swaps[0].runs.size == 2
   })
-}
-
-// ## Against a slow model
-
-type Small = Int where 0 <= it <= 3
-type Hour = Int where 0 <= it <= 5
-
-data Outing { tractor: Small, trailer: Small, hour: Hour, symptom: Symptom? }
-data Mending { is_tractor: Bool, unit: Small, hour: Hour }
-
-fn letter(is_tractor: Bool, at: Small) -> Text {
-  letters = if is_tractor { "ABCD" } else { "WXYZ" }
-  letters[at..at + 1]
-}
-
-fn Outing.pair(self) -> Text { letter(true, @tractor) + letter(false, @trailer) }
-
-data History { outings: List<Outing>, mendings: List<Mending> }
-
-fn History.counting(self, unit: Str) -> List<Outing> {
-  own = @mendings.filter(it => letter(it.is_tractor, it.unit) == unit)
-  @outings.filter(trip => trip.pair().contains(unit) and own.all(it => it.hour <= trip.hour))
-}
-
-fn History.bad_pairs(self, unit: Str, symptom: Symptom) -> Set<Text> {
-  Set.of(@counting(unit).filter(trip => trip.symptom == symptom).map(trip => trip.pair()))
-}
-
-fn History.is_toss_up(self, pair: Str, symptom: Symptom) -> Bool {
-  (tractors, trailers) = (@bad_pairs(pair[..1], symptom), @bad_pairs(pair[1..], symptom))
-  tractors.has(pair) and trailers.has(pair) and (tractors.size > 1) == (trailers.size > 1)
-}
-
-fn History.spares_for(self, kind: Kind) -> List<Text> {
-  List.filled_by(4, at => letter(kind is :trailer, at)).filter(unit => {
-    @counting(unit).size > 0 and @counting(unit).all(trip => trip.symptom is none)
-  })
-}
-
-test "every toss-up gets a swap, with a trouble-free partner whenever there is one" (
-  history: History,
-) {
-  var db = lettered_fleet(), expected = Set<Text>()
-  for it in history.mendings { mend(edit db, letter(it.is_tractor, it.unit), it.hour) }
-  for trip in history.outings {
-    drive(edit db, trip.pair(), trip.hour, Symptom.all.filter(it => it == trip.symptom))
-    if trip.symptom is some(symptom) and history.is_toss_up(trip.pair(), symptom) {
-      expected.add("{trip.pair()} {symptom.name}")
-    }
-  }
-
-  planned = plan(Survey(db))
-  expect planned.size == expected.size
-  for Swap { pair, runs } in planned {
-    expect expected.has("{pair.tractor.id}{pair.trailer.id} {pair.symptom.name}") and runs.size == 2
-    for run in runs {
-      spares = history.spares_for(run.unit.kind)
-      expect if run.partner is some(partner) {
-        spares.has(partner.unit.id)
-      } else {
-        spares.is_empty()
-      }
-    }
-  }
 }

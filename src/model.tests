@@ -1,0 +1,206 @@
+// Compares the board with a slow model of NOTES.md, on generated histories. This covers what the
+// proofs leave out: the figures, the order, and which of the spare partners is chosen.
+import server/backend { fake_user }
+import ../share/terms { Symptom }
+import ./board
+import ./evidence { at_hour, drive, lettered_fleet, mend }
+import ./findings { Survey, retire }
+import ./state { State }
+import ./swaps { Swap }
+import ./units
+
+// ## Histories
+
+table Tractor | id: Str {
+  a           | "A"
+  b           | "B"
+  c           | "C"
+  d           | "D"
+}
+
+table Trailer | id: Str {
+  w           | "W"
+  x           | "X"
+  y           | "Y"
+  z           | "Z"
+}
+
+type AnyUnit = tractor(Tractor) | trailer(Trailer)
+
+fn AnyUnit.id(self) -> Text {
+  match self {
+    :tractor(it) => it.id
+    :trailer(it) => it.id
+  }
+}
+
+// With so few hours, trips and repairs often tie.
+type Hour = Int where 0 <= it <= 5
+
+data Outing { tractor: Tractor, trailer: Trailer, hour: Hour, symptoms: List<Symptom> }
+data Mending { unit: AnyUnit, hour: Hour }
+
+fn Outing.pair(self) -> Text { "{@tractor.id}{@trailer.id}" }
+
+// Good trips are also drawn by themselves, or there would seldom be two spares to choose from.
+data History {
+  outings: List<Outing>,
+  good_outings: List<(Tractor, Trailer, Hour)>,
+  mendings: List<Mending>,
+  retired: List<AnyUnit>,
+}
+
+fn History.trips(self) -> List<Outing> {
+  @outings + @good_outings.map(((tractor, trailer, hour)) => Outing {
+    tractor,
+    trailer,
+    hour,
+    symptoms: [],
+  })
+}
+
+fn History.saved(self) -> State {
+  var db = lettered_fleet()
+  for it in @mendings { mend(edit db, it.unit.id(), it.hour) }
+  for trip in @trips() { drive(edit db, trip.pair(), trip.hour, trip.symptoms) }
+  for unit in @retired { retire(edit db, unit.id()) }
+  db
+}
+
+// ## The model
+
+const tractors: List<Text> = ["A", "B", "C", "D"]
+const trailers: List<Text> = ["W", "X", "Y", "Z"]
+
+fn History.is_in_service(self, unit: Str) -> Bool { @retired.all(it => it.id() != unit) }
+
+fn History.counting(self, unit: Str) -> List<Outing> {
+  own = @mendings.filter(it => it.unit.id() == unit)
+  @trips().filter(trip => trip.pair().contains(unit) and own.all(it => it.hour <= trip.hour))
+}
+
+fn History.showing(self, unit: Str, symptom: Symptom) -> List<Outing> {
+  @counting(unit).filter(trip => trip.symptoms.has(symptom))
+}
+
+fn History.partners(self, unit: Str, symptom: Symptom) -> List<Text> {
+  bad = @showing(unit, symptom)
+  other_kind(unit).filter(other => bad.any(trip => trip.pair().contains(other)))
+}
+
+fn other_kind(unit: Str) -> List<Text> {
+  if tractors.has(unit) { trailers } else { tractors }
+}
+
+fn History.is_suspect(self, unit: Str, symptom: Symptom) -> Bool {
+  @partners(unit, symptom).size >= 2
+}
+
+fn History.spares_for(self, unit: Str) -> List<Text> {
+  other_kind(unit).filter(other => {
+    trips = @counting(other)
+    @is_in_service(other) and trips.size > 0 and trips.all(trip => trip.symptoms.is_empty())
+  })
+}
+
+// ## Tests
+
+test "each suspect is named once, with its figures, and the strongest case is first" (
+  history: History,
+) {
+  var expected = List<Text>()
+  for unit in (tractors + trailers).filter(it => history.is_in_service(it)) {
+    for symptom in Symptom.all.filter(it => history.is_suspect(unit, it)) {
+      partners = history.partners(unit, symptom).join("")
+      (bad, all) = (history.showing(unit, symptom).size, history.counting(unit).size)
+      expected.push("{unit} {symptom.name} with {partners}, {bad} of {all}")
+    }
+  }
+
+  named = board.current(fake_user("dee"), history.saved()).suspects
+  shown = named.map(it => {
+    partners = it.partners.map(unit => unit.id).sorted().join("")
+    "{it.unit.id} {it.symptom.name} with {partners}, {it.bad_trips} of {it.trips}"
+  })
+
+  strengths = named.map(it => (it.partners.size, it.bad_trips))
+  expect shown.sorted() == expected.sorted()
+  expect strengths == strengths.sorted().reversed()
+}
+
+test "a unit's figures are of the trips that count for it" (history: History) {
+  (dee, db) = (fake_user("dee"), history.saved())
+  for listed in units.list(dee, db) {
+    (trips, verdict) = (history.counting(listed.id), board.verdict(dee, db, listed.id))
+    expect listed.trips == trips.size and verdict.trips == trips.size
+    expect listed.bad_trips == trips.count(trip => trip.symptoms.size > 0)
+    for tally in verdict.tallies {
+      expect tally.bad_trips == history.showing(listed.id, tally.symptom).size
+      expect tally.partners == history.partners(listed.id, tally.symptom).size
+    }
+  }
+}
+
+test "each toss-up is listed once, with its figures, and the latest is first" (history: History) {
+  var expected = Set<Text>()
+  for trip in history.trips() {
+    (tractor, trailer) = (trip.tractor.id, trip.trailer.id)
+    if not history.is_in_service(tractor) and not history.is_in_service(trailer) { continue }
+    for symptom in Set.of(trip.symptoms) {
+      if history.is_suspect(tractor, symptom) != history.is_suspect(trailer, symptom) { continue }
+      against_trailer = history.showing(trailer, symptom)
+      together = history.showing(tractor, symptom).filter(it => against_trailer.has(it))
+      last = together.map(it => it.hour).max() else continue
+      expected.add("{trip.pair()} {symptom.name} on {together.size}, last at {at_hour(last)}")
+    }
+  }
+
+  pairs = swaps.plan(Survey(history.saved())).map(swap => swap.pair)
+  shown = pairs.map(it => {
+    "{it.tractor.id}{it.trailer.id} {it.symptom.name} on {it.bad_trips}, last at {it.last_seen}"
+  })
+
+  times = pairs.map(pair => pair.last_seen)
+  expect shown.size == expected.size and Set.of(shown) == expected
+  expect times == times.sorted().reversed()
+}
+
+test "going down the board, a unit gets the best of the spares that were offered least" (
+  history: History,
+) {
+  var given = Map<Text, Text>()
+  for run in swaps.plan(Survey(history.saved())).flat_map(swap => swap.runs) {
+    spares = history.spares_for(run.unit.id)
+    expect (run.partner is none) == spares.is_empty()
+    partner = run.partner else continue
+    expect partner.good_trips == history.counting(partner.unit.id).size
+    if not given.has(run.unit.id) {
+      offered = given.values()
+      fewest = spares.map(spare => offered.count(it => it == spare)).min()
+      free = spares.filter(spare => offered.count(it => it == spare) == fewest)
+      expect free.has(partner.unit.id)
+      expect free.all(spare => history.counting(spare).size <= partner.good_trips)
+      given[run.unit.id] = partner.unit.id
+    }
+
+    expect given.get(run.unit.id) == partner.unit.id
+  }
+}
+
+test "a swap tries each unit in service once, and one that has run clean goes last" (
+  history: History,
+) {
+  for Swap { pair, runs } in swaps.plan(Survey(history.saved())) {
+    tried = [pair.tractor.id, pair.trailer.id].filter(unit => history.is_in_service(unit))
+    clean = tried.filter(unit => {
+      since = history.counting(unit).filter(trip => {
+        at_hour(trip.hour) > pair.last_seen and trip.pair() != pair.tractor.id + pair.trailer.id
+      })
+
+      since.size > 0 and since.all(trip => not trip.symptoms.has(pair.symptom))
+    })
+
+    expect runs.map(run => run.unit.id) == tried.filter(unit => not clean.has(unit)) + clean
+    expect runs.all(run => run.has_run_clean == clean.has(run.unit.id))
+  }
+}
