@@ -41,6 +41,11 @@ pub fn may_take_back(user_id: Str, rank: Int, trip: Trip) -> Bool {
   trip.driver_id == user_id or may(rank, :take_back_any_trip)
 }
 
+// Who drove a trip, and what they wrote, are hidden from everyone else but mechanics and managers.
+pub spec fn is_hidden_from(user: User, driver_id: Str) -> Bool {
+  user.id != driver_id and user.role != Role.mechanic.rank() and user.role != Role.manager.rank()
+}
+
 fn may_read_report(user: User, driver_id: Str) -> Bool {
   claim result == (driver_id == user.id or roles.with_rank(user.role) != :driver)
 
@@ -48,13 +53,15 @@ fn may_read_report(user: User, driver_id: Str) -> Bool {
 }
 
 pub fn driver_name(db: State, user: User, trip: Trip) -> Text? {
+  claim result
+    == if is_hidden_from(user, trip.driver_id) { none } else { db.names.row(trip.driver_id) }
+
   if may_read_report(user, trip.driver_id) { db.names.get(trip.driver_id) } else { none }
 }
 
 pub fn note(db: State, user: User, trip_id: Str) -> Text? {
-  claim if result is not none and user.role == Role.driver.rank() {
-    db.notes.row(trip_id)?.owner == user.id
-  }
+  claim (result is not none)
+    == (db.notes.row(trip_id) is some(saved) and not is_hidden_from(user, saved.owner))
 
   stored = try db.notes.get(trip_id)
   if not may_read_report(user, stored.owner) { return none }

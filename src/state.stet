@@ -94,7 +94,7 @@ pub State is saved_state.Stored {
 
   // These are also tested on all of the saved rows when a new release starts.
   fn invariants(before: State, after: State, edit checks: saved_state.Checks) {
-    State { units, trips, repairs, .. } = after
+    State { units, trips, repairs, notes, .. } = after
 
     kept_units = checks.keeps_rule(
       "a unit is never deleted, and never changes kind",
@@ -116,6 +116,14 @@ pub State is saved_state.Stored {
     )
     proved require kept_repaired_units
 
+    are_drivers_notes = notes.all_changes(before.notes, (id, _, _) => after.is_drivers_note(id))
+      and trips.all_changes(before.trips, (id, _, _) => {
+        after.is_drivers_note(id) or not before.is_drivers_note(id)
+      })
+
+    kept_note_owners = checks.keeps_rule("a note belongs to its trip's driver", are_drivers_notes)
+    proved require kept_note_owners
+
     prove if checks.have_passed() {
       every id: Text {
         if before.units.row(id) is some(unit) { units.row(id)?.kind == unit.kind }
@@ -126,15 +134,24 @@ pub State is saved_state.Stored {
   }
 }
 
+// This is also true if there's no note under that id.
+fn State.is_drivers_note(self, trip_id: Str) -> Bool {
+  note = @notes.get(trip_id) else return true
+  @trips.get(trip_id)?.driver_id == note.owner
+}
+
 // What the claims about queries may take for granted. A new server starts out with it, and the last
 // line of `invariants` proves that every change and every start keeps it.
 pub spec fn State.is_valid(self) -> Bool {
-  every id: Text {
+  (every id: Text {
     if @trips.row(id) is some(trip) {
       @units.row(trip.tractor_id)?.kind == :tractor
         and @units.row(trip.trailer_id)?.kind == :trailer
     }
-  }
+  })
+    and every id: Text {
+      if @notes.row(id) is some(note) { @trips.row(id)?.driver_id == note.owner }
+    }
 }
 
 pub proof fn a_new_state_is_valid() { claim State {}.is_valid() }

@@ -106,3 +106,11 @@ test "a trip joins a tractor and a trailer of the fleet" {
 test "a repair is of a unit in the fleet" {
   expect not is_allowed("mo", db => db.repairs.put("2", Repair { ..repair_by("mo"), unit_id: "?" }))
 }
+
+test "a note belongs to its trip's driver" {
+  owner = each("dee", "dan")
+  expect is_allowed("dee", db => {
+    db.trips.put("2", trip_by("dee"))
+    db.notes.put("2", Private<Note>(owner, "Slept in Reno"))
+  }) == (owner == "dee")
+}

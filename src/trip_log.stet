@@ -4,7 +4,7 @@ import text_search
 import extra/data_table { Query, ServerPage }
 import server/backend { User }
 import ../share/terms { Symptom, UnitTag }
-import ./access
+import ./access { is_hidden_from }
 import ./records { Trip }
 import ./state { State }
 import ./trips
@@ -28,6 +28,10 @@ pub LoggedTrip is fields.Fields
 pub type Scope = mine | everyone | of_unit(Text)
 
 export query page(user: User, db: State, scope: Scope, query: Query) -> ServerPage<LoggedTrip> {
+  claim if succeeds and db.is_valid() {
+    every row in result.rows { row.is_right_for(user, db) }
+  }
+
   var ids = oldest_first(db, user, scope)
   if query.is_filtered() { ids = matching(db, ids, query) }
   if query.order("-set_off").is_descending { ids.reverse() }
@@ -69,6 +73,8 @@ fn had_outcome(trip: Trip, outcome: Str) -> Bool {
 fn saved(db: State, id: Str) -> Trip { db.trips.get(id) else panic("an index gave this id") }
 
 fn logged(db: State, user: User, id: Str) -> LoggedTrip {
+  claim if succeeds and db.is_valid() { result.is_right_for(user, db) }
+
   trip = saved(db, id)
   LoggedTrip {
     id,
@@ -81,4 +87,18 @@ fn logged(db: State, user: User, id: Str) -> LoggedTrip {
     note: access.note(db, user, id) else "",
     may_take_back: access.may_take_back(user.id, user.role, trip),
   }
+}
+
+// The row shows a saved trip. It has the driver's name, unless that and the note are hidden.
+spec fn LoggedTrip.is_right_for(self, user: User, db: State) -> Bool {
+  trip = db.trips.row(@id) else return false
+  @tractor.id == trip.tractor_id
+    and @trailer.id == trip.trailer_id
+    and @set_off == trip.set_off
+    and @symptoms == trip.symptoms
+    and if is_hidden_from(user, trip.driver_id) {
+      @driver == "" and @note == ""
+    } else {
+      @driver == (db.names.row(trip.driver_id) else "")
+    }
 }
