@@ -14,11 +14,14 @@ import server/private_rows
 import server/saved_state
 import ./access
 import ./people
+import ./privacy
 import ./routes
 import ./state { database }
+import ./trip_log
 
-// Only access.note can look inside a driver's note.
+// Only access.note can look inside a driver's note, and only the trip log asks it to.
 claim never uses private_rows.read_as except [access.note]
+claim never uses access.note except [trip_log.page]
 
 fn main() {
   system.private_file_modes()  // so that this machine's other users can't read what it saves

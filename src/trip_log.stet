@@ -3,9 +3,10 @@ import fields
 import text_search
 import extra/data_table { Query, ServerPage }
 import server/backend { User }
+import server/store
 import ../share/terms { Symptom, UnitTag }
 import ./access { is_hidden_from }
-import ./records { Trip }
+import ./records { Trip, TripIndexes, Unit, UnitIndexes }
 import ./state { State }
 import ./trips
 import ./units
@@ -32,36 +33,41 @@ export query page(user: User, db: State, scope: Scope, query: Query) -> ServerPa
     every row in result.rows { row.is_right_for(user, db) }
   }
 
-  var ids = oldest_first(db, user, scope)
-  if query.is_filtered() { ids = matching(db, ids, query) }
+  var ids = oldest_first(db.trips, user, scope)
+  if query.is_filtered() { ids = matching(db.trips, db.units, ids, query) }
   if query.order("-set_off").is_descending { ids.reverse() }
   shown = query.page_of(ids)
   ServerPage { rows: shown.rows.map(id => logged(db, user, id)), total: shown.total, query }
 }
 
-fn oldest_first(db: State, user: User, scope: Scope) -> List<Text> {
+// The functions that pick the rows get only these tables, so they can't go by a name or a note.
+type Trips = store.Table<Text, Trip, store.InMemory, TripIndexes>
+type Units = store.Table<Text, Unit, store.InMemory, UnitIndexes>
+
+fn oldest_first(log: Trips, user: User, scope: Scope) -> List<Text> {
   match scope {
-    :mine => db.trips.all_by(it => it.driver).under(user.id).keys()
-    :everyone => db.trips.all_by(it => it.time).keys()
+    :mine => log.all_by(it => it.driver).under(user.id).keys()
+    :everyone => log.all_by(it => it.time).keys()
     :of_unit(unit_id) => {
-      db.trips.all_with_key(it => it.unit, unit_id).keys().sorted_by(id => saved(db, id).set_off)
+      log.all_with_key(it => it.unit, unit_id).keys().sorted_by(id => saved(log, id).set_off)
     }
   }
 }
 
 // This searches only the units' numbers, so that it can't give away a driver or a note.
-fn matching(db: State, ids: [Text], query: Query) -> List<Text> {
+fn matching(log: Trips, fleet: Units, ids: [Text], query: Query) -> List<Text> {
   outcomes = query.filter_values("outcome")
-  units_by_word = query.search_words().map(word => units_numbered_like(db, word))
+  units_by_word = query.search_words().map(word => units_numbered_like(fleet, word))
   ids.filter(id => {
-    trip = saved(db, id)
+    trip = saved(log, id)
     (outcomes.is_empty() or outcomes.any(outcome => had_outcome(trip, outcome)))
       and units_by_word.all(found => found.has(trip.tractor_id) or found.has(trip.trailer_id))
   })
 }
 
-fn units_numbered_like(db: State, word: Str) -> Set<Text> {
-  Set.of(db.units.all().keys().filter(id => text_search.contains(units.find(db, id).number, word)))
+fn units_numbered_like(fleet: Units, word: Str) -> Set<Text> {
+  found = fleet.all().to_list().filter(((_, unit)) => text_search.contains(unit.number, word))
+  Set.of(found.map(((id, _)) => id))
 }
 
 // An outcome is a symptom's name, or "fine".
@@ -70,12 +76,12 @@ fn had_outcome(trip: Trip, outcome: Str) -> Bool {
   trip.symptoms.any(symptom => symptom.name == outcome)
 }
 
-fn saved(db: State, id: Str) -> Trip { db.trips.get(id) else panic("an index gave this id") }
+fn saved(log: Trips, id: Str) -> Trip { log.get(id) else panic("an index gave this id") }
 
 fn logged(db: State, user: User, id: Str) -> LoggedTrip {
   claim if succeeds and db.is_valid() { result.is_right_for(user, db) }
 
-  trip = saved(db, id)
+  trip = saved(db.trips, id)
   LoggedTrip {
     id,
     set_off: trip.set_off,

@@ -70,8 +70,9 @@ pub fn find(db: State, id: Str) -> Unit {
   db.units.get(id) else fail calls.not_found("There's no such unit in the fleet.")
 }
 
+// Call `find` first if the id comes from the page, and not from a saved row.
 pub fn tag(db: State, id: Str) -> UnitTag {
-  unit = find(db, id)
+  unit = db.units.get(id) else panic("a saved row's units are always in the fleet")
   UnitTag { id, kind: unit.kind, number: unit.number }
 }
 
