@@ -41,7 +41,9 @@
 ## Other rules
 - Nobody joins without an invitation, since a stranger's reports could make any unit a suspect.
 - Drivers pick units from the fleet's list, so that a mistyped number can't pass for a second partner.
-- Two tractors can't share a number, and nor can two trailers. Case, spaces and dashes make no difference.
+- Two tractors can't share a number, and nor can two trailers. Case, spaces and dashes make no difference,
+  even an en dash or an invisible space. If an older release let in such a pair, both stay, but neither
+  can be edited until one is renumbered.
 - The time that a trip set off has no default, since "now" would put a late report after a repair.
 - Times are typed and shown by the clock of the device.
 - The same person can't report the same pair with the same time twice.

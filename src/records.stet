@@ -13,14 +13,21 @@ pub data Unit {
 pub data UnitIndexes { number: store.Index<(Text, Text)> }
 
 pub UnitIndexes is store.Indexes<Text, Unit> {
-  fn add_keys(edit self, _id: Text, unit: Unit) {
-    @number.add_unique(number_key(unit.kind, unit.number))
-  }
+  fn add_keys(edit self, _id: Text, unit: Unit) { @number.add(number_key(unit.kind, unit.number)) }
 }
 
 // "R-12" and "r 12" are one unit. If it were listed twice, it could pass for two partners.
 pub fn number_key(kind: Kind, number: Str) -> (Text, Text) {
-  (kind.name, unicode.name_key(number).replace(" ", "").replace("-", ""))
+  (kind.name, unicode.name_key(unicode.split_where(number, is_space_or_dash).join("")))
+}
+
+// This includes the invisible characters that come with pasted text, and the minus sign.
+fn is_space_or_dash(c: Char) -> Bool {
+  match unicode.category(c) {
+    :space_separator | :line_separator | :paragraph_separator | :control | :format => true
+    :dash_punctuation => true
+    else => c == '\u{2212}'
+  }
 }
 
 // A good trip has no symptoms. The time of the report isn't here, so no verdict can depend on it.

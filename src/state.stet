@@ -57,6 +57,15 @@ pub State is saved_state.Stored {
     )
     proved require kept_unit_roles
 
+    // A unique index would stop a server from starting if an older release had let in such a pair.
+    has_own_number = units.all_new_values(
+      before.units,
+      unit => records.number_key(unit.kind, unit.number),
+      key => units.count_by(it => it.number, key) <= 1,
+    )
+
+    tx.guard_rule("two units of one kind aren't given the same number", has_own_number)
+
     kept_repair_roles = tx.keeps_rule(
       "only a mechanic can record a repair or take one back",
       repairs.all_changes(before.repairs, (_, _, _) => is_mechanic),

@@ -54,6 +54,12 @@ test "a unit is never deleted, and never changes kind" {
   expect not is_allowed("boss", db => db.units.put("spare", Unit { kind: :tractor, number: "S" }))
 }
 
+test "two units of one kind aren't given the same number" {
+  id = each("spare", "new")
+  expect not is_allowed("mo", db => db.units.put(id, Unit { kind: :trailer, number: "x-" }))
+  expect is_allowed("mo", db => db.units.put("new", Unit { kind: :tractor, number: "X" }))
+}
+
 test "only a mechanic can record a repair or take one back" {
   user_id = each("mo", "max", "dee", "boss")
   is_mechanic = user_id is "mo" | "max"

@@ -120,8 +120,8 @@ fn free_number(db: State, kind: Kind, typed: Str, id: Str, field: Str) -> UnitNu
   number = UnitNumber.of(Text(unicode.trim(typed)))
     else fail calls.invalid("Enter a number of up to 12 characters.", field: field)
 
-  if db.units.find(it => it.number, records.number_key(kind, number)) is some((other_id, other))
-      and other_id != id {
+  listed = db.units.all_with_key(it => it.number, records.number_key(kind, number)).to_list()
+  if listed.first_where(((other_id, _)) => other_id != id) is some((_, other)) {
     fail calls.invalid("{kind.title} {other.number} is already listed.", field: field)
   }
 

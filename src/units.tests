@@ -25,8 +25,22 @@ test "a number is listed once for each kind, however it's spelled" with scenario
     manager = signed_in("admin")
     manager.send(Server.units.add(:trailer, ["R-12"], ""))
     manager.send(Server.units.add(:tractor, ["R-12"], ""))
-    expect manager.send(Server.units.add(:trailer, ["7", each("r12", " R 12 ")], "")) fails e
-      and e.message == "Trailer R-12 is already listed."
+
+    // Pasted text often has other dashes, a no-break space or an invisible one.
+    for typed in [
+      "r12",
+      " R 12 ",
+      "R\u{2013}12",
+      "R\u{2011}12",
+      "R\u{2212}12",
+      "R\u{a0}12",
+      "R\t12",
+      "R\u{200b}12",
+    ] {
+      expect manager.send(Server.units.add(:trailer, ["7", typed], "")) fails e
+        and e.message == "Trailer R-12 is already listed."
+    }
+
     expect manager.send(Server.units.list()).size == 2
   })
 }
