@@ -11,21 +11,21 @@ import ./units
 
 // ## Histories
 
-table Tractor | id: Str {
-  a           | "A"
-  b           | "B"
-  c           | "C"
-  d           | "D"
+pub table Tractor | id: Str {
+  a               | "A"
+  b               | "B"
+  c               | "C"
+  d               | "D"
 }
 
-table Trailer | id: Str {
-  w           | "W"
-  x           | "X"
-  y           | "Y"
-  z           | "Z"
+pub table Trailer | id: Str {
+  w               | "W"
+  x               | "X"
+  y               | "Y"
+  z               | "Z"
 }
 
-type AnyUnit = tractor(Tractor) | trailer(Trailer)
+pub type AnyUnit = tractor(Tractor) | trailer(Trailer)
 
 fn AnyUnit.id(self) -> Text {
   match self {
@@ -35,22 +35,22 @@ fn AnyUnit.id(self) -> Text {
 }
 
 // With so few hours, trips and repairs often tie.
-type Hour = Int where 0 <= it <= 5
+pub type Hour = Int where 0 <= it <= 5
 
-data Outing { tractor: Tractor, trailer: Trailer, hour: Hour, symptoms: List<Symptom> }
-data Mending { unit: AnyUnit, hour: Hour }
+pub data Outing { tractor: Tractor, trailer: Trailer, hour: Hour, symptoms: List<Symptom> }
+pub data Mending { unit: AnyUnit, hour: Hour }
 
-fn Outing.pair(self) -> Text { "{@tractor.id}{@trailer.id}" }
+pub fn Outing.pair(self) -> Text { "{@tractor.id}{@trailer.id}" }
 
 // Good trips are also drawn by themselves, or there would seldom be two spares to choose from.
-data History {
+pub data History {
   outings: List<Outing>,
   good_outings: List<(Tractor, Trailer, Hour)>,
   mendings: List<Mending>,
   retired: List<AnyUnit>,
 }
 
-fn History.trips(self) -> List<Outing> {
+pub fn History.trips(self) -> List<Outing> {
   @outings + @good_outings.map(((tractor, trailer, hour)) => Outing {
     tractor,
     trailer,
@@ -59,7 +59,7 @@ fn History.trips(self) -> List<Outing> {
   })
 }
 
-fn History.saved(self) -> State {
+pub fn History.saved(self) -> State {
   var db = lettered_fleet()
   for it in @mendings { mend(edit db, it.unit.id(), it.hour) }
   for trip in @trips() { drive(edit db, trip.pair(), trip.hour, trip.symptoms) }
@@ -74,12 +74,12 @@ const trailers: List<Text> = ["W", "X", "Y", "Z"]
 
 fn History.is_in_service(self, unit: Str) -> Bool { @retired.all(it => it.id() != unit) }
 
-fn History.counting(self, unit: Str) -> List<Outing> {
+pub fn History.counting(self, unit: Str) -> List<Outing> {
   own = @mendings.filter(it => it.unit.id() == unit)
   @trips().filter(trip => trip.pair().contains(unit) and own.all(it => it.hour <= trip.hour))
 }
 
-fn History.showing(self, unit: Str, symptom: Symptom) -> List<Outing> {
+pub fn History.showing(self, unit: Str, symptom: Symptom) -> List<Outing> {
   @counting(unit).filter(trip => trip.symptoms.has(symptom))
 }
 

@@ -3,6 +3,7 @@ import server/scenarios
 import ./depot { open_depot }
 import ./evidence { at_hour, drive, lettered_fleet, mend }
 import ./main { play }
+import ./model { History, Hour }
 
 // A unit is in brackets if the link doesn't count for it.
 fn lines(db: State, choice: Choice = Choice {}, limit: Size = 100) -> List<Text> {
@@ -58,6 +59,50 @@ test "an old trip is drawn only while a finding rests on it" {
 test "if there are too many links, the oldest good ones are left out" {
   expect lines(busy_fleet(), limit: 4) == ["CY 1 bad", "BX 1 bad", "AX 2 bad", "AZ 1 good"]
   expect draw(busy_fleet(), Choice {}, 4).left_out == 1
+}
+
+// ## Against the slow model
+
+test "each line has a pair's trips, and is dashed for a unit that none of them counts for" (
+  history: History,
+  symptom: Symptom?,
+) {
+  trips = history.trips()
+  var expected = Set<Text>()
+  for trip in trips {
+    is_bad = had(trip.symptoms, symptom)
+    alike = trips.filter(it => it.pair() == trip.pair() and had(it.symptoms, symptom) == is_bad)
+    ends = [trip.tractor.id, trip.trailer.id].map(unit => {
+      if history.counting(unit).any(it => alike.has(it)) { "{unit}" } else { "[{unit}]" }
+    })
+
+    expected.add("{ends.join("")} {alike.size} {if is_bad { "bad" } else { "good" }}")
+  }
+
+  drawn = lines(history.saved(), Choice { symptom })
+  expect drawn.size == expected.size and Set.of(drawn) == expected
+}
+
+fn had(symptoms: [Symptom], chosen: Symptom?) -> Bool {
+  if chosen is some(symptom) { symptoms.has(symptom) } else { symptoms.size > 0 }
+}
+
+test "a suspect is drawn with all the partners that accuse it, whatever the period" (
+  history: History,
+  since: Hour,
+) {
+  db = history.saved()
+  drawn = draw(db, Choice { focus: :trouble, since: at_hour(since) }, max_links)
+  named = Survey(db).suspects()
+  expect drawn.nodes.sum(node => node.suspect_for.size) == named.size
+  for it in named {
+    expect drawn.nodes.any(node => node.unit == it.unit and node.suspect_for.has(it.symptom))
+    for trip in history.showing(it.unit.id, it.symptom) {
+      expect drawn.links.any(
+        link => link.is_bad and link.tractor.id + link.trailer.id == trip.pair()
+      )
+    }
+  }
 }
 
 // ## Through the page
