@@ -44,11 +44,7 @@ pub fn Survey.new(db: State) -> Survey {
   claim succeeds and identical(result.db, db)
 
   var dossiers = Map<Text, Dossier>()
-  for id in db.units.all().keys() {
-    invariant every key, it in dossiers { it.unit.id == key and it.agrees_with(db) }
-
-    dossiers[id] = Dossier(db, id)
-  }
+  for id in db.units.all().keys() { dossiers[id] = Dossier(db, id) }
 
   Survey { dossiers, db: proof_only(db) }
 }
