@@ -77,6 +77,7 @@ export query verdict(user: User, db: State, id: Text) -> Verdict {
   }
 }
 
+// If these two are a toss-up, it's among those shown.
 spec fn has_if_due(
   db: State,
   shown: [Swap],

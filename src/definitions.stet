@@ -71,7 +71,7 @@ pub spec fn points_at_both(db: State, tractor_id: Str, trailer_id: Str, symptom:
     and any trip: Trip { is_against_both(db, tractor_id, trailer_id, symptom, trip) }
 }
 
-pub spec fn is_against_both(
+spec fn is_against_both(
   db: State,
   tractor_id: Str,
   trailer_id: Str,

@@ -1,8 +1,8 @@
 // What the evidence adds up to across the fleet: the suspects, and the pairs that it can't split.
 import ../share/terms { Standing, Symptom, UnitTag }
 import ./definitions {
-  counts_for, has_standing, is_in_a_toss_up, is_against_both, is_toss_up, is_in_service, is_listed,
-  is_suspect, is_trouble_free, precedes_a_repair,
+  counts_for, has_standing, is_in_a_toss_up, is_in_service, is_listed, is_suspect, is_toss_up,
+  is_trouble_free, precedes_a_repair,
 }
 import ./evidence
 import ./evidence { Evidence }
@@ -16,13 +16,11 @@ fn Dossier.new(db: State, id: Str) -> Dossier {
   claim succeeds == (db.units.row(id) is not none)
   claim if succeeds { result.unit.id == id and result.agrees_with(db) }
 
-  Dossier {
-    unit: units.tag(db, id),
-    is_retired: units.find(db, id).retired_at is not none,
-    evidence: evidence.about(db, id),
-  }
+  is_retired = units.find(db, id).retired_at is not none
+  Dossier { unit: units.tag(db, id), is_retired, evidence: evidence.about(db, id) }
 }
 
+// Each of the dossier's answers is the one that definitions.stet gives for these rows.
 pub spec fn Dossier.agrees_with(self, db: State) -> Bool {
   id = @unit.id
   is_listed(db, @unit)
@@ -225,6 +223,7 @@ fn Survey.toss_ups_over(self, tractor: Dossier, symptom: Symptom) -> List<TossUp
   found
 }
 
+// The list has each of this tractor's toss-ups over this symptom.
 spec fn has_all_of(db: State, pairs: [TossUp], tractor_id: Str, symptom: Symptom) -> Bool {
   every trailer_id: Text {
     if is_toss_up(db, tractor_id, trailer_id, symptom) {

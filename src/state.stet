@@ -125,6 +125,7 @@ pub State is saved_state.Stored {
     )
     proved require kept_repaired_units
 
+    // A rule's proof starts from any rows at all, so this doesn't blame a trip for a stray note.
     are_drivers_notes = notes.all_changes(before.notes, (id, _, _) => after.is_drivers_note(id))
       and trips.all_changes(before.trips, (id, _, _) => {
         after.is_drivers_note(id) or not before.is_drivers_note(id)

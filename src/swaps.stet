@@ -142,6 +142,7 @@ fn trouble_free(survey: Survey) -> List<Partner> {
 
 // ## What's proved
 
+// It sends out just those of the pair that are in service, each with a spare if there is one.
 pub spec fn Swap.is_sound(self, db: State) -> Bool {
   @sends_those_in_service(db)
     and every run in @runs { is_right_offer(db, run.unit.id, run.partner) }
