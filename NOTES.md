@@ -26,6 +26,8 @@
 - A trip or a repair is never rewritten. Only its driver or a manager can take a trip back.
 - Only mechanics and managers change the list of units. A unit is never deleted, and never changes kind.
 - A driver can't find out who drove someone else's trip, or read their note.
+- A trip or a repair is saved with the units, time and symptoms that were sent, and a note belongs to
+  its trip's driver.
 
 | | Visitor | Driver | Mechanic | Manager |
 |-|-|-|-|-|
@@ -42,8 +44,8 @@
 - Nobody joins without an invitation, since a stranger's reports could make any unit a suspect.
 - Drivers pick units from the fleet's list, so that a mistyped number can't pass for a second partner.
 - Two tractors can't share a number, and nor can two trailers. Case, spaces and dashes make no difference,
-  even an en dash or an invisible space. If an older release let in such a pair, both stay, but neither
-  can be edited until one is renumbered.
+  even an en dash or an invisible space. If an older release let in such a pair, both stay, but one
+  has to be renumbered before either's description can change.
 - The time that a trip set off has no default, since "now" would put a late report after a repair.
 - Times are typed and shown by the clock of the device.
 - The same person can't report the same pair with the same time twice.

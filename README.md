@@ -11,21 +11,31 @@ NOTES.md has the rules, who may do what, and the questions that the brief left o
 ## What's proved, and what's only tested
 Run `stet prove --thorough` and `stet test --thorough --scripts`.
 
+The proofs are about the server's queries and mutations, from the arguments that they're given to the values that they return. src/definitions.stet says what their words mean. A trip *counts* for a unit that was on it, unless it set off before one of that unit's own repairs.
+
 | Proved | Only tested |
 |-|-|
-| The list of suspects has exactly the units in service that have shown one symptom with two different partners, on trips that didn't set off before one of their own repairs | That the board shows this list, its order, and the figures beside each name |
-| A unit whose bad trips all set off before its repair isn't a suspect. More trips, or another unit's repair, never clear a suspect | That a trip or a repair is saved with the time and the symptoms that were typed |
-| No mutation lets anyone but a mechanic add or remove a repair, a driver change the units, or anyone but its driver or a manager remove a trip | That those who may do these things can, and that the rest are told why not |
-| No mutation records a trip or a repair in someone else's name, dates one in the future or rewrites one. None deletes a unit, or saves a trip that isn't a tractor and a trailer of the fleet | Repeated reports, repeated unit numbers, and reports on retired units |
-| A unit counts as trouble-free exactly when it has been out since its last repair, with no symptom. Every spare partner is such a unit, and is in service | Which pairs point at both, and that each is given one of those spares. Both are compared with a slow model |
-| One function alone can open a note, and it gives a driver only those saved as theirs | That a note is saved as its author's, and that no reply tells a driver who drove another's trip or what they wrote |
+| The board names exactly the units in service that have shown one symptom with two different partners, on trips that count | That each is named once, their order, and the partners and figures beside each name \* |
+| A unit whose bad trips all set off before its repair isn't a suspect. More trips, or another unit's repair, never clear a suspect | The "discounted" labels in the trip log and on a receipt |
+| The board lists exactly the pairs that point at both, unless both units are retired, and a unit's screen has exactly those that it's in. So while a bad trip counts for two units in service, one is named or the pair is listed | That each is listed once, their order, and each one's count and date \* |
+| The fleet's table has every unit. There and on its own screen, each has the one standing that fits it | The counts of trips and partners beside it \* |
+| Mechanics and managers get a run for each unit in service of each such pair. Its partner is in service, is of the other kind, and has trips that count, none with a symptom. A partner is offered whenever there is one. Drivers get no runs | Which of those partners is chosen, its count of good trips, and which run comes first \* |
+| A report adds one trip with the units, time and symptoms that were sent, and saves its note as the sender's. It's refused exactly when it isn't of a listed tractor and trailer, either had been retired by then, it's in the future, or the sender has already reported that pair at that time | That the form sends what was typed, by the device's clock, and what a refusal says |
+| Recording a repair adds just that repair, with the unit, work and time that were sent, or else the present time. It's accepted exactly when it's from a mechanic, of a listed unit, and not in the future. Those who may take back a trip or a repair can, and that removes no other | The same, for the repair form |
+| No mutation lets anyone but a mechanic add or remove a repair, a driver change the units, or anyone but its driver or a manager remove a trip | That mechanics and managers can add, edit and retire units, and all that's done to accounts |
+| No mutation records a trip or a repair in someone else's name, dates one in the future or rewrites one. None deletes a unit, saves a trip that isn't a tractor and a trailer of the fleet, or saves a note as anyone's but its trip's driver's | That each of these rules refuses a change that breaks it |
+| Each row of the trip log has a saved trip's units, time and symptoms, and shows a driver no name or note on someone else's trip. Changing such a name or note changes nothing in that reply, not even a search, a total or a refusal. No other query or mutation can open a note | Which trips the log lists, and that staff see the note's text. That no reply depends on *who* drove, and that no other reply gives a name away |
 
-The drawing and the rest of the page are only tested, and so are lost replies, races and crashes.
+\* Compared with a slow model on generated histories (src/model.tests), as are the drawing's lines.
+
+**Checked at each change, and not proved:** two units of one kind aren't given the same number, and only a manager sets someone else's name. Which spellings are the same number is only tested.
+
+**Where the proofs stop.** They say nothing of a call that panics, or of how long a reply takes. They trust Stet's store, and that sign-in found the right person. The drawing and the whole page are only tested, and so are lost replies, races and crashes.
 
 The board reads every trip each time it's shown. With 700 units, its queries each took about 60 ms for 20,000 trips, and up to 0.4 s for 100,000 (test/big_fleet.mjs).
 
 ## Reading the code
-Start with src/state.stet for the data and its rules, and src/access.stet for who may do what. src/evidence.stet judges one unit, src/findings.stet the whole fleet, and src/swaps.stet plans the swaps. src/pairings.stet feeds the drawing. The page is in site/src/.
+Start with src/state.stet for the data and its rules, and src/access.stet for who may do what. src/definitions.stet defines the terms for the claims. src/evidence.stet judges one unit, src/findings.stet the whole fleet, and src/swaps.stet plans the swaps. src/board.stet serves those findings, src/pairings.stet feeds the drawing, and src/privacy.stet proves that the trip log keeps its secrets. The page is in site/src/.
 
 The page uses Stet's look, data tables, comboboxes, dialogs, menus, tabs, toasts and icons. Stet has no part for charts, so the drawing is our own SVG. We left extra/zoomable, since the drawing fits a phone's width and scrolls with the page, and tooltips, since a plain title only repeats what a label already says. The drawing's symptom filter is the look's `segmented` and not tabs, since it's one of three filters on the same picture.
 
