@@ -36,6 +36,10 @@ test "a number is listed once for each kind, however it's spelled" with scenario
       "R\u{a0}12",
       "R\t12",
       "R\u{200b}12",
+      "R-12\u{fe0f}",
+      "R-12\u{3164}",
+      "R-12\u{2800}",
+      "R-１２",
     ] {
       expect manager.send(Server.units.add(:trailer, ["7", typed], "")) fails e
         and e.message == "Trailer R-12 is already listed."
