@@ -18,17 +18,21 @@ pub UnitIndexes is store.Indexes<Text, Unit> {
 
 // "R-12" and "r 12" are one unit. If it were listed twice, it could pass for two partners.
 pub fn number_key(kind: Kind, number: Str) -> (Text, Text) {
-  (kind.name, unicode.name_key(unicode.split_where(number, is_space_or_dash).join("")))
+  bare = unicode.split_where(unicode.nfkc(number), is_ignored).join("")
+  (kind.name, unicode.name_key(bare))
 }
 
-// This includes the invisible characters that come with pasted text, and the minus sign.
-fn is_space_or_dash(c: Char) -> Bool {
+// Spaces, dashes, and the invisible characters that come with pasted text.
+fn is_ignored(c: Char) -> Bool {
   match unicode.category(c) {
     :space_separator | :line_separator | :paragraph_separator | :control | :format => true
     :dash_punctuation => true
-    else => c == '\u{2212}'
+    else => unicode.is_default_ignorable(c) or ignored_symbols.has(c)
   }
 }
+
+// Unicode counts the minus sign, the swung dash and the blank Braille cell as symbols.
+const ignored_symbols: List<Char> = ['\u{2212}', '\u{2053}', '\u{2800}']
 
 // A good trip has no symptoms. The time of the report isn't here, so no verdict can depend on it.
 pub data Trip {
