@@ -31,6 +31,19 @@ test "a mechanic records a repair, and takes it back" with test_tabs {
   })
 }
 
+test "a mechanic finds a unit by its number, even if a great many others contain it"
+    with test_tabs {
+  play(() => {
+    mo = open_depot().mo
+    mo.send(Server.units.add(:tractor, List.filled_by(60, i => "{100 + i}"), ""))
+    mo.send(Server.units.add(:trailer, ["1"], ""))
+    tab = mo.open_tab("/repairs")
+    tab.click("Record a repair")
+    tab.type(css("dialog [role=combobox]"), "1")
+    expect tab.texts(css("[role=option]"))[..2] == ["Trailer 1", "Tractor 100"]
+  })
+}
+
 // If this form and the driver's disagreed about the time zone, a repair would discount the wrong
 // trips.
 test "a repair's time goes by the mechanic's own clock" with test_tabs {

@@ -52,6 +52,16 @@ test "the log goes by when trips set off, and can be searched, filtered and page
   })
 }
 
+test "the log finds a unit without its dash, or by the name that it shows" {
+  play(() => {
+    var depot = open_depot()
+    depot.mo.send(Server.units.add(:trailer, ["R-12"], ""))
+    depot.ids = Map.of(depot.mo.send(Server.units.tags()), unit => (unit.number, unit.id))
+    for pair in ["AR-12", "BX"] { depot.drive(pair, 1) }
+    expect pairs(depot.mo, Query { search: each("r12", "Trailer R-12") }) == "AR-12"
+  })
+}
+
 test "a long log says how many trips there are, and shows ten at a time" with test_tabs {
   play(() => {
     depot = open_depot()
