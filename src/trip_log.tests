@@ -1,7 +1,10 @@
 import test_tabs { BrowserTab, css, open_blank_tab }
+import server/backend { fake_user }
 import server/scenarios { TestClient }
+import ../share/spellings { Spelling }
 import ./account { sign_in_by_form }
 import ./depot { open_depot }
+import ./evidence { drive, lettered_fleet }
 import ./main { play }
 import ./people { invited }
 import ./trips { fill_in_trip }
@@ -60,6 +63,14 @@ test "the log finds a unit without its dash, or by the name that it shows" {
     for pair in ["AR-12", "BX"] { depot.drive(pair, 1) }
     expect pairs(depot.mo, Query { search: each("r12", "Trailer R-12") }) == "AR-12"
   })
+}
+
+test "any spelling of a number finds just that unit's trips" (listed: Spelling, typed: Spelling) {
+  var db = lettered_fleet()
+  db.units.put("X", Unit { kind: :trailer, number: listed.text() })
+  for pair in ["AX", "AY"] { drive(edit db, pair, 1) }
+  found = page(fake_user("dee"), db, :everyone, Query { search: typed.text() })
+  expect found.rows.map(trip => trip.trailer.id) == ["X"]
 }
 
 test "a long log says how many trips there are, and shows ten at a time" with test_tabs {
