@@ -1,11 +1,11 @@
 // Generates the ways in which people might write one unit's number.
 
 pub table Gap | text: Str {
-  closed | ""
-  space | " "
-  hyphen | "-"
-  en_dash | "\u{2013}"
-  invisible | "\u{200b}"
+  closed      | ""
+  space       | " "
+  hyphen      | "-"
+  en_dash     | "\u{2013}"
+  invisible   | "\u{200b}"
 }
 
 pub data Spelling { is_capital: Bool, gaps: (Gap, Gap, Gap) }

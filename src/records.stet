@@ -1,6 +1,7 @@
 // The rows that the server saves, and the indexes that find them.
 import unicode
 import server/store
+import ../share/numbering
 import ../share/terms { Description, Kind, Symptom, UnitNumber, Work }
 
 pub data Unit {
@@ -18,21 +19,8 @@ pub UnitIndexes is store.Indexes<Text, Unit> {
 
 // "R-12" and "r 12" are one unit. If it were listed twice, it could pass for two partners.
 pub fn number_key(kind: Kind, number: Str) -> (Text, Text) {
-  bare = unicode.split_where(unicode.nfkc(number), is_ignored).join("")
-  (kind.name, unicode.name_key(bare))
+  (kind.name, unicode.name_key(numbering.bare(number)))
 }
-
-// Spaces, dashes, and the invisible characters that come with pasted text.
-fn is_ignored(c: Char) -> Bool {
-  match unicode.category(c) {
-    :space_separator | :line_separator | :paragraph_separator | :control | :format => true
-    :dash_punctuation => true
-    else => unicode.is_default_ignorable(c) or ignored_symbols.has(c)
-  }
-}
-
-// Unicode counts the minus sign, the swung dash and the blank Braille cell as symbols.
-const ignored_symbols: List<Char> = ['\u{2212}', '\u{2053}', '\u{2800}']
 
 // A good trip has no symptoms. The time of the report isn't here, so no verdict can depend on it.
 pub data Trip {

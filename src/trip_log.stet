@@ -1,9 +1,9 @@
 // The trips that have been reported, a page at a time.
 import fields
-import text_search
 import extra/data_table { Query, ServerPage }
 import server/backend { User }
 import server/store
+import ../share/numbering
 import ../share/terms { Symptom, UnitTag }
 import ./access { is_hidden_from }
 import ./records { Trip, TripIndexes, Unit, UnitIndexes }
@@ -54,10 +54,10 @@ fn oldest_first(log: Trips, user: User, scope: Scope) -> List<Text> {
   }
 }
 
-// This searches only the units' numbers, so that it can't give away a driver or a note.
+// This searches only the units' names, so that it can't give away a driver or a note.
 fn matching(log: Trips, fleet: Units, ids: [Text], query: Query) -> List<Text> {
   outcomes = query.filter_values("outcome")
-  units_by_word = query.search_words().map(word => units_numbered_like(fleet, word))
+  units_by_word = query.search_words().map(word => units_named_like(fleet, word))
   ids.filter(id => {
     trip = saved(log, id)
     (outcomes.is_empty() or outcomes.any(outcome => had_outcome(trip, outcome)))
@@ -65,8 +65,11 @@ fn matching(log: Trips, fleet: Units, ids: [Text], query: Query) -> List<Text> {
   })
 }
 
-fn units_numbered_like(fleet: Units, word: Str) -> Set<Text> {
-  found = fleet.all().to_list().filter(((_, unit)) => text_search.contains(unit.number, word))
+fn units_named_like(fleet: Units, word: Str) -> Set<Text> {
+  found = fleet.all().to_list().filter(((_, unit)) => {
+    word == unit.kind.name or numbering.contains(unit.number, word)
+  })
+
   Set.of(found.map(((id, _)) => id))
 }
 

@@ -3,6 +3,7 @@ import editing { Draft }
 import locale
 import text_search
 import widgets/combobox { Option }
+import ../../share/numbering
 import ../../share/terms { Kind, UnitTag }
 import ../../src/units
 
@@ -11,9 +12,7 @@ const max_offered = 50
 // Picks a unit of one kind, for a form that has a draft.
 pub view UnitPicker(edit unit_id: Draft<Text?>, kind: Kind, fleet: List<UnitTag>) {
   var typed = ""
-  live options = fleet
-    .filter(unit => unit.kind == kind)
-    .map(unit => Option { value: unit.id, label: unit.number })
+  live of_kind = fleet.filter(unit => unit.kind == kind)
 
   <div class="field-group">
     <label for="pick-{kind.name}">{kind.title}</label>
@@ -22,8 +21,8 @@ pub view UnitPicker(edit unit_id: Draft<Text?>, kind: Kind, fleet: List<UnitTag>
       value={edit @unit_id}
       required
       placeholder="Its number"
-      options={matches(@options, @typed)}
-      saved={@options.first_where(option => option.value == @unit_id.value())}
+      options={matches(@of_kind, @typed).map(by_number)}
+      saved={@of_kind.first_where(unit => unit.id == @unit_id.value()).map(by_number)}
       no_options="No {kind.name} has that number. A mechanic or a manager can add it."
       not_an_option="Choose a {kind.name} from the list."
       on.search={@typed = value}
@@ -35,7 +34,6 @@ pub view UnitPicker(edit unit_id: Draft<Text?>, kind: Kind, fleet: List<UnitTag>
 pub view AnyUnitPicker() {
   var typed = ""
   live fleet = Server.units.tags()
-  live options = (@fleet else []).map(unit => Option { value: unit.id, label: unit.name() })
 
   <div class="field-group">
     <label for="pick-unit">"Unit"</label>
@@ -44,19 +42,30 @@ pub view AnyUnitPicker() {
       name="unit_id"
       required
       placeholder="Its number"
-      options={matches(@options, @typed)}
+      options={matches(@fleet else [], @typed).map(by_name)}
       not_an_option="Choose a unit from the list."
       on.search={@typed = value}
     />
   </div>
 }
 
-fn matches(options: [Option], typed: Str) -> List<Option> {
-  var found = options.filter(option => text_search.contains(option.label, typed))
-  locale.sort_by(edit found, option => option.label)
+fn by_number(unit: UnitTag) -> Option { Option { value: unit.id, label: unit.number } }
+
+fn by_name(unit: UnitTag) -> Option { Option { value: unit.id, label: unit.name() } }
+
+// Finds a unit by any part of its number, or by the start of its name, as in "Trailer 5".
+fn matches(fleet: [UnitTag], typed: Str) -> List<UnitTag> {
+  wanted = folded(typed)
+  var found = fleet.filter(unit => {
+    numbering.contains(unit.number, typed) or folded(unit.name()).starts_with(wanted)
+  })
+
+  locale.sort_by(edit found, unit => unit.name())
 
   // An exact match goes first, so that it's never cut off.
-  found.sort_by(option => text_search.fold(option.label) != text_search.fold(typed))
+  found.sort_by(unit => folded(unit.number) != wanted and folded(unit.name()) != wanted)
   found.truncate(max_offered)
   found
 }
+
+fn folded(text: Str) -> Text { text_search.fold(numbering.bare(text)) }

@@ -1,7 +1,10 @@
+import messages { Intl }
 import ../../share/spellings { Spelling }
+
+with Intl = messages.English {}
 
 test "any spelling of a number offers that unit first" (listed: Spelling, typed: Spelling) {
   numbers = List.filled_by(max_offered, i => "{i}R-12") + [listed.text()]
-  options = numbers.map(number => Option { value: number, label: number })
-  expect matches(options, typed.text()).first()?.label == listed.text()
+  fleet = numbers.map(number => UnitTag { id: number, kind: :trailer, number })
+  expect matches(fleet, each("", "trailer ") + typed.text()).first()?.number == listed.text()
 }
