@@ -73,6 +73,26 @@ test "any spelling of a number finds just that unit's trips" (listed: Spelling, 
   expect found.rows.map(trip => trip.trailer.id) == ["X"]
 }
 
+test "a query that would keep the server busy is refused, but not the longest that's any use" {
+  play(() => {
+    depot = open_depot()
+    depot.drive("AX", 1)
+    every_outcome = "outcome:fine,outcome:shake,outcome:pull,outcome:flicker"
+    longest = "Tractor {"車".repeat(12)} Trailer {"車".repeat(12)}"
+    expect pairs(depot.dee, Query { search: longest, filter: every_outcome, sort: "-set_off" })
+      == ""
+
+    many = List.filled_by(1000, i => "outcome:{i}")
+    for query in [
+      Query { search: many.join(" ") },
+      Query { filter: many.join(",") },
+      Query { sort: many.join(",") },
+    ] {
+      expect pairs(depot.dee, query) fails e and e.message == "That search is too long."
+    }
+  })
+}
+
 test "a long log says how many trips there are, and shows ten at a time" with test_tabs {
   play(() => {
     depot = open_depot()
