@@ -28,6 +28,10 @@ pub LoggedTrip is fields.Fields
 
 pub type Scope = mine | everyone | of_unit(Text)
 
+// Each word and each filter's value costs a pass over the units or the trips. The limit is in
+// bytes, and is over twice what two units' names and every filter take.
+type ShortQuery = Query where it.search.size + it.filter.size + it.sort.size <= 500
+
 export query page(user: User, db: State, scope: Scope, query: Query) -> ServerPage<LoggedTrip> {
   claim if succeeds and db.is_valid() {
     every row in result.rows { row.is_right_for(user, db) }
@@ -55,7 +59,7 @@ fn oldest_first(log: Trips, user: User, scope: Scope) -> List<Text> {
 }
 
 // This searches only the units' names, so that it can't give away a driver or a note.
-fn matching(log: Trips, fleet: Units, ids: [Text], query: Query) -> List<Text> {
+fn matching(log: Trips, fleet: Units, ids: [Text], query: ShortQuery) -> List<Text> {
   outcomes = query.filter_values("outcome")
   units_by_word = query.search_words().map(word => units_named_like(fleet, word))
   ids.filter(id => {
