@@ -1,4 +1,5 @@
 // The trips that have been reported, a page at a time.
+import calls
 import fields
 import extra/data_table { Query, ServerPage }
 import server/backend { User }
@@ -37,10 +38,11 @@ export query page(user: User, db: State, scope: Scope, query: Query) -> ServerPa
     every row in result.rows { row.is_right_for(user, db) }
   }
 
+  short = ShortQuery.of(query) else fail calls.invalid("That search is too long.")
   var ids = oldest_first(db.trips, user, scope)
-  if query.is_filtered() { ids = matching(db.trips, db.units, ids, query) }
-  if query.order("-set_off").is_descending { ids.reverse() }
-  shown = query.page_of(ids)
+  if short.is_filtered() { ids = matching(db.trips, db.units, ids, short) }
+  if short.order("-set_off").is_descending { ids.reverse() }
+  shown = short.page_of(ids)
   ServerPage { rows: shown.rows.map(id => logged(db, user, id)), total: shown.total, query }
 }
 
