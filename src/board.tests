@@ -114,6 +114,21 @@ test "a unit's screen has its standing, its tallies and its own toss-ups" with t
   })
 }
 
+test "a retired unit isn't called a suspect, even beside one that's in service" with test_tabs {
+  play(() => {
+    depot = open_depot()
+    for hours, pair in ["AX", "AY", "BX"] { depot.drive(pair, hours, [:shake]) }
+    tab = depot.manager.open_tab("/fleet/{depot.id("A")}")
+    expect tab.has_text(css(".toss-up"), "Both are suspects.")
+    expect tab.texts(css(".stats .danger")) == ["2 partners"]
+
+    tab.click("Retire")
+    expect tab.texts(css(".toss-up > p")) == ["One bad trip together, on Mar 1, 2027."]
+    expect tab.count(css(".stats .danger")) == 0
+    expect tab.texts(css(".plate")).sorted() == ["A", "X Suspect", "Y"]
+  })
+}
+
 test "reports that race a repair give one verdict in any order, which survives a restart" {
   set_time_limit(3m)
   play(() => {
