@@ -2,7 +2,7 @@
 import server/backend { User }
 import ../share/terms { Standing, Symptom }
 import ./access
-import ./definitions { counts_for, has_standing, is_in_service, is_suspect, is_toss_up }
+import ./definitions { counts_for, has_standing, is_in_service, is_named_suspect, is_toss_up }
 import ./findings { Survey, Suspect, are_the_suspects, are_the_toss_ups }
 import ./records { Trip }
 import ./roles { Role }
@@ -37,8 +37,9 @@ export query verdict(user: User, db: State, id: Text) -> Verdict {
   claim succeeds == (db.units.row(id) is not none)
   claim if succeeds and db.is_valid() { has_standing(db, id, result.standing) }
   claim if succeeds {
-    result.tallies.map(tally => tally.symptom) == Symptom.all
-      and every tally in result.tallies { tally.is_suspect == is_suspect(db, id, tally.symptom) }
+    result.tallies.map(tally => tally.symptom) == Symptom.all and every tally in result.tallies {
+      tally.is_suspect == is_named_suspect(db, id, tally.symptom)
+    }
   }
 
   // It has every toss-up that the unit is in, and no other pair.

@@ -50,6 +50,11 @@ pub spec fn is_suspect(db: State, unit_id: Str, symptom: Symptom) -> Bool {
   }
 }
 
+// No screen may call a unit a suspect once it's retired.
+pub spec fn is_named_suspect(db: State, unit_id: Str, symptom: Symptom) -> Bool {
+  is_in_service(db, unit_id) and is_suspect(db, unit_id, symptom)
+}
+
 spec fn other_unit(trip: Trip, unit_id: Str) -> Text {
   if trip.trailer_id == unit_id { trip.tractor_id } else { trip.trailer_id }
 }

@@ -1,8 +1,8 @@
 // What the evidence adds up to across the fleet: the suspects, and the pairs that it can't split.
 import ../share/terms { Standing, Symptom, UnitTag }
 import ./definitions {
-  counts_for, has_standing, is_in_a_toss_up, is_in_service, is_listed, is_suspect, is_toss_up,
-  is_trouble_free, precedes_a_repair,
+  counts_for, has_standing, is_in_a_toss_up, is_in_service, is_listed, is_named_suspect, is_suspect,
+  is_toss_up, is_trouble_free, precedes_a_repair,
 }
 import ./evidence
 import ./evidence { Evidence }
@@ -65,13 +65,11 @@ pub data Suspect {
 // The list names every suspect that's in service, and no other unit.
 pub spec fn are_the_suspects(db: State, named: [Suspect]) -> Bool {
   (every it in named {
-    is_listed(db, it.unit)
-      and is_in_service(db, it.unit.id)
-      and is_suspect(db, it.unit.id, it.symptom)
+    is_listed(db, it.unit) and is_named_suspect(db, it.unit.id, it.symptom)
   })
     and every id: Text {
       every symptom: Symptom {
-        if is_in_service(db, id) and is_suspect(db, id, symptom) {
+        if is_named_suspect(db, id, symptom) {
           any it in named { it.unit.id == id and it.symptom == symptom }
         }
       }
@@ -151,7 +149,9 @@ pub spec fn TossUp.agrees_with(self, db: State) -> Bool {
   is_toss_up(db, @tractor.id, @trailer.id, @symptom)
     and is_listed(db, @tractor)
     and is_listed(db, @trailer)
-    and @are_suspects == is_suspect(db, @tractor.id, @symptom)
+    and @are_suspects
+      == (is_named_suspect(db, @tractor.id, @symptom)
+        and is_named_suspect(db, @trailer.id, @symptom))
 }
 
 pub spec fn TossUp.is_of(self, tractor_id: Str, trailer_id: Str, symptom: Symptom) -> Bool {
