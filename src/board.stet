@@ -72,7 +72,7 @@ export query verdict(user: User, db: State, id: Text) -> Verdict {
       symptom,
       bad_trips: known.trips.count(trip => trip.symptoms.has(symptom)),
       partners: known.partners_with(symptom).size,
-      is_suspect: known.is_suspect(symptom),
+      is_suspect: survey.dossier(id).is_named_suspect(symptom),
     }),
     swaps: swaps_for(user, survey).filter(swap => swap.pair.involves(id)),
   }

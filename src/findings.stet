@@ -20,6 +20,10 @@ fn Dossier.new(db: State, id: Str) -> Dossier {
   Dossier { unit: units.tag(db, id), is_retired, evidence: evidence.about(db, id) }
 }
 
+pub fn Dossier.is_named_suspect(self, symptom: Symptom) -> Bool {
+  not @is_retired and @evidence.is_suspect(symptom)
+}
+
 // Each of the dossier's answers is the one that definitions.stet gives for these rows.
 pub spec fn Dossier.agrees_with(self, db: State) -> Bool {
   id = @unit.id
@@ -95,9 +99,8 @@ fn Survey.cases_against(self, dossier: Dossier) -> List<Suspect> {
 
   claim dossier.is_named_in(result)
 
-  if dossier.is_retired { return [] }
   Symptom.all
-    .filter(symptom => dossier.evidence.is_suspect(symptom))
+    .filter(symptom => dossier.is_named_suspect(symptom))
     .map(symptom => @case_against(dossier, symptom))
 }
 
@@ -136,6 +139,7 @@ spec fn Dossier.is_named_in(self, suspects: [Suspect]) -> Bool {
 // ## Toss-ups
 
 // A pair whose symptom points at both: either neither is a suspect for it, or they both are.
+// `are_suspects` says that the board names both, so it's false once either is retired.
 pub data TossUp {
   tractor: UnitTag,
   trailer: UnitTag,
@@ -244,8 +248,7 @@ fn Survey.toss_up(self, tractor: Dossier, trailer: Dossier, symptom: Symptom) ->
   }
 
   if tractor.is_retired and trailer.is_retired { return none }
-  are_suspects = tractor.evidence.is_suspect(symptom)
-  if trailer.evidence.is_suspect(symptom) != are_suspects { return none }
+  if tractor.evidence.is_suspect(symptom) != trailer.evidence.is_suspect(symptom) { return none }
 
   against_both = tractor.evidence.trips.filter(trip => {
     trip.trailer_id == trailer.unit.id
@@ -257,7 +260,7 @@ fn Survey.toss_up(self, tractor: Dossier, trailer: Dossier, symptom: Symptom) ->
     tractor: tractor.unit,
     trailer: trailer.unit,
     symptom,
-    are_suspects,
+    are_suspects: tractor.is_named_suspect(symptom) and trailer.is_named_suspect(symptom),
     bad_trips: against_both.size,
     last_seen: try against_both.map(trip => trip.set_off).max(),
   }

@@ -59,7 +59,7 @@ fn draw(db: State, choice: Choice, limit: Size) -> Drawing {
   Drawing { nodes: nodes.values(), links, left_out }
 }
 
-// The suspects and the units in toss-ups, by id.
+// The units in service that are suspects or in toss-ups, by id.
 fn nodes_in_question(survey: Survey, choice: Choice) -> Map<Text, Node> {
   var nodes = Map<Text, Node>()
   for suspect in survey.suspects().filter(it => choice.covers(it.symptom)) {
@@ -67,8 +67,10 @@ fn nodes_in_question(survey: Survey, choice: Choice) -> Map<Text, Node> {
       .push(suspect.symptom)
   }
 
-  for pair in survey.toss_ups().filter(it => choice.covers(it.symptom) and not it.are_suspects) {
+  for pair in survey.toss_ups().filter(it => choice.covers(it.symptom)) {
     for unit in [pair.tractor, pair.trailer] {
+      dossier = survey.dossier(unit.id)
+      if dossier.is_retired or dossier.evidence.is_suspect(pair.symptom) { continue }
       nodes.get_or_insert(unit.id, Node { unit }).undecided_for.push(pair.symptom)
     }
   }

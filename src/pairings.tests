@@ -2,6 +2,7 @@ import test_tabs { BrowserTab, css }
 import server/scenarios
 import ./depot { open_depot }
 import ./evidence { at_hour, drive, lettered_fleet, mend }
+import ./findings { retire }
 import ./main { play }
 import ./model { History, Hour }
 
@@ -54,6 +55,14 @@ test "an old trip is drawn only while a finding rests on it" {
   expect lines(db, recent) == ["CY 1 bad", "BX 1 bad", "AX 2 bad", "AZ 1 good"]
   mend(edit db, "X", 9)
   expect lines(db, recent) == ["CY 1 bad", "AZ 1 good"]
+}
+
+test "a retired unit isn't marked as undecided, but its pair is still drawn" {
+  var db = busy_fleet()
+  retire(edit db, "C")
+  pulls = Choice { focus: :trouble, symptom: :pull, since: at_hour(6) }
+  expect lines(db, pulls) == ["CY 1 bad"]
+  expect draw(db, pulls, max_links).nodes.map(node => node.undecided_for) == [[], [:pull]]
 }
 
 test "if there are too many links, the oldest good ones are left out" {
