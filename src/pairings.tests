@@ -70,6 +70,13 @@ test "if there are too many links, the oldest good ones are left out" {
   expect draw(busy_fleet(), Choice {}, 4).left_out == 1
 }
 
+test "newer trouble that's been repaired doesn't crowd out a suspect's evidence" {
+  var db = busy_fleet()
+  drive(edit db, "DW", 7, [:flicker])
+  for unit in ["D", "W"] { mend(edit db, unit, 8) }
+  expect lines(db, limit: 3) == ["CY 1 bad", "BX 1 bad", "AX 2 bad"]
+}
+
 // ## Against the slow model
 
 test "each line has a pair's trips, and is dashed for a unit that none of them counts for" (
