@@ -121,6 +121,20 @@ test "a suspect is drawn with all the partners that accuse it, whatever the peri
   }
 }
 
+test "with just enough room, the lines that are drawn are those that the findings rest on" (
+  history: History,
+) {
+  db = history.saved()
+  (survey, choice) = (Survey(db), Choice { focus: each(Focus.trouble, Focus.fleet) })
+  var needed = Set.of(survey.toss_ups().map(pair => pair.tractor.id + pair.trailer.id))
+  for it in survey.suspects() {
+    for trip in history.showing(it.unit.id, it.symptom) { needed.add(trip.pair()) }
+  }
+
+  bad_links = draw(db, choice, needed.size).links.filter(link => link.is_bad)
+  expect Set.of(bad_links.map(link => link.tractor.id + link.trailer.id)) == needed
+}
+
 // ## Through the page
 
 fn plates(tab: BrowserTab, class: Str) -> Text {
