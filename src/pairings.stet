@@ -18,6 +18,7 @@ pub data Link {
   trips: Size = 0,
   counts_for_tractor: Bool = false,
   counts_for_trailer: Bool = false,
+  is_evidence: Bool = false,  // A suspect or a toss-up rests on one of its trips.
 }
 
 // `left_out` is how many more links there were than could be drawn.
@@ -48,7 +49,7 @@ fn draw(db: State, choice: Choice, limit: Size) -> Drawing {
   in_question = nodes_in_question(survey, choice)
   var links = links_of(db, survey, choice, in_question)
   left_out = max(0, links.size - limit)
-  links.sort_by(link => not link.is_bad)
+  links.sort_by(link => (not link.is_evidence, not link.is_bad))
   links.truncate(limit)
 
   var nodes = Map<Text, Node>()
@@ -85,7 +86,8 @@ fn links_of(db: State, survey: Survey, choice: Choice, in_question: Map<Text, No
     trip = row.value()
     if not is_in_focus(trip, choice.focus, in_question) { continue }
     is_old = choice.since is some(since) and trip.set_off < since
-    if is_old and not is_behind_a_finding(trip, survey, in_question) { continue }
+    is_evidence = is_behind_a_finding(trip, survey, in_question)
+    if is_old and not is_evidence { continue }
 
     tractor = survey.dossier(trip.tractor_id)
     trailer = survey.dossier(trip.trailer_id)
@@ -97,6 +99,7 @@ fn links_of(db: State, survey: Survey, choice: Choice, in_question: Map<Text, No
     })
 
     link.trips += 1
+    if is_evidence { link.is_evidence = true }
     if tractor.evidence.counts(trip) { link.counts_for_tractor = true }
     if trailer.evidence.counts(trip) { link.counts_for_trailer = true }
   }
@@ -113,7 +116,7 @@ fn is_in_focus(trip: Trip, focus: Focus, in_question: Map<Text, Node>) -> Bool {
   }
 }
 
-// Such a trip is drawn however old it is, so that no suspect appears without its evidence.
+// Such a trip is drawn however old it is, and is the last to be left out.
 fn is_behind_a_finding(trip: Trip, survey: Survey, in_question: Map<Text, Node>) -> Bool {
   trip.symptoms.any(symptom => [trip.tractor_id, trip.trailer_id].any(id => {
     in_question.get(id) is some(node)

@@ -46,7 +46,7 @@ test "a repair discounts just its own end of a link" {
   var db = busy_fleet()
   mend(edit db, "A", 3)
   mend(edit db, "Y", 9)
-  expect lines(db) == ["C[Y] 1 bad", "BX 1 bad", "[A]X 2 bad", "AZ 1 good", "AX 1 good"]
+  expect lines(db) == ["BX 1 bad", "[A]X 2 bad", "C[Y] 1 bad", "AZ 1 good", "AX 1 good"]
 }
 
 test "an old trip is drawn only while a finding rests on it" {

@@ -45,7 +45,7 @@ pub view PairingsPanel(unit_id: Text? = none) {
         <PairingChart drawing={found}/>
         if found.left_out > 0 {
           <p class="muted">
-            "There's no room for {found.left_out.with_noun("older line", "older lines")}. Choose a shorter period, or open a unit."
+            "There's no room for {found.left_out.with_noun("more line", "more lines")}. Choose a symptom or a shorter period, or open a unit."
           </p>
         }
       }
