@@ -1,6 +1,6 @@
 // Scenes run the real main on a simulated network, disk and clock.
 import test_tabs { css }
-import server/scenarios
+import server/scenarios { TestClient }
 import ./depot { open_depot }
 
 // Starts the server and runs a scene.
@@ -37,5 +37,29 @@ test "no screen is wider than a phone or a tablet" with scenarios, test_tabs {
         expect not tab.overflows_horizontally(css("body"))
       }
     }
+  })
+}
+
+test "a stray click beside a dialog doesn't lose what was typed in it" with scenarios, test_tabs {
+  set_time_limit(3m)
+  play(() => {
+    depot = open_depot()
+    forms: List<(TestClient, Text, Text, Text)> = [
+      (depot.mo, "/repairs", "Record a repair", "What was done?"),
+      (depot.mo, "/fleet", "Add units", "Description"),
+      (depot.mo, "/fleet/{depot.id("X")}", "Edit", "Description"),
+      (depot.manager, "/people", "Invite someone", "Their name"),
+    ]
+
+    (person, address, opener, field) = each(forms)
+    tab = person.open_tab(address)
+    tab.click(opener)
+    tab.type(field, "Half done")
+    tab.point_at(css("dialog[open]"), -50.0, 30.0)
+    tab.pointer_down()
+    tab.pointer_up()
+    expect tab.count(css("dialog[open]")) == 1 and tab.value(field) == "Half done"
+    tab.press_in(field, "escape")
+    expect tab.count(css("dialog[open]")) == 0
   })
 }
