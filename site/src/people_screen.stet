@@ -73,7 +73,7 @@ view PersonMenu(person: Person) {
 }
 
 view Invite(on.close) {
-  <dialog.Dialog aria-label="Invitation" on.close={on.close()}>
+  <dialog.AlertDialog aria-label="Invitation" on.close={on.close()}>
     <form
       on.submit={
         await Server.people.invite(form)
@@ -98,5 +98,5 @@ view Invite(on.close) {
         <button class="primary">"Invite"</button>
       </footer>
     </form>
-  </dialog.Dialog>
+  </dialog.AlertDialog>
 }

@@ -7,7 +7,7 @@ import ./unit_picker { AnyUnitPicker }
 
 // With no `unit`, the mechanic picks one.
 pub view RecordRepair(unit: UnitTag?, on.close) {
-  <dialog.Dialog aria-label="New repair" on.close={on.close()}>
+  <dialog.AlertDialog aria-label="New repair" on.close={on.close()}>
     <form
       on.submit={
         // allow(unchecked-edit): This form only adds a repair, and replaces nothing.
@@ -44,5 +44,5 @@ pub view RecordRepair(unit: UnitTag?, on.close) {
         <button class="primary">"Record repair"</button>
       </footer>
     </form>
-  </dialog.Dialog>
+  </dialog.AlertDialog>
 }

@@ -10,7 +10,7 @@ import ./layout { Field }
 pub view AddUnits(on.close) {
   var numbers: List<combobox.Option> = []
 
-  <dialog.Dialog aria-label="Add to the fleet" on.close={on.close()}>
+  <dialog.AlertDialog aria-label="Add to the fleet" on.close={on.close()}>
     <form
       on.submit={
         // allow(unchecked-edit): This form only adds units, and starts out blank.
@@ -45,13 +45,13 @@ pub view AddUnits(on.close) {
         <button class="primary">"Add"</button>
       </footer>
     </form>
-  </dialog.Dialog>
+  </dialog.AlertDialog>
 }
 
 pub view EditUnit(profile: Profile, on.close) {
   var draft = Draft.of(profile.details)
 
-  <dialog.Dialog aria-label="Edit {profile.unit.name()}" on.close={on.close()}>
+  <dialog.AlertDialog aria-label="Edit {profile.unit.name()}" on.close={on.close()}>
     <form
       edits={edit @draft}
       key={profile.unit.id}
@@ -68,5 +68,5 @@ pub view EditUnit(profile: Profile, on.close) {
         <button class="primary">"Save"</button>
       </footer>
     </form>
-  </dialog.Dialog>
+  </dialog.AlertDialog>
 }
