@@ -5,6 +5,7 @@ import ./evidence { at_hour, drive, lettered_fleet, mend }
 import ./findings { retire }
 import ./main { play }
 import ./model { History, Hour }
+import ./units
 
 // A unit is in brackets if the link doesn't count for it.
 fn lines(db: State, choice: Choice = Choice {}, limit: Size = 100) -> List<Text> {
@@ -179,5 +180,24 @@ test "a line joins its two units, and is dashed at the end that was repaired"
     expect tab.attribute(css(".line.bad path:not(.discounted)"), "d") == "M 100 44 Q 72 44 50 32"
     expect tab.name_of(css(".line.bad"))
       == "Tractor A with Trailer X: 1 bad trip, before the tractor's repair"
+  })
+}
+
+test "a suspect's whole number is on its plate, however narrow the screen"
+    with scenarios, test_tabs {
+  set_time_limit(3m)
+  play(() => {
+    number = each("530112", "MSKU12345678")
+    var depot = open_depot()
+    depot.mo.send(Server.units.add(:trailer, [number], ""))
+    depot.ids = Map.of(depot.mo.send(Server.units.tags()), unit => (unit.number, unit.id))
+    for hours, tractor in ["A", "B"] { depot.drive("{tractor}{number}", hours, Symptom.all) }
+    tab = depot.dee.open_tab("/")
+    for width in [360, 780, 1280] {
+      tab.resize(width, 800)
+      (plate, words) = (css(".plate.trailer"), css(".plate.trailer span"))
+      expect not tab.overflows_horizontally(css(".plate.trailer b"))
+      expect tab.bounding_box(words).height <= tab.bounding_box(plate).height
+    }
   })
 }
