@@ -197,7 +197,7 @@ test "a suspect's whole number is on its plate, however narrow the screen"
       tab.resize(width, 800)
       (plate, words) = (css(".plate.trailer"), css(".plate.trailer span"))
       expect not tab.overflows_horizontally(css(".plate.trailer b"))
-      expect tab.bounding_box(words).height <= tab.bounding_box(plate).height
+      expect tab.bounding_box(words).height <= tab.bounding_box(plate).height <= 48.0  // one row
     }
   })
 }

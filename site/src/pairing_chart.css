@@ -1,4 +1,4 @@
-.chart { --plate-width: clamp(6.25rem, 24%, 10rem) }
+.chart { --plate-width: clamp(6.25rem, 30%, 14rem) }
 
 .heads {
   display: flex;
@@ -31,7 +31,7 @@
   align-items: center;
   gap: 0.375rem;
   width: var(--plate-width);
-  height: 40px;
+  min-height: 40px;
   padding-inline: 0.5rem;
   translate: 0 -50%;
   border: 1px solid var(--input);
@@ -44,7 +44,7 @@
 .plate.trailer { right: 0 }
 .plate:hover { box-shadow: 0 0 0 2px var(--primary-text) }
 .plate span { display: grid; flex: 1; min-width: 0 }
-.plate b { overflow: hidden; text-overflow: ellipsis; white-space: nowrap }
+.plate b { overflow-wrap: anywhere }
 .plate small { font-size: 0.6875rem; color: inherit }
 .plate.suspect { border-color: var(--bad); color: var(--background); background: var(--bad) }
 .plate.undecided {

@@ -63,7 +63,7 @@ view Plate(node: Node, ...a) {
     title={@summary}
     ...
   >
-    <Icon name={labels.kind_icon(node.unit.kind)}/>
+    <Icon class="wide-only" name={labels.kind_icon(node.unit.kind)}/>
     <span>
       <b>{node.unit.number}</b>
       if not @symptoms.is_empty() { <small>{@verdict}</small> }
