@@ -55,6 +55,7 @@ test "a repair's time goes by the mechanic's own clock" with test_tabs {
     sign_in_by_form(tab, "mo", "a-password")
     tab.click("Record a repair")
     tab.type("What was done?", "New shocks")
+    expect tab.has_text(css("dialog form"), "this device's time zone, America/Denver")
     tab.type("When was it finished?", "2027-02-28T23:00")
     tab.click("Record repair")
     saved = depot.mo.send(Server.repairs.list(none))

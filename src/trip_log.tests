@@ -28,6 +28,7 @@ test "a trip is logged as it was reported, by the driver's own clock" with test_
     tab.set_time_zone("America/Denver")
     tab.visit("/report")
     sign_in_by_form(tab, "dee", "a-password")
+    expect tab.has_text(css("form"), "this device's time zone, America/Denver")
     fill_in_trip(tab, "B", "Y", "2027-02-28T06:30")
     tab.click("Flickering lights")
     tab.click("Shake")
