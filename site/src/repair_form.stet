@@ -3,6 +3,7 @@ import widgets/dialog
 import widgets/toasts
 import ../../share/terms { UnitTag }
 import ../../src/repairs
+import ./time_field { TimeField }
 import ./unit_picker { AnyUnitPicker }
 
 // With no `unit`, the mechanic picks one.
@@ -34,7 +35,7 @@ pub view RecordRepair(unit: UnitTag?, on.close) {
         </label>
       </div>
       <div class="field-group">
-        <label>"When was it finished?" <input name="done_at" type="datetime-local"/></label>
+        <TimeField label="When was it finished?" name="done_at"/>
         <small class="muted">
           "Leave this blank for just now. Trips that set off earlier stop counting for this unit, even if they're reported later."
         </small>

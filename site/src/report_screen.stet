@@ -8,6 +8,7 @@ import ../../src/trips { Receipt, Report }
 import ../../src/units
 import ./labels
 import ./layout { Shell }
+import ./time_field { TimeField }
 import ./unit_picker { UnitPicker }
 
 view ReportScreen() at "/report" in Shell {
@@ -41,12 +42,7 @@ view ReportForm(fleet: List<UnitTag>) {
       <UnitPicker unit_id={edit @draft.tractor_id} kind={:tractor} fleet={fleet}/>
       <UnitPicker unit_id={edit @draft.trailer_id} kind={:trailer} fleet={fleet}/>
     </div>
-    <div>
-      <label>
-        "When did you set off?"
-        <input value={edit @draft.set_off} type="datetime-local" required/>
-      </label>
-    </div>
+    <TimeField label="When did you set off?" value={edit @draft.set_off} required/>
     <SymptomChoices symptoms={edit @draft.symptoms}/>
     <div>
       <label>
