@@ -97,6 +97,15 @@ export mutation add(
 }
 
 export mutation update(edit db: State, edit tx: Tx, id: Text, change: Edit<Details>) -> Details {
+  // It changes only this unit's details, so it can't put a retired unit back on the road.
+  claim if succeeds {
+    db.units.differs_only_at((old db).units, id)
+      and (old db).units.row(id) is some(was)
+      and db.units.row(id) == Unit { ..was, number: result.number, description: result.description }
+  }
+
+  claim identical(db, State { ..old db, units: db.units })
+
   access.permit(tx.role, :change_units)
   var unit = find(db, id)
   typed = change.over(profile_of(db, id).details)
@@ -107,6 +116,18 @@ export mutation update(edit db: State, edit tx: Tx, id: Text, change: Edit<Detai
 }
 
 export mutation set_retired(edit db: State, edit tx: Tx, seen: Seen<Profile>, is_retired: Bool) {
+  // It changes only whether this unit is in service. Retiring it again keeps the first date.
+  claim if succeeds {
+    db.units.differs_only_at((old db).units, seen.value.unit.id)
+      and (old db).units.row(seen.value.unit.id) is some(was)
+      and db.units.row(seen.value.unit.id) == Unit {
+        ..was,
+        retired_at: if is_retired { was.retired_at else old tx.now } else { none },
+      }
+  }
+
+  claim identical(db, State { ..old db, units: db.units })
+
   access.permit(tx.role, :change_units)
   id = seen.value.unit.id
   seen.check_unchanged(profile_of(db, id))
