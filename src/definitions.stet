@@ -36,6 +36,14 @@ pub spec fn precedes_a_repair(db: State, unit_id: Str, trip: Trip) -> Bool {
   }
 }
 
+// The list has just those of the trip's two units that have been repaired since it set off.
+pub spec fn are_repaired_since(db: State, trip: Trip, named: [UnitTag]) -> Bool {
+  every id: Text {
+    (any it in named { it.id == id })
+      == ((id == trip.tractor_id or id == trip.trailer_id) and precedes_a_repair(db, id, trip))
+  }
+}
+
 // ## What those trips show
 
 pub spec fn is_suspect(db: State, unit_id: Str, symptom: Symptom) -> Bool {

@@ -7,6 +7,7 @@ import server/store
 import ../share/numbering
 import ../share/terms { Symptom, UnitTag }
 import ./access { is_hidden_from }
+import ./definitions { are_repaired_since }
 import ./records { Trip, TripIndexes, Unit, UnitIndexes }
 import ./state { State }
 import ./trips
@@ -111,6 +112,7 @@ spec fn LoggedTrip.is_right_for(self, user: User, db: State) -> Bool {
     and @trailer.id == trip.trailer_id
     and @set_off == trip.set_off
     and @symptoms == trip.symptoms
+    and are_repaired_since(db, trip, @discounted_for)
     and if is_hidden_from(user, trip.driver_id) {
       @driver == "" and @note == ""
     } else {

@@ -4,6 +4,7 @@ import server/backend { Tx }
 import server/private_rows { Private }
 import ../share/terms { Kind, Note, Symptom, UnitTag }
 import ./access
+import ./definitions { are_repaired_since }
 import ./evidence
 import ./records { Trip }
 import ./roles { Role }
@@ -32,6 +33,10 @@ export mutation report(edit db: State, edit tx: Tx, sent: Report) -> Receipt {
       and db.trips.row(result.id) is some(saved)
       and is_same_trip(saved, sent, old tx.user_id)
       and every symptom: Symptom { saved.symptoms.has(symptom) == sent.symptoms.has(symptom) }
+  }
+
+  claim if succeeds {
+    db.trips.row(result.id) is some(saved) and are_repaired_since(db, saved, result.discounted_for)
   }
 
   // The note is saved as its author's, which is what hides it from other drivers.
@@ -109,6 +114,8 @@ fn is_reported(db: State, trip: Trip) -> Bool {
 }
 
 pub fn discounted_for(db: State, trip: Trip) -> List<UnitTag> {
+  claim are_repaired_since(db, trip, result)
+
   [trip.tractor_id, trip.trailer_id]
     .filter(id => evidence.is_discounted(trip, evidence.last_repaired(db, id)))
     .map(id => units.tag(db, id))
