@@ -2,6 +2,7 @@ import server/access_test { Customer }
 import server/scenarios { anonymous }
 import server/two_worlds
 import ./account { joined, signed_in }
+import ./board
 import ./depot { hours_ago, open_depot }
 import ./main { play }
 import ./people { invited }
@@ -57,6 +58,22 @@ test "a driver can't tell who drove someone else's trip, or what they wrote" wit
 
     depot.drive("AX", 5, [:shake])
     expect all_trips(depot.dee).size == 2
+  })
+}
+
+// The first test's `leavers` may use whatever is shared, and that's nearly everything here.
+test "a disabled mechanic can't read or take back even their own records" with scenarios {
+  play(() => {
+    (depot, (max, max_id)) = (open_depot(), invited("max", :mechanic))
+    trip_id = max.send(Server.trips.report(depot.trip("AX", 1))).id
+    max.send(Server.repairs.record(depot.id("X"), "Fixed it", none))
+    repair_id = copy max.send(Server.repairs.list(none))[0].id
+    depot.manager.send(Server.people.set_disabled(max_id, true))
+
+    expect max.send(Server.trips.take_back(trip_id)) fails e and e.kind is :signed_out
+    expect max.send(Server.repairs.take_back(repair_id)) fails e and e.kind is :signed_out
+    expect max.send(Server.board.verdict(depot.id("X"))) fails e and e.kind is :signed_out
+    expect all_trips(max) fails e and e.kind is :signed_out
   })
 }
 
