@@ -4,13 +4,29 @@
 1. **Does a repair discount a trip for the partner too?** We say no. Otherwise new bulbs in a tractor
    would clear a trailer that really shakes.
 2. **Does a repair discount every symptom, or just the one that was worked on?** Every symptom, since
-   the brief makes no exception.
+   the brief makes no exception. So new bulbs in a tractor take its undecided shake off the board too.
 3. **Is a trip earlier than a repair that was made halfway through it?** We say yes. A trip goes by when
    it set off. One that set off at the very moment a repair was finished isn't earlier, so it counts.
+   But trips are typed to the minute, so one in the same minute as a repair of "just now" is earlier.
 4. **Do good trips, or time, clear a suspect?** We say no, since these faults come and go. A mechanic
-   who finds nothing wrong records that inspection as a repair.
+   who finds nothing wrong records that inspection as a repair. So stray reports add up. With 700 units,
+   no repairs and a random symptom on one trip in 20, the board had about 500 names after 20,000 trips.
 5. **When does the evidence point at both?** When a trip with a symptom still counts for both of its
-   units, and either neither is a suspect for that symptom, or both are.
+   units, and either neither is a suspect for that symptom, or both are. If both are, the swap sends two
+   suspects back out, and no result of it can clear either. We could suggest no swap for those.
+6. **May one driver report two different pairs that set off at the same time?** We allow it, since a
+   tractor can pull two trailers. But one trip can then make the tractor a suspect, as it does if a
+   driver corrects the trailer without taking the first report back. We could refuse the second.
+7. **Is a unit trouble-free again once its partner has taken the blame?** We say not until its own
+   repair. So each swap that finds a suspect uses up a spare. We could leave such a trip out.
+8. **Should a driver be able to say which time zone they set off in?** We go by the device's, and the
+   form names it. A driver who doesn't convert, or who sends a draft from another zone, can put a trip
+   on the wrong side of a repair. We could ask for the zone in each report.
+9. **May a manager take a suspect off the board?** They can, by taking back its trips or retiring it. They
+   can even renumber it and list its number afresh, with no history. We could leave those to mechanics.
+10. **What should happen to a unit that's listed twice, or by mistake?** It can only be retired, and its
+    trips still count, so "12" and "012" can pass for two partners. One request can add 150,000 units
+    for good. We could let staff merge two units, and delete one that has no trips.
 
 ## Rules that always hold
 - Only a mechanic can record a repair or take one back. A manager can't.
@@ -44,14 +60,16 @@
 - Nobody joins without an invitation, since a stranger's reports could make any unit a suspect.
 - Drivers pick units from the fleet's list, so that a mistyped number can't pass for a second partner.
 - Two tractors can't share a number, and nor can two trailers. Case, spaces and dashes make no difference,
-  even an en dash or an invisible space. If an older release let in such a pair, both stay, but one
-  has to be renumbered before either's description can change.
+  and nor do invisible characters or full-width forms. If an older release let in such a pair, both stay,
+  but one has to be renumbered before either's description can change.
+- The pickers and the trip log find a number by any of those spellings. In the Fleet and Repairs tables,
+  a search needs the dashes that are shown. The trip log refuses a search of over about 500 bytes.
 - The time that a trip set off has no default, since "now" would put a late report after a repair.
 - Times are typed and shown by the clock of the device.
 - The same person can't report the same pair with the same time twice.
-- A retired unit isn't named as a suspect or put in a swap, but its trips still count for its partners.
-  A trip that set off before it was retired can still be reported. A pair that points at both stays on
-  the board until both are retired.
+- A retired unit isn't called a suspect or undecided, or put in a swap, but its trips still count for its
+  partners. A trip that set off before it was retired can still be reported. A pair that points at both
+  stays on the board until both are retired.
 - A repair with no time is taken to have been finished just now. Any mechanic can take any repair back.
 - A swap offers each of its two units the trouble-free partner with the most good trips. A partner is
   offered to two units only when there aren't enough to go around, and the latest pair has first pick.
@@ -62,4 +80,6 @@
   that's asked for. It covers the chosen period, and any older trip that a suspect or such a pair rests on.
 - A pair has one line for its bad trips and one for its good ones. A line is dashed at a unit's end if
   none of its trips counts for that unit.
-- The drawing has at most 150 lines, with bad ones and then recent ones first. It says how many it left out.
+- The drawing has at most 150 lines, and says how many it left out. Those that a suspect or an undecided
+  pair rests on come first, then other bad ones, and then good ones, each with the most recent first.
+  If there's too much evidence to fit, a suspect may be drawn without all of its own.

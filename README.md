@@ -15,14 +15,14 @@ The proofs are about the server's queries and mutations, from the arguments that
 
 | Proved | Only tested |
 |-|-|
-| The board names exactly the units in service that have shown one symptom with two different partners, on trips that count | That each is named once, their order, and the partners and figures beside each name \* |
-| A unit whose bad trips all set off before its repair isn't a suspect. More trips, or another unit's repair, never clear a suspect | The "discounted" labels in the trip log and on a receipt |
+| The board names exactly the units in service that have shown one symptom with two different partners, on trips that count. A pair's "Both are suspects" and a unit's tallies go by the same rule | That each is named once, their order, and the partners and figures beside each name \* |
+| A unit whose bad trips all set off before its repair isn't a suspect. More trips, or another unit's repair, never clear a suspect. A receipt and the trip log list exactly those of a trip's units that have been repaired since | The names in those "discounted" labels |
 | The board lists exactly the pairs that point at both, unless both units are retired, and a unit's screen has exactly those that it's in. So while a bad trip counts for two units in service, one is named or the pair is listed | That each is listed once, their order, and each one's count and date \* |
 | The fleet's table has every unit. There and on its own screen, each has the one standing that fits it | The counts of trips and partners beside it \* |
 | Mechanics and managers get a run for each unit in service of each such pair. Its partner is in service, is of the other kind, and has trips that count, none with a symptom. A partner is offered whenever there is one. Drivers get no runs | Which of those partners is chosen, its count of good trips, and which run comes first \* |
 | A report adds one trip with the units, time and symptoms that were sent, and saves its note as the sender's. It's refused exactly when it isn't of a listed tractor and trailer, either had been retired by then, it's in the future, or the sender has already reported that pair at that time | That the form sends what was typed, by the device's clock, and what a refusal says |
 | Recording a repair adds just that repair, with the unit, work and time that were sent, or else the present time. It's accepted exactly when it's from a mechanic, of a listed unit, and not in the future. Those who may take back a trip or a repair can, and that removes no other | The same, for the repair form |
-| No mutation lets anyone but a mechanic add or remove a repair, a driver change the units, or anyone but its driver or a manager remove a trip | That mechanics and managers can add, edit and retire units, and all that's done to accounts |
+| No mutation lets anyone but a mechanic add or remove a repair, a driver change the units, or anyone but its driver or a manager remove a trip. Editing a unit changes only its number and description, and retiring or returning one changes only that | That mechanics and managers can add, edit and retire units, that a unit gets the details that were typed, and all that's done to accounts |
 | No mutation records a trip or a repair in someone else's name, dates one in the future or rewrites one. None deletes a unit, saves a trip that isn't a tractor and a trailer of the fleet, or saves a note as anyone's but its trip's driver's | That each of these rules refuses a change that breaks it |
 | Each row of the trip log has a saved trip's units, time and symptoms, and shows a driver no name or note on someone else's trip. Changing such a name or note changes nothing in that reply, not even a search, a total or a refusal. A note can only be opened by way of that query | Which trips the log lists, and that staff see the note's text. That no reply depends on *who* drove, and that no other reply gives a name away |
 
@@ -32,7 +32,7 @@ The proofs are about the server's queries and mutations, from the arguments that
 
 **Where the proofs stop.** They say nothing of a call that panics, or of how long a reply takes. They trust Stet's store, and that sign-in found the right person. The drawing and the whole page are only tested, and so are lost replies, races and crashes.
 
-The board reads every trip each time it's shown. With 700 units, its queries each took about 60 ms for 20,000 trips, and up to 0.4 s for 100,000 (test/big_fleet.mjs).
+The board reads every trip each time it's shown. With 700 units, its queries each took about 60 ms for 20,000 trips, and up to 0.4 s for 100,000 (test/big_fleet.mjs). The board and the list of repairs aren't paged, so 5,000 undecided pairs make a reply of about 3 MB, and 10,000 long repairs about 6 MB.
 
 ## Reading the code
 Start with src/state.stet for the data and its rules, and src/access.stet for who may do what. src/definitions.stet defines the terms for the claims. src/evidence.stet judges one unit, src/findings.stet the whole fleet, and src/swaps.stet plans the swaps. src/board.stet serves those findings, src/pairings.stet feeds the drawing, and src/privacy.stet proves that the trip log keeps its secrets. The page is in site/src/.
