@@ -1,8 +1,10 @@
 import tasks
 import test_tabs { BrowserTab, css }
 import server/scenarios { anonymous, wait }
-import ./depot { open_depot }
+import ./board
+import ./depot { Depot, open_depot }
 import ./main { play }
+import ./people { invited }
 import ./trip_log { all_trips }
 
 with scenarios
@@ -71,7 +73,69 @@ test "a driver can't report the same trip twice, but their co-driver can report 
   })
 }
 
+// ## One partner at a time
+
+const taken_by_a_and_x = "Tractor A and Trailer X are on record as setting off together at that time. If that's wrong, that trip's driver or a manager can take it back."
+
+fn suspects(depot: Depot) -> List<Text> {
+  named = depot.mo.send(Server.board.current()).suspects
+  named.map(it => "{it.unit.number} for {it.symptom.name}")
+}
+
+test "a second partner at the same time is refused, in the same words whoever drove"
+    with test_tabs {
+  play(() => {
+    (depot, (eve, _)) = (open_depot(), invited("eve"))
+    depot.drive("AX", 25, [:shake])
+    for driver in [depot.dee, eve] {
+      tab = driver.open_tab("/report")
+      tab.click("Shake")
+      for (tractor, trailer) in [("A", "Y"), ("B", "X")] {
+        fill_in_trip(tab, tractor, trailer, "2027-02-28T08:00")
+        tab.click("Send report")
+        expect tab.is_visible(taken_by_a_and_x)
+        expect tab.value("Tractor") == tractor and tab.value("Trailer") == trailer
+        expect tab.value("When did you set off?") == "2027-02-28T08:00" and tab.is_checked("Shake")
+      }
+    }
+
+    expect suspects(depot).is_empty()
+    expect depot.mo.open_tab("/").texts(css(".toss-up h3")) == ["Tractor A or Trailer X?"]
+    _ = eve.send(Server.trips.report(depot.trip("AX", 25)))
+    _ = depot.manager.send(Server.trips.report(depot.trip("BY", 25)))
+  })
+}
+
+test "taking a report back frees its units, and reports a minute apart are two trips" {
+  play(() => {
+    depot = open_depot()
+    mistake = depot.trip("AX", 25, [:shake])
+    depot.dee.send(Server.trips.take_back(depot.dee.send(Server.trips.report(mistake)).id))
+    depot.drive("AY", 25, [:shake])
+    expect suspects(depot).is_empty()
+    _ = depot.dee.send(Server.trips.report(Report { ..mistake, set_off: mistake.set_off + 1m }))
+    expect suspects(depot) == ["A for shake"]
+  })
+}
+
 // ## Between people, and through failures
+
+test "of two drivers who give a unit different partners at once, one is refused" {
+  set_time_limit(3m)
+  play(() => {
+    depot = open_depot()
+    (drivers, pairs) = ([depot.dee, invited("eve").0], ["AX", each("AY", "BX")])
+    simulate(only: [], () => {
+      replies = tasks.map_index(2, i => {
+        drivers[i].post_call(Server.trips.report(depot.trip(pairs[i], 25, [:shake])))
+      })
+
+      expect replies.count(reply => reply.contains("are on record")) == 1
+    })
+
+    expect all_trips(depot.mo).size == 1 and suspects(depot).is_empty()
+  })
+}
 
 test "a trip is reported once, whatever the network does" with test_tabs {
   play(() => {
