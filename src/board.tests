@@ -64,7 +64,7 @@ test "a repair clears a suspect on everyone's board, and late reports don't brin
     with test_tabs {
   play(() => {
     depot = open_depot()
-    for pair in ["AX", "BX"] { depot.drive(pair, 9, [:shake]) }
+    for i, pair in ["AX", "BX"] { depot.drive(pair, 9 + i, [:shake]) }
     (shop, cab) = (depot.mo.open_tab("/"), depot.dee.open_tab("/"))
     shop.click("Repair Trailer X")
     shop.type("What was done?", "Replaced a bent rim")
@@ -72,7 +72,7 @@ test "a repair clears a suspect on everyone's board, and late reports don't brin
     expect comes_to_name(cab, [])
 
     wait(3h)
-    for pair in ["CX", "DX"] { depot.drive(pair, 1, [:shake]) }
+    for i, pair in ["CX", "DX"] { depot.drive(pair, 1 + i, [:shake]) }
     depot.drive("AX", -1, [:shake])
     expect depot.dee.send(Server.board.current()).suspects.is_empty()
     depot.drive("BX", -2, [:shake])
@@ -83,7 +83,7 @@ test "a repair clears a suspect on everyone's board, and late reports don't brin
 test "taking back a repair or a report changes the verdict" with test_tabs {
   play(() => {
     depot = open_depot()
-    for pair in ["AX", "BX"] { depot.drive(pair, 9, [:shake]) }
+    for i, pair in ["AX", "BX"] { depot.drive(pair, 9 + i, [:shake]) }
     depot.mend("X", 1)
     tab = depot.manager.open_tab("/")
     depot.mo.send(Server.repairs.take_back(depot.mo.send(Server.repairs.list(none))[0].id))
@@ -138,7 +138,7 @@ test "reports that race a repair give one verdict in any order, which survives a
       _ = tasks.map_index(4, i => if i == 3 {
         depot.mend("X", 1)
       } else {
-        depot.drive(pairs[i], 9, [:shake])
+        depot.drive(pairs[i], 9 + i, [:shake])
       })
     })
 

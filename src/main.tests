@@ -20,7 +20,10 @@ test "no screen is wider than a phone or a tablet" with scenarios, test_tabs {
   set_time_limit(3m)
   play(() => {
     depot = open_depot()
-    for pair in ["AX", "BX", "CY"] { depot.drive(pair, 9, [:shake, :flicker], "Worse in the wet") }
+    for i, pair in ["AX", "BX", "CY"] {
+      depot.drive(pair, 9 + i, [:shake, :flicker], "Worse in the wet")
+    }
+
     tab = depot.manager.open_tab("/")
     for address in [
       "/",

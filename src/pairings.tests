@@ -146,7 +146,7 @@ test "the board draws the units and their trips, and follows its filters"
     with scenarios, test_tabs {
   play(() => {
     depot = open_depot()
-    for pair in ["AX", "BX"] { depot.drive(pair, 9, [:shake]) }
+    for i, pair in ["AX", "BX"] { depot.drive(pair, 9 + i, [:shake]) }
     depot.drive("CY", 8, [:pull])
     depot.drive("DZ", 7)
     depot.drive("DX", 8 * 24)

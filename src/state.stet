@@ -82,6 +82,17 @@ pub State is saved_state.Stored {
     kept_times = tx.keeps_rule("nothing is dated in the future", has_happened)
     proved require kept_times
 
+    // This isn't an invariant, since an older release let in such trips, and they stay.
+    has_one_partner = trips.all_changes(before.trips, (_, _, changed) => {
+      trip = changed else return true
+      trips.all_with_key(it => it.time, trip.set_off).values().all(other => {
+        (other.tractor_id == trip.tractor_id) == (other.trailer_id == trip.trailer_id)
+      })
+    })
+
+    kept_partners = tx.keeps_rule("a unit sets off with one partner at a time", has_one_partner)
+    proved require kept_partners
+
     not_rewritten = trips.all_changes(before.trips, (_, was, trip) => was is none or trip is none)
       and repairs.all_changes(before.repairs, (_, was, repair) => was is none or repair is none)
       and notes.all_changes(before.notes, (id, _, _) => trips.has(id) != before.trips.has(id))

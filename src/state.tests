@@ -7,6 +7,7 @@ const now = Moment.epoch() + 1000h
 fn small_fleet() -> State {
   var fleet = State {}
   fleet.units.insert("a", Unit { kind: :tractor, number: "A" })
+  fleet.units.insert("c", Unit { kind: :tractor, number: "C" })
   fleet.units.insert("x", Unit { kind: :trailer, number: "X" })
   fleet.units.insert("spare", Unit { kind: :trailer, number: "S" })
   fleet.trips.insert("1", trip_by("dee"))
@@ -82,6 +83,15 @@ test "nothing is dated in the future" {
   }))
 }
 
+test "a unit sets off with one partner at a time" {
+  (tractor_id, trailer_id, is_possible) =
+    each(("a", "x", true), ("c", "spare", true), ("a", "spare", false), ("c", "x", false))
+  user_id = each("dee", "dan", "boss")
+  trip = Trip { ..trip_by(user_id), tractor_id, trailer_id }
+  expect is_allowed(user_id, db => db.trips.put("2", trip)) == is_possible
+  expect is_allowed(user_id, db => db.trips.put("2", Trip { ..trip, set_off: now - 1m }))
+}
+
 test "a trip or a repair is never rewritten" {
   expect not is_allowed("dee", db => db.trips.put("1", Trip { ..trip_by("dee"), symptoms: [] }))
   expect not is_allowed("dee", db => db.notes.put("1", Private<Note>("dee", "Fine")))
@@ -105,7 +115,7 @@ test "only its driver or a manager can take a trip back" {
 
 test "a trip joins a tractor and a trailer of the fleet" {
   (tractor_id, trailer_id) = each(("a", "a"), ("x", "x"), ("x", "a"), ("a", "?"), ("?", "x"))
-  trip = Trip { ..trip_by("dee"), tractor_id, trailer_id }
+  trip = Trip { ..trip_by("dee"), tractor_id, trailer_id, set_off: now - 1h }
   expect not is_allowed("dee", db => db.trips.put("2", trip))
 }
 

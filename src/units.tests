@@ -130,7 +130,7 @@ test "the fleet's table has each unit's standing and the trips that count"
     with scenarios, test_tabs {
   play(() => {
     depot = open_depot()
-    for pair in ["AX", "BX", "CY"] { depot.drive(pair, 30, [:shake]) }
+    for i, pair in ["AX", "BX", "CY"] { depot.drive(pair, 30 + i, [:shake]) }
     depot.drive("DX", 5)
     depot.mend("B", 24)
     expect depot.dee.open_tab("/fleet").texts(css("tbody tr")) == [
