@@ -14,9 +14,6 @@
 5. **When does the evidence point at both?** When a trip with a symptom still counts for both of its
    units, and either neither is a suspect for that symptom, or both are. If both are, the swap sends two
    suspects back out, and no result of it can clear either. We could suggest no swap for those.
-6. **May one driver report two different pairs that set off at the same time?** We allow it, since a
-   tractor can pull two trailers. But one trip can then make the tractor a suspect, as it does if a
-   driver corrects the trailer without taking the first report back. We could refuse the second.
 7. **Is a unit trouble-free again once its partner has taken the blame?** We say not until its own
    repair. So each swap that finds a suspect uses up a spare. We could leave such a trip out.
 8. **Should a driver be able to say which time zone they set off in?** We go by the device's, and the
@@ -38,6 +35,8 @@
   It's also in service, and of the other kind. One is offered whenever the fleet has one.
 - While a bad trip counts for two units in service, the board names one as a suspect or lists the pair.
 - Every trip joins one tractor and one trailer of the fleet, and every repair is of a unit in the fleet.
+- No new report puts a unit with two different partners at the same moment, whoever reported the other
+  trip, and even if two are sent at once. Such trips that an older release saved stay, and count.
 - Nobody reports a trip or records a repair in someone else's name, or dates one in the future.
 - A trip or a repair is never rewritten. Only its driver or a manager can take a trip back.
 - Only mechanics and managers change the list of units. A unit is never deleted, and never changes kind.
@@ -66,7 +65,10 @@
   a search needs the dashes that are shown. The trip log refuses a search of over about 500 bytes.
 - The time that a trip set off has no default, since "now" would put a late report after a repair.
 - Times are typed and shown by the clock of the device.
-- The same person can't report the same pair with the same time twice.
+- The same person can't report the same pair with the same time twice, but a co-driver can report it too.
+- A report that would give a unit a second partner is refused with the name of the pair on record, or of
+  the first reported if there are two. The words are the same whoever drove. Where an older release saved
+  a unit with two partners at once, neither pair can be reported again until the other is taken back.
 - A retired unit isn't called a suspect or undecided, or put in a swap, but its trips still count for its
   partners. A trip that set off before it was retired can still be reported. A pair that points at both
   stays on the board until both are retired.

@@ -6,6 +6,8 @@ Drivers report how each pairing of tractor and trailer behaved, and the app show
 
 That needs Node 22.15 or later. Open http://127.0.0.1:8081 and sign in with those details, as the fleet's manager. List the units under Fleet, and invite drivers and mechanics under People. `stet run` prints each invitation's link in place of mailing it. A manager can't record repairs, and can demote or disable any other manager.
 
+A unit sets off with one partner at a time, so a report that gives it another at the same moment is refused. To correct a report, take it back first. That check has limits. Reports a minute apart are two trips, and can make a suspect. A driver who pulls two trailers reports the front one, and mentions the other in the note.
+
 NOTES.md has the rules, who may do what, and the questions that the brief left open.
 
 ## What's proved, and what's only tested
@@ -20,10 +22,10 @@ The proofs are about the server's queries and mutations, from the arguments that
 | The board lists exactly the pairs that point at both, unless both units are retired, and a unit's screen has exactly those that it's in. So while a bad trip counts for two units in service, one is named or the pair is listed | That each is listed once, their order, and each one's count and date \* |
 | The fleet's table has every unit. There and on its own screen, each has the one standing that fits it | The counts of trips and partners beside it \* |
 | Mechanics and managers get a run for each unit in service of each such pair. Its partner is in service, is of the other kind, and has trips that count, none with a symptom. A partner is offered whenever there is one. Drivers get no runs | Which of those partners is chosen, its count of good trips, and which run comes first \* |
-| A report adds one trip with the units, time and symptoms that were sent, and saves its note as the sender's. It's refused exactly when it isn't of a listed tractor and trailer, either had been retired by then, it's in the future, or the sender has already reported that pair at that time | That the form sends what was typed, by the device's clock, and what a refusal says |
+| A report adds one trip with the units, time and symptoms that were sent, and saves its note as the sender's. It's refused exactly when it isn't of a listed tractor and trailer, either had been retired by then, it's in the future, the sender has already reported that pair at that time, or a saved trip has either unit with another partner at that time | That the form sends what was typed, by the device's clock, and what a refusal says |
 | Recording a repair adds just that repair, with the unit, work and time that were sent, or else the present time. It's accepted exactly when it's from a mechanic, of a listed unit, and not in the future. Those who may take back a trip or a repair can, and that removes no other | The same, for the repair form |
 | No mutation lets anyone but a mechanic add or remove a repair, a driver change the units, or anyone but its driver or a manager remove a trip. Editing a unit changes only its number and description, and retiring or returning one changes only that | That mechanics and managers can add, edit and retire units, that a unit gets the details that were typed, and all that's done to accounts |
-| No mutation records a trip or a repair in someone else's name, dates one in the future or rewrites one. None deletes a unit, saves a trip that isn't a tractor and a trailer of the fleet, or saves a note as anyone's but its trip's driver's | That each of these rules refuses a change that breaks it |
+| No mutation records a trip or a repair in someone else's name, dates one in the future or rewrites one. None deletes a unit, saves a trip that isn't a tractor and a trailer of the fleet, saves one that gives a unit a second partner at the same moment, or saves a note as anyone's but its trip's driver's | That each of these rules refuses a change that breaks it |
 | Each row of the trip log has a saved trip's units, time and symptoms, and shows a driver no name or note on someone else's trip. Changing such a name or note changes nothing in that reply, not even a search, a total or a refusal. A note can only be opened by way of that query | Which trips the log lists, and that staff see the note's text. That no reply depends on *who* drove, and that no other reply gives a name away |
 
 \* Compared with a slow model on generated histories (src/model.tests), as are the drawing's lines.

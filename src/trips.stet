@@ -62,6 +62,14 @@ export mutation report(edit db: State, edit tx: Tx, sent: Report) -> Receipt {
     fail calls.invalid("You've already reported this trip. To change it, take it back first.")
   }
 
+  // This is worded the same whoever drove, since a driver mustn't find that out.
+  if clashing_trip(db, trip) is some(other) {
+    (tractor, trailer) = (units.tag(db, other.tractor_id), units.tag(db, other.trailer_id))
+    fail calls.invalid(
+      "{tractor.name()} and {trailer.name()} are on record as setting off together at that time. If that's wrong, that trip's driver or a manager can take it back."
+    )
+  }
+
   id = tx.new_id()
   db.trips.insert(id, trip)
   if not sent.note.is_blank() { db.notes.insert(id, Private(tx.user_id, sent.note)) }
@@ -74,7 +82,8 @@ spec fn is_acceptable(db: State, sent: Report, driver_id: Str, now: Moment) -> B
     and could_set_off(db, sent.trailer_id, :trailer, sent.set_off)
     and sent.set_off <= now
     and not any id: Text {
-      db.trips.row(id) is some(trip) and is_same_trip(trip, sent, driver_id)
+      db.trips.row(id) is some(trip)
+        and (is_same_trip(trip, sent, driver_id) or has_another_partner(trip, sent))
     }
 }
 
@@ -89,6 +98,12 @@ spec fn is_same_trip(trip: Trip, sent: Report, driver_id: Str) -> Bool {
     and trip.trailer_id == sent.trailer_id
     and trip.set_off == sent.set_off
     and trip.driver_id == driver_id
+}
+
+spec fn has_another_partner(trip: Trip, sent: Report) -> Bool {
+  trip.set_off == sent.set_off
+    and ((trip.tractor_id == sent.tractor_id and trip.trailer_id != sent.trailer_id)
+      or (trip.trailer_id == sent.trailer_id and trip.tractor_id != sent.tractor_id))
 }
 
 // Returns the id that was picked, if it's a unit of this kind that hadn't been retired yet.
@@ -111,6 +126,13 @@ fn usable_unit(db: State, picked: Text?, kind: Kind, set_off: Moment) -> Text {
 fn is_reported(db: State, trip: Trip) -> Bool {
   at_same_time = db.trips.all_with_key(it => it.driver, (trip.driver_id, trip.set_off)).values()
   at_same_time.any(it => it.tractor_id == trip.tractor_id and it.trailer_id == trip.trailer_id)
+}
+
+// Returns a saved trip that set off at the same time with just one of this trip's units.
+fn clashing_trip(db: State, trip: Trip) -> Trip? {
+  db.trips.all_with_key(it => it.time, trip.set_off).values().first_where(it => {
+    (it.tractor_id == trip.tractor_id) != (it.trailer_id == trip.trailer_id)
+  })
 }
 
 pub fn discounted_for(db: State, trip: Trip) -> List<UnitTag> {
