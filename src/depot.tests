@@ -22,6 +22,11 @@ pub fn open_depot() -> Depot {
 
 pub fn Depot.id(self, number: Str) -> Text { @ids.get(number) else panic("no such unit") }
 
+pub fn Depot.add_trailers(edit self, numbers: List<Text>) {
+  @mo.send(Server.units.add(:trailer, numbers, ""))
+  @ids = Map.of(@mo.send(Server.units.tags()), unit => (unit.number, unit.id))
+}
+
 // This counts back from the start of every scene, which is 2027-03-01 at 09:00 UTC.
 pub fn hours_ago(hours: Int) -> Moment {
   (time.parse("2027-03-01T09:00:00Z") else never) - 1h * hours
@@ -47,4 +52,17 @@ pub fn Depot.drive(self, pair: Str, hours: Int, symptoms: List<Symptom> = [], no
 // Has Mo record a repair that was finished so many hours ago.
 pub fn Depot.mend(self, number: Str, hours: Int) {
   @mo.send(Server.repairs.record(@id(number), "Fixed it", hours_ago(hours)))
+}
+
+// A depot whose trailers 12, R-12 and 5301 have each had one trip with A, and one repair.
+pub fn open_depot_with_lookalikes() -> Depot {
+  var depot = open_depot()
+  numbers: List<Text> = ["12", "R-12", "5301"]
+  depot.add_trailers(numbers)
+  for i, number in numbers {
+    depot.drive("A{number}", 25 + i)
+    depot.mend(number, 30 + i)
+  }
+
+  depot
 }

@@ -3,7 +3,7 @@ import server/backend { fake_user }
 import server/scenarios { TestClient }
 import ../share/spellings { Spelling }
 import ./account { sign_in_by_form }
-import ./depot { open_depot }
+import ./depot { open_depot, open_depot_with_lookalikes }
 import ./evidence { drive, lettered_fleet }
 import ./main { play }
 import ./people { invited }
@@ -63,6 +63,18 @@ test "the log finds a unit without its dash, or by the name that it shows" {
     depot.ids = Map.of(depot.mo.send(Server.units.tags()), unit => (unit.number, unit.id))
     for pair in ["AR-12", "BX"] { depot.drive(pair, 1) }
     expect pairs(depot.mo, Query { search: each("r12", "Trailer R-12") }) == "AR-12"
+  })
+}
+
+test "the log finds a whole number whatever its leading zeros, but a part only as it's written" {
+  play(() => {
+    dee = open_depot_with_lookalikes().dee
+    for search in ["012", "trailer 012", "a 012"] { expect pairs(dee, Query { search }) == "A12" }
+    for search in ["R-012", "R 012", "Trailer R 012"] {
+      expect pairs(dee, Query { search }) == "AR-12"
+    }
+
+    expect pairs(dee, Query { search: "01" }) == "A5301"
   })
 }
 

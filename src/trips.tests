@@ -2,7 +2,7 @@ import tasks
 import test_tabs { BrowserTab, css }
 import server/scenarios { anonymous, wait }
 import ./board
-import ./depot { Depot, open_depot }
+import ./depot { Depot, open_depot, open_depot_with_lookalikes }
 import ./main { play }
 import ./people { invited }
 import ./trip_log { all_trips }
@@ -34,6 +34,19 @@ test "a driver finds a trailer however they space its number" with test_tabs {
     tab = depot.dee.open_tab("/report")
     tab.type("Trailer", each("r12", "R 12", "R-12 "))
     expect tab.texts(css("[role=option]")) == ["R-12"]
+  })
+}
+
+test "a driver finds a whole number whatever its leading zeros, but a part only as it's written"
+    with test_tabs {
+  play(() => {
+    tab = open_depot_with_lookalikes().dee.open_tab("/report")
+    for (typed, number) in [
+      ("012", "12"), ("Trailer 012", "12"), ("R-012", "R-12"), ("01", "5301"),
+    ] {
+      tab.type("Trailer", typed)
+      expect tab.texts(css("[role=option]")) == [number]
+    }
   })
 }
 
