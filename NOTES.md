@@ -40,6 +40,7 @@
 - Nobody reports a trip or records a repair in someone else's name, or dates one in the future.
 - A trip or a repair is never rewritten. Only its driver or a manager can take a trip back.
 - Only mechanics and managers change the list of units. A unit is never deleted, and never changes kind.
+- A unit can't be added or renumbered under another spelling of a number that its kind already has.
 - A driver can't find out who drove someone else's trip, or read their note.
 - A trip or a repair is saved with the units, time and symptoms that were sent, and a note belongs to
   its trip's driver.
@@ -59,9 +60,12 @@
 - Nobody joins without an invitation, since a stranger's reports could make any unit a suspect.
 - Drivers pick units from the fleet's list, so that a mistyped number can't pass for a second partner.
 - Two tractors can't share a number, and nor can two trailers. Case, spaces and dashes make no difference,
-  and nor do invisible characters or full-width forms. If an older release let in such a pair, both stay,
+  and nor do invisible characters or full-width forms. Once those are left out, nor do the leading zeros
+  of a run of digits, in any script. So "r0012" is R-12, but "1-02" is 102, and "R0" isn't R. A number is
+  shown as it was typed. If an older release let in two spellings, both stay and count as two partners,
   but one has to be renumbered before either's description can change.
-- The pickers and the trip log find a number by any of those spellings. In the Fleet and Repairs tables,
+- The pickers and the trip log find a whole number by any of those spellings. They find a part of one
+  too, but only with the zeros that it has, so "01" finds 5301 and not 12. In the Fleet and Repairs tables,
   a search needs the dashes that are shown. The trip log refuses a search of over about 500 bytes.
 - The time that a trip set off has no default, since "now" would put a late report after a repair.
 - Times are typed and shown by the clock of the device.

@@ -1,11 +1,43 @@
 // How units' numbers are compared, both to keep one from being listed twice and to search for one.
 import text_search
 import unicode
+import ./terms { UnitTag }
 
-// Whether `typed` is all or part of this number, however either is spelled.
-pub fn contains(number: Str, typed: Str) -> Bool { text_search.contains(bare(number), bare(typed)) }
+// Whether `typed` is all or part of this number, however either is spelled. Leading zeros only
+// make no difference in a whole number, or "01" would find every number that has a 1.
+pub fn contains(number: Str, typed: Str) -> Bool {
+  (listed, wanted) = (folded(number), folded(typed))
+  listed.contains(wanted) or unpadded(listed) == unpadded(wanted)
+}
 
-// Leaves out what makes no difference, so "R-12" becomes "R12".
+// Whether `typed` is the unit's whole number, by itself or after its kind, as in "Trailer 012".
+pub fn spells(unit: UnitTag, typed: Str) -> Bool {
+  (number, wanted) = (unpadded(folded(unit.number)), unpadded(folded(typed)))
+  wanted == number or wanted.strip_prefix(unit.kind.name) == number
+}
+
+// A search also ignores case and accents.
+pub fn folded(text: Str) -> Text { text_search.fold(bare(text)) }
+
+// Leaves out the leading zeros of each run of digits, so "R0012" becomes "R12", and "00" becomes
+// "0". Give it a bare number, since "1-02" is 102.
+pub fn unpadded(number: Str) -> Text {
+  var kept = "", is_in_digits = false
+  chars = number.chars.list()
+  for i, c in chars {
+    is_padding = not is_in_digits
+      and unicode.digit_value(c) == 0
+      and chars.get(i + 1) is some(next)
+      and unicode.is_digit(next)
+    if is_padding { continue }
+    kept.push_char(c)
+    is_in_digits = unicode.is_digit(c)
+  }
+
+  kept
+}
+
+// Leaves out spaces, dashes and the like, so "R-12" becomes "R12".
 pub fn bare(number: Str) -> Text {
   unicode.split_where(unicode.nfkc(number), is_ignored).join("")
 }

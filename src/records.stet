@@ -17,9 +17,9 @@ pub UnitIndexes is store.Indexes<Text, Unit> {
   fn add_keys(edit self, _id: Text, unit: Unit) { @number.add(number_key(unit.kind, unit.number)) }
 }
 
-// "R-12" and "r 12" are one unit. If it were listed twice, it could pass for two partners.
+// "R-12" and "r 012" are one unit. If it were listed twice, it could pass for two partners.
 pub fn number_key(kind: Kind, number: Str) -> (Text, Text) {
-  (kind.name, unicode.name_key(numbering.bare(number)))
+  (kind.name, numbering.unpadded(unicode.name_key(numbering.bare(number))))
 }
 
 // A good trip has no symptoms. The time of the report isn't here, so no verdict can depend on it.

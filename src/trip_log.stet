@@ -64,20 +64,27 @@ fn oldest_first(log: Trips, user: User, scope: Scope) -> List<Text> {
 // This searches only the units' names, so that it can't give away a driver or a note.
 fn matching(log: Trips, fleet: Units, ids: [Text], query: ShortQuery) -> List<Text> {
   outcomes = query.filter_values("outcome")
-  units_by_word = query.search_words().map(word => units_named_like(fleet, word))
+  units_by_word = query.search_words().map(word => {
+    units_where(fleet, unit => word == unit.kind.name or numbering.contains(unit.number, word))
+  })
+
+  // The whole search may be one number, such as "R 012", though R-12 doesn't have both its words.
+  spelled = units_where(fleet, unit => numbering.spells(unit, query.search))
   ids.filter(id => {
     trip = saved(log, id)
     (outcomes.is_empty() or outcomes.any(outcome => had_outcome(trip, outcome)))
-      and units_by_word.all(found => found.has(trip.tractor_id) or found.has(trip.trailer_id))
+      and (units_by_word.all(found => had_one_of(trip, found)) or had_one_of(trip, spelled))
   })
 }
 
-fn units_named_like(fleet: Units, word: Str) -> Set<Text> {
-  found = fleet.all().to_list().filter(((_, unit)) => {
-    word == unit.kind.name or numbering.contains(unit.number, word)
-  })
+fn units_where(fleet: Units, is_wanted: fn(UnitTag) -> Bool) -> Set<Text> {
+  tags =
+    fleet.all().to_list().map(((id, unit)) => UnitTag { id, kind: unit.kind, number: unit.number })
+  Set.of(tags.filter(is_wanted).map(unit => unit.id))
+}
 
-  Set.of(found.map(((id, _)) => id))
+fn had_one_of(trip: Trip, unit_ids: Set<Text>) -> Bool {
+  unit_ids.has(trip.tractor_id) or unit_ids.has(trip.trailer_id)
 }
 
 // An outcome is a symptom's name, or "fine".

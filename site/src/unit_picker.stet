@@ -1,9 +1,8 @@
 // Fields for choosing a unit by its number.
 import editing { Draft }
 import locale
-import text_search
 import widgets/combobox { Option }
-import ../../share/numbering
+import ../../share/numbering { folded }
 import ../../share/terms { Kind, UnitTag }
 import ../../src/units
 
@@ -57,15 +56,21 @@ fn by_name(unit: UnitTag) -> Option { Option { value: unit.id, label: unit.name(
 fn matches(fleet: [UnitTag], typed: Str) -> List<UnitTag> {
   wanted = folded(typed)
   var found = fleet.filter(unit => {
-    numbering.contains(unit.number, typed) or folded(unit.name()).starts_with(wanted)
+    numbering.contains(unit.number, typed)
+      or numbering.spells(unit, typed)
+      or folded(unit.name()).starts_with(wanted)
   })
 
   locale.sort_by(edit found, unit => unit.name())
 
-  // An exact match goes first, so that it's never cut off.
-  found.sort_by(unit => folded(unit.number) != wanted and folded(unit.name()) != wanted)
+  // A whole number goes first, so that it's never cut off. An older release may have let in both 12
+  // and 012, and then the one with the zeros that were typed is first.
+  found.sort_by(
+    unit => (
+      not numbering.spells(unit, typed),
+      folded(unit.number) != wanted and folded(unit.name()) != wanted,
+    )
+  )
   found.truncate(max_offered)
   found
 }
-
-fn folded(text: Str) -> Text { text_search.fold(numbering.bare(text)) }

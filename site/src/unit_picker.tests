@@ -8,3 +8,10 @@ test "any spelling of a number offers that unit first" (listed: Spelling, typed:
   fleet = numbers.map(number => UnitTag { id: number, kind: :trailer, number })
   expect matches(fleet, each("", "trailer ") + typed.text()).first()?.number == listed.text()
 }
+
+test "of two old spellings of a number, both are offered, and the one that was typed is first" {
+  numbers: List<Text> = ["012", "12"]
+  fleet = numbers.map(number => UnitTag { id: number, kind: :trailer, number })
+  expect matches(fleet, "012").map(unit => unit.id) == ["012", "12"]
+  expect matches(fleet, "12").map(unit => unit.id) == ["12", "012"]
+}
