@@ -1,0 +1,48 @@
+// Searching the Fleet and Repairs tables, which the page does by itself.
+import test_tabs { BrowserTab, css }
+import server/scenarios
+import ./depot { open_depot_with_lookalikes }
+import ./main { play }
+import ./units
+import ./repairs
+
+with scenarios
+
+// The numbers of the trailers that a table shows for this search.
+fn found(tab: BrowserTab, search: Str) -> List<Text> {
+  tab.type(css("input[type=search]"), search)
+  scenarios.wait(1s)
+  tab.texts(css("tbody .unit-link")).map(name => name.replace("Trailer ", "")).sorted()
+}
+
+test "Fleet and Repairs find a number without its dash, or with more zeros" with test_tabs {
+  play(() => {
+    tab = open_depot_with_lookalikes().dee.open_tab(each("/fleet", "/repairs"))
+    expect found(tab, "r12") == ["R-12"]
+    expect found(tab, "R-012") == ["R-12"]
+    expect found(tab, "012") == ["12"]
+  })
+}
+
+test "Fleet finds a part of a number only with the zeros that it has" with test_tabs {
+  play(() => {
+    expect found(open_depot_with_lookalikes().dee.open_tab("/fleet"), "01") == ["5301"]
+  })
+}
+
+test "the other columns are searched as they're shown, beside a number or not" with test_tabs {
+  play(() => {
+    depot = open_depot_with_lookalikes()
+    depot.mo.send(Server.units.add(:trailer, ["S-7"], "Bay-09"))
+    depot.mo.send(Server.repairs.record(depot.id("12"), "Re-aligned trailer", none))
+    tab = depot.dee.open_tab("/fleet")
+    expect found(tab, "dry VAN") == ["W", "X", "Y", "Z"] and found(tab, "bay-09") == ["S-7"]
+    expect found(tab, "bay09").is_empty() and found(tab, "bay-9").is_empty()
+    expect found(tab, "s-7 bay") == ["S-7"] and found(tab, "s-7 van").is_empty()
+    expect found(tab, "-") == ["5301", "A", "R-12", "S-7"]  // Two are "Trouble-free".
+
+    tab.click("Repairs")
+    expect found(tab, "fixed mo") == ["12", "5301", "R-12"] and found(tab, "realigned").is_empty()
+    expect found(tab, "trailer") == ["12"] and found(tab, "R-12 fixed") == ["R-12"]
+  })
+}
