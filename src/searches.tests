@@ -1,6 +1,7 @@
 // Searching the Fleet and Repairs tables, which the page does by itself.
 import test_tabs { BrowserTab, css }
 import server/scenarios
+import ../share/spellings { Gap, Spelling }
 import ./depot { open_depot_with_lookalikes }
 import ./main { play }
 import ./units
@@ -27,6 +28,26 @@ test "Fleet and Repairs find a number without its dash, or with more zeros" with
 test "Fleet finds a part of a number only with the zeros that it has" with test_tabs {
   play(() => {
     expect found(open_depot_with_lookalikes().dee.open_tab("/fleet"), "01") == ["5301"]
+  })
+}
+
+// These are the spellings that unit_picker.tests draws for the report form.
+test "Fleet and Repairs find a number, or the start of one, by any spelling" with test_tabs {
+  set_time_limit(3m)
+  play(() => {
+    tab = open_depot_with_lookalikes().dee.open_tab(each("/fleet", "/repairs"))
+    kind = each("", "Trailer ")
+    for first in Gap.all {
+      for second in Gap.all {
+        for zeros in 0..=2 {
+          gaps = (first, second, first, second)
+          spelling = Spelling { is_capital: first == second, zeros: (zeros, zeros), gaps }
+          expect found(tab, kind + spelling.text()).has("R-12")
+        }
+
+        expect found(tab, "{kind}r{first.text}1{second.text}").has("R-12")
+      }
+    }
   })
 }
 
