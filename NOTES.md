@@ -64,9 +64,11 @@
   of a run of digits, in any script. So "r0012" is R-12, but "1-02" is 102, and "R0" isn't R. A number is
   shown as it was typed. If an older release let in two spellings, both stay and count as two partners,
   but one has to be renumbered before either's description can change.
-- The pickers and the trip log find a whole number by any of those spellings. They find a part of one
-  too, but only with the zeros that it has, so "01" finds 5301 and not 12. In the Fleet and Repairs tables,
-  a search needs the dashes that are shown. The trip log refuses a search of over about 500 bytes.
+- Every search finds a whole number by any of those spellings, with or without its kind in front. It
+  finds a part of one too, but only with the zeros that it has, so "01" finds 5301 and not 12.
+- A table's search also finds a row that has each of its words, in any column that's searched. Each word
+  is then taken by itself, so "r012 reefer" finds R-12, and "r 012 reefer" doesn't. Columns other than
+  the number go by what's shown. The trip log refuses a search of over about 500 bytes.
 - The time that a trip set off has no default, since "now" would put a late report after a repair.
 - Times are typed and shown by the clock of the device.
 - The same person can't report the same pair with the same time twice, but a co-driver can report it too.

@@ -10,6 +10,15 @@ pub fn contains(number: Str, typed: Str) -> Bool {
   listed.contains(wanted) or unpadded(listed) == unpadded(wanted)
 }
 
+// Whether `typed` is any part of the unit's number, or its kind and then the start of its number,
+// as in "Trailer 5".
+pub fn finds(unit: UnitTag, typed: Str) -> Bool {
+  if contains(unit.number, typed) { return true }
+  wanted = folded(typed)
+  start = wanted.strip_prefix(unit.kind.name) else return false
+  not start.is_empty() and (folded(unit.number).starts_with(start) or spells(unit, typed))
+}
+
 // Whether `typed` is the unit's whole number, by itself or after its kind, as in "Trailer 012".
 pub fn spells(unit: UnitTag, typed: Str) -> Bool {
   (number, wanted) = (unpadded(folded(unit.number)), unpadded(folded(typed)))

@@ -22,6 +22,7 @@ test "Fleet and Repairs find a number without its dash, or with more zeros" with
     expect found(tab, "r12") == ["R-12"]
     expect found(tab, "R-012") == ["R-12"]
     expect found(tab, "012") == ["12"]
+    expect found(tab, "Trailer R012") == ["R-12"]
   })
 }
 
@@ -59,11 +60,25 @@ test "the other columns are searched as they're shown, beside a number or not" w
     tab = depot.dee.open_tab("/fleet")
     expect found(tab, "dry VAN") == ["W", "X", "Y", "Z"] and found(tab, "bay-09") == ["S-7"]
     expect found(tab, "bay09").is_empty() and found(tab, "bay-9").is_empty()
-    expect found(tab, "s-7 bay") == ["S-7"] and found(tab, "s-7 van").is_empty()
+    expect found(tab, "s07 bay") == ["S-7"] and found(tab, "s7 van").is_empty()
     expect found(tab, "-") == ["5301", "A", "R-12", "S-7"]  // Two are "Trouble-free".
 
     tab.click("Repairs")
     expect found(tab, "fixed mo") == ["12", "5301", "R-12"] and found(tab, "realigned").is_empty()
-    expect found(tab, "trailer") == ["12"] and found(tab, "R-12 fixed") == ["R-12"]
+    expect found(tab, "trailer") == ["12"] and found(tab, "r12 fixed") == ["R-12"]
+  })
+}
+
+test "a search keeps to the table's filter and order" with test_tabs {
+  play(() => {
+    depot = open_depot_with_lookalikes()
+    depot.mo.send(Server.units.add(:tractor, ["R12"], ""))
+    tab = depot.dee.open_tab("/fleet")
+    _ = found(tab, "r 1-2")
+    tab.click(css("th button", showing: "Kind"))
+    expect tab.texts(css("tbody .unit-link")) == ["R12", "12", "R-12"]
+    tab.click(css("button:not(th *)", text: "Kind"))
+    tab.click(css("label", showing: "Trailer"))
+    expect found(tab, "r12") == ["R-12"]
   })
 }

@@ -1,19 +1,34 @@
 // Every tractor and trailer.
 import icons { Icon }
 import locale
-import extra/data_table { Column, DataTable, FilterOption }
-import ../../share/terms { Kind, Standing }
+import extra/data_table { Column, DataTable, FilterOption, Query }
+import ../../share/terms { Kind, Standing, UnitTag }
 import ../../src/account
 import ../../src/units { ListedUnit }
 import ./labels { StandingBadge }
 import ./layout { Shell }
+import ./number_search { Searched }
 import ./unit_forms { AddUnits }
 
 view FleetScreen() at "/fleet" in Shell {
   live me = await Server.account.me()
   live fleet = await Server.units.list()
-  live table =
-    data_table.table(@fleet, unit => unit.id, columns(), default_sort: "standing,kind,number")
+  var query = Query {}
+  live search = @query.search
+  live rows = number_search.rows(@fleet, @search, it => UnitTag {
+    id: it.id,
+    kind: it.kind,
+    number: it.number,
+  })
+
+  live table = data_table.table(
+    @rows,
+    it => it.row.id,
+    columns(),
+    @query,
+    default_sort: "row.standing,row.kind,row.number",
+    on.query: @query = value,
+  )
   var is_adding = false
 
   <title>"Fleet"</title>
@@ -41,24 +56,26 @@ fn columns() -> List<Column> {
   kinds = Kind.all.map(kind => FilterOption { value: kind.name, label: kind.title })
   standings = Standing.all.map(it => FilterOption { value: it.name, label: it.title })
   [
-    data_table.column("number", "Number"),
-    data_table.column("kind", "Kind", options: kinds),
-    data_table.column("description", "Description", cell_class: "wrap"),
-    data_table.column("standing", "Standing", options: standings, cell_class: "card-top"),
-    data_table.column("trips", "Trips that count", searchable: false),
-    data_table.column("bad_trips", "Bad trips", searchable: false),
-    data_table.column("repaired_at", "Last repair", searchable: false),
+    data_table.column("row.number", "Number", also_shows: ["found_by"]),
+    data_table.column("row.kind", "Kind", options: kinds),
+    data_table.column("row.description", "Description", cell_class: "wrap"),
+    data_table.column("row.standing", "Standing", options: standings, cell_class: "card-top"),
+    data_table.column("row.trips", "Trips that count", searchable: false),
+    data_table.column("row.bad_trips", "Bad trips", searchable: false),
+    data_table.column("row.repaired_at", "Last repair", searchable: false),
   ]
 }
 
-view UnitCell(unit: ListedUnit, field: Text) {
+view UnitCell(searched: Searched<ListedUnit>, field: Text) {
+  unit = searched.row
+
   match field {
-    "number" => <a class="row-link unit-link" href="/fleet/{unit.id}">{unit.number}</a>
-    "kind" => "{unit.kind.title}"
-    "description" => "{unit.description}"
-    "standing" => <StandingBadge standing={unit.standing}/>
-    "trips" => "{unit.trips}"
-    "bad_trips" => "{unit.bad_trips}"
+    "row.number" => <a class="row-link unit-link" href="/fleet/{unit.id}">{unit.number}</a>
+    "row.kind" => "{unit.kind.title}"
+    "row.description" => "{unit.description}"
+    "row.standing" => <StandingBadge standing={unit.standing}/>
+    "row.trips" => "{unit.trips}"
+    "row.bad_trips" => "{unit.bad_trips}"
     else => if unit.repaired_at is some(time) { {locale.moment_date(time)} }
   }
 }

@@ -1,20 +1,31 @@
 // A table of repairs, newest first.
 import icons { Icon }
 import locale
-import extra/data_table
+import extra/data_table { Query }
 import widgets/dialog
 import ../../src/repairs { ListedRepair }
 import ./labels { UnitLink }
+import ./number_search
 
 pub view RepairTable(listed: List<ListedRepair>, may_take_back: Bool) {
   live columns = [
-    data_table.column("done_at", "Finished"),
-    data_table.column("unit.number", "Unit"),
-    data_table.column("work", "What was done", sortable: false, cell_class: "wrap"),
-    data_table.column("mechanic", "Mechanic"),
+    data_table.column("row.done_at", "Finished"),
+    data_table.column("row.unit.number", "Unit", also_shows: ["found_by"]),
+    data_table.column("row.work", "What was done", sortable: false, cell_class: "wrap"),
+    data_table.column("row.mechanic", "Mechanic"),
     data_table.actions_column("Take back"),
   ]
-  live table = data_table.table(listed, repair => repair.id, @columns, default_sort: "-done_at")
+  var query = Query {}
+  live search = @query.search
+  live rows = number_search.rows(listed, @search, repair => repair.unit)
+  live table = data_table.table(
+    @rows,
+    it => it.row.id,
+    @columns,
+    @query,
+    default_sort: "-row.done_at",
+    on.query: @query = value,
+  )
 
   <data_table.DataTable
     table={@table}
@@ -22,12 +33,13 @@ pub view RepairTable(listed: List<ListedRepair>, may_take_back: Bool) {
     class="repairs"
     empty="No repairs have been recorded yet."
   >
-    view cell(repair, field) {
+    view cell(searched, field) {
+      repair = searched.row
       match field {
-        "done_at" => "{locale.date_time(repair.done_at)}"
-        "unit.number" => <UnitLink unit={repair.unit}/>
+        "row.done_at" => "{locale.date_time(repair.done_at)}"
+        "row.unit.number" => <UnitLink unit={repair.unit}/>
         "actions" => if may_take_back { <TakeBack repair={repair}/> }
-        else => "{@table.cell_text(repair, field)}"
+        else => "{@table.cell_text(searched, field)}"
       }
     }
   </data_table.DataTable>

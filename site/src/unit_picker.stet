@@ -55,12 +55,8 @@ fn by_name(unit: UnitTag) -> Option { Option { value: unit.id, label: unit.name(
 // Finds a unit by any part of its number, or by the start of its name, as in "Trailer 5".
 fn matches(fleet: [UnitTag], typed: Str) -> List<UnitTag> {
   wanted = folded(typed)
-  var found = fleet.filter(unit => {
-    numbering.contains(unit.number, typed)
-      or numbering.spells(unit, typed)
-      or folded(unit.name()).starts_with(wanted)
-  })
-
+  var found =
+    fleet.filter(unit => numbering.finds(unit, typed) or unit.kind.name.starts_with(wanted))
   locale.sort_by(edit found, unit => unit.name())
 
   // A whole number goes first, so that it's never cut off. An older release may have let in both 12

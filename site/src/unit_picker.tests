@@ -1,5 +1,6 @@
 import messages { Intl }
 import ../../share/spellings { Spelling }
+import ./number_search
 
 with Intl = messages.English {}
 
@@ -14,4 +15,13 @@ test "of two old spellings of a number, both are offered, and the one that was t
   fleet = numbers.map(number => UnitTag { id: number, kind: :trailer, number })
   expect matches(fleet, "012").map(unit => unit.id) == ["012", "12"]
   expect matches(fleet, "12").map(unit => unit.id) == ["12", "012"]
+}
+
+test "a table is told to find whatever a picker offers" (listed: Spelling, typed: Spelling) {
+  fleet = [UnitTag { id: "1", kind: :trailer, number: listed.text() }]
+  whole = each("", "trailer ") + typed.text()
+  search = each(copy whole, whole.replace("2", ""))
+  if not matches(fleet, search).is_empty() {
+    expect number_search.rows(fleet, search, unit => copy unit)[0].found_by == search
+  }
 }
