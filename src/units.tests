@@ -67,6 +67,21 @@ test "leading zeros don't make a new number, but a number is shown as it was typ
   })
 }
 
+test "a thousand numbers can be added at once, and none is added if there are more" with scenarios {
+  set_time_limit(3m)
+  play(() => {
+    manager = signed_in("admin")
+    manager.send(Server.units.add(:tractor, ["A", "B"], ""))
+    manager.send(Server.units.add(:trailer, ["X", "Y"], ""))
+    numbers = List.filled_by(1001, i => "{i + 1}")
+    expect manager.send(Server.units.add(:trailer, numbers, "")) fails e
+      and e.message == "Add up to 1,000 numbers at once."
+    expect manager.send(Server.units.tags()).size == 4
+    manager.send(Server.units.add(:trailer, numbers[..1000], ""))
+    expect manager.send(Server.units.tags()).size == 1004
+  })
+}
+
 test "a driver isn't offered to add units, and is refused" with scenarios, test_tabs {
   play(() => {
     (dee, _) = invited("dee")
