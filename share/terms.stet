@@ -39,6 +39,9 @@ pub table Period | title: Str     | days: Int? {
   ever           | "All time"     | none
 }
 
+// A unit is listed for good, and every driver's form loads them all.
+pub const max_added_at_once = 1000
+
 // A form shows the message that follows each `where`.
 pub type UnitNumber = Text
   where not it.is_blank() and it.char_count() <= 12, "Enter a number of up to 12 characters."

@@ -4,7 +4,7 @@ import server/members
 import server/private_rows { Private }
 import server/saved_state
 import server/store
-import ../share/terms { Note }
+import ../share/terms { Note, max_added_at_once }
 import ./records { Repair, RepairIndexes, Trip, TripIndexes, Unit, UnitIndexes }
 import ./roles { Role }
 
@@ -56,6 +56,12 @@ pub State is saved_state.Stored {
       units.all_changes(before.units, (_, _, _) => is_mechanic or is_manager),
     )
     proved require kept_unit_roles
+
+    kept_batch_size = tx.keeps_rule(
+      "no change adds too many units at once",
+      units.size() - before.units.size() <= max_added_at_once,
+    )
+    proved require kept_batch_size
 
     // A unique index would stop a server from starting if an older release had let in such a pair.
     has_own_number = units.all_new_values(

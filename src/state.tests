@@ -50,6 +50,15 @@ test "only mechanics and managers change the list of units" {
   expect not is_allowed("dee", db => db.units.put(id, unit))
 }
 
+test "no change adds too many units at once" {
+  count = each(1000, 1001)
+  expect is_allowed("mo", db => {
+    for i in 0..count {
+      db.units.insert("{i}", Unit { kind: :trailer, number: "{i}" })
+    }
+  }) == (count == 1000)
+}
+
 test "a unit is never deleted, and never changes kind" {
   expect not is_allowed("boss", db => db.units.remove("spare"))
   expect not is_allowed("boss", db => db.units.put("spare", Unit { kind: :tractor, number: "S" }))
