@@ -21,9 +21,6 @@
    on the wrong side of a repair. We could ask for the zone in each report.
 9. **May a manager take a suspect off the board?** They can, by taking back its trips or retiring it. They
    can even renumber it and list its number afresh, with no history. We could leave those to mechanics.
-10. **What should happen to a unit that's listed twice, or by mistake?** It can only be retired, and its
-    trips still count, so "12" and "012" can pass for two partners. One request can add 150,000 units
-    for good. We could let staff merge two units, and delete one that has no trips.
 
 ## Rules that always hold
 - Only a mechanic can record a repair or take one back. A manager can't.
@@ -64,6 +61,8 @@
   of a run of digits, in any script. So "r0012" is R-12, but "1-02" is 102, and "R0" isn't R. A number is
   shown as it was typed. If an older release let in two spellings, both stay and count as two partners,
   but one has to be renumbered before either's description can change.
+- Up to 1,000 numbers can be added at once. If there are more, or any is refused, none is added. A unit
+  that's listed by mistake can be renumbered or retired, but not merged or deleted.
 - Every search finds a whole number by any of those spellings, with or without its kind in front. It
   finds a part of one too, but only with the zeros that it has, so "01" finds 5301 and not 12.
 - A table's search also finds a row that has each of its words, in any column that's searched. Each word

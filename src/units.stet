@@ -3,7 +3,7 @@ import calls { Edit, Seen }
 import fields
 import unicode
 import server/backend { Tx, User }
-import ../share/terms { Description, Kind, Standing, UnitNumber, UnitTag }
+import ../share/terms { Description, Kind, Standing, UnitNumber, UnitTag, max_added_at_once }
 import ./access
 import ./definitions { has_standing }
 import ./findings { Survey }
@@ -89,7 +89,16 @@ export mutation add(
     fail calls.invalid("Enter at least one number.", field: "numbers")
   }
 
-  for typed in numbers {
+  if numbers.size > max_added_at_once {
+    fail calls.invalid(
+      "Add up to {max_added_at_once.with_commas()} numbers at once.",
+      field: "numbers",
+    )
+  }
+
+  for added, typed in numbers {
+    invariant db.units.size() == (old db).units.size() + added
+
     id = tx.new_id()
     number = free_number(db, kind, typed, id, field: "numbers")
     db.units.insert(id, Unit { kind, number, description })

@@ -82,6 +82,19 @@ test "a thousand numbers can be added at once, and none is added if there are mo
   })
 }
 
+test "a mechanic who pastes too many numbers is told the limit" with scenarios, test_tabs {
+  set_time_limit(3m)
+  play(() => {
+    tab = invited("mo", :mechanic).0.open_tab("/fleet")
+    tab.click("Add units")
+    expect tab.is_visible("Type or paste up to 1,000, with commas between them.")
+    tab.click("Trailers")
+    tab.paste("Numbers", List.filled_by(1001, i => "{i + 1}").join(","))
+    tab.click("Add")
+    expect tab.is_visible("Add up to 1,000 numbers at once.")
+  })
+}
+
 test "a driver isn't offered to add units, and is refused" with scenarios, test_tabs {
   play(() => {
     (dee, _) = invited("dee")

@@ -3,7 +3,7 @@ import editing { Draft }
 import widgets/combobox
 import widgets/dialog
 import widgets/toasts
-import ../../share/terms { Kind }
+import ../../share/terms { Kind, max_added_at_once }
 import ../../src/units { Profile }
 import ./layout { Field }
 
@@ -37,7 +37,9 @@ pub view AddUnits(on.close) {
           chosen={@numbers}
           on.change={@numbers = value}
         />
-        <small class="muted">"Type or paste as many as you like, with commas between them."</small>
+        <small class="muted">
+          "Type or paste up to {max_added_at_once.with_commas()}, with commas between them."
+        </small>
       </div>
       <Field label="Description" name="description" placeholder="Such as 53 ft dry van"/>
       <footer>
