@@ -1,5 +1,6 @@
-// Compares the board with a slow model of NOTES.md, on generated histories. This covers what the
-// proofs leave out: the figures, the order, and which of the spare partners is chosen.
+// Compares the board and the trip log with a slow model of NOTES.md, on generated histories. This
+// covers what the proofs leave out: the figures, the order, and which spare partner is chosen.
+import extra/data_table { Query }
 import server/backend { fake_user }
 import ../share/terms { Symptom }
 import ./board
@@ -7,7 +8,9 @@ import ./evidence { at_hour, drive, lettered_fleet, mend }
 import ./findings { Survey, retire }
 import ./state { State }
 import ./swaps { Swap }
+import ./trip_log { Scope }
 import ./units
+import ./records { Trip }
 
 // ## Histories
 
@@ -203,4 +206,65 @@ test "a swap tries each unit in service once, and one that has run clean goes la
     expect runs.map(run => run.unit.id) == tried.filter(unit => not clean.has(unit)) + clean
     expect runs.all(run => run.has_run_clean == clean.has(run.unit.id))
   }
+}
+
+// ## The trip log
+
+type Driver = dee | eve
+
+// Dee is the one who asks. An outcome is none for "Ran fine".
+data Asking { scope: LogScope, searched: List<AnyUnit>, outcomes: List<Symptom?> }
+type LogScope = mine | everyone | of_unit(AnyUnit)
+
+fn Asking.wants(self, driver: Driver, trip: Outing) -> Bool {
+  is_in_scope = match @scope {
+    :mine => driver == :dee
+    :everyone => true
+    :of_unit(unit) => trip.pair().contains(unit.id())
+  }
+
+  passes_filter = @outcomes.is_empty()
+    or (trip.symptoms.is_empty() and @outcomes.has(none))
+    or trip.symptoms.any(symptom => @outcomes.has(symptom))
+  is_in_scope and passes_filter and @searched.all(unit => trip.pair().contains(unit.id()))
+}
+
+test "the log's pages have exactly the trips in scope that match, latest first" (
+  reports: List<(Driver, Outing)>,
+  asking: Asking,
+) {
+  var db = lettered_fleet(), expected = List<Text>()
+  for i, (driver, it) in reports {
+    db.trips.insert("{i}", Trip {
+      tractor_id: it.tractor.id,
+      trailer_id: it.trailer.id,
+      driver_id: driver.name,
+      set_off: at_hour(it.hour),
+      symptoms: it.symptoms,
+    })
+
+    if asking.wants(driver, it) { expected.push("{i}") }
+  }
+
+  scope: Scope = match asking.scope {
+    :mine => :mine
+    :everyone => :everyone
+    :of_unit(unit) => :of_unit(unit.id())
+  }
+
+  query = Query {
+    search: Set.of(asking.searched.map(unit => unit.id())).keys().join(" "),
+    filter: Set.of(asking.outcomes.map(it => "outcome:{it?.name else "fine"}")).keys().join(","),
+    page_size: 3,
+  }
+
+  pages = List.filled_by(max(1, expected.size.ceil_div(3)), i => {
+    trip_log.page(fake_user("dee"), db, scope, Query { ..query, page: i + 1 })
+  })
+
+  rows = pages.flat_map(page => page.rows)
+  times = rows.map(row => row.set_off)
+  expect pages.all(page => page.total == expected.size)
+  expect rows.map(row => row.id).sorted() == expected.sorted()
+  expect times == times.sorted().reversed()
 }

@@ -56,6 +56,32 @@ test "the log goes by when trips set off, and can be searched, filtered and page
   })
 }
 
+test "a search or a filter stays within the chosen scope" {
+  play(() => {
+    depot = open_depot()
+    depot.drive("AX", 25, [:shake])
+    _ = invited("eve").0.send(Server.trips.report(depot.trip("AY", 24, [:shake])))
+    for query in [Query { filter: "outcome:shake" }, Query { search: "a" }] {
+      for (scope, trailer) in [(Scope.mine, "X"), (Scope.of_unit(depot.id("Y")), "Y")] {
+        found = depot.dee.send(Server.trip_log.page(scope, query))
+        expect found.rows.map(trip => trip.trailer.number) == [trailer] and found.total == 1
+      }
+    }
+  })
+}
+
+test "a trip with two symptoms is listed once under either, and not under a third" {
+  play(() => {
+    depot = open_depot()
+    depot.drive("AX", 25, [:shake, :pull])
+    for filter in ["outcome:pull", "outcome:shake", "outcome:shake,outcome:pull"] {
+      expect pairs(depot.dee, Query { filter }) == "AX"
+    }
+
+    expect pairs(depot.dee, Query { filter: "outcome:flicker" }) == ""
+  })
+}
+
 test "the log finds a unit without its dash, or by the name that it shows" {
   play(() => {
     var depot = open_depot()
