@@ -26,7 +26,8 @@ The proofs are about the server's queries and mutations, from the arguments that
 | Recording a repair adds just that repair, with the unit, work and time that were sent, or else the present time. It's accepted exactly when it's from a mechanic, of a listed unit, and not in the future. Those who may take back a trip or a repair can, and that removes no other | The same, for the repair form |
 | No mutation lets anyone but a mechanic add or remove a repair, a driver change the units, or anyone but its driver or a manager remove a trip. Editing a unit changes only its number and description, and retiring or returning one changes only that | That mechanics and managers can add, edit and retire units, that a unit gets the details that were typed, and all that's done to accounts |
 | No mutation records a trip or a repair in someone else's name, dates one in the future or rewrites one. None deletes a unit, adds over 1,000 at once, saves a trip that isn't a tractor and a trailer of the fleet, saves one that gives a unit a second partner at the same moment, or saves a note as anyone's but its trip's driver's | That each of these rules refuses a change that breaks it |
-| Each row of the trip log has a saved trip's units, time and symptoms, and shows a driver no name or note on someone else's trip. Changing such a name or note changes nothing in that reply, not even a search, a total or a refusal. A note can only be opened by way of that query | Which trips the log lists, and that staff see the note's text. That no reply depends on *who* drove, and that no other reply gives a name away |
+| The trip log lists only trips that are in the chosen scope, pass the filter and have units that the search finds. When its total fits on one page, it lists every such trip | That total, the order, that each is listed once, and that longer logs lose none between pages \*. Which spellings find a number |
+| Each row of the trip log has a saved trip's units, time and symptoms, and shows a driver no name or note on someone else's trip. Changing such a name or note changes nothing in that reply, not even a search, a total or a refusal. A note can only be opened by way of that query | That staff see the note's text. That no reply depends on *who* drove, and that no other reply gives a name away |
 
 \* Compared with a slow model on generated histories (src/model.tests), as are the drawing's lines.
 

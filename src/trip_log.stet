@@ -39,6 +39,19 @@ export query page(user: User, db: State, scope: Scope, query: Query) -> ServerPa
     every row in result.rows { row.is_right_for(user, db) }
   }
 
+  // It lists only the trips that were asked for, and all of them if they fit on one page.
+  claim if succeeds {
+    every row in result.rows { is_asked_for(db, user, scope, query, row.id) }
+  }
+
+  claim if succeeds and result.total <= query.limit() {
+    every id: Text {
+      if is_asked_for(db, user, scope, query, id) {
+        any row in result.rows { row.id == id }
+      }
+    }
+  }
+
   short = ShortQuery.of(query) else fail calls.invalid("That search is too long.")
   var ids = oldest_first(db.trips, user, scope)
   if short.is_filtered() { ids = matching(db.trips, db.units, ids, short) }
@@ -52,6 +65,8 @@ type Trips = store.Table<Text, Trip, store.InMemory, TripIndexes>
 type Units = store.Table<Text, Unit, store.InMemory, UnitIndexes>
 
 fn oldest_first(log: Trips, user: User, scope: Scope) -> List<Text> {
+  claim every id: Text { result.has(id) == is_in_scope(log, user, scope, id) }
+
   match scope {
     :mine => log.all_by(it => it.driver).under(user.id).keys()
     :everyone => log.all_by(it => it.time).keys()
@@ -63,13 +78,13 @@ fn oldest_first(log: Trips, user: User, scope: Scope) -> List<Text> {
 
 // This searches only the units' names, so that it can't give away a driver or a note.
 fn matching(log: Trips, fleet: Units, ids: [Text], query: ShortQuery) -> List<Text> {
-  outcomes = query.filter_values("outcome")
-  units_by_word = query.search_words().map(word => {
-    units_where(fleet, unit => word == unit.kind.name or numbering.contains(unit.number, word))
-  })
+  claim every id: Text {
+    result.has(id) == (ids.has(id) and is_match(log, fleet, query, id))
+  }
 
-  // The whole search may be one number, such as "R 012", though R-12 doesn't have both its words.
-  spelled = units_where(fleet, unit => numbering.spells(unit, query.search))
+  outcomes = query.filter_values("outcome")
+  units_by_word = query.search_words().map(word => units_named_like(fleet, word))
+  spelled = units_spelled(fleet, query.search)
   ids.filter(id => {
     trip = saved(log, id)
     (outcomes.is_empty() or outcomes.any(outcome => had_outcome(trip, outcome)))
@@ -77,10 +92,25 @@ fn matching(log: Trips, fleet: Units, ids: [Text], query: ShortQuery) -> List<Te
   })
 }
 
-fn units_where(fleet: Units, is_wanted: fn(UnitTag) -> Bool) -> Set<Text> {
-  tags =
-    fleet.all().to_list().map(((id, unit)) => UnitTag { id, kind: unit.kind, number: unit.number })
-  Set.of(tags.filter(is_wanted).map(unit => unit.id))
+fn units_named_like(fleet: Units, word: Str) -> Set<Text> {
+  claim every id: Text { result.has(id) == has_word(fleet, id, word) }
+
+  found = fleet.all().to_list().filter(((_, unit)) => {
+    word == unit.kind.name or numbering.contains(unit.number, word)
+  })
+
+  Set.of(found.map(((id, _)) => id))
+}
+
+// The whole search may be one number, such as "R 012", though R-12 doesn't have both its words.
+fn units_spelled(fleet: Units, search: Str) -> Set<Text> {
+  claim every id: Text { result.has(id) == is_spelled(fleet, id, search) }
+
+  found = fleet.all().to_list().filter(((id, unit)) => {
+    numbering.spells(UnitTag { id, kind: unit.kind, number: unit.number }, search)
+  })
+
+  Set.of(found.map(((id, _)) => id))
 }
 
 fn had_one_of(trip: Trip, unit_ids: Set<Text>) -> Bool {
@@ -96,6 +126,7 @@ fn had_outcome(trip: Trip, outcome: Str) -> Bool {
 fn saved(log: Trips, id: Str) -> Trip { log.get(id) else panic("an index gave this id") }
 
 fn logged(db: State, user: User, id: Str) -> LoggedTrip {
+  claim if succeeds { result.id == id }
   claim if succeeds and db.is_valid() { result.is_right_for(user, db) }
 
   trip = saved(db.trips, id)
@@ -125,4 +156,47 @@ spec fn LoggedTrip.is_right_for(self, user: User, db: State) -> Bool {
     } else {
       @driver == (db.names.row(trip.driver_id) else "")
     }
+}
+
+// The trip is in the scope, passes the filter, and is found by the search.
+spec fn is_asked_for(db: State, user: User, scope: Scope, query: Query, id: Str) -> Bool {
+  is_in_scope(db.trips, user, scope, id)
+    and (not query.is_filtered() or is_match(db.trips, db.units, query, id))
+}
+
+spec fn is_in_scope(log: Trips, user: User, scope: Scope, id: Str) -> Bool {
+  trip = log.row(id) else return false
+  match scope {
+    :mine => trip.driver_id == user.id
+    :everyone => true
+    :of_unit(unit_id) => trip.tractor_id == unit_id or trip.trailer_id == unit_id
+  }
+}
+
+spec fn is_match(log: Trips, fleet: Units, query: Query, id: Str) -> Bool {
+  log.row(id) is some(trip) and passes_filter(trip, query) and is_found(fleet, trip, query)
+}
+
+spec fn passes_filter(trip: Trip, query: Query) -> Bool {
+  checked = query.filter_values("outcome")
+  checked.is_empty()
+    or (trip.symptoms.is_empty() and checked.has("fine"))
+    or any symptom in trip.symptoms { checked.has(symptom.name) }
+}
+
+spec fn is_found(fleet: Units, trip: Trip, query: Query) -> Bool {
+  (every word in query.search_words() {
+    has_word(fleet, trip.tractor_id, word) or has_word(fleet, trip.trailer_id, word)
+  })
+    or is_spelled(fleet, trip.tractor_id, query.search)
+    or is_spelled(fleet, trip.trailer_id, query.search)
+}
+
+spec fn has_word(fleet: Units, id: Str, word: Str) -> Bool {
+  fleet.row(id) is some(unit) and (word == unit.kind.name or numbering.contains(unit.number, word))
+}
+
+spec fn is_spelled(fleet: Units, id: Str, search: Str) -> Bool {
+  fleet.row(id) is some(unit)
+    and numbering.spells(UnitTag { id, kind: unit.kind, number: unit.number }, search)
 }
