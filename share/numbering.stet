@@ -3,26 +3,33 @@ import text_search
 import unicode
 import ./terms { UnitTag }
 
-// Whether `typed` is all or part of this number, however either is spelled. Leading zeros only
-// make no difference in a whole number, or "01" would find every number that has a 1.
-pub fn contains(number: Str, typed: Str) -> Bool {
-  (listed, wanted) = (folded(number), folded(typed))
-  listed.contains(wanted) or unpadded(listed) == unpadded(wanted)
+// What was typed to find a unit, made ready to be compared with every number in the fleet.
+pub type Wanted { pub readonly text: Text, whole: Text }
+
+pub fn Wanted.new(typed: Str) -> Wanted {
+  text = folded(typed)
+  Wanted { text, whole: unpadded(text) }
 }
 
-// Whether `typed` is any part of the unit's number, or its kind and then the start of its number,
-// as in "Trailer 5".
-pub fn finds(unit: UnitTag, typed: Str) -> Bool {
-  if contains(unit.number, typed) { return true }
-  wanted = folded(typed)
-  start = wanted.strip_prefix(unit.kind.name) else return false
-  not start.is_empty() and (folded(unit.number).starts_with(start) or spells(unit, typed))
+// Whether it's all or part of this number, however either is spelled. Leading zeros only make no
+// difference in a whole number, or "01" would find every number that has a 1.
+pub fn Wanted.is_in(self, number: Str) -> Bool {
+  listed = folded(number)
+  listed.contains(@text) or unpadded(listed) == @whole
 }
 
-// Whether `typed` is the unit's whole number, by itself or after its kind, as in "Trailer 012".
-pub fn spells(unit: UnitTag, typed: Str) -> Bool {
-  (number, wanted) = (unpadded(folded(unit.number)), unpadded(folded(typed)))
-  wanted == number or wanted.strip_prefix(unit.kind.name) == number
+// Whether it's any part of the unit's number, or its kind and then the start of its number, as in
+// "Trailer 5".
+pub fn Wanted.finds(self, unit: UnitTag) -> Bool {
+  if @is_in(unit.number) { return true }
+  start = @text.strip_prefix(unit.kind.name) else return false
+  not start.is_empty() and (folded(unit.number).starts_with(start) or @spells(unit))
+}
+
+// Whether it's the unit's whole number, by itself or after its kind, as in "Trailer 012".
+pub fn Wanted.spells(self, unit: UnitTag) -> Bool {
+  number = unpadded(folded(unit.number))
+  @whole == number or @whole.strip_prefix(unit.kind.name) == number
 }
 
 // A search also ignores case and accents.

@@ -14,7 +14,7 @@ fn values(text: Str) -> List<Int?> { text.split('r').list().map(digits => digits
 test "a search finds the numbers that it's part of, or that have just its letters and values" {
   texts = short_texts()
   for number in texts {
-    expect texts.filter(typed => contains(number, typed))
+    expect texts.filter(typed => Wanted(typed).is_in(number))
       == texts.filter(typed => number.contains(typed) or values(number) == values(typed))
   }
 }

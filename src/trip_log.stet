@@ -4,7 +4,7 @@ import fields
 import extra/data_table { Query, ServerPage }
 import server/backend { User }
 import server/store
-import ../share/numbering
+import ../share/numbering { Wanted }
 import ../share/terms { Symptom, UnitTag }
 import ./access { is_hidden_from }
 import ./definitions { are_repaired_since }
@@ -95,9 +95,10 @@ fn matching(log: Trips, fleet: Units, ids: [Text], query: ShortQuery) -> List<Te
 fn units_named_like(fleet: Units, word: Str) -> Set<Text> {
   claim every id: Text { result.has(id) == has_word(fleet, id, word) }
 
-  found = fleet.all().to_list().filter(((_, unit)) => {
-    word == unit.kind.name or numbering.contains(unit.number, word)
-  })
+  wanted = Wanted(word)
+  found = fleet.all()
+    .to_list()
+    .filter(((_, unit)) => { word == unit.kind.name or wanted.is_in(unit.number) })
 
   Set.of(found.map(((id, _)) => id))
 }
@@ -106,8 +107,9 @@ fn units_named_like(fleet: Units, word: Str) -> Set<Text> {
 fn units_spelled(fleet: Units, search: Str) -> Set<Text> {
   claim every id: Text { result.has(id) == is_spelled(fleet, id, search) }
 
+  wanted = Wanted(search)
   found = fleet.all().to_list().filter(((id, unit)) => {
-    numbering.spells(UnitTag { id, kind: unit.kind, number: unit.number }, search)
+    wanted.spells(UnitTag { id, kind: unit.kind, number: unit.number })
   })
 
   Set.of(found.map(((id, _)) => id))
@@ -193,10 +195,10 @@ spec fn is_found(fleet: Units, trip: Trip, query: Query) -> Bool {
 }
 
 spec fn has_word(fleet: Units, id: Str, word: Str) -> Bool {
-  fleet.row(id) is some(unit) and (word == unit.kind.name or numbering.contains(unit.number, word))
+  fleet.row(id) is some(unit) and (word == unit.kind.name or Wanted(word).is_in(unit.number))
 }
 
 spec fn is_spelled(fleet: Units, id: Str, search: Str) -> Bool {
   fleet.row(id) is some(unit)
-    and numbering.spells(UnitTag { id, kind: unit.kind, number: unit.number }, search)
+    and Wanted(search).spells(UnitTag { id, kind: unit.kind, number: unit.number })
 }

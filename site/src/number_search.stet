@@ -2,7 +2,7 @@
 // looks for the words in its rows' fields, so each row gets a field with the words that find it.
 import fields
 import extra/data_table { Query }
-import ../../share/numbering
+import ../../share/numbering { Wanted }
 import ../../share/terms { UnitTag }
 
 // Name `found_by` in the `also_shows` of the number's column.
@@ -16,15 +16,18 @@ pub fn rows<T: Owned + Copy>(
   unit_of: fn(T) -> UnitTag,
 ) -> List<Searched<T>> {
   // A word such as "-" would be in every number.
-  words = Query { search }.search_words().filter(word => not numbering.bare(word).is_empty())
+  words = Query { search }.search_words()
+    .map(word => (word, Wanted(word)))
+    .filter(((_, it)) => not it.text.is_empty())
+  whole = Wanted(search)
   listed.map(row => {
     unit = unit_of(row)
     found_by = if words.is_empty() {
       ""
-    } else if numbering.finds(unit, search) {
+    } else if whole.finds(unit) {
       Text(search)
     } else {
-      words.filter(word => numbering.contains(unit.number, word)).join(" ")
+      words.filter(((_, it)) => it.is_in(unit.number)).map(((word, _)) => word).join(" ")
     }
 
     Searched { row, found_by }

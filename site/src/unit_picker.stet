@@ -2,7 +2,7 @@
 import editing { Draft }
 import locale
 import widgets/combobox { Option }
-import ../../share/numbering { folded }
+import ../../share/numbering { Wanted, folded }
 import ../../share/terms { Kind, UnitTag }
 import ../../src/units
 
@@ -54,17 +54,16 @@ fn by_name(unit: UnitTag) -> Option { Option { value: unit.id, label: unit.name(
 
 // Finds a unit by any part of its number, or by the start of its name, as in "Trailer 5".
 fn matches(fleet: [UnitTag], typed: Str) -> List<UnitTag> {
-  wanted = folded(typed)
-  var found =
-    fleet.filter(unit => numbering.finds(unit, typed) or unit.kind.name.starts_with(wanted))
+  wanted = Wanted(typed)
+  var found = fleet.filter(unit => wanted.finds(unit) or unit.kind.name.starts_with(wanted.text))
   locale.sort_by(edit found, unit => unit.name())
 
   // A whole number goes first, so that it's never cut off. An older release may have let in both 12
   // and 012, and then the one with the zeros that were typed is first.
   found.sort_by(
     unit => (
-      not numbering.spells(unit, typed),
-      folded(unit.number) != wanted and folded(unit.name()) != wanted,
+      not wanted.spells(unit),
+      folded(unit.number) != wanted.text and folded(unit.name()) != wanted.text,
     )
   )
   found.truncate(max_offered)
