@@ -1,26 +1,7 @@
 # Notes
 
 ## Open questions
-1. **Does a repair discount a trip for the partner too?** We say no. Otherwise new bulbs in a tractor
-   would clear a trailer that really shakes.
-2. **Does a repair discount every symptom, or just the one that was worked on?** Every symptom, since
-   the brief makes no exception. So new bulbs in a tractor take its undecided shake off the board too.
-3. **Is a trip earlier than a repair that was made halfway through it?** We say yes. A trip goes by when
-   it set off. One that set off at the very moment a repair was finished isn't earlier, so it counts.
-   But trips are typed to the minute, so one in the same minute as a repair of "just now" is earlier.
-4. **Do good trips, or time, clear a suspect?** We say no, since these faults come and go. A mechanic
-   who finds nothing wrong records that inspection as a repair. So stray reports add up. With 700 units,
-   no repairs and a random symptom on one trip in 20, the board had about 500 names after 20,000 trips.
-5. **When does the evidence point at both?** When a trip with a symptom still counts for both of its
-   units, and either neither is a suspect for that symptom, or both are. If both are, the swap sends two
-   suspects back out, and no result of it can clear either. We could suggest no swap for those.
-7. **Is a unit trouble-free again once its partner has taken the blame?** We say not until its own
-   repair. So each swap that finds a suspect uses up a spare. We could leave such a trip out.
-8. **Should a driver be able to say which time zone they set off in?** We go by the device's, and the
-   form names it. A driver who doesn't convert, or who sends a draft from another zone, can put a trip
-   on the wrong side of a repair. We could ask for the zone in each report.
-9. **May a manager take a suspect off the board?** They can, by taking back its trips or retiring it. They
-   can even renumber it and list its number afresh, with no history. We could leave those to mechanics.
+None.
 
 ## Rules that always hold
 - Only a mechanic can record a repair or take one back. A manager can't.
@@ -69,7 +50,20 @@
   is then taken by itself, so "r012 reefer" finds R-12, and "r 012 reefer" doesn't. Columns other than
   the number go by what's shown. The trip log refuses a search of over about 500 bytes.
 - The time that a trip set off has no default, since "now" would put a late report after a repair.
-- Times are typed and shown by the clock of the device.
+- Times are typed and shown in the device's time zone, which each form names. A report has no zone of
+  its own.
+- A repair discounts every symptom of the unit's earlier trips, whichever one was worked on. Those trips
+  still count for its partners.
+- A trip goes by when it set off, so it's earlier than a repair that was made halfway through it. One that
+  set off at the very moment a repair was finished isn't earlier, so it counts. But trips are typed to the
+  minute, so one in the same minute as a repair of "just now" is earlier.
+- Neither good trips nor time clear a suspect, since these faults come and go. A mechanic who finds
+  nothing wrong records that inspection as a repair.
+- The evidence points at both when a trip with a symptom still counts for both of its units, and either
+  neither is a suspect for that symptom, or both are. A swap is suggested even if both are.
+- A unit whose partner has taken the blame isn't trouble-free again until its own repair.
+- Managers are trusted to take back false reports, and to retire and renumber units, though that can take
+  a suspect off the board.
 - The same person can't report the same pair with the same time twice, but a co-driver can report it too.
 - A report that would give a unit a second partner is refused with the name of the pair on record, or of
   the first reported if there are two. The words are the same whoever drove. Where an older release saved

@@ -8,7 +8,9 @@ That needs Node 22.15 or later. Open http://127.0.0.1:8081 and sign in with thos
 
 A unit sets off with one partner at a time, so a report that gives it another at the same moment is refused. To correct a report, take it back first. That check has limits. Reports a minute apart are two trips, and can make a suspect. A driver who pulls two trailers reports the front one, and mentions the other in the note.
 
-NOTES.md has the rules, who may do what, and the questions that the brief left open.
+Times go by the device's time zone, which the form names. A driver who set off in another zone has to convert, or the trip may land on the wrong side of a repair.
+
+NOTES.md has the rules, and who may do what.
 
 ## What's proved, and what's only tested
 Run `stet prove --thorough` and `stet test --thorough --scripts`.
