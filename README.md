@@ -33,14 +33,14 @@ The proofs are about the server's queries and mutations, from the arguments that
 
 \* Compared with a slow model on generated histories (src/model.tests), as are the drawing's lines.
 
-**Checked at each change, and not proved:** two units of one kind aren't given the same number, and only a manager sets someone else's name. Which spellings are the same number is only tested.
+**Checked at each change, and not proved:** two units of one kind aren't given the same number, and only a manager sets someone else's name. Which spellings are the same number is only tested, and so is that rows from before these rules still open and count (src/old_data.tests).
 
 **Where the proofs stop.** They say nothing of a call that panics, or of how long a reply takes. They trust Stet's store, and that sign-in found the right person. The drawing and the whole page are only tested, and so are lost replies, races and crashes.
 
 The board reads every trip each time it's shown. With 700 units, its queries each took about 60 ms for 20,000 trips, and up to 0.4 s for 100,000 (test/big_fleet.mjs). The board and the list of repairs aren't paged, so 5,000 undecided pairs make a reply of about 3 MB, and 10,000 long repairs about 6 MB.
 
 ## Reading the code
-Start with src/state.stet for the data and its rules, and src/access.stet for who may do what. src/definitions.stet defines the terms for the claims. src/evidence.stet judges one unit, src/findings.stet the whole fleet, and src/swaps.stet plans the swaps. src/board.stet serves those findings, src/pairings.stet feeds the drawing, and src/privacy.stet proves that the trip log keeps its secrets. The page is in site/src/.
+Start with src/state.stet for the data and its rules, and src/access.stet for who may do what. src/definitions.stet defines the terms for the claims. src/evidence.stet judges one unit, src/findings.stet the whole fleet, and src/swaps.stet plans the swaps. src/board.stet serves those findings, src/pairings.stet feeds the drawing, and src/privacy.stet proves that the trip log keeps its secrets. share/numbering.stet compares units' numbers, for the fleet's list and for every search. The page is in site/src/.
 
 The page uses Stet's look, data tables, comboboxes, dialogs, menus, tabs, toasts and icons. Stet has no part for charts, so the drawing is our own SVG. We left extra/zoomable, since the drawing fits a phone's width and scrolls with the page, and tooltips, since a plain title only repeats what a label already says. The drawing's symptom filter is the look's `segmented` and not tabs, since it's one of three filters on the same picture.
 

@@ -78,6 +78,13 @@ try {
   assert.equal(drawing.links.length, 150);
   const log = await timed("trip_log/page", { scope: "everyone", query: {} });
   assert.equal(log.total, tripCount);
+
+  // The most units that one request can add, and a search of as many bytes as the log takes.
+  const numbers = Array.from({ length: 1000 }, (_, i) => `MSKU${String(i).padStart(8, "0")}`);
+  await timed("units/add", { kind: "trailer", numbers, description: "" });
+  const query = { search: "trailer " + "498".padStart(492, "0") };
+  const found = await timed("trip_log/page", { scope: "everyone", query });
+  assert.equal(found.total, Math.floor((tripCount + 1) / 499));
 } finally {
   server.kill();
 }
