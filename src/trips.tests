@@ -119,6 +119,20 @@ test "a second partner at the same time is refused, in the same words whoever dr
   })
 }
 
+test "a phone's bottom bar doesn't cover the refusal" with test_tabs {
+  play(() => {
+    depot = open_depot()
+    depot.drive("AX", 25)
+    tab = depot.dee.open_tab("/report")
+    tab.resize(390, 667)
+    fill_in_trip(tab, "A", "Y", "2027-02-28T08:00")
+    tab.click("Send report")
+    wait(2s)
+    refusal = tab.bounding_box(css("form *", text: taken_by_a_and_x))
+    expect refusal.y + refusal.height <= tab.bounding_box(css("nav")).y
+  })
+}
+
 test "taking a report back frees its units, and reports a minute apart are two trips" {
   play(() => {
     depot = open_depot()
