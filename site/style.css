@@ -39,6 +39,9 @@
 @media (width < 66rem) { .account-name { display: none } }
 @media (40rem < width < 56rem) { .brand span { display: none } }
 
+/* A phone has the links in a bar at the bottom, which would cover a refusal that's scrolled to. */
+@media (width <= 40rem) { html { scroll-padding-bottom: 5rem } }
+
 .sign-in { width: 100%; max-width: 24rem; margin-inline: auto }
 .signed-out { visibility: hidden }
 .sign-in-again { width: 26rem; border: 0; background: none; box-shadow: none }
