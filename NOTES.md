@@ -1,14 +1,21 @@
 # Notes
 
 ## Open questions
-None.
+- Is a trip whose shake is explained a trip "without" a shake, if it still counts for another reason (a
+  second symptom, or a co-driver's report that it ran fine)? We say no, since the partner's shake would have
+  hidden the unit's own. So it isn't one of the 10 that make a unit quiet, and doesn't restart them either.
 
 ## Rules that always hold
 - Only a mechanic can record a repair or take one back. A manager can't.
 - A trip that set off before a unit's repair never counts for that unit, however late it's reported.
-- A unit is a suspect for a symptom exactly when trips that count for it show that same symptom with two
-  different partners. No number of bad trips with one partner is enough.
-- Repairing one unit never clears another.
+- A unit is a suspect for a symptom exactly when that same symptom weighs on it with two different
+  partners. No number of bad trips with one partner is enough.
+- A repair lifts from another unit only the symptoms that it ticks, on their trips together in the 60 days
+  before it. Taking it back leaves everything as if it had never been recorded.
+- Going quiet clears nobody, and changes no standing. A quiet suspect or pair is still on the board, and
+  nothing is folded away while that symptom weighs on the latest trip of one of its units in service.
+- Everything that an older release saved still opens, with the same suspects, pairs and standings. Its
+  repairs have no ticks.
 - A suggested partner is trouble-free: some trip counts for it, and none that counts had any symptom.
   It's also in service, and of the other kind. One is offered whenever the fleet has one.
 - While a bad trip counts for two units in service, the board names one as a suspect or lists the pair.
@@ -52,16 +59,32 @@ None.
 - The time that a trip set off has no default, since "now" would put a late report after a repair.
 - Times are typed and shown in the device's time zone, which each form names. A report has no zone of
   its own.
-- A repair discounts every symptom of the unit's earlier trips, whichever one was worked on. Those trips
-  still count for its partners.
+- A repair ticks each symptom whose cause was found in that unit and fixed. Nothing is ticked at first,
+  and nothing has to be. Every list of repairs shows the ticks, but its search doesn't look at them.
+- A repair discounts every symptom of its own unit's earlier trips, whatever it ticks.
+- A repair explains a trip's symptom if it's of either unit on that trip, ticks that symptom, and was
+  finished after the trip set off, by 60 days of 24 hours at most. The order of entry, other repairs in
+  between and retirement make no difference.
+- A trip's symptom weighs on each of its units, unless it's explained or that unit has been repaired since.
+  Tallies and figures go by the symptoms that weigh. A bad trip whose symptoms are all explained doesn't
+  count for either unit, as good or as bad.
+- The trip log shows and filters symptoms as they were reported. It and the driver's receipt say which are
+  explained, and by which unit's repair. If both units' repairs explain one, both are named.
 - A trip goes by when it set off, so it's earlier than a repair that was made halfway through it. One that
   set off at the very moment a repair was finished isn't earlier, so it counts. But trips are typed to the
   minute, so one in the same minute as a repair of "just now" is earlier.
 - Neither good trips nor time clear a suspect, since these faults come and go. A mechanic who finds
-  nothing wrong records that inspection as a repair.
+  nothing wrong records that inspection as a repair, with no ticks.
+- A unit is quiet for a symptom once it has made 10 trips without it, which count for it, and set off after
+  the last trip on which that symptom weighs on it. Reports with the same set-off time are one trip here,
+  which had the symptom if any of them says so. A pair is quiet when each of its units in service is.
+- On the board, quiet suspects and pairs are in a fold headed "Gone quiet" at the foot of their card, in
+  full and in the usual order. It starts closed, and is absent when empty. A unit's own screen folds
+  nothing, and says which of its suspicions and pairs are quiet.
 - The evidence points at both when a trip with a symptom still counts for both of its units, and either
   neither is a suspect for that symptom, or both are. A swap is suggested even if both are.
-- A unit whose partner has taken the blame isn't trouble-free again until its own repair.
+- A unit whose partner has taken the blame isn't trouble-free again until its own repair, or until
+  repairs explain every symptom that weighs on it.
 - Managers are trusted to take back false reports, and to retire and renumber units, though that can take
   a suspect off the board.
 - The same person can't report the same pair with the same time twice, but a co-driver can report it too.
@@ -74,13 +97,17 @@ None.
 - A repair with no time is taken to have been finished just now. Any mechanic can take any repair back.
 - A swap offers each of its two units the trouble-free partner with the most good trips. A partner is
   offered to two units only when there aren't enough to go around, and the latest pair has first pick.
-  A unit that's in several pairs is offered the same partner in each.
+  Quiet pairs pick after all the others. A unit that's in several pairs is offered the same partner in each.
 - If one unit of such a pair has since run with other partners, and never with the symptom, the other's
-  run is suggested first. If both have, or neither, the tractor's is.
+  run is suggested first. If both have, or neither, the tractor's is. A report on which that symptom is
+  explained shows nothing either way.
 - The board draws the trips of suspects and undecided pairs, or the whole fleet's if there are none or
   that's asked for. It covers the chosen period, and any older trip that a suspect or such a pair rests on.
+  It chooses as if quiet suspects and pairs weren't listed, but marks their units if it draws them anyway.
+  So a quiet suspect's trips in the period are still drawn while it's in a pair that isn't quiet.
 - A pair has one line for its bad trips and one for its good ones. A line is dashed at a unit's end if
-  none of its trips counts for that unit.
+  none of its trips counts for that unit. A bad line also is if none of the symptoms that it's drawn for
+  weighs on that unit.
 - The drawing has at most 150 lines, and says how many it left out. Those that a suspect or an undecided
   pair rests on come first, then other bad ones, and then good ones, each with the most recent first.
   If there's too much evidence to fit, a suspect may be drawn without all of its own.
