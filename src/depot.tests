@@ -50,8 +50,8 @@ pub fn Depot.drive(self, pair: Str, hours: Int, symptoms: List<Symptom> = [], no
 }
 
 // Has Mo record a repair that was finished so many hours ago.
-pub fn Depot.mend(self, number: Str, hours: Int) {
-  @mo.send(Server.repairs.record(@id(number), "Fixed it", hours_ago(hours)))
+pub fn Depot.mend(self, number: Str, hours: Int, found: List<Symptom> = []) {
+  @mo.send(Server.repairs.record(@id(number), "Fixed it", hours_ago(hours), found))
 }
 
 // A depot whose trailers 12, R-12 and 5301 have each had one trip with A, and one repair.

@@ -46,7 +46,14 @@ pub TripIndexes is store.Indexes<Text, Trip> {
   }
 }
 
-pub data Repair { unit_id: Text, mechanic_id: Text, done_at: Moment, work: Work }
+// `found` has the ticks: each symptom whose cause the mechanic found in this unit, and fixed.
+pub data Repair {
+  unit_id: Text,
+  mechanic_id: Text,
+  done_at: Moment,
+  work: Work,
+  found: List<Symptom> = [],
+}
 
 pub data RepairIndexes { unit: store.Index<Text> }
 

@@ -2,7 +2,7 @@
 import calls
 import fields
 import server/backend { Tx, User }
-import ../share/terms { UnitTag, Work }
+import ../share/terms { Symptom, UnitTag, Work }
 import ./access
 import ./account
 import ./records { Repair }
@@ -10,7 +10,14 @@ import ./roles { Role }
 import ./state { State }
 import ./units
 
-pub data ListedRepair { key id: Text, unit: UnitTag, done_at: Moment, work: Text, mechanic: Text }
+pub data ListedRepair {
+  key id: Text,
+  unit: UnitTag,
+  done_at: Moment,
+  work: Text,
+  found: List<Symptom>,
+  mechanic: Text,
+}
 
 pub ListedRepair is fields.Fields
 
@@ -26,12 +33,20 @@ export query list(_: User, db: State, unit_id: Text?) -> List<ListedRepair> {
     unit: units.tag(db, repair.unit_id),
     done_at: repair.done_at,
     work: repair.work,
+    found: repair.found,
     mechanic: account.name_of(db, repair.mechanic_id),
   })
 }
 
 // With no `done_at`, the work has only just been finished.
-export mutation record(edit db: State, edit tx: Tx, unit_id: Text, work: Work, done_at: Moment?) {
+export mutation record(
+  edit db: State,
+  edit tx: Tx,
+  unit_id: Text,
+  work: Work,
+  done_at: Moment?,
+  found: List<Symptom> = [],
+) {
   spec sent = Repair {
     unit_id,
     mechanic_id: old tx.user_id,
@@ -48,7 +63,9 @@ export mutation record(edit db: State, edit tx: Tx, unit_id: Text, work: Work, d
   claim if succeeds {
     any id: Text {
       (old db).repairs.row(id) is none
-        and db.repairs.row(id) == sent
+        and db.repairs.row(id) is some(saved)
+        and saved == Repair { ..sent, found: saved.found }
+        and (every symptom: Symptom { saved.found.has(symptom) == found.has(symptom) })
         and db.repairs.differs_only_at((old db).repairs, id)
     }
   }
@@ -60,7 +77,14 @@ export mutation record(edit db: State, edit tx: Tx, unit_id: Text, work: Work, d
     fail calls.invalid("Choose a unit from the list.", field: "unit_id")
   }
 
-  repair = Repair { unit_id, mechanic_id: tx.user_id, done_at: done_at else tx.now, work }
+  repair = Repair {
+    unit_id,
+    mechanic_id: tx.user_id,
+    done_at: done_at else tx.now,
+    work,
+    found: Symptom.all.filter(symptom => found.has(symptom)),
+  }
+
   if repair.done_at > tx.now {
     fail calls.invalid("That's in the future. Record a repair once it's done.", field: "done_at")
   }

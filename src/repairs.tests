@@ -31,6 +31,61 @@ test "a mechanic records a repair, and takes it back" with test_tabs {
   })
 }
 
+test "the ticks show in Repairs and on the unit's screen" with test_tabs {
+  play(() => {
+    depot = open_depot()
+    tab = depot.mo.open_tab("/repairs")
+    tab.click("Record a repair")
+    expect Symptom.all.all(symptom => not tab.is_checked(symptom.title))
+    expect tab.has_text(css("dialog fieldset"), "A tick explains that symptom on this unit's trips")
+    tab.type(css("dialog [role=combobox]"), "Trailer X")
+    tab.type("What was done?", "New axle")
+    tab.type("When was it finished?", "2027-02-27T16:00")
+    tab.click("Sideways pull")
+    tab.click("Shake")
+    tab.click("Record repair")
+    for address in ["/repairs", "/fleet/{depot.id("X")}"] {
+      expect depot.dee.open_tab(address).texts(css(".repairs tbody tr"))
+        == ["Feb 27, 2027, 4:00 PM Trailer X New axle Shake Sideways pull mo"]
+    }
+  })
+}
+
+test "each tick is saved once, in the usual order" {
+  play(() => {
+    depot = open_depot()
+    depot.mend("X", 1, [:flicker, :shake, :flicker])
+    expect depot.dee.send(Server.repairs.list(none))[0].found == [:shake, :flicker]
+  })
+}
+
+test "a tick isn't carried over from the last form, whether that was sent or not" with test_tabs {
+  play(() => {
+    depot = open_depot()
+    tab = depot.mo.open_tab("/repairs")
+    tab.click("Record a repair")
+    tab.type(css("dialog [role=combobox]"), "Trailer X")
+    tab.type("What was done?", "New shocks")
+    tab.click("Shake")
+    tab.click(each("Record repair", "Cancel"))
+    tab.click("Record a repair")
+    expect not tab.is_checked("Shake")
+  })
+}
+
+test "a form that's left open doesn't pass its ticks to another unit's" with test_tabs {
+  play(() => {
+    depot = open_depot()
+    for i, pair in ["AX", "BX", "AY"] { depot.drive(pair, 9 + i, [:shake]) }
+    tab = depot.mo.open_tab("/")
+    tab.click("Repair Trailer X")
+    tab.click(css("dialog [value=shake]"))
+    if each(true, false) { tab.reload() } else { tab.press("escape") }
+    tab.click("Repair Tractor A")
+    expect not tab.is_checked(css("dialog [value=shake]"))
+  })
+}
+
 test "a mechanic finds a unit by its number, even if a great many others contain it"
     with test_tabs {
   play(() => {

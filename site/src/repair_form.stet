@@ -1,7 +1,7 @@
 // The dialog in which a mechanic records a repair.
 import widgets/dialog
 import widgets/toasts
-import ../../share/terms { UnitTag }
+import ../../share/terms { Symptom, UnitTag }
 import ../../src/repairs
 import ./time_field { TimeField }
 import ./unit_picker { AnyUnitPicker }
@@ -34,6 +34,7 @@ pub view RecordRepair(unit: UnitTag?, on.close) {
           ></textarea>
         </label>
       </div>
+      <FoundChoices/>
       <div class="field-group">
         <TimeField label="When was it finished?" name="done_at"/>
         <small class="muted">
@@ -46,4 +47,16 @@ pub view RecordRepair(unit: UnitTag?, on.close) {
       </footer>
     </form>
   </dialog.AlertDialog>
+}
+
+view FoundChoices() {
+  <fieldset>
+    <legend>"Did you find and fix the cause of any of these?"</legend>
+    for symptom in Symptom.all {
+      <label><input type="checkbox" name="found" value={symptom.name}/>{symptom.title}</label>
+    }
+    <small class="muted">
+      "A tick explains that symptom on this unit's trips in the 60 days before the repair, so it stops weighing on the partners. Tick nothing if you found no fault in this unit."
+    </small>
+  </fieldset>
 }

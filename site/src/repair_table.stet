@@ -4,7 +4,7 @@ import locale
 import extra/data_table { Query }
 import widgets/dialog
 import ../../src/repairs { ListedRepair }
-import ./labels { UnitLink }
+import ./labels { SymptomBadge, UnitLink }
 import ./number_search
 
 pub view RepairTable(listed: List<ListedRepair>, may_take_back: Bool) {
@@ -12,6 +12,13 @@ pub view RepairTable(listed: List<ListedRepair>, may_take_back: Bool) {
     data_table.column("row.done_at", "Finished"),
     data_table.column("row.unit.number", "Unit", also_shows: ["found_by"]),
     data_table.column("row.work", "What was done", sortable: false, cell_class: "wrap"),
+    data_table.column(
+      "row.found",
+      "Cause found",
+      sortable: false,
+      cell_class: "wrap",
+      searchable: false,
+    ),
     data_table.column("row.mechanic", "Mechanic"),
     data_table.actions_column("Take back"),
   ]
@@ -38,6 +45,11 @@ pub view RepairTable(listed: List<ListedRepair>, may_take_back: Bool) {
       match field {
         "row.done_at" => "{locale.date_time(repair.done_at)}"
         "row.unit.number" => <UnitLink unit={repair.unit}/>
+        "row.found" => if not repair.found.is_empty() {
+          <div class="badges">
+            for symptom in repair.found { <SymptomBadge symptom={symptom}/> }
+          </div>
+        }
         "actions" => if may_take_back { <TakeBack repair={repair}/> }
         else => "{@table.cell_text(searched, field)}"
       }
