@@ -39,6 +39,9 @@ pub table Period | title: Str     | days: Int? {
   ever           | "All time"     | none
 }
 
+// How far back a fault that a repair found explains its unit's trips, in days of 24 hours.
+pub const days_explained = 60
+
 // A unit is listed for good, and every driver's form loads them all.
 pub const max_added_at_once = 1000
 

@@ -30,7 +30,7 @@ export query current(user: User, db: State) -> Findings {
 
 pub data Tally { key symptom: Symptom, bad_trips: Int, partners: Int, is_suspect: Bool }
 
-// `trips` and the tallies are of the trips that count for the unit.
+// `trips` are those that count for the unit, and the tallies are of the symptoms that weigh on it.
 pub data Verdict { standing: Standing, trips: Int, tallies: List<Tally>, swaps: List<Swap> }
 
 export query verdict(user: User, db: State, id: Text) -> Verdict {
@@ -70,7 +70,7 @@ export query verdict(user: User, db: State, id: Text) -> Verdict {
     trips: known.trips.size,
     tallies: Symptom.all.map(symptom => Tally {
       symptom,
-      bad_trips: known.trips.count(trip => trip.symptoms.has(symptom)),
+      bad_trips: known.trips.count(trip => known.weighs(trip, symptom)),
       partners: known.partners_with(symptom).size,
       is_suspect: survey.dossier(id).is_named_suspect(symptom),
     }),

@@ -1,7 +1,7 @@
 // What the words in NOTES.md mean, in terms of the saved rows. The claims are written with these.
 // They never run, and they mustn't call the code that they judge, or one slip would change both.
 import ../share/terms { Standing, Symptom, UnitTag }
-import ./records { Trip }
+import ./records { Repair, Trip }
 import ./state { State }
 
 // ## Units
@@ -18,9 +18,18 @@ pub spec fn is_in_service(db: State, unit_id: Str) -> Bool {
 // ## The trips that count
 
 // A saved trip counts for a unit that was on it, unless it set off before one of that unit's
-// repairs.
+// repairs, or it was bad and all of its symptoms are explained.
 pub spec fn counts_for(db: State, unit_id: Str, trip: Trip) -> Bool {
-  was_on(db, unit_id, trip) and not precedes_a_repair(db, unit_id, trip)
+  was_on(db, unit_id, trip)
+    and not precedes_a_repair(db, unit_id, trip)
+    and (trip.symptoms.is_empty()
+      or any symptom in trip.symptoms { not is_explained(db, trip, symptom) })
+}
+
+pub spec fn weighs_on(db: State, unit_id: Str, trip: Trip, symptom: Symptom) -> Bool {
+  counts_for(db, unit_id, trip)
+    and trip.symptoms.has(symptom)
+    and not is_explained(db, trip, symptom)
 }
 
 pub spec fn was_on(db: State, unit_id: Str, trip: Trip) -> Bool {
@@ -44,15 +53,36 @@ pub spec fn are_repaired_since(db: State, trip: Trip, named: [UnitTag]) -> Bool 
   }
 }
 
+// ## Found faults
+
+pub spec fn explains(repair: Repair, trip: Trip, symptom: Symptom) -> Bool {
+  (repair.unit_id == trip.tractor_id or repair.unit_id == trip.trailer_id)
+    and trip.symptoms.has(symptom)
+    and repair.found.has(symptom)
+    and trip.set_off < repair.done_at
+    and repair.done_at - trip.set_off <= 24h * 60
+}
+
+pub spec fn is_explained_by(db: State, unit_id: Str, trip: Trip, symptom: Symptom) -> Bool {
+  any id: Text {
+    db.repairs.row(id) is some(repair)
+      and repair.unit_id == unit_id
+      and explains(repair, trip, symptom)
+  }
+}
+
+pub spec fn is_explained(db: State, trip: Trip, symptom: Symptom) -> Bool {
+  is_explained_by(db, trip.tractor_id, trip, symptom)
+    or is_explained_by(db, trip.trailer_id, trip, symptom)
+}
+
 // ## What those trips show
 
 pub spec fn is_suspect(db: State, unit_id: Str, symptom: Symptom) -> Bool {
   any first: Trip {
     any second: Trip {
-      counts_for(db, unit_id, first)
-        and counts_for(db, unit_id, second)
-        and first.symptoms.has(symptom)
-        and second.symptoms.has(symptom)
+      weighs_on(db, unit_id, first, symptom)
+        and weighs_on(db, unit_id, second, symptom)
         and other_unit(first, unit_id) != other_unit(second, unit_id)
     }
   }

@@ -1,7 +1,8 @@
 // A small fleet and its people, for scenes to start from.
+import calls { Seen }
 import time
 import server/scenarios { TestClient }
-import ../share/terms { Note, Symptom }
+import ../share/terms { Note, Standing, Symptom }
 import ./account { signed_in }
 import ./people { invited }
 import ./repairs
@@ -32,6 +33,9 @@ pub fn hours_ago(hours: Int) -> Moment {
   (time.parse("2027-03-01T09:00:00Z") else never) - 1h * hours
 }
 
+// How many hours ago 8:00 UTC was on that day, where day 1 was 100 days ago.
+pub fn day(number: Int) -> Int { (101 - number) * 24 + 1 }
+
 // `pair` is a tractor's letter and then a trailer's, as in "AX".
 pub fn Depot.trip(
   self,
@@ -52,6 +56,17 @@ pub fn Depot.drive(self, pair: Str, hours: Int, symptoms: List<Symptom> = [], no
 // Has Mo record a repair that was finished so many hours ago.
 pub fn Depot.mend(self, number: Str, hours: Int, found: List<Symptom> = []) {
   @mo.send(Server.repairs.record(@id(number), "Fixed it", hours_ago(hours), found))
+}
+
+// The standings that Dee is sent for these units, each named by its letter.
+pub fn Depot.standings(self, letters: Str) -> List<Standing> {
+  fleet = @dee.send(Server.units.list())
+  letters.chars.list()
+    .flat_map(letter => fleet.filter(it => it.number == "{letter}").map(it => it.standing))
+}
+
+pub fn Depot.retire(self, number: Str) {
+  @mo.send(Server.units.set_retired(Seen.of(@mo.send(Server.units.profile(@id(number)))), true))
 }
 
 // A depot whose trailers 12, R-12 and 5301 have each had one trip with A, and one repair.

@@ -1,25 +1,48 @@
 // What a unit's trips say about it. The rules about suspects and repairs are proved at the end, in
 // the terms of definitions.stet.
-import ../share/terms { Symptom }
-import ./definitions { counts_for, is_suspect, is_trouble_free, precedes_a_repair, was_on }
+import ../share/terms { Symptom, days_explained }
+import ./definitions {
+  counts_for, explains, is_explained, is_explained_by, is_suspect, is_trouble_free,
+  precedes_a_repair, was_on, weighs_on,
+}
 import ./records { Repair, Trip }
 import ./state { State }
 
-// `trips` has just those that count, which are the unit's trips since its last repair.
+// `trips` has just those that count, with their symptoms as reported, so ask `weighs` about those.
+// `explained` has what partners' repairs explain, of each trip since the unit's own last repair.
 pub type Evidence {
   pub readonly unit_id: Text,
   pub readonly repaired_at: Moment?,
   pub readonly trips: List<Trip>,
+  explained: Map<Trip, List<Symptom>>,
 }
 
 pub fn about(db: State, unit_id: Str) -> Evidence {
   claim result.unit_id == unit_id
   claim every trip: Trip { result.trips.has(trip) == counts_for(db, unit_id, trip) }
+  claim result.weighs_as(db)
 
   repaired_at = last_repaired(db, unit_id)
   var trips = trips_of(db, unit_id)
   trips.retain(trip => not is_discounted(trip, repaired_at))
-  Evidence { unit_id, repaired_at, trips }
+  var explained = Map<Trip, List<Symptom>>()
+  for trip in trips {
+    symptoms = explained_by(db, partner_of(unit_id, trip), trip)
+    if not symptoms.is_empty() { explained[trip] = symptoms }
+  }
+
+  trips.retain(trip => not is_all_explained(trip, explained))
+  Evidence { unit_id, repaired_at, trips, explained }
+}
+
+pub spec fn Evidence.weighs_as(self, db: State) -> Bool {
+  every trip: Trip {
+    every symptom: Symptom {
+      if was_on(db, @unit_id, trip) {
+        @weighs(trip, symptom) == weighs_on(db, @unit_id, trip, symptom)
+      }
+    }
+  }
 }
 
 fn trips_of(db: State, unit_id: Str) -> List<Trip> {
@@ -41,25 +64,59 @@ pub fn is_discounted(trip: Trip, repaired_at: Moment?) -> Bool {
   repaired_at is some(time) and trip.set_off < time
 }
 
-// Whether one of this unit's trips still counts for it.
-pub fn Evidence.counts(self, trip: Trip) -> Bool { not is_discounted(trip, @repaired_at) }
-
-pub fn Evidence.partner_on(self, trip: Trip) -> Text {
-  if trip.tractor_id == @unit_id { trip.trailer_id } else { trip.tractor_id }
-}
-
-// The ids of the different partners with which the unit has shown this symptom.
-pub fn Evidence.partners_with(self, symptom: Symptom) -> Set<Text> {
-  claim every trip in @trips {
-    if trip.symptoms.has(symptom) { result.has(@partner_on(trip)) }
+// The trip's symptoms that repairs of this unit explain. The unit has to be one of the trip's two.
+pub fn explained_by(db: State, unit_id: Str, trip: Trip) -> List<Symptom> {
+  claim if unit_id == trip.tractor_id or unit_id == trip.trailer_id {
+    every symptom: Symptom {
+      result.has(symptom) == is_explained_by(db, unit_id, trip, symptom)
+    }
   }
 
-  Set.of(@trips.filter(trip => trip.symptoms.has(symptom)).map(trip => @partner_on(trip)))
+  if trip.symptoms.is_empty() { return [] }
+  repairs = db.repairs
+    .all_by(it => it.fault)
+    .after((unit_id, trip.set_off))
+    .through((unit_id, trip.set_off + 24h * days_explained))
+    .values()
+  trip.symptoms.filter(symptom => repairs.any(repair => repair.found.has(symptom)))
+}
+
+fn is_all_explained(trip: Trip, explained: Map<Trip, List<Symptom>>) -> Bool {
+  not trip.symptoms.is_empty()
+    and explained.get(trip) is some(symptoms)
+    and trip.symptoms.all(symptom => symptoms.has(symptom))
+}
+
+// Whether one of this unit's trips still counts for it.
+pub fn Evidence.counts(self, trip: Trip) -> Bool {
+  not is_discounted(trip, @repaired_at) and not is_all_explained(trip, @explained)
+}
+
+// Whether one of this unit's trips had the symptom, and that still weighs on it.
+pub fn Evidence.weighs(self, trip: Trip, symptom: Symptom) -> Bool {
+  trip.symptoms.has(symptom)
+    and not is_discounted(trip, @repaired_at)
+    and not (@explained.get(trip) is some(symptoms) and symptoms.has(symptom))
+}
+
+pub fn Evidence.partner_on(self, trip: Trip) -> Text { partner_of(@unit_id, trip) }
+
+fn partner_of(unit_id: Str, trip: Trip) -> Text {
+  if trip.tractor_id == unit_id { trip.trailer_id } else { trip.tractor_id }
+}
+
+// The ids of the different partners with which this symptom weighs on the unit.
+pub fn Evidence.partners_with(self, symptom: Symptom) -> Set<Text> {
+  claim every trip in @trips {
+    if @weighs(trip, symptom) { result.has(@partner_on(trip)) }
+  }
+
+  Set.of(@trips.filter(trip => @weighs(trip, symptom)).map(trip => @partner_on(trip)))
 }
 
 pub fn Evidence.is_suspect(self, symptom: Symptom) -> Bool {
-  first = @trips.first_where(trip => trip.symptoms.has(symptom)) else return false
-  @trips.any(trip => trip.symptoms.has(symptom) and @partner_on(trip) != @partner_on(first))
+  first = @trips.first_where(trip => @weighs(trip, symptom)) else return false
+  @trips.any(trip => @weighs(trip, symptom) and @partner_on(trip) != @partner_on(first))
 }
 
 // A unit that hasn't been out since its repair has shown nothing, so it isn't trouble-free yet.
@@ -73,8 +130,9 @@ pub proof fn a_suspect_takes_two_partners(db: State, unit_id: Str, symptom: Symp
   claim about(db, unit_id).is_suspect(symptom) == is_suspect(db, unit_id, symptom)
 }
 
-// A faulty unit never slips off the board because of someone else's repair, or a later report.
-pub proof fn only_its_own_repair_clears_a_suspect(
+// A faulty unit never slips off the board because of a later report, or of someone else's repair
+// that doesn't tick its symptom.
+pub proof fn only_its_own_repair_or_a_tick_clears_a_suspect(
   before: State,
   after: State,
   unit_id: Str,
@@ -85,12 +143,36 @@ pub proof fn only_its_own_repair_clears_a_suspect(
   }
 
   require every id: Text {
-    if after.repairs.row(id) is some(repair) and repair.unit_id == unit_id {
+    if after.repairs.row(id) is some(repair)
+        and (repair.unit_id == unit_id or repair.found.has(symptom)) {
       before.repairs.row(id) == repair
     }
   }
 
   claim if about(before, unit_id).is_suspect(symptom) { about(after, unit_id).is_suspect(symptom) }
+}
+
+// A repair lifts from another unit only what it ticks, on their trips together in the 60 days
+// before.
+pub proof fn a_repair_lifts_only_what_it_ticks(
+  before: State,
+  after: State,
+  repair_id: Text,
+  repair: Repair,
+  unit_id: Str,
+  trip: Trip,
+  symptom: Symptom,
+) {
+  require identical(after.trips, before.trips)
+  require after.repairs.row(repair_id) == repair
+    and after.repairs.differs_only_at(before.repairs, repair_id)
+  require repair.unit_id != unit_id and was_on(before, unit_id, trip)
+  require about(before, unit_id).weighs(trip, symptom)
+    and not about(after, unit_id).weighs(trip, symptom)
+
+  claim repair.found.has(symptom)
+  claim repair.unit_id == trip.tractor_id or repair.unit_id == trip.trailer_id
+  claim repair.done_at - 1440h <= trip.set_off < repair.done_at
 }
 
 // A unit isn't sent back to the shop for trouble from before its repair.

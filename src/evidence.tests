@@ -25,8 +25,8 @@ pub fn drive(edit db: State, pair: Str, hour: Int, symptoms: List<Symptom> = [])
   db.trips.insert("{db.trips.size()}", trip)
 }
 
-pub fn mend(edit db: State, unit_id: Str, hour: Int) {
-  repair = Repair { unit_id, mechanic_id: "mo", done_at: at_hour(hour), work: "Fixed" }
+pub fn mend(edit db: State, unit_id: Str, hour: Int, found: List<Symptom> = []) {
+  repair = Repair { unit_id, mechanic_id: "mo", done_at: at_hour(hour), work: "Fixed", found }
   db.repairs.insert("{db.repairs.size()}", repair)
 }
 
@@ -70,7 +70,7 @@ test "an older repair that's recorded late doesn't bring trips back" {
   expect suspects(db) == ""
 }
 
-test "neither good trips nor a partner's repair clear a suspect" {
+test "neither good trips nor a partner's repair that found nothing clear a suspect" {
   var db = lettered_fleet()
   drive(edit db, "AX", 1, [:shake])
   drive(edit db, "BX", 2, [:shake])
@@ -89,4 +89,21 @@ test "a unit is trouble-free once it has been out, and nothing has gone wrong si
   expect not about(db, "X").is_trouble_free()
   drive(edit db, "AX", 4)
   expect about(db, "X").is_trouble_free() and not about(db, "A").is_trouble_free()
+}
+
+test "a found fault explains the trips of the 60 days before it, and no others" {
+  var db = lettered_fleet()
+  drive(edit db, "AX", 10, [:shake])
+  drive(edit db, "BX", 5000, [:shake])
+  (hour, suspect) = each((9, "X"), (10, "X"), (11, ""), (10 + 1440, ""), (11 + 1440, "X"))
+  mend(edit db, "A", hour, [:shake])
+  expect suspects(db) == suspect
+}
+
+test "a found fault explains nothing on a trip that its unit wasn't on" {
+  var db = lettered_fleet()
+  drive(edit db, "AX", 1, [:shake])
+  drive(edit db, "BX", 2, [:shake])
+  mend(edit db, each("C", "W", "Y"), 3, Symptom.all)
+  expect suspects(db) == "X"
 }

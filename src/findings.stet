@@ -2,7 +2,7 @@
 import ../share/terms { Standing, Symptom, UnitTag }
 import ./definitions {
   counts_for, has_standing, is_in_a_toss_up, is_in_service, is_listed, is_named_suspect, is_suspect,
-  is_toss_up, is_trouble_free, precedes_a_repair,
+  is_toss_up, is_trouble_free,
 }
 import ./evidence
 import ./evidence { Evidence }
@@ -31,7 +31,7 @@ pub spec fn Dossier.agrees_with(self, db: State) -> Bool {
     and @is_retired != is_in_service(db, id)
     and @evidence.unit_id == id
     and (every trip: Trip { @evidence.trips.has(trip) == counts_for(db, id, trip) })
-    and (every trip: Trip { @evidence.counts(trip) != precedes_a_repair(db, id, trip) })
+    and @evidence.weighs_as(db)
     and (every symptom: Symptom { @evidence.is_suspect(symptom) == is_suspect(db, id, symptom) })
     and @evidence.is_trouble_free() == is_trouble_free(db, id)
 }
@@ -57,7 +57,8 @@ pub fn Survey.dossier(self, id: Str) -> read Dossier {
 
 // ## Suspects
 
-// `partners` are those that it showed the symptom with, on `bad_trips` of the `trips` that count.
+// `partners` are those with which the symptom weighs on it, on `bad_trips` of the `trips` that
+// count.
 pub data Suspect {
   unit: UnitTag,
   symptom: Symptom,
@@ -113,7 +114,7 @@ fn Survey.case_against(self, dossier: Dossier, symptom: Symptom) -> Suspect {
     unit: dossier.unit,
     symptom,
     partners,
-    bad_trips: dossier.evidence.trips.count(trip => trip.symptoms.has(symptom)),
+    bad_trips: dossier.evidence.trips.count(trip => dossier.evidence.weighs(trip, symptom)),
     trips: dossier.evidence.trips.size,
   }
 }
@@ -252,8 +253,8 @@ fn Survey.toss_up(self, tractor: Dossier, trailer: Dossier, symptom: Symptom) ->
 
   against_both = tractor.evidence.trips.filter(trip => {
     trip.trailer_id == trailer.unit.id
-      and trip.symptoms.has(symptom)
-      and trailer.evidence.counts(trip)
+      and tractor.evidence.weighs(trip, symptom)
+      and trailer.evidence.weighs(trip, symptom)
   })
 
   TossUp {

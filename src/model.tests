@@ -41,7 +41,13 @@ fn AnyUnit.id(self) -> Text {
 pub type Hour = Int where 0 <= it <= 5
 
 pub data Outing { tractor: Tractor, trailer: Trailer, hour: Hour, symptoms: List<Symptom> }
-pub data Mending { unit: AnyUnit, hour: Hour }
+
+// A late one is finished 60 days after its hour, so it's too late to explain the trips before that.
+pub data Mending { unit: AnyUnit, hour: Hour, is_late: Bool, found: List<Symptom> }
+
+fn Mending.finished(self) -> Int {
+  if @is_late { @hour + 60 * 24 } else { @hour }
+}
 
 pub fn Outing.pair(self) -> Text { "{@tractor.id}{@trailer.id}" }
 
@@ -64,7 +70,7 @@ pub fn History.trips(self) -> List<Outing> {
 
 pub fn History.saved(self) -> State {
   var db = lettered_fleet()
-  for it in @mendings { mend(edit db, it.unit.id(), it.hour) }
+  for it in @mendings { mend(edit db, it.unit.id(), it.finished(), it.found) }
   for trip in @trips() { drive(edit db, trip.pair(), trip.hour, trip.symptoms) }
   for unit in @retired { retire(edit db, unit.id()) }
   db
@@ -77,13 +83,27 @@ const trailers: List<Text> = ["W", "X", "Y", "Z"]
 
 fn History.is_in_service(self, unit: Str) -> Bool { @retired.all(it => it.id() != unit) }
 
+// The units whose repairs explain this symptom of this trip.
+fn History.explainers(self, trip: Outing, symptom: Symptom) -> List<Text> {
+  units: List<Text> = [trip.tractor.id, trip.trailer.id]
+  units.filter(unit => @mendings.any(it => {
+    it.unit.id() == unit and it.found.has(symptom) and 0 < it.finished() - trip.hour <= 60 * 24
+  }))
+}
+
+fn History.unexplained(self, trip: Outing) -> List<Symptom> {
+  trip.symptoms.filter(symptom => @explainers(trip, symptom).is_empty())
+}
+
 pub fn History.counting(self, unit: Str) -> List<Outing> {
   own = @mendings.filter(it => it.unit.id() == unit)
-  @trips().filter(trip => trip.pair().contains(unit) and own.all(it => it.hour <= trip.hour))
+  @trips()
+    .filter(trip => trip.pair().contains(unit) and own.all(it => it.finished() <= trip.hour))
+    .filter(trip => trip.symptoms.is_empty() or @unexplained(trip).size > 0)
 }
 
 pub fn History.showing(self, unit: Str, symptom: Symptom) -> List<Outing> {
-  @counting(unit).filter(trip => trip.symptoms.has(symptom))
+  @counting(unit).filter(trip => @unexplained(trip).has(symptom))
 }
 
 fn History.partners(self, unit: Str, symptom: Symptom) -> List<Text> {
@@ -200,7 +220,11 @@ test "a swap tries each unit in service once, and one that has run clean goes la
         at_hour(trip.hour) > pair.last_seen and trip.pair() != pair.tractor.id + pair.trailer.id
       })
 
-      since.size > 0 and since.all(trip => not trip.symptoms.has(pair.symptom))
+      telling = since.filter(trip => {
+        not trip.symptoms.has(pair.symptom) or history.unexplained(trip).has(pair.symptom)
+      })
+
+      telling.size > 0 and telling.all(trip => not trip.symptoms.has(pair.symptom))
     })
 
     expect runs.map(run => run.unit.id) == tried.filter(unit => not clean.has(unit)) + clean

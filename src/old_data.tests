@@ -6,20 +6,27 @@ import server/rules
 import server/saved_state
 import server/scenarios { TestClient, run_command, start }
 import server/store
+import ../share/terms { Symptom, Work }
 import ./account { signed_in }
 import ./board
-import ./depot { hours_ago }
+import ./depot { day, hours_ago }
+import ./found_faults { chain_of_shakes }
 import ./main
 import ./records { Trip, Unit }
+import ./repairs
 import ./trips { Report, fill_in_trip }
 import ./units { Details }
 
 with scenarios
 
+// A repair as it was saved before it had ticks.
+data OldRepair { unit_id: Text, mechanic_id: Text, done_at: Moment, work: Work }
+
 // The same tables as State's, with no rules.
 type OldState {
   units: store.Table<Text, Unit> = store.Table(),
   trips: store.Table<Text, Trip> = store.Table(),
+  repairs: store.Table<Text, OldRepair> = store.Table(),
 }
 
 OldState is store.Tables
@@ -29,21 +36,40 @@ OldState is saved_state.Stored {
 }
 
 // A has shaken with both X and Y at 8:00, and 12 is also listed as 012. A unit's id is its number.
+fn add_clashes(edit db: OldState) {
+  for id in ["A", "B"] { db.units.insert(id, Unit { kind: :tractor, number: id }) }
+  for id in ["X", "Y", "12", "012"] { db.units.insert(id, Unit { kind: :trailer, number: id }) }
+  for pair in ["AX", "AY"] { add_trip(edit db, pair, 25, [:shake]) }
+}
+
+// X and Y have both been repaired since they shook.
+fn add_repairs(edit db: OldState) {
+  for id in ["A", "B", "C"] { db.units.insert(id, Unit { kind: :tractor, number: id }) }
+  for id in ["W", "X", "Y"] { db.units.insert(id, Unit { kind: :trailer, number: id }) }
+  for i, pair in chain_of_shakes { add_trip(edit db, pair, day(i + 1), [:shake]) }
+  add_trip(edit db, "AW", day(5), [])
+  for i, unit_id in ["X", "Y"] {
+    done_at = hours_ago(day(6 + i))
+    db.repairs.insert(unit_id, OldRepair { unit_id, mechanic_id: "mo", done_at, work: "Fixed it" })
+  }
+}
+
+fn add_trip(edit db: OldState, pair: Str, hours: Int, symptoms: List<Symptom>) {
+  db.trips.insert(pair, Trip {
+    tractor_id: pair[..1],
+    trailer_id: pair[1..],
+    driver_id: "dee",
+    set_off: hours_ago(hours),
+    symptoms,
+  })
+}
+
 fn save_old_rows() {
+  has_repairs = Env.get("ROWS") == "repairs"
   database = saved_state.Database<OldState>.new()
   with saved_state.Store = database.open() {
     database.change(rules.no_caller(), (db, _) => {
-      for id in ["A", "B"] { db.units.insert(id, Unit { kind: :tractor, number: id }) }
-      for id in ["X", "Y", "12", "012"] { db.units.insert(id, Unit { kind: :trailer, number: id }) }
-      for id in ["X", "Y"] {
-        db.trips.insert("A{id}", Trip {
-          tractor_id: "A",
-          trailer_id: id,
-          driver_id: "dee",
-          set_off: hours_ago(25),
-          symptoms: [:shake],
-        })
-      }
+      if has_repairs { add_repairs(edit db) } else { add_clashes(edit db) }
     })
   }
 }
@@ -55,10 +81,10 @@ fn either_build() -> u8 {
 }
 
 // The scene is given the manager.
-fn play_on_old_rows(scene: fn(TestClient)) {
+fn play_on_old_rows(scene: fn(TestClient), rows: Str = "clashes") {
   settings: [Str] = ["ADMIN_EMAIL=admin@example.com", "ADMIN_PASSWORD=a-password"]
   scenarios.run(either_build, autostart: false, settings: settings, () => {
-    expect run_command("BUILD=old").exit_code == 0
+    expect run_command("BUILD=old ROWS={rows}").exit_code == 0
     start([])
     scene(signed_in("admin"))
   })
@@ -96,4 +122,14 @@ test "one of two old spellings can be renumbered, but not to a third" {
       and e.message == "Trailer 12 is already listed."
     _ = manager.send(Server.units.update("012", Edit.of(was, Details { ..was, number: "13" })))
   })
+}
+
+test "old repairs have no ticks, so they clear no partner" with test_tabs {
+  play_on_old_rows(manager => {
+    tab = manager.open_tab("/")
+    expect tab.texts(css("article"))
+      == ["Tractor A It shook with trailers X and Y, on 2 of 3 trips."]
+    expect manager.send(Server.board.verdict("B")).standing == :had_trouble
+    expect manager.send(Server.repairs.list(none)).map(it => it.found.size) == [0, 0]
+  }, rows: "repairs")
 }

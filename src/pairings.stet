@@ -121,6 +121,6 @@ fn is_behind_a_finding(trip: Trip, survey: Survey, in_question: Map<Text, Node>)
   trip.symptoms.any(symptom => [trip.tractor_id, trip.trailer_id].any(id => {
     in_question.get(id) is some(node)
       and (node.suspect_for.has(symptom) or node.undecided_for.has(symptom))
-      and survey.dossier(id).evidence.counts(trip)
+      and survey.dossier(id).evidence.weighs(trip, symptom)
   }))
 }

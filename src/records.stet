@@ -55,8 +55,12 @@ pub data Repair {
   found: List<Symptom> = [],
 }
 
-pub data RepairIndexes { unit: store.Index<Text> }
+// `fault` has just the repairs that tick something, by unit and time.
+pub data RepairIndexes { unit: store.Index<Text>, fault: store.Index<(Text, Moment)> }
 
 pub RepairIndexes is store.Indexes<Text, Repair> {
-  fn add_keys(edit self, _id: Text, repair: Repair) { @unit.add(repair.unit_id) }
+  fn add_keys(edit self, _id: Text, repair: Repair) {
+    @unit.add(repair.unit_id)
+    if not repair.found.is_empty() { @fault.add((repair.unit_id, repair.done_at)) }
+  }
 }

@@ -61,7 +61,9 @@ fn has_run_clean(dossier: Dossier, pair: TossUp) -> Bool {
     trip.set_off > pair.last_seen and not pair.involves(dossier.evidence.partner_on(trip))
   })
 
-  not elsewhere.is_empty() and not elsewhere.any(trip => trip.symptoms.has(pair.symptom))
+  // Where the symptom is explained, the trip shows nothing either way.
+  elsewhere.any(trip => not trip.symptoms.has(pair.symptom))
+    and not elsewhere.any(trip => dossier.evidence.weighs(trip, pair.symptom))
 }
 
 // Gives each unit one partner, by the unit's id, however many toss-ups it's in.

@@ -76,6 +76,24 @@ test "once a unit has run clean with another partner, the other is tried first" 
   expect advice(db) == ["XB AY*"]
 }
 
+test "a unit is offered once a repair explains all of its trouble" {
+  var db = shaky_fleet()
+  drive(edit db, "CY", 2, [:flicker, :pull])
+  mend(edit db, "C", 3, [:flicker])
+  expect advice(db) == ["A- XB"]
+  mend(edit db, "C", 4, [:pull])
+  expect advice(db) == ["AY XB"]
+}
+
+test "a run on which the symptom is explained is neither clean nor held against the unit" {
+  var db = shaky_fleet()
+  drive(edit db, "AZ", 11, [:shake, :pull])
+  mend(edit db, "Z", 12, [:shake])
+  expect advice(db) == ["AY XB"]
+  drive(edit db, "AY", 13)
+  expect advice(db) == ["XB AY*"]
+}
+
 test "a mechanic sees the swap, and following it finds the suspect" with scenarios, test_tabs {
   play(() => {
     depot = open_depot()

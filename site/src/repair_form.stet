@@ -1,7 +1,7 @@
 // The dialog in which a mechanic records a repair.
 import widgets/dialog
 import widgets/toasts
-import ../../share/terms { Symptom, UnitTag }
+import ../../share/terms { Symptom, UnitTag, days_explained }
 import ../../src/repairs
 import ./time_field { TimeField }
 import ./unit_picker { AnyUnitPicker }
@@ -56,7 +56,7 @@ view FoundChoices() {
       <label><input type="checkbox" name="found" value={symptom.name}/>{symptom.title}</label>
     }
     <small class="muted">
-      "A tick explains that symptom on this unit's trips in the 60 days before the repair, so it stops weighing on the partners. Tick nothing if you found no fault in this unit."
+      "A tick explains that symptom on this unit's trips in the {days_explained} days before the repair, so it stops weighing on the partners. Tick nothing if you found no fault in this unit."
     </small>
   </fieldset>
 }

@@ -64,7 +64,12 @@ view TakeBack(repair: ListedRepair) {
     aria-label="Take back the repair of {repair.unit.name()}"
     title="Take back"
     on.click={
-      detail = "Trips that only this repair discounts will count for {repair.unit.name()} again."
+      var detail =
+        "Trips that only this repair discounts will count for {repair.unit.name()} again."
+      if not repair.found.is_empty() {
+        detail.add(" Symptoms that only it explains will weigh on the partners again.")
+      }
+
       if await dialog.confirm(
         "Take back this repair?",
         detail: detail,

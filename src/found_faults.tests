@@ -1,0 +1,160 @@
+// What a repair that found a fault does for its unit's partners, as people see it.
+import test_tabs { css }
+import server/scenarios { TestClient, becomes_true, kill, start }
+import ../share/terms { Symptom }
+import ./depot { Depot, day, hours_ago, open_depot }
+import ./main { play }
+import ./repairs
+import ./trips { Report }
+
+with scenarios
+
+// The suspects on the board, and then the pairs.
+pub fn named(viewer: TestClient) -> List<Text> { viewer.open_tab("/").texts(css("article h3")) }
+
+const all_in_question: List<Text> = [
+  "Tractor A",
+  "Trailer X",
+  "Trailer Y",
+  "Tractor A or Trailer Y?",
+  "Tractor A or Trailer X?",
+]
+
+// A is sound, but has shaken with both X and Y, which have each shaken with another tractor too.
+pub const chain_of_shakes: List<Text> = ["AX", "BX", "AY", "CY"]
+
+fn open_shaky_depot() -> Depot {
+  depot = open_depot()
+  for i, pair in chain_of_shakes { depot.drive(pair, day(i + 1), [:shake]) }
+  depot.drive("AW", day(5))
+  depot
+}
+
+fn tallies(depot: Depot, number: Str) -> List<Text> {
+  depot.dee.open_tab("/fleet/{depot.id(number)}").texts(css(".stats div"))
+}
+
+test "found faults clear the sound partners, until the repairs are taken back" with test_tabs {
+  play(() => {
+    depot = open_shaky_depot()
+    expect named(depot.dee) == all_in_question
+
+    depot.mend("X", day(6), [:shake])
+    expect named(depot.dee) == ["Trailer Y"]
+    expect depot.standings("AB") == [:had_trouble, :untested]
+    expect tallies(depot, "A")[0] == "Shake 1 partner On 1 of 2 trips"
+
+    depot.mend("Y", day(7), [:shake])
+    expect named(depot.dee).is_empty()
+    expect depot.dee.open_tab("/fleet")
+      .texts(css("tbody tr"))
+      .has("A Tractor Sleeper Trouble-free 1 0")
+
+    tab = depot.mo.open_tab("/repairs")
+    for trailer in ["X", "Y"] {
+      tab.click("Take back the repair of Trailer {trailer}")
+      expect tab.has_text(
+        css("dialog"),
+        "Symptoms that only it explains will weigh on the partners",
+      )
+      tab.click(css("dialog button", text: "Take back"))
+    }
+
+    expect named(depot.dee) == all_in_question
+  })
+}
+
+test "repairs that found nothing, or something else, clear no partner" with test_tabs {
+  play(() => {
+    depot = open_shaky_depot()
+    found: List<Symptom> = if each(true, false) { [] } else { [:pull] }
+    depot.mend("X", day(6), found)
+    depot.mend("Y", day(7), found)
+    expect named(depot.dee) == ["Tractor A"] and depot.standings("B") == [:had_trouble]
+    expect tallies(depot, "A")[0] == "Shake 2 partners On 2 of 3 trips"
+  })
+}
+
+// A shook and pulled with X and with Y, and X's repair explains the first shake.
+fn open_half_explained_depot() -> Depot {
+  depot = open_depot()
+  depot.drive("AX", day(1), [:shake, :pull])
+  depot.drive("AY", day(2), [:shake, :pull])
+  depot.mend("X", day(3), [:shake])
+  depot
+}
+
+test "a trip's other symptoms still weigh on the partner" with test_tabs {
+  play(() => {
+    depot = open_half_explained_depot()
+    tab = depot.dee.open_tab("/")
+    expect tab.texts(css(".suspects")) == [
+      "Shake No suspects",
+      "Sideways pull Tractor A It pulled sideways with trailers X and Y, on 2 of 2 trips.",
+      "Flickering lights No suspects",
+    ]
+    expect tab.texts(css(".toss-up .title")) == ["Tractor A or Trailer Y? Shake"]
+    expect tallies(depot, "A")[..2]
+      == ["Shake 1 partner On 1 of 2 trips", "Sideways pull 2 partners On 2 of 2 trips"]
+  })
+}
+
+test "a fault explains late reports of the 60 days before it, whatever else happens to its unit"
+    with test_tabs {
+  play(() => {
+    depot = open_depot()
+    depot.mend("X", day(70), [:shake])
+    too_early = Report { ..depot.trip("BX", 0, [:shake]), set_off: hours_ago(day(10)) - 1m }
+    for sent in [
+      depot.trip("AX", day(10), [:shake]),
+      too_early,
+      depot.trip("CX", day(70), [:shake]),
+    ] {
+      _ = depot.dee.send(Server.trips.report(sent))
+    }
+
+    for step in 0..3 {
+      if step == 1 { depot.mend("X", day(40)) }
+      if step == 2 { depot.retire("X") }
+      expect depot.standings("AB") == [:untested, :had_trouble]
+      expect named(depot.dee) == ["Tractor C or Trailer X?"]
+    }
+  })
+}
+
+test "a mechanic's ticks clear the partners on everyone's board, and survive a restart"
+    with test_tabs {
+  play(() => {
+    depot = open_depot()
+    depot.drive("AX", day(1), [:shake])
+    depot.drive("BX", day(2), [:shake])
+    (shop, cab) = (depot.mo.open_tab("/"), depot.dee.open_tab("/"))
+    shop.click("Repair Trailer X")
+    expect Symptom.all.all(it => not shop.is_checked(css("dialog [value={it.name}]")))
+    for name in ["shake", "flicker"] { shop.click(css("dialog [value={name}]")) }
+    shop.type("What was done?", "New axle")
+    shop.type("When was it finished?", "2026-11-23T08:00")
+    shop.click("Record repair")
+    expect becomes_true(15s, () => cab.count(css(".suspects h3")) == 0)
+
+    for other in [depot.dee, depot.manager] {
+      again =
+        Server.repairs.record(depot.id("X"), "New axle", hours_ago(day(3)), [:shake, :flicker])
+      expect other.send(again) fails e and e.kind is :forbidden
+    }
+
+    for is_restarted in [false, true] {
+      if is_restarted {
+        kill()
+        start([])
+      }
+
+      for address in ["/repairs", "/fleet/{depot.id("X")}"] {
+        expect depot.dee.open_tab(address).texts(css(".repairs tbody tr"))
+          == ["Nov 23, 2026, 8:00 AM Trailer X New axle Shake Flickering lights mo"]
+      }
+
+      expect depot.standings("AB") == [:untested, :untested]
+    }
+  })
+}
