@@ -21,6 +21,13 @@ pub table Symptom | title: Str          | short: Str | past: Str {
   flicker         | "Flickering lights" | "Lights"   | "had flickering lights"
 }
 
+// A repair of this unit found the cause of this symptom of a trip.
+pub data Explanation { unit: UnitTag, symptom: Symptom }
+
+pub fn Explanation.sentence(self) -> Text {
+  "{@unit.name()}'s repair explains the {@symptom.title.lower_ascii()}"
+}
+
 // What the evidence says of a unit, with the most urgent first.
 pub table Standing | title: Str {
   suspect          | "Suspect"

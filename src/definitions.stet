@@ -1,6 +1,6 @@
 // What the words in NOTES.md mean, in terms of the saved rows. The claims are written with these.
 // They never run, and they mustn't call the code that they judge, or one slip would change both.
-import ../share/terms { Standing, Symptom, UnitTag }
+import ../share/terms { Explanation, Standing, Symptom, UnitTag }
 import ./records { Repair, Trip }
 import ./state { State }
 
@@ -74,6 +74,15 @@ pub spec fn is_explained_by(db: State, unit_id: Str, trip: Trip, symptom: Sympto
 pub spec fn is_explained(db: State, trip: Trip, symptom: Symptom) -> Bool {
   is_explained_by(db, trip.tractor_id, trip, symptom)
     or is_explained_by(db, trip.trailer_id, trip, symptom)
+}
+
+// The list has each of the trip's explained symptoms, with just the units whose repairs explain it.
+pub spec fn are_the_explanations(db: State, trip: Trip, given: [Explanation]) -> Bool {
+  every id: Text {
+    every symptom: Symptom {
+      (any it in given { it.unit.id == id and it.symptom == symptom }) == is_explained_by(db, id, trip, symptom)
+    }
+  }
 }
 
 // ## What those trips show

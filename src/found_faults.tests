@@ -5,7 +5,8 @@ import ../share/terms { Symptom }
 import ./depot { Depot, day, hours_ago, open_depot }
 import ./main { play }
 import ./repairs
-import ./trips { Report }
+import ./trip_log { trip_rows }
+import ./trips { fill_in_trip }
 
 with scenarios
 
@@ -99,18 +100,55 @@ test "a trip's other symptoms still weigh on the partner" with test_tabs {
   })
 }
 
+test "the log says which symptoms are explained, and still filters them as reported"
+    with test_tabs {
+  play(() => {
+    tab = open_half_explained_depot().dee.open_tab("/trips")
+    rows: List<Text> = [
+      "Nov 22, 2026, 8:00 AM Tractor A Trailer Y Shake Sideways pull dee",
+      "Nov 21, 2026, 8:00 AM Tractor A Trailer X Shake Sideways pull Discounted for Trailer X, repaired since Trailer X's repair explains the shake dee",
+    ]
+    expect trip_rows(tab) == rows
+    tab.click(css("button:not(th *)", text: "How it went"))
+    tab.click(css("label", showing: "Shake"))
+    expect trip_rows(tab) == rows
+  })
+}
+
+test "a receipt names each unit whose repair explains a symptom" with test_tabs {
+  play(() => {
+    depot = open_depot()
+    depot.mend("A", 1, [:shake, :pull])
+    depot.mend("X", 2, [:shake, :flicker])
+    tab = depot.dee.open_tab("/report")
+    fill_in_trip(tab, "A", "X", "2027-02-28T08:00")
+    for symptom in ["Shake", "Flickering lights"] { tab.click(symptom) }
+    tab.click("Send report")
+    expect tab.is_visible(
+      "Tractor A's repair explains the shake. Trailer X's repair explains the shake. Trailer X's repair explains the flickering lights."
+    )
+  })
+}
+
 test "a fault explains late reports of the 60 days before it, whatever else happens to its unit"
     with test_tabs {
   play(() => {
     depot = open_depot()
     depot.mend("X", day(70), [:shake])
-    too_early = Report { ..depot.trip("BX", 0, [:shake]), set_off: hours_ago(day(10)) - 1m }
-    for sent in [
-      depot.trip("AX", day(10), [:shake]),
-      too_early,
-      depot.trip("CX", day(70), [:shake]),
+    tab = depot.dee.open_tab("/report")
+
+    // These are days 10 and 70.
+    for (tractor, set_off, is_explained) in [
+      ("A", "2026-11-30T08:00", true),
+      ("B", "2026-11-30T07:59", false),
+      ("C", "2027-01-29T08:00", false),
     ] {
-      _ = depot.dee.send(Server.trips.report(sent))
+      tab.reload()
+      fill_in_trip(tab, tractor, "X", set_off)
+      tab.click("Shake")
+      tab.click("Send report")
+      expect tab.is_visible("Thanks. Your trip has been reported.")
+      expect tab.is_visible("Trailer X's repair explains the shake.") == is_explained
     }
 
     for step in 0..3 {

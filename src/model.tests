@@ -9,6 +9,7 @@ import ./findings { Survey, retire }
 import ./state { State }
 import ./swaps { Swap }
 import ./trip_log { Scope }
+import ./trips { explanations }
 import ./units
 import ./records { Trip }
 
@@ -235,6 +236,20 @@ test "a swap tries each unit in service once, and one that has run clean goes la
 // ## The trip log
 
 type Driver = dee | eve
+
+test "a trip's explanations name each symptom with the units whose repairs explain it" (
+  history: History,
+) {
+  (db, trips) = (history.saved(), history.trips())
+  for i, trip in trips {
+    expected = Symptom.all
+      .filter(symptom => trip.symptoms.has(symptom))
+      .flat_map(symptom => history.explainers(trip, symptom).map(unit => "{unit} {symptom.name}"))
+    shown =
+      explanations(db, db.trips.get("{i}") else never).map(it => "{it.unit.id} {it.symptom.name}")
+    expect Set.of(shown) == Set.of(expected)
+  }
+}
 
 // Dee is the one who asks. An outcome is none for "Ran fine".
 data Asking { scope: LogScope, searched: List<AnyUnit>, outcomes: List<Symptom?> }

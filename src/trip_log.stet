@@ -5,9 +5,9 @@ import extra/data_table { Query, ServerPage }
 import server/backend { User }
 import server/store
 import ../share/numbering { Wanted }
-import ../share/terms { Symptom, UnitTag }
+import ../share/terms { Explanation, Symptom, UnitTag }
 import ./access { is_hidden_from }
-import ./definitions { are_repaired_since }
+import ./definitions { are_repaired_since, are_the_explanations }
 import ./records { Trip, TripIndexes, Unit, UnitIndexes }
 import ./state { State }
 import ./trips
@@ -21,6 +21,7 @@ pub data LoggedTrip {
   trailer: UnitTag,
   symptoms: List<Symptom>,
   discounted_for: List<UnitTag>,
+  explained: List<Explanation>,
   driver: Text,
   note: Text,
   may_take_back: Bool,
@@ -139,6 +140,7 @@ fn logged(db: State, user: User, id: Str) -> LoggedTrip {
     trailer: units.tag(db, trip.trailer_id),
     symptoms: trip.symptoms,
     discounted_for: trips.discounted_for(db, trip),
+    explained: trips.explanations(db, trip),
     driver: access.driver_name(db, user, trip) else "",
     note: access.note(db, user, id) else "",
     may_take_back: access.may_take_back(user.id, user.role, trip),
@@ -153,6 +155,7 @@ spec fn LoggedTrip.is_right_for(self, user: User, db: State) -> Bool {
     and @set_off == trip.set_off
     and @symptoms == trip.symptoms
     and are_repaired_since(db, trip, @discounted_for)
+    and are_the_explanations(db, trip, @explained)
     and if is_hidden_from(user, trip.driver_id) {
       @driver == "" and @note == ""
     } else {

@@ -2,9 +2,9 @@
 import calls
 import server/backend { Tx }
 import server/private_rows { Private }
-import ../share/terms { Kind, Note, Symptom, UnitTag }
+import ../share/terms { Explanation, Kind, Note, Symptom, UnitTag }
 import ./access
-import ./definitions { are_repaired_since }
+import ./definitions { are_repaired_since, are_the_explanations }
 import ./evidence
 import ./records { Trip }
 import ./roles { Role }
@@ -21,7 +21,7 @@ pub data Report {
 }
 
 // `discounted_for` has the units that were repaired after the trip set off.
-pub data Receipt { id: Text, discounted_for: List<UnitTag> }
+pub data Receipt { id: Text, discounted_for: List<UnitTag>, explained: List<Explanation> = [] }
 
 export mutation report(edit db: State, edit tx: Tx, sent: Report) -> Receipt {
   claim succeeds == is_acceptable(old db, sent, old tx.user_id, old tx.now)
@@ -36,7 +36,9 @@ export mutation report(edit db: State, edit tx: Tx, sent: Report) -> Receipt {
   }
 
   claim if succeeds {
-    db.trips.row(result.id) is some(saved) and are_repaired_since(db, saved, result.discounted_for)
+    db.trips.row(result.id) is some(saved)
+      and are_repaired_since(db, saved, result.discounted_for)
+      and are_the_explanations(db, saved, result.explained)
   }
 
   // The note is saved as its author's, which is what hides it from other drivers.
@@ -73,7 +75,7 @@ export mutation report(edit db: State, edit tx: Tx, sent: Report) -> Receipt {
   id = tx.new_id()
   db.trips.insert(id, trip)
   if not sent.note.is_blank() { db.notes.insert(id, Private(tx.user_id, sent.note)) }
-  Receipt { id, discounted_for: discounted_for(db, trip) }
+  Receipt { id, discounted_for: discounted_for(db, trip), explained: explanations(db, trip) }
 }
 
 // A report is refused for no other reasons than these. Being late isn't one of them.
@@ -141,6 +143,15 @@ pub fn discounted_for(db: State, trip: Trip) -> List<UnitTag> {
   [trip.tractor_id, trip.trailer_id]
     .filter(id => evidence.is_discounted(trip, evidence.last_repaired(db, id)))
     .map(id => units.tag(db, id))
+}
+
+pub fn explanations(db: State, trip: Trip) -> List<Explanation> {
+  claim are_the_explanations(db, trip, result)
+
+  [trip.tractor_id, trip.trailer_id].flat_map(id => {
+    evidence.explained_by(db, id, trip)
+      .map(symptom => Explanation { unit: units.tag(db, id), symptom })
+  })
 }
 
 export mutation take_back(edit db: State, edit tx: Tx, id: Text) {

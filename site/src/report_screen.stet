@@ -82,4 +82,8 @@ fn acknowledge(receipt: Receipt) {
       duration: 12s,
     )
   }
+
+  if not receipt.explained.is_empty() {
+    toasts.show(receipt.explained.map(it => "{it.sentence()}.").join(" "), duration: 12s)
+  }
 }
