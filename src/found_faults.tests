@@ -115,6 +115,22 @@ test "the log says which symptoms are explained, and still filters them as repor
   })
 }
 
+test "a line is dashed at the partner's end only for the symptom that's explained" with test_tabs {
+  play(() => {
+    tab = open_half_explained_depot().dee.open_tab("/")
+    tab.type("Period", "All time")
+    expect tab.is_visible("Before that unit's repair, or explained by its partner's")
+    for (filter, ends) in [("Shake", 2), ("Pull", 1), ("All", 1)] {
+      tab.click(filter)
+      expect tab.count(css(".line .discounted")) == ends
+      expect tab.count(css(`.line .discounted[d^="M 100"]`)) == 1
+      why = if ends == 2 { ", which explains what went wrong" } else { "" }
+      expect tab.name_of(css(".line:has(.discounted)"))
+        == "Tractor A with Trailer X: 1 bad trip, before the trailer's repair{why}"
+    }
+  })
+}
+
 test "a receipt names each unit whose repair explains a symptom" with test_tabs {
   play(() => {
     depot = open_depot()

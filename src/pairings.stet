@@ -1,6 +1,7 @@
 // Which tractors ran with which trailers, for the page to draw in two columns.
 import server/backend { Now, User }
-import ../share/terms { Period, Symptom, UnitTag }
+import ../share/terms { Kind, Period, Symptom, UnitTag }
+import ./evidence { Evidence, is_discounted }
 import ./findings { Survey }
 import ./records { Trip }
 import ./state { State }
@@ -10,7 +11,8 @@ pub type Focus = trouble | fleet | unit(Text)
 
 pub data Node { unit: UnitTag, suspect_for: List<Symptom> = [], undecided_for: List<Symptom> = [] }
 
-// All of one pair's bad trips, or all of its good ones. It counts for a unit if any of them does.
+// All of one pair's bad trips, or all of its good ones. A good link counts for a unit if any of its
+// trips does, and a bad one if any symptom that it's drawn for weighs on the unit.
 pub data Link {
   tractor: UnitTag,
   trailer: UnitTag,
@@ -18,7 +20,8 @@ pub data Link {
   trips: Size = 0,
   counts_for_tractor: Bool = false,
   counts_for_trailer: Bool = false,
-  is_evidence: Bool = false,  // A suspect or a toss-up rests on one of its trips.
+  explained_by: Kind? = none,  // Its repair is why one of the trips doesn't count for the other.
+  is_evidence: Bool = false,   // A suspect or a toss-up rests on one of its trips.
 }
 
 // `left_out` is how many more links there were than could be drawn.
@@ -91,7 +94,8 @@ fn links_of(db: State, survey: Survey, choice: Choice, in_question: Map<Text, No
 
     tractor = survey.dossier(trip.tractor_id)
     trailer = survey.dossier(trip.trailer_id)
-    is_bad = trip.symptoms.any(symptom => choice.covers(symptom))
+    drawn_for = trip.symptoms.filter(symptom => choice.covers(symptom))
+    is_bad = not drawn_for.is_empty()
     edit link = links.get_or_insert((trip.tractor_id, trip.trailer_id, is_bad), Link {
       tractor: tractor.unit,
       trailer: trailer.unit,
@@ -100,11 +104,28 @@ fn links_of(db: State, survey: Survey, choice: Choice, in_question: Map<Text, No
 
     link.trips += 1
     if is_evidence { link.is_evidence = true }
-    if tractor.evidence.counts(trip) { link.counts_for_tractor = true }
-    if trailer.evidence.counts(trip) { link.counts_for_trailer = true }
+    if is_solid(tractor.evidence, trip, drawn_for) {
+      link.counts_for_tractor = true
+    } else if not is_discounted(trip, tractor.evidence.repaired_at) {
+      link.explained_by = :trailer
+    }
+
+    if is_solid(trailer.evidence, trip, drawn_for) {
+      link.counts_for_trailer = true
+    } else if not is_discounted(trip, trailer.evidence.repaired_at) {
+      link.explained_by = :tractor
+    }
   }
 
   links.values()
+}
+
+fn is_solid(known: Evidence, trip: Trip, drawn_for: [Symptom]) -> Bool {
+  if drawn_for.is_empty() {
+    known.counts(trip)
+  } else {
+    drawn_for.any(it => known.weighs(trip, it))
+  }
 }
 
 fn is_in_focus(trip: Trip, focus: Focus, in_question: Map<Text, Node>) -> Bool {

@@ -50,6 +50,17 @@ test "a repair discounts just its own end of a link" {
   expect lines(db) == ["BX 1 bad", "[A]X 2 bad", "C[Y] 1 bad", "AZ 1 good", "AX 1 good"]
 }
 
+test "a found fault dashes its partner's end too, once nothing that's drawn weighs on that" {
+  var db = busy_fleet()
+  drive(edit db, "BX", 4, [:shake, :pull])
+  mend(edit db, "X", 5, [:shake])
+  (b, a) = (Focus.unit("B"), Focus.unit("A"))
+  expect lines(db, Choice { focus: b }) == ["B[X] 2 bad"]
+  expect lines(db, Choice { focus: b, symptom: :shake }) == ["[B][X] 2 bad"]
+  expect lines(db, Choice { focus: b, symptom: :pull }) == ["B[X] 1 bad", "[B][X] 1 good"]
+  expect lines(db, Choice { focus: a }) == ["[A][X] 2 bad", "AZ 1 good", "AX 1 good"]
+}
+
 test "an old trip is drawn only while a finding rests on it" {
   var db = busy_fleet()
   recent = Choice { since: at_hour(6) }
@@ -80,7 +91,7 @@ test "newer trouble that's been repaired doesn't crowd out a suspect's evidence"
 
 // ## Against the slow model
 
-test "each line has a pair's trips, and is dashed for a unit that none of them counts for" (
+test "each line has a pair's trips, and is dashed for a unit that none of them counts for or weighs on" (
   history: History,
   symptom: Symptom?,
 ) {
@@ -90,7 +101,14 @@ test "each line has a pair's trips, and is dashed for a unit that none of them c
     is_bad = had(trip.symptoms, symptom)
     alike = trips.filter(it => it.pair() == trip.pair() and had(it.symptoms, symptom) == is_bad)
     ends = [trip.tractor.id, trip.trailer.id].map(unit => {
-      if history.counting(unit).any(it => alike.has(it)) { "{unit}" } else { "[{unit}]" }
+      drawn_for = Symptom.all.filter(it => symptom is none or symptom == it)
+      held = if is_bad {
+        drawn_for.flat_map(it => history.showing(unit, it))
+      } else {
+        history.counting(unit)
+      }
+
+      if held.any(it => alike.has(it)) { "{unit}" } else { "[{unit}]" }
     })
 
     expected.add("{ends.join("")} {alike.size} {if is_bad { "bad" } else { "good" }}")

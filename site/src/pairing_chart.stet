@@ -74,7 +74,7 @@ view Plate(node: Node, ...a) {
   </a>
 }
 
-// A line has two halves, since a repair discounts a trip for just one of its units.
+// A line has two halves, since a trip may count for just one of its units.
 view Line(link: Link, left: Int, right: Int, is_faded: Bool) {
   // This keeps a pair's bad line from hiding its good one.
   live shift = if link.is_bad { -4 } else { 4 }
@@ -108,6 +108,10 @@ fn describe(link: Link) -> Text {
   outcome = if link.is_bad { "bad" } else { "good" }
   trips = link.trips.with_noun("{outcome} trip", "{outcome} trips")
   var text = "{link.tractor.name()} with {link.trailer.name()}: {trips}"
+  if link.explained_by is some(kind) and not link.counts_for_tractor and not link.counts_for_trailer {
+    return "{text}, before the {kind.name}'s repair, which explains what went wrong"
+  }
+
   if not link.counts_for_tractor { text.add(", before the tractor's repair") }
   if not link.counts_for_trailer { text.add(", before the trailer's repair") }
   text

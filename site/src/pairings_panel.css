@@ -12,7 +12,7 @@ select { width: auto }
   color: var(--muted-foreground);
 }
 .key li { display: flex; align-items: center; gap: 0.375rem; margin: 0 }
-.key li::before { content: ""; width: 1.5rem }
+.key li::before { content: ""; flex: none; width: 1.5rem }
 .key .bad::before { border-top: 4px solid var(--bad) }
 .key .good::before { border-top: 2px solid var(--good) }
 .key .discounted::before { border-top: 2px dashed var(--muted-foreground) }

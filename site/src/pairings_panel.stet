@@ -59,6 +59,6 @@ view Key(symptom: Symptom?) {
     <li class="good">
       if symptom is none { "Good trips" } else { "Trips without it" }
     </li>
-    <li class="discounted">"Before that unit's repair"</li>
+    <li class="discounted">"Before that unit's repair, or explained by its partner's"</li>
   </ul>
 }
