@@ -49,6 +49,9 @@ pub table Period | title: Str     | days: Int? {
 // How far back a fault that a repair found explains its unit's trips, in days of 24 hours.
 pub const days_explained = 60
 
+// After this many trips without a symptom, a unit is quiet for it.
+pub const trips_until_quiet = 10
+
 // A unit is listed for good, and every driver's form loads them all.
 pub const max_added_at_once = 1000
 

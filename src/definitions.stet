@@ -143,6 +143,30 @@ pub spec fn is_toss_up(db: State, tractor_id: Str, trailer_id: Str, symptom: Sym
     and (is_in_service(db, tractor_id) or is_in_service(db, trailer_id))
 }
 
+// ## Going quiet
+
+// Trips are told apart by when they set off, so two reports of one trip count once.
+pub spec fn is_quiet(db: State, unit_id: Str, symptom: Symptom) -> Bool {
+  any times: Set<Moment> {
+    times.size >= 10 and every time in times { ran_clear_at(db, unit_id, symptom, time) }
+  }
+}
+
+// A trip that counts for the unit set off then, no report of it has the symptom, and it's later
+// than every trip on which that symptom weighs on the unit.
+pub spec fn ran_clear_at(db: State, unit_id: Str, symptom: Symptom, time: Moment) -> Bool {
+  (any trip: Trip { counts_for(db, unit_id, trip) and trip.set_off == time })
+    and (every trip: Trip {
+      if was_on(db, unit_id, trip) and trip.set_off == time { not trip.symptoms.has(symptom) }
+    })
+    and every trip: Trip { if weighs_on(db, unit_id, trip, symptom) { trip.set_off < time } }
+}
+
+pub spec fn is_quiet_pair(db: State, tractor_id: Str, trailer_id: Str, symptom: Symptom) -> Bool {
+  (if is_in_service(db, tractor_id) { is_quiet(db, tractor_id, symptom) })
+    and if is_in_service(db, trailer_id) { is_quiet(db, trailer_id, symptom) }
+}
+
 // ## Standings
 
 pub spec fn has_standing(db: State, unit_id: Str, standing: Standing) -> Bool {

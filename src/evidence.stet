@@ -1,8 +1,8 @@
 // What a unit's trips say about it. The rules about suspects and repairs are proved at the end, in
 // the terms of definitions.stet.
-import ../share/terms { Symptom, days_explained }
+import ../share/terms { Symptom, days_explained, trips_until_quiet }
 import ./definitions {
-  counts_for, explains, is_explained, is_explained_by, is_suspect, is_trouble_free,
+  counts_for, explains, is_explained, is_explained_by, is_quiet, is_suspect, is_trouble_free,
   precedes_a_repair, was_on, weighs_on,
 }
 import ./records { Repair, Trip }
@@ -119,6 +119,23 @@ pub fn Evidence.is_suspect(self, symptom: Symptom) -> Bool {
   @trips.any(trip => @weighs(trip, symptom) and @partner_on(trip) != @partner_on(first))
 }
 
+pub fn Evidence.is_quiet(self, symptom: Symptom) -> Bool {
+  @clear_runs(symptom).size >= trips_until_quiet
+}
+
+// When it has set off without the symptom, since that last weighed on it. A trip on which the
+// symptom is explained isn't one of those, since the partner's fault would have hidden its own.
+fn Evidence.clear_runs(self, symptom: Symptom) -> Set<Moment> {
+  last_seen = @trips.filter(trip => @weighs(trip, symptom)).map(trip => trip.set_off).max()
+  since = @trips.filter(trip => not (last_seen is some(time) and trip.set_off <= time))
+  var times = Set.of(since.map(trip => trip.set_off))
+  for trip, symptoms in @explained {
+    if symptoms.has(symptom) { _ = times.swap_remove(trip.set_off) }
+  }
+
+  times
+}
+
 // A unit that hasn't been out since its repair has shown nothing, so it isn't trouble-free yet.
 pub fn Evidence.is_trouble_free(self) -> Bool {
   not @trips.is_empty() and @trips.all(trip => trip.symptoms.is_empty())
@@ -128,6 +145,10 @@ pub fn Evidence.is_trouble_free(self) -> Bool {
 
 pub proof fn a_suspect_takes_two_partners(db: State, unit_id: Str, symptom: Symptom) {
   claim about(db, unit_id).is_suspect(symptom) == is_suspect(db, unit_id, symptom)
+}
+
+pub proof fn going_quiet_takes_ten_trips(db: State, unit_id: Str, symptom: Symptom) {
+  claim about(db, unit_id).is_quiet(symptom) == is_quiet(db, unit_id, symptom)
 }
 
 // A faulty unit never slips off the board because of a later report, or of someone else's repair

@@ -107,3 +107,43 @@ test "a found fault explains nothing on a trip that its unit wasn't on" {
   mend(edit db, each("C", "W", "Y"), 3, Symptom.all)
   expect suspects(db) == "X"
 }
+
+// A shook at hour 1, and has had nine good trips since.
+fn nearly_quiet_fleet() -> State {
+  var db = lettered_fleet()
+  drive(edit db, "AX", 1, [:shake])
+  for hour in 2..=10 { drive(edit db, "AW", hour) }
+  db
+}
+
+test "the tenth trip has to set off after the bad one, and at a time of its own" {
+  var db = nearly_quiet_fleet()
+  hour = each(0, 1, 10, 11)
+  drive(edit db, "AX", hour)
+  expect about(db, "A").is_quiet(:shake) == (hour == 11)
+}
+
+test "a trip isn't without a symptom that one of its reports has, even if that's explained" {
+  var db = nearly_quiet_fleet()
+  match each("with a pull", "and a co-driver's good report", "alone") {
+    "with a pull" => drive(edit db, "AZ", 11, [:shake, :pull])
+    "alone" => drive(edit db, "AZ", 11, [:shake])
+    else => {
+      drive(edit db, "AZ", 11, [:shake])
+      drive(edit db, "AZ", 11)
+    }
+  }
+
+  mend(edit db, "Z", 12, [:shake])
+  expect not about(db, "A").is_quiet(:shake)
+  drive(edit db, "AW", 13)
+  expect about(db, "A").is_quiet(:shake)
+}
+
+test "a trip with another symptom helps a unit go quiet only while it counts" {
+  var db = nearly_quiet_fleet()
+  drive(edit db, "AZ", 11, [:pull])
+  expect about(db, "A").is_quiet(:shake)
+  mend(edit db, "Z", 12, [:pull])
+  expect not about(db, "A").is_quiet(:shake)
+}

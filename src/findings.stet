@@ -1,8 +1,8 @@
 // What the evidence adds up to across the fleet: the suspects, and the pairs that it can't split.
 import ../share/terms { Standing, Symptom, UnitTag }
 import ./definitions {
-  counts_for, has_standing, is_in_a_toss_up, is_in_service, is_listed, is_named_suspect, is_suspect,
-  is_toss_up, is_trouble_free,
+  counts_for, has_standing, is_in_a_toss_up, is_in_service, is_listed, is_named_suspect, is_quiet,
+  is_quiet_pair, is_suspect, is_toss_up, is_trouble_free,
 }
 import ./evidence
 import ./evidence { Evidence }
@@ -33,6 +33,7 @@ pub spec fn Dossier.agrees_with(self, db: State) -> Bool {
     and (every trip: Trip { @evidence.trips.has(trip) == counts_for(db, id, trip) })
     and @evidence.weighs_as(db)
     and (every symptom: Symptom { @evidence.is_suspect(symptom) == is_suspect(db, id, symptom) })
+    and (every symptom: Symptom { @evidence.is_quiet(symptom) == is_quiet(db, id, symptom) })
     and @evidence.is_trouble_free() == is_trouble_free(db, id)
 }
 
@@ -65,12 +66,15 @@ pub data Suspect {
   partners: List<UnitTag>,
   bad_trips: Size,
   trips: Size,
+  is_quiet: Bool,
 }
 
-// The list names every suspect that's in service, and no other unit.
+// The list names every suspect that's in service, and no other unit, and says which are quiet.
 pub spec fn are_the_suspects(db: State, named: [Suspect]) -> Bool {
   (every it in named {
-    is_listed(db, it.unit) and is_named_suspect(db, it.unit.id, it.symptom)
+    is_listed(db, it.unit)
+      and is_named_suspect(db, it.unit.id, it.symptom)
+      and it.is_quiet == is_quiet(db, it.unit.id, it.symptom)
   })
     and every id: Text {
       every symptom: Symptom {
@@ -95,7 +99,9 @@ pub fn Survey.suspects(self) -> List<Suspect> {
 
 fn Survey.cases_against(self, dossier: Dossier) -> List<Suspect> {
   claim every it in result {
-    it.unit == dossier.unit and dossier.should_be_named(it.symptom)
+    it.unit == dossier.unit
+      and dossier.should_be_named(it.symptom)
+      and it.is_quiet == dossier.evidence.is_quiet(it.symptom)
   }
 
   claim dossier.is_named_in(result)
@@ -107,6 +113,7 @@ fn Survey.cases_against(self, dossier: Dossier) -> List<Suspect> {
 
 fn Survey.case_against(self, dossier: Dossier, symptom: Symptom) -> Suspect {
   claim result.unit == dossier.unit and result.symptom == symptom
+  claim result.is_quiet == dossier.evidence.is_quiet(symptom)
 
   var partners = List<UnitTag>()
   for id in dossier.evidence.partners_with(symptom) { partners.push(@dossier(id).unit) }
@@ -116,6 +123,7 @@ fn Survey.case_against(self, dossier: Dossier, symptom: Symptom) -> Suspect {
     partners,
     bad_trips: dossier.evidence.trips.count(trip => dossier.evidence.weighs(trip, symptom)),
     trips: dossier.evidence.trips.size,
+    is_quiet: dossier.evidence.is_quiet(symptom),
   }
 }
 
@@ -125,7 +133,9 @@ spec fn Dossier.should_be_named(self, symptom: Symptom) -> Bool {
 
 spec fn Survey.bears_out(self, suspect: Suspect) -> Bool {
   any _, it in @dossiers {
-    it.unit == suspect.unit and it.should_be_named(suspect.symptom)
+    it.unit == suspect.unit
+      and it.should_be_named(suspect.symptom)
+      and suspect.is_quiet == it.evidence.is_quiet(suspect.symptom)
   }
 }
 
@@ -148,6 +158,7 @@ pub data TossUp {
   are_suspects: Bool,
   bad_trips: Size,
   last_seen: Moment,
+  is_quiet: Bool,
 }
 
 pub spec fn TossUp.agrees_with(self, db: State) -> Bool {
@@ -157,6 +168,7 @@ pub spec fn TossUp.agrees_with(self, db: State) -> Bool {
     and @are_suspects
       == (is_named_suspect(db, @tractor.id, @symptom)
         and is_named_suspect(db, @trailer.id, @symptom))
+    and @is_quiet == is_quiet_pair(db, @tractor.id, @trailer.id, @symptom)
 }
 
 pub spec fn TossUp.is_of(self, tractor_id: Str, trailer_id: Str, symptom: Symptom) -> Bool {
@@ -264,6 +276,8 @@ fn Survey.toss_up(self, tractor: Dossier, trailer: Dossier, symptom: Symptom) ->
     are_suspects: tractor.is_named_suspect(symptom) and trailer.is_named_suspect(symptom),
     bad_trips: against_both.size,
     last_seen: try against_both.map(trip => trip.set_off).max(),
+    is_quiet: (tractor.is_retired or tractor.evidence.is_quiet(symptom))
+      and (trailer.is_retired or trailer.evidence.is_quiet(symptom)),
   }
 }
 

@@ -50,23 +50,42 @@ fn Mending.finished(self) -> Int {
   if @is_late { @hour + 60 * 24 } else { @hour }
 }
 
-pub fn Outing.pair(self) -> Text { "{@tractor.id}{@trailer.id}" }
+// A trip at any hour, since a streak goes on past those that are drawn.
+pub data Run { tractor: Tractor, trailer: Trailer, hour: Int, symptoms: List<Symptom> }
+
+fn Outing.run(self) -> Run {
+  Run { tractor: @tractor, trailer: @trailer, hour: @hour, symptoms: @symptoms }
+}
+
+pub fn Run.pair(self) -> Text { "{@tractor.id}{@trailer.id}" }
+
+// A pair that runs fine once an hour for about as long as it takes to go quiet.
+pub data Streak { tractor: Tractor, trailer: Trailer, from: Hour, trips: StreakLength }
+pub type StreakLength = Int where 8 <= it <= 12
+pub type Streaks = List<Streak> where it.size <= 3
+
+fn Streak.runs(self) -> List<Run> {
+  List.filled_by(@trips, i => Run {
+    tractor: @tractor,
+    trailer: @trailer,
+    hour: @from + i,
+    symptoms: [],
+  })
+}
 
 // Good trips are also drawn by themselves, or there would seldom be two spares to choose from.
 pub data History {
   outings: List<Outing>,
   good_outings: List<(Tractor, Trailer, Hour)>,
+  streaks: Streaks,
   mendings: List<Mending>,
   retired: List<AnyUnit>,
 }
 
-pub fn History.trips(self) -> List<Outing> {
-  @outings + @good_outings.map(((tractor, trailer, hour)) => Outing {
-    tractor,
-    trailer,
-    hour,
-    symptoms: [],
-  })
+pub fn History.trips(self) -> List<Run> {
+  @outings.map(it => it.run())
+    + @streaks.flat_map(streak => streak.runs())
+    + @good_outings.map(((tractor, trailer, hour)) => Run { tractor, trailer, hour, symptoms: [] })
 }
 
 pub fn History.saved(self) -> State {
@@ -85,25 +104,25 @@ const trailers: List<Text> = ["W", "X", "Y", "Z"]
 fn History.is_in_service(self, unit: Str) -> Bool { @retired.all(it => it.id() != unit) }
 
 // The units whose repairs explain this symptom of this trip.
-fn History.explainers(self, trip: Outing, symptom: Symptom) -> List<Text> {
+fn History.explainers(self, trip: Run, symptom: Symptom) -> List<Text> {
   units: List<Text> = [trip.tractor.id, trip.trailer.id]
   units.filter(unit => @mendings.any(it => {
     it.unit.id() == unit and it.found.has(symptom) and 0 < it.finished() - trip.hour <= 60 * 24
   }))
 }
 
-fn History.unexplained(self, trip: Outing) -> List<Symptom> {
+fn History.unexplained(self, trip: Run) -> List<Symptom> {
   trip.symptoms.filter(symptom => @explainers(trip, symptom).is_empty())
 }
 
-pub fn History.counting(self, unit: Str) -> List<Outing> {
+pub fn History.counting(self, unit: Str) -> List<Run> {
   own = @mendings.filter(it => it.unit.id() == unit)
   @trips()
     .filter(trip => trip.pair().contains(unit) and own.all(it => it.finished() <= trip.hour))
     .filter(trip => trip.symptoms.is_empty() or @unexplained(trip).size > 0)
 }
 
-pub fn History.showing(self, unit: Str, symptom: Symptom) -> List<Outing> {
+pub fn History.showing(self, unit: Str, symptom: Symptom) -> List<Run> {
   @counting(unit).filter(trip => @unexplained(trip).has(symptom))
 }
 
@@ -118,6 +137,13 @@ fn other_kind(unit: Str) -> List<Text> {
 
 fn History.is_suspect(self, unit: Str, symptom: Symptom) -> Bool {
   @partners(unit, symptom).size >= 2
+}
+
+pub fn History.is_quiet(self, unit: Str, symptom: Symptom) -> Bool {
+  last = @showing(unit, symptom).map(trip => trip.hour).max() else return false
+  with_it = @trips().filter(trip => trip.pair().contains(unit) and trip.symptoms.has(symptom))
+  hours = Set.of(@counting(unit).map(trip => trip.hour)).keys()
+  hours.count(hour => hour > last and with_it.all(trip => trip.hour != hour)) >= 10
 }
 
 fn History.spares_for(self, unit: Str) -> List<Text> {
@@ -189,6 +215,25 @@ test "each toss-up is listed once, with its figures, and the latest is first" (h
   expect times == times.sorted().reversed()
 }
 
+test "a suspect or a pair is quiet once each of its units in service is" (history: History) {
+  (dee, db) = (fake_user("dee"), history.saved())
+  found = board.current(dee, db)
+  for it in found.suspects {
+    expect it.is_quiet == history.is_quiet(it.unit.id, it.symptom)
+  }
+
+  for Swap { pair, .. } in found.swaps {
+    in_service = [pair.tractor.id, pair.trailer.id].filter(unit => history.is_in_service(unit))
+    expect pair.is_quiet == in_service.all(unit => history.is_quiet(unit, pair.symptom))
+  }
+
+  for unit in tractors + trailers {
+    for tally in board.verdict(dee, db, unit).tallies {
+      expect tally.is_quiet == (tally.is_suspect and history.is_quiet(unit, tally.symptom))
+    }
+  }
+}
+
 test "going down the board, a unit gets the best of the spares that were offered least" (
   history: History,
 ) {
@@ -255,7 +300,7 @@ test "a trip's explanations name each symptom with the units whose repairs expla
 data Asking { scope: LogScope, searched: List<AnyUnit>, outcomes: List<Symptom?> }
 type LogScope = mine | everyone | of_unit(AnyUnit)
 
-fn Asking.wants(self, driver: Driver, trip: Outing) -> Bool {
+fn Asking.wants(self, driver: Driver, trip: Run) -> Bool {
   is_in_scope = match @scope {
     :mine => driver == :dee
     :everyone => true
@@ -282,7 +327,7 @@ test "the log's pages have exactly the trips in scope that match, latest first" 
       symptoms: it.symptoms,
     })
 
-    if asking.wants(driver, it) { expected.push("{i}") }
+    if asking.wants(driver, it.run()) { expected.push("{i}") }
   }
 
   scope: Scope = match asking.scope {
