@@ -2,7 +2,10 @@
 import server/backend { User }
 import ../share/terms { Standing, Symptom }
 import ./access
-import ./definitions { counts_for, has_standing, is_in_service, is_named_suspect, is_quiet, is_toss_up, was_on, weighs_on }
+import ./definitions {
+  counts_for, has_standing, is_in_service, is_named_suspect, is_quiet, is_toss_up, was_on,
+  weighs_on,
+}
 import ./findings { Survey, Suspect, are_the_suspects, are_the_toss_ups }
 import ./records { Trip }
 import ./roles { Role }
@@ -29,7 +32,13 @@ export query current(user: User, db: State) -> Findings {
 }
 
 // `is_quiet` is only true of a suspect.
-pub data Tally { key symptom: Symptom, bad_trips: Int, partners: Int, is_suspect: Bool, is_quiet: Bool }
+pub data Tally {
+  key symptom: Symptom,
+  bad_trips: Int,
+  partners: Int,
+  is_suspect: Bool,
+  is_quiet: Bool,
+}
 
 // `trips` are those that count for the unit, and the tallies are of the symptoms that weigh on it.
 pub data Verdict { standing: Standing, trips: Int, tallies: List<Tally>, swaps: List<Swap> }
@@ -127,15 +136,28 @@ pub proof fn no_bad_trip_goes_unnoticed(user: User, db: State, trip: Trip, sympt
   }
 }
 
-// Nothing is folded away while its symptom weighs on the latest trip of one of its units in service.
-pub proof fn fresh_trouble_is_never_folded(user: User, db: State, id: Str, latest: Trip, symptom: Symptom) {
+// Nothing is folded away while its symptom weighs on the latest trip of one of its units in
+// service.
+pub proof fn fresh_trouble_is_never_folded(
+  user: User,
+  db: State,
+  id: Str,
+  latest: Trip,
+  symptom: Symptom,
+) {
   require db.is_valid() and is_in_service(db, id) and weighs_on(db, id, latest, symptom)
-  require every trip: Trip { if was_on(db, id, trip) { trip.set_off <= latest.set_off } }
+  require every trip: Trip {
+    if was_on(db, id, trip) { trip.set_off <= latest.set_off }
+  }
 
   claim if current(user, db) returns shown {
-    (every it in shown.suspects { if it.unit.id == id and it.symptom == symptom { not it.is_quiet } })
+    (every it in shown.suspects {
+      if it.unit.id == id and it.symptom == symptom { not it.is_quiet }
+    })
       and every it in shown.swaps {
-        if (it.pair.tractor.id == id or it.pair.trailer.id == id) and it.pair.symptom == symptom { not it.pair.is_quiet }
+        if (it.pair.tractor.id == id or it.pair.trailer.id == id) and it.pair.symptom == symptom {
+          not it.pair.is_quiet
+        }
       }
   }
 }

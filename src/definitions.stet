@@ -80,7 +80,8 @@ pub spec fn is_explained(db: State, trip: Trip, symptom: Symptom) -> Bool {
 pub spec fn are_the_explanations(db: State, trip: Trip, given: [Explanation]) -> Bool {
   every id: Text {
     every symptom: Symptom {
-      (any it in given { it.unit.id == id and it.symptom == symptom }) == is_explained_by(db, id, trip, symptom)
+      (any it in given { it.unit.id == id and it.symptom == symptom })
+        == is_explained_by(db, id, trip, symptom)
     }
   }
 }
@@ -159,7 +160,9 @@ pub spec fn ran_clear_at(db: State, unit_id: Str, symptom: Symptom, time: Moment
     and (every trip: Trip {
       if was_on(db, unit_id, trip) and trip.set_off == time { not trip.symptoms.has(symptom) }
     })
-    and every trip: Trip { if weighs_on(db, unit_id, trip, symptom) { trip.set_off < time } }
+    and every trip: Trip {
+      if weighs_on(db, unit_id, trip, symptom) { trip.set_off < time }
+    }
 }
 
 pub spec fn is_quiet_pair(db: State, tractor_id: Str, trailer_id: Str, symptom: Symptom) -> Bool {

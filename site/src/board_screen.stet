@@ -40,7 +40,7 @@ view BoardScreen() at "/" in Shell {
     }
   </div>
   <div class="board">
-    <TossUps swaps={@found.swaps}/>
+    <TossUps swaps={@found.swaps} folds_quiet={true}/>
     <PairingsPanel/>
   </div>
   if @repairing is some(unit) { <RecordRepair unit={unit} on.close={@repairing = none}/> }

@@ -4,7 +4,7 @@ import locale
 import ../../share/terms { Symptom, UnitTag }
 import ../../src/findings { Suspect, TossUp }
 import ../../src/swaps { Swap, TrialRun }
-import ./labels { SymptomBadge, UnitLink }
+import ./labels { QuietBadge, SymptomBadge, UnitLink }
 import ./swap_advice { SwapAdvice }
 
 const max_named_partners = 5
@@ -15,27 +15,43 @@ pub view SuspectsCard(
   may_repair: Bool,
   on.repair: UnitTag,
 ) {
-  <section class="card suspects" class.has-suspects={not suspects.is_empty()}>
+  live fresh = suspects.filter(it => not it.is_quiet)
+  live quiet = suspects.filter(it => it.is_quiet)
+
+  <section class="card suspects" class.has-suspects={not @fresh.is_empty()}>
     <h2><span class="emblem"><Icon name={labels.symptom_icon(symptom)}/></span>{symptom.title}</h2>
     if suspects.is_empty() { <p class="status success">"No suspects"</p> }
-    for suspect in suspects key suspect.unit.id {
-      <article>
-        <div>
-          <h3><UnitLink unit={suspect.unit}/></h3>
-          <p class="muted">{grounds(suspect)}</p>
-        </div>
-        if may_repair {
-          <button
-            class="small"
-            aria-label="Repair {suspect.unit.name()}"
-            on.click={on.repair(suspect.unit)}
-          >
-            <Icon name={icons.wrench}/>"Repair"
-          </button>
-        }
-      </article>
-    }
+    <Suspects suspects={@fresh} may_repair={may_repair} on.repair={on.repair(value)}/>
+    <QuietFold count={@quiet.size}>
+      <Suspects suspects={@quiet} may_repair={may_repair} on.repair={on.repair(value)}/>
+    </QuietFold>
   </section>
+}
+
+view QuietFold(count: Size, children: view()) {
+  if count > 0 {
+    <details><summary>"Gone quiet ({count})"</summary>children()</details>
+  }
+}
+
+view Suspects(suspects: List<Suspect>, may_repair: Bool, on.repair: UnitTag) {
+  for suspect in suspects key suspect.unit.id {
+    <article>
+      <div>
+        <h3><UnitLink unit={suspect.unit}/></h3>
+        <p class="muted">{grounds(suspect)}</p>
+      </div>
+      if may_repair {
+        <button
+          class="small"
+          aria-label="Repair {suspect.unit.name()}"
+          on.click={on.repair(suspect.unit)}
+        >
+          <Icon name={icons.wrench}/>"Repair"
+        </button>
+      }
+    </article>
+  }
 }
 
 fn grounds(suspect: Suspect) -> Text {
@@ -51,21 +67,32 @@ fn grounds(suspect: Suspect) -> Text {
   "It {suspect.symptom.past} with {partners}, on {suspect.bad_trips} of {suspect.trips} trips."
 }
 
-pub view TossUps(swaps: List<Swap>) {
-  <section class="card toss-ups" class.has-toss-ups={not swaps.is_empty()}>
+// A quiet pair is either folded away, or left in its place and marked.
+pub view TossUps(swaps: List<Swap>, folds_quiet: Bool) {
+  live shown = swaps.filter(it => not (folds_quiet and it.pair.is_quiet))
+  live folded = swaps.filter(it => folds_quiet and it.pair.is_quiet)
+
+  <section class="card toss-ups" class.has-toss-ups={not @shown.is_empty()}>
     <h2><span class="emblem"><Icon name={icons.scale}/></span>"Points at both"</h2>
     if swaps.is_empty() { <p class="status success">"There's no pair to split."</p> }
-    for swap in swaps key (swap.pair.tractor.id, swap.pair.trailer.id, swap.pair.symptom) {
-      <TossUpCard pair={swap.pair} runs={swap.runs}/>
+    for swap in @shown key (swap.pair.tractor.id, swap.pair.trailer.id, swap.pair.symptom) {
+      <TossUpCard pair={swap.pair} runs={swap.runs} says_quiet={swap.pair.is_quiet}/>
     }
+    <QuietFold count={@folded.size}>
+      for swap in @folded key (swap.pair.tractor.id, swap.pair.trailer.id, swap.pair.symptom) {
+        <TossUpCard pair={swap.pair} runs={swap.runs} says_quiet={false}/>
+      }
+    </QuietFold>
   </section>
 }
 
-view TossUpCard(pair: TossUp, runs: List<TrialRun>) {
+view TossUpCard(pair: TossUp, runs: List<TrialRun>, says_quiet: Bool) {
   <article class="toss-up">
     <div class="title">
       <h3><UnitLink unit={pair.tractor}/>" or "<UnitLink unit={pair.trailer}/>"?"</h3>
-      <SymptomBadge symptom={pair.symptom}/>
+      <div class="badges">
+        <SymptomBadge symptom={pair.symptom}/> if says_quiet { <QuietBadge/> }
+      </div>
     </div>
     <p class="muted">
       day = locale.moment_date(pair.last_seen)

@@ -17,6 +17,8 @@ pub view SymptomBadge(symptom: Symptom) {
   <span class="badge danger"><Icon name={symptom_icon(symptom)}/>{symptom.title}</span>
 }
 
+pub view QuietBadge() { <span class="badge neutral">"Gone quiet"</span> }
+
 pub view UnitLink(unit: UnitTag) {
   <a class="unit-link" href="/fleet/{unit.id}">{unit.name()}</a>
 }

@@ -108,7 +108,9 @@ fn describe(link: Link) -> Text {
   outcome = if link.is_bad { "bad" } else { "good" }
   trips = link.trips.with_noun("{outcome} trip", "{outcome} trips")
   var text = "{link.tractor.name()} with {link.trailer.name()}: {trips}"
-  if link.explained_by is some(kind) and not link.counts_for_tractor and not link.counts_for_trailer {
+  if link.explained_by is some(kind)
+      and not link.counts_for_tractor
+      and not link.counts_for_trailer {
     return "{text}, before the {kind.name}'s repair, which explains what went wrong"
   }
 

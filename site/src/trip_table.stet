@@ -66,7 +66,9 @@ view Outcome(trip: LoggedTrip) {
     for unit in trip.discounted_for {
       <small class="aside">"Discounted for {unit.name()}, repaired since"</small>
     }
-    for it in trip.explained key (it.unit.id, it.symptom) { <small class="aside">{it.sentence()}</small> }
+    for it in trip.explained key (it.unit.id, it.symptom) {
+      <small class="aside">{it.sentence()}</small>
+    }
   </div>
 }
 

@@ -6,7 +6,7 @@ import ../../src/board { Verdict }
 import ../../src/repairs
 import ../../src/units { Profile }
 import ./finding_cards { TossUps }
-import ./labels { StandingBadge }
+import ./labels { QuietBadge, StandingBadge }
 import ./layout { Shell }
 import ./pairings_panel { PairingsPanel }
 import ./repair_form { RecordRepair }
@@ -40,7 +40,7 @@ view UnitScreen(id: Text) at "/fleet/{id}" in Shell {
   </header>
   <Tallies verdict={@verdict}/>
   <div class="board">
-    if not @verdict.swaps.is_empty() { <TossUps swaps={@verdict.swaps}/> }
+    if not @verdict.swaps.is_empty() { <TossUps swaps={@verdict.swaps} folds_quiet={false}/> }
     <PairingsPanel unit_id={id}/>
   </div>
   <section>
@@ -75,6 +75,7 @@ view Tallies(verdict: Verdict) {
             "On {tally.bad_trips} of {verdict.trips.with_noun("trip", "trips")}"
           }
         </dd>
+        if tally.is_quiet { <dd><QuietBadge/></dd> }
       </div>
     }
   </dl>
