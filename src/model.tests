@@ -238,7 +238,10 @@ test "going down the board, a unit gets the best of the spares that were offered
   history: History,
 ) {
   var given = Map<Text, Text>()
-  for run in swaps.plan(Survey(history.saved())).flat_map(swap => swap.runs) {
+  planned = swaps.plan(Survey(history.saved()))
+  down_the_board =
+    planned.filter(it => not it.pair.is_quiet) + planned.filter(it => it.pair.is_quiet)
+  for run in down_the_board.flat_map(swap => swap.runs) {
     spares = history.spares_for(run.unit.id)
     expect (run.partner is none) == spares.is_empty()
     partner = run.partner else continue

@@ -2,11 +2,12 @@
 import server/backend { Now, User }
 import ../share/terms { Kind, Period, Symptom, UnitTag }
 import ./evidence { Evidence, is_discounted }
-import ./findings { Survey }
+import ./findings { Survey, Suspect, TossUp }
 import ./records { Trip }
 import ./state { State }
 
-// `trouble` is the suspects and the toss-ups, or the whole fleet if there are none.
+// `trouble` is the suspects and the toss-ups that aren't quiet, or the whole fleet if there are
+// none.
 pub type Focus = trouble | fleet | unit(Text)
 
 pub data Node { unit: UnitTag, suspect_for: List<Symptom> = [], undecided_for: List<Symptom> = [] }
@@ -49,33 +50,43 @@ fn Choice.covers(self, symptom: Symptom) -> Bool { @symptom is none or @symptom 
 
 fn draw(db: State, choice: Choice, limit: Size) -> Drawing {
   survey = Survey(db)
-  in_question = nodes_in_question(survey, choice)
-  var links = links_of(db, survey, choice, in_question)
+  var suspects = survey.suspects().filter(it => choice.covers(it.symptom))
+  var pairs = survey.toss_ups().filter(it => choice.covers(it.symptom))
+  marked = nodes_in_question(survey, suspects, pairs)
+
+  // On the board, what has gone quiet is marked but has no say in which trips are drawn.
+  if choice.focus is not :unit(_) {
+    suspects.retain(it => not it.is_quiet)
+    pairs.retain(it => not it.is_quiet)
+  }
+
+  var links = links_of(db, survey, choice, nodes_in_question(survey, suspects, pairs))
   left_out = max(0, links.size - limit)
   links.sort_by(link => (not link.is_evidence, not link.is_bad))
   links.truncate(limit)
 
   var nodes = Map<Text, Node>()
   for unit in links.flat_map(link => [link.tractor, link.trailer]) {
-    nodes[unit.id] = in_question.get(unit.id) else Node { unit }
+    nodes[unit.id] = marked.get(unit.id) else Node { unit }
   }
 
   Drawing { nodes: nodes.values(), links, left_out }
 }
 
-// The units in service that are suspects or in toss-ups, by id.
-fn nodes_in_question(survey: Survey, choice: Choice) -> Map<Text, Node> {
+// The units in service that are among these suspects or in these pairs, by id.
+fn nodes_in_question(survey: Survey, suspects: [Suspect], pairs: [TossUp]) -> Map<Text, Node> {
   var nodes = Map<Text, Node>()
-  for suspect in survey.suspects().filter(it => choice.covers(it.symptom)) {
+  for suspect in suspects {
     nodes.get_or_insert(suspect.unit.id, Node { unit: suspect.unit }).suspect_for
       .push(suspect.symptom)
   }
 
-  for pair in survey.toss_ups().filter(it => choice.covers(it.symptom)) {
+  for pair in pairs {
     for unit in [pair.tractor, pair.trailer] {
       dossier = survey.dossier(unit.id)
-      if dossier.is_retired or dossier.evidence.is_suspect(pair.symptom) { continue }
-      nodes.get_or_insert(unit.id, Node { unit }).undecided_for.push(pair.symptom)
+      if dossier.is_retired { continue }
+      edit node = nodes.get_or_insert(unit.id, Node { unit })
+      if not dossier.evidence.is_suspect(pair.symptom) { node.undecided_for.push(pair.symptom) }
     }
   }
 

@@ -89,6 +89,35 @@ test "newer trouble that's been repaired doesn't crowd out a suspect's evidence"
   expect lines(db, limit: 3) == ["CY 1 bad", "BX 1 bad", "AX 2 bad"]
 }
 
+// A is a suspect for a shake, and has gone quiet.
+fn quiet_fleet() -> State {
+  var db = lettered_fleet()
+  drive(edit db, "AX", 1, [:shake])
+  drive(edit db, "AY", 2, [:shake])
+  for hour in 3..=12 { drive(edit db, "AW", hour) }
+  drive(edit db, "DZ", 13)
+  db
+}
+
+test "if all the trouble is quiet, the board draws the period's trips, and still marks a suspect" {
+  db = quiet_fleet()
+  choice = Choice { focus: each(Focus.trouble, Focus.fleet), since: at_hour(12) }
+  expect lines(db, choice) == ["DZ 1 good", "AW 1 good"]
+  expect draw(db, choice, max_links).nodes.map(node => node.suspect_for) == [[], [], [:shake], []]
+}
+
+test "a quiet suspect's own screen still draws its old evidence" {
+  expect lines(quiet_fleet(), Choice { focus: :unit("A"), since: at_hour(13) })
+    == ["AY 1 bad", "AX 1 bad"]
+}
+
+test "a quiet suspect's trips are drawn while it's in a pair that isn't quiet" {
+  var db = quiet_fleet()
+  drive(edit db, "BX", 3, [:shake])
+  expect lines(db, Choice { focus: :trouble, since: at_hour(12) })
+    == ["BX 1 bad", "AX 1 bad", "AW 1 good"]
+}
+
 // ## Against the slow model
 
 test "each line has a pair's trips, and is dashed for a unit that none of them counts for or weighs on" (
@@ -122,15 +151,19 @@ fn had(symptoms: [Symptom], chosen: Symptom?) -> Bool {
   if chosen is some(symptom) { symptoms.has(symptom) } else { symptoms.size > 0 }
 }
 
-test "a suspect is drawn with all the partners that accuse it, whatever the period" (
+test "a suspect that isn't quiet is drawn with all the partners that accuse it, whatever the period" (
   history: History,
   since: Hour,
 ) {
   db = history.saved()
   drawn = draw(db, Choice { focus: :trouble, since: at_hour(since) }, max_links)
   named = Survey(db).suspects()
-  expect drawn.nodes.sum(node => node.suspect_for.size) == named.size
-  for it in named {
+  for node in drawn.nodes {
+    expect node.suspect_for.size == named.count(it => it.unit == node.unit)
+    expect named.all(it => it.unit != node.unit or node.suspect_for.has(it.symptom))
+  }
+
+  for it in named.filter(it => not history.is_quiet(it.unit.id, it.symptom)) {
     expect drawn.nodes.any(node => node.unit == it.unit and node.suspect_for.has(it.symptom))
     for trip in history.showing(it.unit.id, it.symptom) {
       expect drawn.links.any(
@@ -140,13 +173,17 @@ test "a suspect is drawn with all the partners that accuse it, whatever the peri
   }
 }
 
-test "with just enough room, the lines that are drawn are those that the findings rest on" (
+test "with just enough room, the lines that are drawn are those that fresh findings rest on" (
   history: History,
 ) {
   db = history.saved()
   (survey, choice) = (Survey(db), Choice { focus: each(Focus.trouble, Focus.fleet) })
-  var needed = Set.of(survey.toss_ups().map(pair => pair.tractor.id + pair.trailer.id))
-  for it in survey.suspects() {
+  var needed = Set.of(
+    survey.toss_ups()
+      .filter(pair => not pair.is_quiet)
+      .map(pair => pair.tractor.id + pair.trailer.id)
+  )
+  for it in survey.suspects().filter(it => not it.is_quiet) {
     for trip in history.showing(it.unit.id, it.symptom) { needed.add(trip.pair()) }
   }
 

@@ -112,3 +112,41 @@ test "a board with only quiet pairs doesn't say that there are none" with test_t
     ]
   })
 }
+
+// The runs that show, each as "W to A".
+fn offers(tab: BrowserTab) -> Text {
+  tab.texts(css(".swap p"))
+    .map(text => {
+      words = text.words().list()
+      "{words[6]} to {words[2]}"
+    })
+    .join(", ")
+}
+
+test "a quiet pair picks its partners last, and isn't drawn" with test_tabs {
+  play(() => {
+    depot = open_depot()
+    depot.drive("BY", day(1), [:shake])
+    depot.drive("AX", day(2), [:shake])
+    depot.drive("DZ", day(3))
+    depot.run_fine("AW", 3, 12)
+    depot.run_fine("CX", 3, 11)
+    tab = depot.mo.open_tab("/")
+    expect tab.count(css("details")) == 0
+
+    // Both units of the first pair have run clean since, so its tractor's run is first.
+    expect offers(tab) == "W to A, C to X, Z to B, D to Y"
+
+    is_retired = each(false, true)
+    if is_retired { depot.retire("X") } else { depot.drive("CX", day(12)) }
+    tab.reload()
+    expect tab.texts(css(".toss-up h3")) == ["Tractor B or Trailer Y?"]
+    tab.click("Gone quiet (1)")
+    expect tab.texts(css("details h3")) == ["Tractor A or Trailer X?"]
+    last = if is_retired { "" } else { ", D to X" }
+    expect offers(tab) == "W to B, C to Y, Z to A{last}"
+
+    tab.type("Period", "All time")
+    expect tab.name_of(css(".line")) == "Tractor B with Trailer Y: 1 bad trip"
+  })
+}

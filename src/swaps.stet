@@ -42,12 +42,13 @@ fn swap_for(survey: Survey, pair: TossUp, partners: Map<Text, Partner>) -> Swap 
   Swap { pair, runs: runs.sorted_by(run => run.has_run_clean) }
 }
 
+// The units are in the order in which they pick partners, so those of quiet pairs come last.
 fn to_be_tried(survey: Survey, pairs: [TossUp]) -> List<UnitTag> {
   claim every unit: UnitTag {
     result.has(unit) == any pair in pairs { is_to_be_tried(survey.db, pair, unit) }
   }
 
-  pairs.flat_map(pair => in_service(survey, pair))
+  pairs.sorted_by(pair => pair.is_quiet).flat_map(pair => in_service(survey, pair))
 }
 
 fn in_service(survey: Survey, pair: TossUp) -> List<UnitTag> {
