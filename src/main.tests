@@ -1,6 +1,7 @@
 // Scenes run the real main on a simulated network, disk and clock.
 import test_tabs { css }
 import server/scenarios { TestClient }
+import ../share/terms { Symptom }
 import ./depot { open_depot }
 
 // Starts the server and runs a scene.
@@ -24,6 +25,8 @@ test "no screen is wider than a phone or a tablet" with scenarios, test_tabs {
       depot.drive(pair, 9 + i, [:shake, :flicker], "Worse in the wet")
     }
 
+    depot.drive("DZ", 5, Symptom.all)
+    depot.mend("Z", 1, Symptom.all)
     tab = depot.manager.open_tab("/")
     for address in [
       "/",

@@ -7,8 +7,9 @@ h3 { margin: 0; font-size: 1rem; font-weight: 400 }
 p, article > * { margin: 0 }
 article { display: grid; gap: 0.5rem; padding-top: 0.75rem; border-top: 1px solid var(--border) }
 
+details { padding: 0; border: 0; border-top: 1px solid var(--border) }
 summary { color: var(--muted-foreground) }
-details article { margin-top: 0.75rem }
+details article + article { margin-top: 0.75rem }
 
 .suspects h3 { margin-bottom: 0.25rem; font-size: 1.25rem }
 .suspects article { grid-template-columns: minmax(0, 1fr) auto; align-items: start }
