@@ -154,12 +154,13 @@ pub spec fn is_quiet(db: State, unit_id: Str, symptom: Symptom) -> Bool {
 }
 
 // A trip that counts for the unit set off then, no report of it has the symptom, and it's later
-// than every trip on which that symptom weighs on the unit.
+// than the last trip on which that symptom weighs on the unit.
 pub spec fn ran_clear_at(db: State, unit_id: Str, symptom: Symptom, time: Moment) -> Bool {
   (any trip: Trip { counts_for(db, unit_id, trip) and trip.set_off == time })
     and (every trip: Trip {
       if was_on(db, unit_id, trip) and trip.set_off == time { not trip.symptoms.has(symptom) }
     })
+    and (any trip: Trip { weighs_on(db, unit_id, trip, symptom) })
     and every trip: Trip {
       if weighs_on(db, unit_id, trip, symptom) { trip.set_off < time }
     }

@@ -72,13 +72,17 @@ pub fn explained_by(db: State, unit_id: Str, trip: Trip) -> List<Symptom> {
     }
   }
 
-  if trip.symptoms.is_empty() { return [] }
-  repairs = db.repairs
-    .all_by(it => it.fault)
-    .after((unit_id, trip.set_off))
-    .through((unit_id, trip.set_off + 24h * days_explained))
-    .values()
-  trip.symptoms.filter(symptom => repairs.any(repair => repair.found.has(symptom)))
+  trip.symptoms.filter(symptom => has_found(db, unit_id, symptom, trip.set_off))
+}
+
+// Whether a repair of the unit found this symptom's cause, soon enough after that time.
+fn has_found(db: State, unit_id: Str, symptom: Symptom, set_off: Moment) -> Bool {
+  db.repairs
+      .all_by(it => it.fault)
+      .after((unit_id, symptom.name, set_off))
+      .through((unit_id, symptom.name, set_off + 24h * days_explained))
+      .first()
+    is not none
 }
 
 fn is_all_explained(trip: Trip, explained: Map<Trip, List<Symptom>>) -> Bool {
@@ -126,9 +130,11 @@ pub fn Evidence.is_quiet(self, symptom: Symptom) -> Bool {
 // When it has set off without the symptom, since that last weighed on it. A trip on which the
 // symptom is explained isn't one of those, since the partner's fault would have hidden its own.
 fn Evidence.clear_runs(self, symptom: Symptom) -> Set<Moment> {
-  last_seen = @trips.filter(trip => @weighs(trip, symptom)).map(trip => trip.set_off).max()
-  since = @trips.filter(trip => not (last_seen is some(time) and trip.set_off <= time))
-  var times = Set.of(since.map(trip => trip.set_off))
+  last_seen = @trips
+      .filter_map(trip => if @weighs(trip, symptom) { some(trip.set_off) } else { none })
+      .max()
+    else return Set()
+  var times = Set.of(@trips.map(trip => trip.set_off).filter(time => time > last_seen))
   for trip, symptoms in @explained {
     if symptoms.has(symptom) { _ = times.swap_remove(trip.set_off) }
   }

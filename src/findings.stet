@@ -10,14 +10,17 @@ import ./records { Trip }
 import ./state { State }
 import ./units
 
-pub data Dossier { unit: UnitTag, is_retired: Bool, evidence: Evidence }
+// `quiet_for` is worked out once, since a unit can be in a great many pairs.
+pub data Dossier { unit: UnitTag, is_retired: Bool, evidence: Evidence, quiet_for: List<Symptom> }
 
 fn Dossier.new(db: State, id: Str) -> Dossier {
   claim succeeds == (db.units.row(id) is not none)
   claim if succeeds { result.unit.id == id and result.agrees_with(db) }
 
   is_retired = units.find(db, id).retired_at is not none
-  Dossier { unit: units.tag(db, id), is_retired, evidence: evidence.about(db, id) }
+  known = evidence.about(db, id)
+  quiet_for = Symptom.all.filter(symptom => known.is_quiet(symptom))
+  Dossier { unit: units.tag(db, id), is_retired, evidence: known, quiet_for }
 }
 
 pub fn Dossier.is_named_suspect(self, symptom: Symptom) -> Bool {
@@ -33,7 +36,7 @@ pub spec fn Dossier.agrees_with(self, db: State) -> Bool {
     and (every trip: Trip { @evidence.trips.has(trip) == counts_for(db, id, trip) })
     and @evidence.weighs_as(db)
     and (every symptom: Symptom { @evidence.is_suspect(symptom) == is_suspect(db, id, symptom) })
-    and (every symptom: Symptom { @evidence.is_quiet(symptom) == is_quiet(db, id, symptom) })
+    and (every symptom: Symptom { @quiet_for.has(symptom) == is_quiet(db, id, symptom) })
     and @evidence.is_trouble_free() == is_trouble_free(db, id)
 }
 
@@ -101,7 +104,7 @@ fn Survey.cases_against(self, dossier: Dossier) -> List<Suspect> {
   claim every it in result {
     it.unit == dossier.unit
       and dossier.should_be_named(it.symptom)
-      and it.is_quiet == dossier.evidence.is_quiet(it.symptom)
+      and it.is_quiet == dossier.quiet_for.has(it.symptom)
   }
 
   claim dossier.is_named_in(result)
@@ -113,7 +116,7 @@ fn Survey.cases_against(self, dossier: Dossier) -> List<Suspect> {
 
 fn Survey.case_against(self, dossier: Dossier, symptom: Symptom) -> Suspect {
   claim result.unit == dossier.unit and result.symptom == symptom
-  claim result.is_quiet == dossier.evidence.is_quiet(symptom)
+  claim result.is_quiet == dossier.quiet_for.has(symptom)
 
   var partners = List<UnitTag>()
   for id in dossier.evidence.partners_with(symptom) { partners.push(@dossier(id).unit) }
@@ -123,7 +126,7 @@ fn Survey.case_against(self, dossier: Dossier, symptom: Symptom) -> Suspect {
     partners,
     bad_trips: dossier.evidence.trips.count(trip => dossier.evidence.weighs(trip, symptom)),
     trips: dossier.evidence.trips.size,
-    is_quiet: dossier.evidence.is_quiet(symptom),
+    is_quiet: dossier.quiet_for.has(symptom),
   }
 }
 
@@ -135,7 +138,7 @@ spec fn Survey.bears_out(self, suspect: Suspect) -> Bool {
   any _, it in @dossiers {
     it.unit == suspect.unit
       and it.should_be_named(suspect.symptom)
-      and suspect.is_quiet == it.evidence.is_quiet(suspect.symptom)
+      and suspect.is_quiet == it.quiet_for.has(suspect.symptom)
   }
 }
 
@@ -276,8 +279,8 @@ fn Survey.toss_up(self, tractor: Dossier, trailer: Dossier, symptom: Symptom) ->
     are_suspects: tractor.is_named_suspect(symptom) and trailer.is_named_suspect(symptom),
     bad_trips: against_both.size,
     last_seen: try against_both.map(trip => trip.set_off).max(),
-    is_quiet: (tractor.is_retired or tractor.evidence.is_quiet(symptom))
-      and (trailer.is_retired or trailer.evidence.is_quiet(symptom)),
+    is_quiet: (tractor.is_retired or tractor.quiet_for.has(symptom))
+      and (trailer.is_retired or trailer.quiet_for.has(symptom)),
   }
 }
 

@@ -55,12 +55,16 @@ pub data Repair {
   found: List<Symptom> = [],
 }
 
-// `fault` has just the repairs that tick something, by unit and time.
-pub data RepairIndexes { unit: store.Index<Text>, fault: store.Index<(Text, Moment)> }
+// `fault` has a key for each tick: the unit, the symptom's name and the time.
+pub data RepairIndexes { unit: store.Index<Text>, fault: store.Index<(Text, Text, Moment)> }
 
 pub RepairIndexes is store.Indexes<Text, Repair> {
   fn add_keys(edit self, _id: Text, repair: Repair) {
     @unit.add(repair.unit_id)
-    if not repair.found.is_empty() { @fault.add((repair.unit_id, repair.done_at)) }
+
+    // A proof can't follow a loop here. If a symptom is left out, explained_by's claim fails.
+    if repair.found.has(:shake) { @fault.add((repair.unit_id, "shake", repair.done_at)) }
+    if repair.found.has(:pull) { @fault.add((repair.unit_id, "pull", repair.done_at)) }
+    if repair.found.has(:flicker) { @fault.add((repair.unit_id, "flicker", repair.done_at)) }
   }
 }
