@@ -84,7 +84,8 @@ export query verdict(user: User, db: State, id: Text) -> Verdict {
       bad_trips: known.trips.count(trip => known.weighs(trip, symptom)),
       partners: known.partners_with(symptom).size,
       is_suspect: survey.dossier(id).is_named_suspect(symptom),
-      is_quiet: survey.dossier(id).is_named_suspect(symptom) and known.is_quiet(symptom),
+      is_quiet: survey.dossier(id).is_named_suspect(symptom)
+        and survey.dossier(id).quiet_for.has(symptom),
     }),
     swaps: swaps_for(user, survey).filter(swap => swap.pair.involves(id)),
   }
@@ -134,6 +135,8 @@ pub proof fn no_bad_trip_goes_unnoticed(user: User, db: State, trip: Trip, sympt
       it.symptom == symptom and (it.unit.id == trip.tractor_id or it.unit.id == trip.trailer_id)
     }) or any it in shown.swaps { it.pair.is_of(trip.tractor_id, trip.trailer_id, symptom) }
   }
+
+  definitions.what_counts_for_both_weighs_on_both(db, trip, symptom)
 }
 
 // Nothing is folded away while its symptom weighs on the latest trip of one of its units in
@@ -159,5 +162,9 @@ pub proof fn fresh_trouble_is_never_folded(
           not it.pair.is_quiet
         }
       }
+  }
+
+  if is_quiet(db, id, symptom) {
+    definitions.a_quiet_unit_has_run_since(db, id, latest, symptom)
   }
 }

@@ -72,6 +72,8 @@ pub spec fn is_explained_by(db: State, unit_id: Str, trip: Trip, symptom: Sympto
 }
 
 pub spec fn is_explained(db: State, trip: Trip, symptom: Symptom) -> Bool {
+  opaque
+
   is_explained_by(db, trip.tractor_id, trip, symptom)
     or is_explained_by(db, trip.trailer_id, trip, symptom)
 }
@@ -133,9 +135,16 @@ spec fn is_against_both(
 ) -> Bool {
   trip.tractor_id == tractor_id
     and trip.trailer_id == trailer_id
-    and trip.symptoms.has(symptom)
-    and counts_for(db, tractor_id, trip)
-    and counts_for(db, trailer_id, trip)
+    and weighs_on(db, tractor_id, trip, symptom)
+    and weighs_on(db, trailer_id, trip, symptom)
+}
+
+// Neither unit has been repaired since such a trip, so nothing on it is explained.
+pub proof fn what_counts_for_both_weighs_on_both(db: State, trip: Trip, symptom: Symptom) {
+  require counts_for(db, trip.tractor_id, trip) and counts_for(db, trip.trailer_id, trip)
+  require trip.symptoms.has(symptom)
+
+  claim is_against_both(db, trip.tractor_id, trip.trailer_id, symptom, trip)
 }
 
 // Once both units are retired, there's nothing left to decide.
@@ -148,6 +157,8 @@ pub spec fn is_toss_up(db: State, tractor_id: Str, trailer_id: Str, symptom: Sym
 
 // Trips are told apart by when they set off, so two reports of one trip count once.
 pub spec fn is_quiet(db: State, unit_id: Str, symptom: Symptom) -> Bool {
+  opaque
+
   any times: Set<Moment> {
     times.size >= 10 and every time in times { ran_clear_at(db, unit_id, symptom, time) }
   }
@@ -169,6 +180,16 @@ pub spec fn ran_clear_at(db: State, unit_id: Str, symptom: Symptom, time: Moment
 pub spec fn is_quiet_pair(db: State, tractor_id: Str, trailer_id: Str, symptom: Symptom) -> Bool {
   (if is_in_service(db, tractor_id) { is_quiet(db, tractor_id, symptom) })
     and if is_in_service(db, trailer_id) { is_quiet(db, trailer_id, symptom) }
+}
+
+pub proof fn a_quiet_unit_has_run_since(db: State, unit_id: Str, bad: Trip, symptom: Symptom) {
+  require is_quiet(db, unit_id, symptom) and weighs_on(db, unit_id, bad, symptom)
+
+  claim any trip: Trip { counts_for(db, unit_id, trip) and trip.set_off > bad.set_off }
+
+  prove every times: Set<Moment> {
+    if times.size >= 10 { times.has(times.keys()[0]) }
+  }
 }
 
 // ## Standings

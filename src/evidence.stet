@@ -2,45 +2,45 @@
 // the terms of definitions.stet.
 import ../share/terms { Symptom, days_explained, trips_until_quiet }
 import ./definitions {
-  counts_for, explains, is_explained, is_explained_by, is_quiet, is_suspect, is_trouble_free,
-  precedes_a_repair, was_on, weighs_on,
+  counts_for, is_explained, is_explained_by, is_quiet, is_suspect, is_trouble_free,
+  precedes_a_repair, ran_clear_at, was_on, weighs_on,
 }
 import ./records { Repair, Trip }
 import ./state { State }
 
 // `trips` has just those that count, with their symptoms as reported, so ask `weighs` about those.
 // `explained` has what partners' repairs explain, of each trip since the unit's own last repair.
+// Only claims can read `db`, which is the rows that it was gathered from.
 pub type Evidence {
   pub readonly unit_id: Text,
   pub readonly repaired_at: Moment?,
   pub readonly trips: List<Trip>,
-  explained: Map<Trip, List<Symptom>>,
+  explained: Explained,
+  pub readonly db: ProofOnly<State>,
 }
+  claim every trip: Trip { @trips.has(trip) == counts_for(@db, @unit_id, trip) }
+  claim @weighs_as(@db) and is_all_that_is_explained(@db, @unit_id, @explained)
+
+type Explained = Map<Trip, List<Symptom>>
 
 pub fn about(db: State, unit_id: Str) -> Evidence {
-  claim result.unit_id == unit_id
+  claim result.unit_id == unit_id and identical(result.db, db)
   claim every trip: Trip { result.trips.has(trip) == counts_for(db, unit_id, trip) }
   claim result.weighs_as(db)
 
   repaired_at = last_repaired(db, unit_id)
   var trips = trips_of(db, unit_id)
   trips.retain(trip => not is_discounted(trip, repaired_at))
-  var explained = Map<Trip, List<Symptom>>()
-  for trip in trips {
-    symptoms = explained_by(db, partner_of(unit_id, trip), trip)
-    if not symptoms.is_empty() { explained[trip] = symptoms }
-  }
-
+  explained = explained_by_partners(db, unit_id, trips)
   trips.retain(trip => not is_all_explained(trip, explained))
-  Evidence { unit_id, repaired_at, trips, explained }
+  Evidence { unit_id, repaired_at, trips, explained, db: proof_only(db) }
 }
 
 pub spec fn Evidence.weighs_as(self, db: State) -> Bool {
   every trip: Trip {
     every symptom: Symptom {
-      if was_on(db, @unit_id, trip) {
-        @weighs(trip, symptom) == weighs_on(db, @unit_id, trip, symptom)
-      }
+      weighs_on(db, @unit_id, trip, symptom)
+        == (was_on(db, @unit_id, trip) and @weighs(trip, symptom))
     }
   }
 }
@@ -77,18 +77,59 @@ pub fn explained_by(db: State, unit_id: Str, trip: Trip) -> List<Symptom> {
 
 // Whether a repair of the unit found this symptom's cause, soon enough after that time.
 fn has_found(db: State, unit_id: Str, symptom: Symptom, set_off: Moment) -> Bool {
-  db.repairs
-      .all_by(it => it.fault)
-      .after((unit_id, symptom.name, set_off))
-      .through((unit_id, symptom.name, set_off + 24h * days_explained))
-      .first()
-    is not none
+  claim result == any id: Text {
+    db.repairs.row(id) is some(repair)
+      and repair.unit_id == unit_id
+      and repair.found.has(symptom)
+      and set_off < repair.done_at
+      and repair.done_at - set_off <= 24h * 60
+  }
+
+  db.repairs.all_with_key(it => it.fault, (unit_id, symptom.name)).any(row => {
+    set_off < row.value().done_at <= set_off + 24h * days_explained
+  })
 }
 
-fn is_all_explained(trip: Trip, explained: Map<Trip, List<Symptom>>) -> Bool {
-  not trip.symptoms.is_empty()
-    and explained.get(trip) is some(symptoms)
-    and trip.symptoms.all(symptom => symptoms.has(symptom))
+fn explained_by_partners(db: State, unit_id: Str, trips: [Trip]) -> Explained {
+  proved require every trip: Trip {
+    trips.has(trip) == (was_on(db, unit_id, trip) and not precedes_a_repair(db, unit_id, trip))
+  }
+
+  claim is_all_that_is_explained(db, unit_id, result)
+
+  var explained = Explained()
+  for at, trip in trips {
+    invariant every it: Trip {
+      every symptom: Symptom {
+        is_in(explained, it, symptom) == (trips[..at].has(it) and is_explained(db, it, symptom))
+      }
+    }
+
+    symptoms = explained_by(db, partner_of(unit_id, trip), trip)
+    prove every symptom: Symptom { symptoms.has(symptom) == is_explained(db, trip, symptom) }
+    if not symptoms.is_empty() { explained[trip] = symptoms }
+  }
+
+  explained
+}
+
+spec fn is_all_that_is_explained(db: State, unit_id: Str, explained: Explained) -> Bool {
+  every trip: Trip {
+    every symptom: Symptom {
+      is_in(explained, trip, symptom)
+        == (was_on(db, unit_id, trip)
+          and not precedes_a_repair(db, unit_id, trip)
+          and is_explained(db, trip, symptom))
+    }
+  }
+}
+
+fn is_in(explained: Explained, trip: Trip, symptom: Symptom) -> Bool {
+  explained.get(trip) is some(symptoms) and symptoms.has(symptom)
+}
+
+fn is_all_explained(trip: Trip, explained: Explained) -> Bool {
+  not trip.symptoms.is_empty() and trip.symptoms.all(symptom => is_in(explained, trip, symptom))
 }
 
 // Whether one of this unit's trips still counts for it.
@@ -100,7 +141,7 @@ pub fn Evidence.counts(self, trip: Trip) -> Bool {
 pub fn Evidence.weighs(self, trip: Trip, symptom: Symptom) -> Bool {
   trip.symptoms.has(symptom)
     and not is_discounted(trip, @repaired_at)
-    and not (@explained.get(trip) is some(symptoms) and symptoms.has(symptom))
+    and not is_in(@explained, trip, symptom)
 }
 
 pub fn Evidence.partner_on(self, trip: Trip) -> Text { partner_of(@unit_id, trip) }
@@ -119,24 +160,90 @@ pub fn Evidence.partners_with(self, symptom: Symptom) -> Set<Text> {
 }
 
 pub fn Evidence.is_suspect(self, symptom: Symptom) -> Bool {
+  claim result == is_suspect(@db, @unit_id, symptom)
+
+  prove every trip: Trip {
+    weighs_on(@db, @unit_id, trip, symptom) == (@trips.has(trip) and @weighs(trip, symptom))
+  }
+
   first = @trips.first_where(trip => @weighs(trip, symptom)) else return false
   @trips.any(trip => @weighs(trip, symptom) and @partner_on(trip) != @partner_on(first))
 }
 
+pub fn Evidence.quiet_symptoms(self) -> List<Symptom> {
+  claim every symptom: Symptom { result.has(symptom) == is_quiet(@db, @unit_id, symptom) }
+
+  Symptom.all.filter(symptom => @is_quiet(symptom))
+}
+
 pub fn Evidence.is_quiet(self, symptom: Symptom) -> Bool {
-  @clear_runs(symptom).size >= trips_until_quiet
+  claim result == is_quiet(@db, @unit_id, symptom)
+
+  times = @clear_runs(symptom)
+  prove every others: Set<Moment> {
+    if every time in others { times.has(time) } { others.size <= times.size }
+  } by {
+    pigeonhole(others.keys(), time => time, times.keys())
+  }
+
+  times.size >= trips_until_quiet
 }
 
 // When it has set off without the symptom, since that last weighed on it. A trip on which the
 // symptom is explained isn't one of those, since the partner's fault would have hidden its own.
 fn Evidence.clear_runs(self, symptom: Symptom) -> Set<Moment> {
-  last_seen = @trips
-      .filter_map(trip => if @weighs(trip, symptom) { some(trip.set_off) } else { none })
-      .max()
-    else return Set()
-  var times = Set.of(@trips.map(trip => trip.set_off).filter(time => time > last_seen))
+  claim every time: Moment {
+    result.has(time) == ran_clear_at(@db, @unit_id, symptom, time)
+  }
+
+  last_seen = @last_seen(symptom) else return Set()
+  var times = @set_offs_after(last_seen)
+  spec since = times
+  prove every trip: Trip {
+    if since.has(trip.set_off) { not precedes_a_repair(@db, @unit_id, trip) }
+  }
+
   for trip, symptoms in @explained {
+    invariant every time: Moment {
+      times.has(time)
+        == (since.has(time) and not any it: Trip {
+          is_in(@explained, it, symptom) and it.set_off == time and not _rest.has(it)
+        })
+    }
+
     if symptoms.has(symptom) { _ = times.swap_remove(trip.set_off) }
+  }
+
+  prove every trip: Trip {
+    if was_on(@db, @unit_id, trip) and times.has(trip.set_off) { not trip.symptoms.has(symptom) }
+  }
+
+  times
+}
+
+// When the last trip set off on which the symptom weighs on the unit.
+fn Evidence.last_seen(self, symptom: Symptom) -> Moment? {
+  claim if result is some(time) {
+    any trip: Trip {
+      weighs_on(@db, @unit_id, trip, symptom) and trip.set_off == time
+    }
+  }
+
+  claim every trip: Trip {
+    if weighs_on(@db, @unit_id, trip, symptom) { result is some(time) and trip.set_off <= time }
+  }
+
+  @trips.filter_map(trip => if @weighs(trip, symptom) { some(trip.set_off) } else { none }).max()
+}
+
+fn Evidence.set_offs_after(self, start: Moment) -> Set<Moment> {
+  claim every time: Moment {
+    result.has(time) == (time > start and any trip in @trips { trip.set_off == time })
+  }
+
+  var times = Set<Moment>()
+  for trip in @trips {
+    if trip.set_off > start { times.add(trip.set_off) }
   }
 
   times
@@ -144,6 +251,8 @@ fn Evidence.clear_runs(self, symptom: Symptom) -> Set<Moment> {
 
 // A unit that hasn't been out since its repair has shown nothing, so it isn't trouble-free yet.
 pub fn Evidence.is_trouble_free(self) -> Bool {
+  claim result == is_trouble_free(@db, @unit_id)
+
   not @trips.is_empty() and @trips.all(trip => trip.symptoms.is_empty())
 }
 
@@ -177,6 +286,10 @@ pub proof fn only_its_own_repair_or_a_tick_clears_a_suspect(
   }
 
   claim if about(before, unit_id).is_suspect(symptom) { about(after, unit_id).is_suspect(symptom) }
+
+  prove every trip: Trip {
+    if weighs_on(before, unit_id, trip, symptom) { weighs_on(after, unit_id, trip, symptom) }
+  }
 }
 
 // A repair lifts from another unit only what it ticks, on their trips together in the 60 days
@@ -200,6 +313,9 @@ pub proof fn a_repair_lifts_only_what_it_ticks(
   claim repair.found.has(symptom)
   claim repair.unit_id == trip.tractor_id or repair.unit_id == trip.trailer_id
   claim repair.done_at - 1440h <= trip.set_off < repair.done_at
+
+  prove weighs_on(before, unit_id, trip, symptom) and not weighs_on(after, unit_id, trip, symptom)
+  prove is_explained(after, trip, symptom) and not is_explained(before, trip, symptom)
 }
 
 // A unit isn't sent back to the shop for trouble from before its repair.

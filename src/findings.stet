@@ -2,7 +2,7 @@
 import ../share/terms { Standing, Symptom, UnitTag }
 import ./definitions {
   counts_for, has_standing, is_in_a_toss_up, is_in_service, is_listed, is_named_suspect, is_quiet,
-  is_quiet_pair, is_suspect, is_toss_up, is_trouble_free,
+  is_quiet_pair, is_suspect, is_toss_up, is_trouble_free, weighs_on,
 }
 import ./evidence
 import ./evidence { Evidence }
@@ -19,7 +19,7 @@ fn Dossier.new(db: State, id: Str) -> Dossier {
 
   is_retired = units.find(db, id).retired_at is not none
   known = evidence.about(db, id)
-  quiet_for = Symptom.all.filter(symptom => known.is_quiet(symptom))
+  quiet_for = known.quiet_symptoms()
   Dossier { unit: units.tag(db, id), is_retired, evidence: known, quiet_for }
 }
 
@@ -57,6 +57,12 @@ pub fn Survey.new(db: State) -> Survey {
 
 pub fn Survey.dossier(self, id: Str) -> read Dossier {
   @dossiers.get(id) else panic("a trip's units are always in the fleet")
+}
+
+pub fn Survey.is_retired(self, id: Str) -> Bool {
+  claim result != is_in_service(@db, id)
+
+  @dossier(id).is_retired
 }
 
 // ## Suspects
@@ -230,6 +236,12 @@ fn Survey.toss_ups_over(self, tractor: Dossier, symptom: Symptom) -> List<TossUp
 
   var found = List<TossUp>()
   trailer_ids = tractor.evidence.partners_with(symptom)
+  prove every trip: Trip {
+    if weighs_on(@db, tractor.unit.id, trip, symptom) {
+      trailer_ids.has(tractor.evidence.partner_on(trip))
+    }
+  }
+
   for trailer_id in trailer_ids {
     invariant every id: Text {
       if @db.is_valid() and is_toss_up(@db, tractor.unit.id, id, symptom) {
@@ -271,6 +283,14 @@ fn Survey.toss_up(self, tractor: Dossier, trailer: Dossier, symptom: Symptom) ->
       and tractor.evidence.weighs(trip, symptom)
       and trailer.evidence.weighs(trip, symptom)
   })
+
+  prove if @db.is_valid() {
+    every trip in against_both {
+      trip.tractor_id == tractor.unit.id
+        and weighs_on(@db, tractor.unit.id, trip, symptom)
+        and weighs_on(@db, trailer.unit.id, trip, symptom)
+    }
+  }
 
   TossUp {
     tractor: tractor.unit,

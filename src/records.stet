@@ -55,16 +55,16 @@ pub data Repair {
   found: List<Symptom> = [],
 }
 
-// `fault` has a key for each tick: the unit, the symptom's name and the time.
-pub data RepairIndexes { unit: store.Index<Text>, fault: store.Index<(Text, Text, Moment)> }
+// `fault` has a key for each tick, which is the unit and the symptom's name.
+pub data RepairIndexes { unit: store.Index<Text>, fault: store.Index<(Text, Text)> }
 
 pub RepairIndexes is store.Indexes<Text, Repair> {
   fn add_keys(edit self, _id: Text, repair: Repair) {
     @unit.add(repair.unit_id)
 
-    // A proof can't follow a loop here. If a symptom is left out, explained_by's claim fails.
-    if repair.found.has(:shake) { @fault.add((repair.unit_id, "shake", repair.done_at)) }
-    if repair.found.has(:pull) { @fault.add((repair.unit_id, "pull", repair.done_at)) }
-    if repair.found.has(:flicker) { @fault.add((repair.unit_id, "flicker", repair.done_at)) }
+    // If a new symptom is left out here, the proof of evidence.has_found fails.
+    if repair.found.has(:shake) { @fault.add((repair.unit_id, "shake")) }
+    if repair.found.has(:pull) { @fault.add((repair.unit_id, "pull")) }
+    if repair.found.has(:flicker) { @fault.add((repair.unit_id, "flicker")) }
   }
 }

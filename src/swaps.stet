@@ -21,12 +21,23 @@ pub fn plan(survey: Survey) -> List<Swap> {
   }
 
   toss_ups = survey.toss_ups()
-  partners = assign_partners(survey, to_be_tried(survey, toss_ups))
+  partners = partners_for(survey, toss_ups.sorted_by(pair => pair.is_quiet))
   prove if survey.db.is_valid() {
     every pair in toss_ups { has_right_offers(survey.db, pair, partners) }
   }
 
   toss_ups.map(pair => swap_for(survey, pair, partners))
+}
+
+// The pairs pick in the order that they're given.
+fn partners_for(survey: Survey, pairs: [TossUp]) -> Map<Text, Partner> {
+  claim if every pair in pairs {
+    is_listed(survey.db, pair.tractor) and is_listed(survey.db, pair.trailer)
+  } {
+    every pair in pairs { has_right_offers(survey.db, pair, result) }
+  }
+
+  assign_partners(survey, to_be_tried(survey, pairs))
 }
 
 fn swap_for(survey: Survey, pair: TossUp, partners: Map<Text, Partner>) -> Swap {
@@ -42,19 +53,18 @@ fn swap_for(survey: Survey, pair: TossUp, partners: Map<Text, Partner>) -> Swap 
   Swap { pair, runs: runs.sorted_by(run => run.has_run_clean) }
 }
 
-// The units are in the order in which they pick partners, so those of quiet pairs come last.
 fn to_be_tried(survey: Survey, pairs: [TossUp]) -> List<UnitTag> {
   claim every unit: UnitTag {
     result.has(unit) == any pair in pairs { is_to_be_tried(survey.db, pair, unit) }
   }
 
-  pairs.sorted_by(pair => pair.is_quiet).flat_map(pair => in_service(survey, pair))
+  pairs.flat_map(pair => in_service(survey, pair))
 }
 
 fn in_service(survey: Survey, pair: TossUp) -> List<UnitTag> {
   claim every unit: UnitTag { result.has(unit) == is_to_be_tried(survey.db, pair, unit) }
 
-  [pair.tractor, pair.trailer].filter(unit => not survey.dossier(unit.id).is_retired)
+  [pair.tractor, pair.trailer].filter(unit => not survey.is_retired(unit.id))
 }
 
 fn has_run_clean(dossier: Dossier, pair: TossUp) -> Bool {
