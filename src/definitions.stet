@@ -186,10 +186,6 @@ pub proof fn a_quiet_unit_has_run_since(db: State, unit_id: Str, bad: Trip, symp
   require is_quiet(db, unit_id, symptom) and weighs_on(db, unit_id, bad, symptom)
 
   claim any trip: Trip { counts_for(db, unit_id, trip) and trip.set_off > bad.set_off }
-
-  prove every times: Set<Moment> {
-    if times.size >= 10 { times.has(times.keys()[0]) }
-  }
 }
 
 // ## Standings

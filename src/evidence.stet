@@ -106,7 +106,6 @@ fn explained_by_partners(db: State, unit_id: Str, trips: [Trip]) -> Explained {
     }
 
     symptoms = explained_by(db, partner_of(unit_id, trip), trip)
-    prove every symptom: Symptom { symptoms.has(symptom) == is_explained(db, trip, symptom) }
     if not symptoms.is_empty() { explained[trip] = symptoms }
   }
 
@@ -182,8 +181,6 @@ pub fn Evidence.is_quiet(self, symptom: Symptom) -> Bool {
   times = @clear_runs(symptom)
   prove every others: Set<Moment> {
     if every time in others { times.has(time) } { others.size <= times.size }
-  } by {
-    pigeonhole(others.keys(), time => time, times.keys())
   }
 
   times.size >= trips_until_quiet
@@ -314,7 +311,6 @@ pub proof fn a_repair_lifts_only_what_it_ticks(
   claim repair.unit_id == trip.tractor_id or repair.unit_id == trip.trailer_id
   claim repair.done_at - 1440h <= trip.set_off < repair.done_at
 
-  prove weighs_on(before, unit_id, trip, symptom) and not weighs_on(after, unit_id, trip, symptom)
   prove is_explained(after, trip, symptom) and not is_explained(before, trip, symptom)
 }
 

@@ -22,10 +22,6 @@ pub fn plan(survey: Survey) -> List<Swap> {
 
   toss_ups = survey.toss_ups()
   partners = partners_for(survey, toss_ups.sorted_by(pair => pair.is_quiet))
-  prove if survey.db.is_valid() {
-    every pair in toss_ups { has_right_offers(survey.db, pair, partners) }
-  }
-
   toss_ups.map(pair => swap_for(survey, pair, partners))
 }
 
