@@ -1,7 +1,9 @@
 // What a repair that found a fault does for its unit's partners, as people see it.
+import tasks
 import test_tabs { css }
 import server/scenarios { TestClient, becomes_true, kill, start }
 import ../share/terms { Symptom }
+import ./board
 import ./depot { Depot, day, hours_ago, open_depot }
 import ./main { play }
 import ./repairs
@@ -210,5 +212,24 @@ test "a mechanic's ticks clear the partners on everyone's board, and survive a r
 
       expect depot.standings("AB") == [:untested, :untested]
     }
+  })
+}
+
+test "reports that race two found faults clear the sound unit in any order" {
+  set_time_limit(3m)
+  play(() => {
+    depot = open_depot()
+    trailers = ["X", "Y"]
+    simulate(only: [], () => {
+      _ = tasks.map_index(4, i => if i < 2 {
+        depot.mend(trailers[i], 1, [:shake])
+      } else {
+        depot.drive("A{trailers[i - 2]}", 9 + i, [:shake])
+      })
+    })
+
+    found = depot.dee.send(Server.board.current())
+    expect found.suspects.is_empty() and found.swaps.is_empty()
+    expect depot.standings("AXY") == [:untested, :untested, :untested]
   })
 }

@@ -1,6 +1,7 @@
 #!/usr/bin/env node
 // Reports a large fleet's trips to the built server, with one trailer that always shakes. It checks
-// that the board names just that trailer, and prints how long the heaviest queries take.
+// that the board names just that trailer, and that finding its fault clears its partners of the last
+// 60 days. It prints how long the heaviest queries take.
 import assert from "node:assert/strict";
 import { spawn } from "node:child_process";
 import { setTimeout as sleep } from "node:timers/promises";
@@ -8,6 +9,7 @@ import { setTimeout as sleep } from "node:timers/promises";
 const tripCount = Number(process.env.TRIPS ?? 20_000);
 const login = { email: "admin@example.com", password: "a-long-password" };
 let cookie = "";
+let serverLog = "";
 
 async function call(name, body = {}) {
   const reply = await fetch(`${process.env.URL}/_calls/${name}`, {
@@ -36,6 +38,17 @@ async function waitForServer() {
   assert.fail("the server didn't start");
 }
 
+// The server prints its mail, and the invitation's link is in that.
+async function becomeMechanic() {
+  const mo = { email: "mo@example.com", password: login.password };
+  await call("people/invite", { name: "Mo", email: mo.email, role: "mechanic" });
+  const mailedCode = () => serverLog.match(/reset#([\w.-]+)/)?.[1];
+  for (let tries = 0; tries < 300 && !mailedCode(); tries++) await sleep(100);
+  await call("reset/set_password", { code: mailedCode(), password: mo.password });
+  cookie = "";
+  await call("account/sign_in", mo);
+}
+
 async function addUnits(kind, count) {
   const numbers = Array.from({ length: count }, (_, i) => `${i}`);
   await call("units/add", { kind, numbers, description: "" });
@@ -62,14 +75,15 @@ async function reportTrips(tractors, trailers) {
 }
 
 const server = spawn(process.env.PROGRAM, {
-  env: { ...process.env, ADMIN_EMAIL: login.email, ADMIN_PASSWORD: login.password },
-  stdio: "ignore",
+  env: { ...process.env, ADMIN_EMAIL: login.email, ADMIN_PASSWORD: login.password, SMTP: "log" },
   timeout: 300_000,
 });
+for (const stream of [server.stdout, server.stderr]) stream.on("data", (text) => serverLog += text);
 
 try {
   await waitForServer();
   await call("account/sign_in", login);
+  await becomeMechanic();
   await reportTrips(await addUnits("tractor", 200), await addUnits("trailer", 499));
 
   const board = await timed("board/current");
@@ -78,6 +92,14 @@ try {
   assert.equal(drawing.links.length, 150);
   const log = await timed("trip_log/page", { scope: "everyone", query: {} });
   assert.equal(log.total, tripCount);
+
+  // Trailer 7 ran every 499th trip, each time with another tractor, and 18 of those are in 60 days.
+  const { unit, partners } = board.suspects[0];
+  const repair = { unit_id: unit.id, work: "x".repeat(500), found: ["shake", "pull", "flicker"] };
+  for (let i = 0; i < 1000; i++) await call("repairs/record", repair);
+  assert.deepEqual((await timed("board/current")).suspects, []);
+  const fleet = await timed("units/list");
+  assert.equal(fleet.filter((it) => it.standing === "had_trouble").length, partners.length - 18);
 
   // The most units that one request can add, and a search of as many bytes as the log takes.
   const numbers = Array.from({ length: 1000 }, (_, i) => `MSKU${String(i).padStart(8, "0")}`);
