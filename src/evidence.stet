@@ -19,6 +19,9 @@ pub type Evidence {
   pub readonly db: ProofOnly<State>,
 }
   claim every trip: Trip { @trips.has(trip) == counts_for(@db, @unit_id, trip) }
+  claim every trip: Trip {
+    is_discounted(trip, @repaired_at) == precedes_a_repair(@db, @unit_id, trip)
+  }
   claim @weighs_as(@db) and is_all_that_is_explained(@db, @unit_id, @explained)
 
 type Explained = Map<Trip, List<Symptom>>
@@ -133,6 +136,8 @@ fn is_all_explained(trip: Trip, explained: Explained) -> Bool {
 
 // Whether one of this unit's trips still counts for it.
 pub fn Evidence.counts(self, trip: Trip) -> Bool {
+  claim if was_on(@db, @unit_id, trip) { result == counts_for(@db, @unit_id, trip) }
+
   not is_discounted(trip, @repaired_at) and not is_all_explained(trip, @explained)
 }
 

@@ -292,6 +292,14 @@ fn Survey.toss_up(self, tractor: Dossier, trailer: Dossier, symptom: Symptom) ->
     }
   }
 
+  prove every trip: Trip {
+    if trip.trailer_id == trailer.unit.id
+        and weighs_on(@db, tractor.unit.id, trip, symptom)
+        and weighs_on(@db, trailer.unit.id, trip, symptom) {
+      against_both.has(trip)
+    }
+  }
+
   TossUp {
     tractor: tractor.unit,
     trailer: trailer.unit,
