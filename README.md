@@ -1,6 +1,6 @@
 # Tractor or Trailer
 
-Drivers report how each pairing of tractor and trailer behaved, and the app shows which unit a shake, a sideways pull or flickering lights follow around. Its board names the suspects for each symptom, and draws the two columns of units joined by their good and bad trips. Where the evidence points at both units of a pair, mechanics get a suggested swap with a trouble-free partner. A repair gives a unit a fresh start.
+Drivers report how each pairing of tractor and trailer behaved, and the app shows which unit a shake, a sideways pull or flickering lights follow around. Its board names the suspects for each symptom, and draws the two columns of units joined by their good and bad trips. Where the evidence points at both units of a pair, mechanics get a suggested swap with a trouble-free partner. A repair gives a unit a fresh start, and if the mechanic ticks a symptom whose cause they found, that stops weighing on the unit's partners of the 60 days before. A suspect or a pair that has since made 10 trips without its symptom folds away under "Gone quiet", but isn't cleared.
 
     ADMIN_EMAIL=you@example.com ADMIN_PASSWORD=a-long-password stet run --watch
 
@@ -15,17 +15,18 @@ NOTES.md has the rules, and who may do what.
 ## What's proved, and what's only tested
 Run `stet prove --thorough` and `stet test --thorough --scripts`.
 
-The proofs are about the server's queries and mutations, from the arguments that they're given to the values that they return. src/definitions.stet says what their words mean. A trip *counts* for a unit that was on it, unless it set off before one of that unit's own repairs.
+The proofs are about the server's queries and mutations, from the arguments that they're given to the values that they return. src/definitions.stet says what their words mean. A trip's symptom is *explained* if a repair of either unit ticks it, and was finished after the trip set off, by 60 days at most. A trip *counts* for a unit that was on it, unless it set off before one of that unit's own repairs, or it was bad and all its symptoms are explained. The unexplained symptoms of a trip that counts *weigh* on that unit.
 
 | Proved | Only tested |
 |-|-|
-| The board names exactly the units in service that have shown one symptom with two different partners, on trips that count. A pair's "Both are suspects" and a unit's tallies go by the same rule | That each is named once, their order, and the partners and figures beside each name \* |
-| A unit whose bad trips all set off before its repair isn't a suspect. More trips, or another unit's repair, never clear a suspect. A receipt and the trip log list exactly those of a trip's units that have been repaired since | The names in those "discounted" labels |
+| The board names exactly the units in service on which one symptom weighs with two different partners. A pair's "Both are suspects" and the mark on a unit's tallies go by the same rule | That each is named once, their order, and the partners and figures beside each name \* |
+| A unit whose bad trips all set off before its repair isn't a suspect. More trips never clear a suspect, and nor does another unit's repair that doesn't tick its symptom. A repair lifts from another unit only the symptoms that it ticks, on their trips together in the 60 days before it. A receipt and the trip log list exactly those of a trip's units that have been repaired since, and exactly which unit's repair explains which symptom | The names in those "discounted" and "explains" labels, and that the screens are as before once a repair is taken back |
+| The board and a unit's screen call a suspect quiet exactly when, since its symptom last weighed on it, it has set off at 10 different times on trips that count and that nobody reported with that symptom. They call a pair quiet exactly when each of its units in service is. Neither is quiet while that symptom weighs on the latest trip of one of its units in service. Being quiet takes nothing off a list, and changes no standing | That the page folds or marks just those. That quiet pairs pick partners last, and which trips the drawing then chooses \* |
 | The board lists exactly the pairs that point at both, unless both units are retired, and a unit's screen has exactly those that it's in. So while a bad trip counts for two units in service, one is named or the pair is listed | That each is listed once, their order, and each one's count and date \* |
 | The fleet's table has every unit. There and on its own screen, each has the one standing that fits it | The counts of trips and partners beside it \* |
 | Mechanics and managers get a run for each unit in service of each such pair. Its partner is in service, is of the other kind, and has trips that count, none with a symptom. A partner is offered whenever there is one. Drivers get no runs | Which of those partners is chosen, its count of good trips, and which run comes first \* |
 | A report adds one trip with the units, time and symptoms that were sent, and saves its note as the sender's. It's refused exactly when it isn't of a listed tractor and trailer, either had been retired by then, it's in the future, the sender has already reported that pair at that time, or a saved trip has either unit with another partner at that time | That the form sends what was typed, by the device's clock, and what a refusal says |
-| Recording a repair adds just that repair, with the unit, work and time that were sent, or else the present time. It's accepted exactly when it's from a mechanic, of a listed unit, and not in the future. Those who may take back a trip or a repair can, and that removes no other | The same, for the repair form |
+| Recording a repair adds just that repair, with the unit, work, ticks and time that were sent, or else the present time. It's accepted exactly when it's from a mechanic, of a listed unit, and not in the future. Those who may take back a trip or a repair can, and that removes no other | The same, for the repair form, and that the lists of repairs show the ticks |
 | No mutation lets anyone but a mechanic add or remove a repair, a driver change the units, or anyone but its driver or a manager remove a trip. Editing a unit changes only its number and description, and retiring or returning one changes only that | That mechanics and managers can add, edit and retire units, that a unit gets the details that were typed, and all that's done to accounts |
 | No mutation records a trip or a repair in someone else's name, dates one in the future or rewrites one. None deletes a unit, adds over 1,000 at once, saves a trip that isn't a tractor and a trailer of the fleet, saves one that gives a unit a second partner at the same moment, or saves a note as anyone's but its trip's driver's | That each of these rules refuses a change that breaks it |
 | The trip log lists only trips that are in the chosen scope, pass the filter and have units that the search finds. When its total fits on one page, it lists every such trip | That total, the order, that each is listed once, and that longer logs lose none between pages \*. Which spellings find a number |
@@ -33,16 +34,16 @@ The proofs are about the server's queries and mutations, from the arguments that
 
 \* Compared with a slow model on generated histories (src/model.tests), as are the drawing's lines.
 
-**Checked at each change, and not proved:** two units of one kind aren't given the same number, and only a manager sets someone else's name. Which spellings are the same number is only tested, and so is that rows from before these rules still open and count (src/old_data.tests).
+**Checked at each change, and not proved:** two units of one kind aren't given the same number, and only a manager sets someone else's name. Which spellings are the same number is only tested, and so is that rows from before these rules still open and count, and that old repairs have no ticks (src/old_data.tests).
 
 **Where the proofs stop.** They say nothing of a call that panics, or of how long a reply takes. They trust Stet's store, and that sign-in found the right person. The drawing and the whole page are only tested, and so are lost replies, races and crashes.
 
-The board reads every trip each time it's shown. With 700 units, its queries each took about 60 ms for 20,000 trips, and up to 0.4 s for 100,000 (test/big_fleet.mjs). The board and the list of repairs aren't paged, so 5,000 undecided pairs make a reply of about 3 MB, and 10,000 long repairs about 6 MB.
+The board reads every trip each time it's shown. With 700 units, its queries each took about 60 ms for 20,000 trips, and up to 0.4 s for 100,000 (test/big_fleet.mjs). For each reported symptom it also goes through the partner's repairs that tick it. The board and the list of repairs aren't paged, so 5,000 undecided pairs make a reply of about 3 MB, and 10,000 long repairs about 6 MB.
 
 ## Reading the code
 Start with src/state.stet for the data and its rules, and src/access.stet for who may do what. src/definitions.stet defines the terms for the claims. src/evidence.stet judges one unit, src/findings.stet the whole fleet, and src/swaps.stet plans the swaps. src/board.stet serves those findings, src/pairings.stet feeds the drawing, and src/privacy.stet proves that the trip log keeps its secrets. share/numbering.stet compares units' numbers, for the fleet's list and for every search. The page is in site/src/.
 
-The page uses Stet's look, data tables, comboboxes, dialogs, menus, tabs, toasts and icons. Stet has no part for charts, so the drawing is our own SVG. We left extra/zoomable, since the drawing fits a phone's width and scrolls with the page, and tooltips, since a plain title only repeats what a label already says. The drawing's symptom filter is the look's `segmented` and not tabs, since it's one of three filters on the same picture.
+The page uses Stet's look, data tables, comboboxes, dialogs, menus, tabs, toasts and icons, and the browser's own `details` for the folds. Stet has no part for charts, so the drawing is our own SVG. We left extra/zoomable, since the drawing fits a phone's width and scrolls with the page, and tooltips, since a plain title only repeats what a label already says. The drawing's symptom filter is the look's `segmented` and not tabs, since it's one of three filters on the same picture.
 
 ## Putting it online
 Stet's pages are experimental, and `stet doc KNOWN.pages` lists their known bugs.
