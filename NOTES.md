@@ -1,9 +1,9 @@
 # Notes
 
 ## Open questions
-- Is a trip whose shake is explained a trip "without" a shake, if it still counts for another reason (a
-  second symptom, or a co-driver's report that it ran fine)? We say no, since the partner's shake would have
-  hidden the unit's own. So it isn't one of the 10 that make a unit quiet, and doesn't restart them either.
+- Should a driver's search look at other drivers' names and notes? The search was asked for in every table
+  of trips, but a driver may not see those, and what a search finds would give them away. We kept them
+  hidden. So in Everyone's and on a unit's screen, a driver finds others' trips only by their units.
 
 ## Rules that always hold
 - Only a mechanic can record a repair or take one back. A manager can't.
@@ -26,7 +26,9 @@
 - A trip or a repair is never rewritten. Only its driver or a manager can take a trip back.
 - Only mechanics and managers change the list of units. A unit is never deleted, and never changes kind.
 - A unit can't be added or renumbered under another spelling of a number that its kind already has.
-- A driver can't find out who drove someone else's trip, or read their note.
+- A driver can't find out who drove someone else's trip, or read their note, even by searching.
+- A search of trips finds every trip that its units alone would find. Each trip that's found is listed
+  once, on one page, however many places its words are in.
 - A trip or a repair is saved with the units, time and symptoms that were sent, and a note belongs to
   its trip's driver.
 
@@ -34,7 +36,7 @@
 |-|-|-|-|-|
 | See the board, the units, their trips and their repairs | no | yes | yes | yes |
 | Report a trip that they drove, and take it back | no | yes | yes | yes |
-| See who drove a trip, and their note | no | their own | yes | yes |
+| See and search who drove a trip, and their note | no | their own | yes | yes |
 | See suggested swaps | no | no | yes | yes |
 | Add, edit and retire units | no | no | yes | yes |
 | Record a repair, or take one back | no | no | yes | no |
@@ -56,6 +58,11 @@
 - A table's search also finds a row that has each of its words, in any column that's searched. Each word
   is then taken by itself, so "r012 reefer" finds R-12, and "r 012 reefer" doesn't. Columns other than
   the number go by what's shown. The trip log refuses a search of over about 500 bytes.
+- A table of trips finds each word in either unit, the driver's name or the note, in any order. In a name
+  or a note it can be any part of the text. Case and accents make no difference there, but dashes and
+  leading zeros do. A disabled driver's name is still found. "Someone else" isn't a name, and finds nothing.
+- The line under the Trips heading says what can be searched, and tells a driver that names and notes are
+  only searched on their own trips.
 - The time that a trip set off has no default, since "now" would put a late report after a repair.
 - Times are typed and shown in the device's time zone, which each form names. A report has no zone of
   its own.
@@ -77,7 +84,8 @@
   nothing wrong records that inspection as a repair, with no ticks.
 - A unit is quiet for a symptom once it has made 10 trips without it, which count for it, and set off after
   the last trip on which that symptom weighs on it. Reports with the same set-off time are one trip here,
-  which had the symptom if any of them says so. A pair is quiet when each of its units in service is.
+  which had the symptom if any of them says so. A trip on which the symptom is explained isn't one of the
+  10, and doesn't restart them. A pair is quiet when each of its units in service is.
 - On the board, quiet suspects and pairs are in a fold headed "Gone quiet" at the foot of their card, in
   full and in the usual order. It starts closed, and is absent when empty. A unit's own screen folds
   nothing, and says which of its suspicions and pairs are quiet.
