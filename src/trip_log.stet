@@ -1,8 +1,10 @@
 // The trips that have been reported, a page at a time.
 import calls
 import fields
+import text_search
 import extra/data_table { Query, ServerPage }
 import server/backend { User }
+import server/private_rows
 import server/store
 import ../share/numbering { Wanted }
 import ../share/terms { Explanation, Symptom, UnitTag }
@@ -55,13 +57,12 @@ export query page(user: User, db: State, scope: Scope, query: Query) -> ServerPa
 
   short = ShortQuery.of(query) else fail calls.invalid("That search is too long.")
   var ids = oldest_first(db.trips, user, scope)
-  if short.is_filtered() { ids = matching(db.trips, db.units, ids, short) }
+  if short.is_filtered() { ids = matching(db, user, ids, short) }
   if short.order("-set_off").is_descending { ids.reverse() }
   shown = short.page_of(ids)
   ServerPage { rows: shown.rows.map(id => logged(db, user, id)), total: shown.total, query }
 }
 
-// The functions that pick the rows get only these tables, so they can't go by a name or a note.
 type Trips = store.Table<Text, Trip, store.InMemory, TripIndexes>
 type Units = store.Table<Text, Unit, store.InMemory, UnitIndexes>
 
@@ -77,19 +78,31 @@ fn oldest_first(log: Trips, user: User, scope: Scope) -> List<Text> {
   }
 }
 
-// This searches only the units' names, so that it can't give away a driver or a note.
-fn matching(log: Trips, fleet: Units, ids: [Text], query: ShortQuery) -> List<Text> {
+fn matching(db: State, user: User, ids: [Text], query: ShortQuery) -> List<Text> {
   claim every id: Text {
-    result.has(id) == (ids.has(id) and is_match(log, fleet, query, id))
+    result.has(id) == (ids.has(id) and is_match(db, user, query, id))
   }
 
   outcomes = query.filter_values("outcome")
-  units_by_word = query.search_words().map(word => units_named_like(fleet, word))
-  spelled = units_spelled(fleet, query.search)
+  words = query.search_words().map(text => Word { text, units: units_named_like(db.units, text) })
+  spelled = units_spelled(db.units, query.search)
   ids.filter(id => {
-    trip = saved(log, id)
+    trip = saved(db.trips, id)
     (outcomes.is_empty() or outcomes.any(outcome => had_outcome(trip, outcome)))
-      and (units_by_word.all(found => had_one_of(trip, found)) or had_one_of(trip, spelled))
+      and (had_one_of(trip, spelled) or has_each_word(db, user, id, trip, words))
+  })
+}
+
+// A word of the search, which is already folded, and the ids of the units that it's in.
+data Word { text: Text, units: Set<Text> }
+
+// This sees only the name and the note that the user may read, or a search would give them away.
+fn has_each_word(db: State, user: User, id: Str, trip: Trip, words: [Word]) -> Bool {
+  if words.all(word => had_one_of(trip, word.units)) { return true }
+  name = text_search.fold(access.driver_name(db, user, trip) else "")
+  note = text_search.fold(access.note(db, user, id) else "")
+  words.all(word => {
+    had_one_of(trip, word.units) or name.contains(word.text) or note.contains(word.text)
   })
 }
 
@@ -166,7 +179,7 @@ spec fn LoggedTrip.is_right_for(self, user: User, db: State) -> Bool {
 // The trip is in the scope, passes the filter, and is found by the search.
 spec fn is_asked_for(db: State, user: User, scope: Scope, query: Query, id: Str) -> Bool {
   is_in_scope(db.trips, user, scope, id)
-    and (not query.is_filtered() or is_match(db.trips, db.units, query, id))
+    and (not query.is_filtered() or is_match(db, user, query, id))
 }
 
 spec fn is_in_scope(log: Trips, user: User, scope: Scope, id: Str) -> Bool {
@@ -178,8 +191,10 @@ spec fn is_in_scope(log: Trips, user: User, scope: Scope, id: Str) -> Bool {
   }
 }
 
-spec fn is_match(log: Trips, fleet: Units, query: Query, id: Str) -> Bool {
-  log.row(id) is some(trip) and passes_filter(trip, query) and is_found(fleet, trip, query)
+spec fn is_match(db: State, user: User, query: Query, id: Str) -> Bool {
+  db.trips.row(id) is some(trip)
+    and passes_filter(trip, query)
+    and is_found(db, user, id, trip, query)
 }
 
 spec fn passes_filter(trip: Trip, query: Query) -> Bool {
@@ -189,12 +204,25 @@ spec fn passes_filter(trip: Trip, query: Query) -> Bool {
     or any symptom in trip.symptoms { checked.has(symptom.name) }
 }
 
-spec fn is_found(fleet: Units, trip: Trip, query: Query) -> Bool {
+spec fn is_found(db: State, user: User, id: Str, trip: Trip, query: Query) -> Bool {
   (every word in query.search_words() {
-    has_word(fleet, trip.tractor_id, word) or has_word(fleet, trip.trailer_id, word)
+    has_word(db.units, trip.tractor_id, word)
+      or has_word(db.units, trip.trailer_id, word)
+      or text_search.fold(name_seen_by(user, db, trip)).contains(word)
+      or text_search.fold(note_seen_by(user, db, id)).contains(word)
   })
-    or is_spelled(fleet, trip.tractor_id, query.search)
-    or is_spelled(fleet, trip.trailer_id, query.search)
+    or is_spelled(db.units, trip.tractor_id, query.search)
+    or is_spelled(db.units, trip.trailer_id, query.search)
+}
+
+spec fn name_seen_by(user: User, db: State, trip: Trip) -> Str {
+  if is_hidden_from(user, trip.driver_id) { "" } else { db.names.row(trip.driver_id) else "" }
+}
+
+spec fn note_seen_by(user: User, db: State, id: Str) -> Str {
+  note = db.notes.row(id) else return ""
+  if is_hidden_from(user, note.owner) { return "" }
+  note.read(private_rows.read_as(note.owner)) else ""
 }
 
 spec fn has_word(fleet: Units, id: Str, word: Str) -> Bool {

@@ -1,0 +1,196 @@
+// Searching trips by their units, their drivers' names and their notes.
+import test_tabs { BrowserTab, css }
+import extra/data_table { Query }
+import server/scenarios { TestClient, becomes_true, kill, start }
+import ../share/terms { Note, Symptom }
+import ./account { signed_in }
+import ./depot { Depot, day, hours_ago }
+import ./main { play }
+import ./people { invited }
+import ./trip_log { Scope, all_trips, trip_rows }
+import ./trips { Report }
+import ./units
+
+with scenarios
+
+// Trip 1 set off on day 1, and so on.
+data Yard { depot: Depot, jose: TestClient, jose_id: Text }
+
+fn open_yard() -> Yard {
+  manager = signed_in("admin")
+  manager.send(Server.units.add(:tractor, ["101", "102"], ""))
+  manager.send(Server.units.add(:trailer, ["5301", "5302", "R-12"], ""))
+  ids = Map.of(manager.send(Server.units.tags()), unit => (unit.number, unit.id))
+  (dee, _) = invited("dee", full_name: "Dee Okafor")
+  (jose, jose_id) = invited("jose", full_name: "José Marín")
+  depot = Depot { manager, mo: invited("mo", :mechanic).0, dee: copy dee, ids }
+  yard = Yard { depot, jose: copy jose, jose_id }
+  yard.report(1, dee, "101", "5301", [:shake], "Worse in the wet, above 55 mph")
+  yard.report(2, jose, "102", "5301", [:shake], "Only when WET and loaded")
+  yard.report(3, dee, "102", "R-12", [], "")
+  yard.report(4, jose, "101", "5302", [:pull], "Off-ramp at Reno. 5302 in front, 5301 behind")
+  yard.report(5, dee, "101", "R-12", [], "Wet roads, no trouble")
+  yard
+}
+
+fn Yard.report(
+  self,
+  number: Int,
+  driver: TestClient,
+  tractor: Str,
+  trailer: Str,
+  symptoms: List<Symptom>,
+  note: Note,
+) {
+  (tractor_id, trailer_id) = (@depot.id(tractor), @depot.id(trailer))
+  sent = Report { tractor_id, trailer_id, set_off: hours_ago(day(number)), symptoms, note }
+  _ = driver.send(Server.trips.report(sent))
+}
+
+// The numbers of the trips on a page, and the total.
+fn page_of(viewer: TestClient, query: Query, scope: Scope = :everyone) -> (List<Int>, Int) {
+  page = viewer.send(Server.trip_log.page(scope, query))
+  numbers = page.rows.map(trip => (trip.set_off - hours_ago(day(0))).ms() / 24h.ms())
+  (numbers, page.total)
+}
+
+fn found(viewer: TestClient, search: Str, scope: Scope = :everyone) -> List<Int> {
+  (numbers, total) = page_of(viewer, Query { search }, scope)
+  expect total == numbers.size
+  numbers
+}
+
+fn search_in(tab: BrowserTab, search: Str) {
+  tab.type(css(":is(section, [role=tabpanel]):has(.trips) input[type=search]"), search)
+  scenarios.wait(1s)
+}
+
+fn notes_shown(tab: BrowserTab) -> List<Text> { tab.texts(css(".trips tbody small")) }
+
+test "a mechanic or a manager finds a word in anyone's note, and can filter those trips" {
+  play(() => {
+    depot = open_yard().depot
+    for viewer in [depot.mo, depot.manager] {
+      expect found(viewer, "wet") == [5, 2, 1]
+      expect page_of(viewer, Query { search: "wet", filter: "outcome:shake" }) == ([2, 1], 2)
+      expect page_of(viewer, Query { search: "wet", sort: "set_off" }) == ([1, 2, 5], 3)
+    }
+  })
+}
+
+test "any part of a name finds its trips, even once that account is disabled" {
+  play(() => {
+    Yard { depot, jose_id, .. } = open_yard()
+    for is_disabled in [false, true] {
+      if is_disabled {
+        depot.manager.send(Server.people.set_disabled(jose_id, true))
+      }
+
+      for search in ["jose", "MARÍN", "Jose\u{301}"] { expect found(depot.mo, search) == [4, 2] }
+      expect found(depot.mo, "okaf") == [5, 3, 1]
+    }
+  })
+}
+
+test "each word has to be somewhere, in any place and any order" {
+  play(() => {
+    mo = open_yard().depot.mo
+    expect found(mo, "dee wet") == [5, 1]
+    expect found(mo, "wet 102") == [2] and found(mo, "loaded 5301 jose wet") == [2]
+    expect found(mo, "dee loaded").is_empty()
+    expect found(mo, "r012 wet") == [5]
+    expect found(mo, "okaforworse").is_empty()  // A word can't run from the name into the note.
+  })
+}
+
+test "dashes and leading zeros make a difference in a note, but not in a unit's number" {
+  play(() => {
+    mo = open_yard().depot.mo
+    expect found(mo, "5301") == [4, 2, 1] and found(mo, "05301") == [2, 1]
+    expect found(mo, "5302") == [4]
+    expect found(mo, "R 012") == [5, 3]
+    expect found(mo, "off-ramp") == [4] and found(mo, "offramp").is_empty()
+  })
+}
+
+test "a unit's screen searches the notes of its own trips" with test_tabs {
+  play(() => {
+    depot = open_yard().depot
+    tab = depot.mo.open_tab("/fleet/{depot.id("5301")}")
+    search_in(tab, "wet")
+    expect notes_shown(tab) == ["“Only when WET and loaded”", "“Worse in the wet, above 55 mph”"]
+    search_in(tab, "reno")
+    expect notes_shown(tab).is_empty()
+  })
+}
+
+test "a driver searches their own notes, and an open search follows a take-back" with test_tabs {
+  play(() => {
+    depot = open_yard().depot
+    (hers, his) = (depot.dee.open_tab("/trips"), depot.mo.open_tab("/trips"))
+    search_in(hers, "wet")
+    expect notes_shown(hers) == ["“Wet roads, no trouble”", "“Worse in the wet, above 55 mph”"]
+    search_in(hers, "55 mph")
+    expect notes_shown(hers) == ["“Worse in the wet, above 55 mph”"]
+
+    search_in(his, "wet")
+    expect trip_rows(his).size == 3
+    hers.click("Take back Tractor 101 with Trailer 5301")
+    hers.click(css("dialog button", text: "Take back"))
+    expect becomes_true(10s, () => trip_rows(his).size == 2)
+    expect notes_shown(his) == ["“Wet roads, no trouble”", "“Only when WET and loaded”"]
+  })
+}
+
+test "what's found comes in pages, also after a restart" with test_tabs {
+  play(() => {
+    yard = open_yard()
+    for number in 6..=25 {
+      yard.report(number, yard.jose, "102", "5302", [], "Wet again")
+    }
+
+    for is_restarted in [false, true] {
+      if is_restarted {
+        kill()
+        start([])
+      }
+
+      pages = [1, 2, 3].map(page => {
+        page_of(yard.depot.mo, Query { search: "wet", page, page_size: 10 })
+      })
+
+      expect pages[0] == (List.filled_by(10, i => 25 - i), 23)
+      expect pages[1] == (List.filled_by(10, i => 15 - i), 23)
+      expect pages[2] == ([5, 2, 1], 23)
+    }
+
+    tab = yard.depot.mo.open_tab("/trips")
+    search_in(tab, "wet")
+    for _ in 0..2 { tab.click("Next page") }
+    expect tab.is_visible("21–23 of 23") and trip_rows(tab).size == 3
+  })
+}
+
+test "a driver finds someone else's trip only by its units" {
+  play(() => {
+    depot = open_yard().depot
+    expect found(depot.dee, "wet") == [5, 1] and found(depot.dee, "okaf") == [5, 3, 1]
+    expect found(depot.dee, "5301") == [2, 1] and found(depot.dee, "102") == [3, 2]
+    for search in ["jose", "reno", "102 wet", "5302 marin", "someone else"] {
+      expect found(depot.dee, search).is_empty()
+    }
+
+    on_its_screen = Scope.of_unit(depot.id("5301"))
+    expect found(depot.dee, "wet", on_its_screen) == [1]
+    expect found(depot.dee, "jose", on_its_screen).is_empty()
+  })
+}
+
+test "a mechanic who is made a driver can no longer search others' names and notes" {
+  play(() => {
+    (depot, (max, max_id)) = (open_yard().depot, invited("max", :mechanic))
+    expect found(max, "jose wet") == [2]
+    depot.manager.send(Server.people.set_role(max_id, :driver))
+    expect found(max, "jose").is_empty() and found(max, "wet").is_empty()
+  })
+}
