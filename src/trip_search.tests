@@ -194,3 +194,17 @@ test "a mechanic who is made a driver can no longer search others' names and not
     expect found(max, "jose").is_empty() and found(max, "wet").is_empty()
   })
 }
+
+test "the line under the heading says what each person can search" with test_tabs {
+  play(() => {
+    depot = open_yard().depot
+    (viewer, searched) = each(
+      (depot.mo, "a driver's name or a note"),
+      (depot.dee, "or by the name or note on your own trips"),
+    )
+
+    correcting = "To correct a report, take it back and send it again."
+    expect viewer.open_tab("/trips").texts(css("hgroup p"))
+      == ["Search by a unit's number, {searched}. {correcting}"]
+  })
+}

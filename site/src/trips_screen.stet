@@ -13,7 +13,14 @@ view TripsScreen() at "/trips" in Shell {
   <header>
     <hgroup>
       <h1>"Trips"</h1>
-      <p>"Search by a unit's number. To correct a report, take it back and send it again."</p>
+      <p>
+        if @me.may.has(:read_reports) {
+          "Search by a unit's number, a driver's name or a note. "
+        } else {
+          "Search by a unit's number, or by the name or note on your own trips. "
+        }
+        "To correct a report, take it back and send it again."
+      </p>
     </hgroup>
     <a class="button primary" href="/report">"Report a trip"</a>
   </header>
