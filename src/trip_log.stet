@@ -83,26 +83,51 @@ fn matching(db: State, user: User, ids: [Text], query: ShortQuery) -> List<Text>
     result.has(id) == (ids.has(id) and is_match(db, user, query, id))
   }
 
-  outcomes = query.filter_values("outcome")
-  words = query.search_words().map(text => Word { text, units: units_named_like(db.units, text) })
-  spelled = units_spelled(db.units, query.search)
-  ids.filter(id => {
-    trip = saved(db.trips, id)
-    (outcomes.is_empty() or outcomes.any(outcome => had_outcome(trip, outcome)))
-      and (had_one_of(trip, spelled) or has_each_word(db, user, id, trip, words))
-  })
+  search = Search(db.units, query)
+
+  // The proofs in privacy.stet can follow names and notes through `map`, but not through `filter`.
+  judged = ids.map(id => (id, search.finds(db, user, id)))
+  prove every i, id in ids { judged[i] == (id, is_match(db, user, query, id)) }
+  passed(judged)
 }
 
-// A word of the search, which is already folded, and the ids of the units that it's in.
-data Word { text: Text, units: Set<Text> }
+fn passed(judged: [(Text, Bool)]) -> List<Text> {
+  claim every id: Text { result.has(id) == judged.has((id, true)) }
 
-// This sees only the name and the note that the user may read, or a search would give them away.
-fn has_each_word(db: State, user: User, id: Str, trip: Trip, words: [Word]) -> Bool {
-  if words.all(word => had_one_of(trip, word.units)) { return true }
-  name = text_search.fold(access.driver_name(db, user, trip) else "")
-  note = text_search.fold(access.note(db, user, id) else "")
-  words.all(word => {
-    had_one_of(trip, word.units) or name.contains(word.text) or note.contains(word.text)
+  judged.filter(((_, has_passed)) => has_passed).map(((id, _)) => id)
+}
+
+// A query's filter and search, with the units that they name already looked up.
+type Search { query: Query, outcomes: List<Text>, words: List<Word>, spelled: Set<Text> }
+
+// A word of the search, which is already folded, and the ids of the units that it's in.
+type Word { text: Text, units: Set<Text> }
+
+fn Search.new(fleet: Units, query: ShortQuery) -> Search {
+  claim identical(result.query, query) and result.is_ready_for(fleet)
+
+  Search {
+    query,
+    outcomes: query.filter_values("outcome"),
+    words: query.search_words().map(text => Word { text, units: units_named_like(fleet, text) }),
+    spelled: units_spelled(fleet, query.search),
+  }
+}
+
+// This gets only the name and the note that the user may read, or it would give them away.
+fn Search.finds(self, db: State, user: User, id: Str) -> Bool {
+  claim if succeeds and @is_ready_for(db.units) { result == is_match(db, user, @query, id) }
+
+  trip = saved(db.trips, id)
+  if not @outcomes.is_empty() and not @outcomes.any(it => had_outcome(trip, it)) { return false }
+  if had_one_of(trip, @spelled) or @words.all(word => had_one_of(trip, word.units)) { return true }
+  @has_words_in(trip, access.driver_name(db, user, trip) else "", access.note(db, user, id) else "")
+}
+
+fn Search.has_words_in(self, trip: Trip, name: Str, note: Str) -> Bool {
+  (in_name, in_note) = (text_search.fold(name), text_search.fold(note))
+  @words.all(word => {
+    had_one_of(trip, word.units) or in_name.contains(word.text) or in_note.contains(word.text)
   })
 }
 
@@ -213,6 +238,19 @@ spec fn is_found(db: State, user: User, id: Str, trip: Trip, query: Query) -> Bo
   })
     or is_spelled(db.units, trip.tractor_id, query.search)
     or is_spelled(db.units, trip.trailer_id, query.search)
+}
+
+spec fn Search.is_ready_for(self, fleet: Units) -> Bool {
+  typed = @query.search_words()
+  @outcomes == @query.filter_values("outcome")
+    and (every text in typed {
+      any word in @words { word.text == text }
+    })
+    and (every word in @words { typed.has(word.text) })
+    and (every word in @words {
+      every id: Text { word.units.has(id) == has_word(fleet, id, word.text) }
+    })
+    and every id: Text { @spelled.has(id) == is_spelled(fleet, id, @query.search) }
 }
 
 spec fn name_seen_by(user: User, db: State, trip: Trip) -> Str {
