@@ -83,6 +83,9 @@ fn matching(db: State, user: User, ids: [Text], query: ShortQuery) -> List<Text>
     result.has(id) == (ids.has(id) and is_match(db, user, query, id))
   }
 
+  // A trip is found once, however many places its words are in.
+  claim if ids.all_distinct(id => id) { result.all_distinct(id => id) }
+
   search = Search(db.units, query)
 
   // The proofs in privacy.stet can follow names and notes through `map`, but not through `filter`.
@@ -93,6 +96,7 @@ fn matching(db: State, user: User, ids: [Text], query: ShortQuery) -> List<Text>
 
 fn passed(judged: [(Text, Bool)]) -> List<Text> {
   claim every id: Text { result.has(id) == judged.has((id, true)) }
+  claim if judged.all_distinct(it => it.0) { result.all_distinct(id => id) }
 
   judged.filter(((_, has_passed)) => has_passed).map(((id, _)) => id)
 }
@@ -185,7 +189,14 @@ fn logged(db: State, user: User, id: Str) -> LoggedTrip {
   }
 }
 
-// The row shows a saved trip. It has the driver's name, unless that and the note are hidden.
+// Names and notes only add to what a search finds, whoever asks and whatever they say.
+pub proof fn units_alone_still_find_a_trip(db: State, user: User, query: Query, id: Str) {
+  claim if db.trips.row(id) is some(trip) and is_found_by_units(db.units, trip, query) {
+    is_found(db, user, id, trip, query)
+  }
+}
+
+// The row shows a saved trip. It has the driver's name and note, unless they're hidden.
 spec fn LoggedTrip.is_right_for(self, user: User, db: State) -> Bool {
   trip = db.trips.row(@id) else return false
   @tractor.id == trip.tractor_id
@@ -197,7 +208,7 @@ spec fn LoggedTrip.is_right_for(self, user: User, db: State) -> Bool {
     and if is_hidden_from(user, trip.driver_id) {
       @driver == "" and @note == ""
     } else {
-      @driver == (db.names.row(trip.driver_id) else "")
+      @driver == (db.names.row(trip.driver_id) else "") and @note == note_seen_by(user, db, @id)
     }
 }
 
@@ -238,6 +249,14 @@ spec fn is_found(db: State, user: User, id: Str, trip: Trip, query: Query) -> Bo
   })
     or is_spelled(db.units, trip.tractor_id, query.search)
     or is_spelled(db.units, trip.trailer_id, query.search)
+}
+
+spec fn is_found_by_units(fleet: Units, trip: Trip, query: Query) -> Bool {
+  (every word in query.search_words() {
+    has_word(fleet, trip.tractor_id, word) or has_word(fleet, trip.trailer_id, word)
+  })
+    or is_spelled(fleet, trip.tractor_id, query.search)
+    or is_spelled(fleet, trip.trailer_id, query.search)
 }
 
 spec fn Search.is_ready_for(self, fleet: Units) -> Bool {
