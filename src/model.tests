@@ -2,6 +2,7 @@
 // covers what the proofs leave out: the figures, the order, and which spare partner is chosen.
 import extra/data_table { Query }
 import server/backend { fake_user }
+import server/private_rows { Private }
 import ../share/terms { Symptom }
 import ./board
 import ./evidence { at_hour, drive, lettered_fleet, mend }
@@ -283,7 +284,45 @@ test "a swap tries each unit in service once, and one that has run clean goes la
 
 // ## The trip log
 
-type Driver = dee | eve
+// `plain` is the same text in lower case and without accents, worked out by hand.
+table Driver | full_name: Str | plain: Str {
+  dee        | "Dee Okafor"   | "dee okafor"
+  eve        | "Ève Marín"    | "eve marin"
+}
+
+table Remark | text: Str               | plain: Str {
+  blank      | ""                      | ""
+  weather    | "WET at the Café"       | "wet at the cafe"
+  ramp       | "Off-ramp 012"          | "off-ramp 012"
+  gossip     | "Ask Marin if Y is wet" | "ask marin if y is wet"
+}
+
+table Term | text: Str | plain: Str {
+  wet      | "Wet"     | "wet"
+  cafe     | "cafe"    | "cafe"
+  marin    | "MARÍN"   | "marin"
+  okaf     | "okaf"    | "okaf"
+  dashed   | "f-r"     | "f-r"
+  undashed | "offramp" | "offramp"
+  unpadded | "12"      | "12"
+  padded   | "0012"    | "0012"
+}
+
+type Sought = unit(AnyUnit) | term(Term)
+
+fn Sought.text(self) -> Text {
+  match self {
+    :unit(it) => it.id()
+    :term(it) => it.text
+  }
+}
+
+fn Sought.is_in(self, trip: Run, readable: Str) -> Bool {
+  match self {
+    :unit(it) => trip.pair().contains(it.id()) or readable.contains(it.id().lower_ascii())
+    :term(it) => readable.contains(it.plain)
+  }
+}
 
 test "a trip's explanations name each symptom with the units whose repairs explain it" (
   history: History,
@@ -299,11 +338,11 @@ test "a trip's explanations name each symptom with the units whose repairs expla
   }
 }
 
-// Dee is the one who asks. An outcome is none for "Ran fine".
-data Asking { scope: LogScope, searched: List<AnyUnit>, outcomes: List<Symptom?> }
+// Dee is the one who asks, and may not read Eve's name or notes. An outcome is none for "Ran fine".
+data Asking { scope: LogScope, searched: List<Sought>, outcomes: List<Symptom?> }
 type LogScope = mine | everyone | of_unit(AnyUnit)
 
-fn Asking.wants(self, driver: Driver, trip: Run) -> Bool {
+fn Asking.wants(self, driver: Driver, trip: Run, note: Remark) -> Bool {
   is_in_scope = match @scope {
     :mine => driver == :dee
     :everyone => true
@@ -313,15 +352,17 @@ fn Asking.wants(self, driver: Driver, trip: Run) -> Bool {
   passes_filter = @outcomes.is_empty()
     or (trip.symptoms.is_empty() and @outcomes.has(none))
     or trip.symptoms.any(symptom => @outcomes.has(symptom))
-  is_in_scope and passes_filter and @searched.all(unit => trip.pair().contains(unit.id()))
+  readable = if driver == :dee { "{driver.plain} {note.plain}" } else { "" }
+  is_in_scope and passes_filter and @searched.all(word => word.is_in(trip, readable))
 }
 
 test "the log's pages have exactly the trips in scope that match, latest first" (
-  reports: List<(Driver, Outing)>,
+  reports: List<(Driver, Outing, Remark)>,
   asking: Asking,
 ) {
   var db = lettered_fleet(), expected = List<Text>()
-  for i, (driver, it) in reports {
+  for driver in Driver.all { db.names.insert(driver.name, driver.full_name) }
+  for i, (driver, it, note) in reports {
     db.trips.insert("{i}", Trip {
       tractor_id: it.tractor.id,
       trailer_id: it.trailer.id,
@@ -330,7 +371,8 @@ test "the log's pages have exactly the trips in scope that match, latest first" 
       symptoms: it.symptoms,
     })
 
-    if asking.wants(driver, it.run()) { expected.push("{i}") }
+    if note != :blank { db.notes.insert("{i}", Private(driver.name, note.text)) }
+    if asking.wants(driver, it.run(), note) { expected.push("{i}") }
   }
 
   scope: Scope = match asking.scope {
@@ -340,7 +382,7 @@ test "the log's pages have exactly the trips in scope that match, latest first" 
   }
 
   query = Query {
-    search: Set.of(asking.searched.map(unit => unit.id())).keys().join(" "),
+    search: Set.of(asking.searched.map(word => word.text())).keys().join(" "),
     filter: Set.of(asking.outcomes.map(it => "outcome:{it?.name else "fine"}")).keys().join(","),
     page_size: 3,
   }
