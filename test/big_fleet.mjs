@@ -1,13 +1,20 @@
 #!/usr/bin/env node
 // Reports a large fleet's trips to the built server, with one trailer that always shakes. It checks
 // that the board names just that trailer, and that finding its fault clears its partners of the last
-// 60 days. It prints how long the heaviest queries take.
+// 60 days. It searches the longest notes, and prints how long the heaviest queries take.
 import assert from "node:assert/strict";
 import { spawn } from "node:child_process";
 import { setTimeout as sleep } from "node:timers/promises";
 
 const tripCount = Number(process.env.TRIPS ?? 20_000);
 const login = { email: "admin@example.com", password: "a-long-password" };
+
+// As many different words as fit in a search. Every other trip's note has them all, after accents
+// that bring it up to 500 characters.
+const letters = [..."abcdefghijklm"];
+const manyWords = letters.flatMap((a) => letters.map((b) => a + b)).slice(0, 166);
+const longNote = manyWords.join("").toUpperCase().padStart(500, "é");
+
 let cookie = "";
 let serverLog = "";
 
@@ -67,6 +74,7 @@ async function reportTrips(tractors, trailers) {
         trailer_id: trailer.id,
         set_off: new Date(now - i * 600_000).toISOString(),
         symptoms: trailer.number === "7" ? ["shake"] : [],
+        note: i % 2 === 0 ? longNote : "Worse in the wet",
       };
       await call("trips/report", { sent });
     }
@@ -107,6 +115,10 @@ try {
   const query = { search: "trailer " + "498".padStart(492, "0") };
   const found = await timed("trip_log/page", { scope: "everyone", query });
   assert.equal(found.total, Math.floor((tripCount + 1) / 499));
+
+  const search = (words) => timed("trip_log/page", { scope: "everyone", query: { search: words } });
+  assert.equal((await search(manyWords.join(" "))).total, Math.floor(tripCount / 2));
+  assert.equal((await search("wet mo")).total, Math.ceil(tripCount / 2));
 } finally {
   server.kill();
 }
