@@ -8,6 +8,8 @@ That needs Node 22.15 or later. Open http://127.0.0.1:8081 and sign in with thos
 
 A unit sets off with one partner at a time, so a report that gives it another at the same moment is refused. To correct a report, take it back first. That check has limits. Reports a minute apart are two trips, and can make a suspect. A driver who pulls two trailers reports the front one, and mentions the other in the note.
 
+A table of trips can be searched by units' numbers, drivers' names and notes. A driver can't see anyone else's name or note, so finds others' trips only by their units.
+
 Times go by the device's time zone, which the form names. A driver who set off in another zone has to convert, or the trip may land on the wrong side of a repair.
 
 NOTES.md has the rules, and who may do what.
@@ -29,16 +31,18 @@ The proofs are about the server's queries and mutations, from the arguments that
 | Recording a repair adds just that repair, with the unit, work, ticks and time that were sent, or else the present time. It's accepted exactly when it's from a mechanic, of a listed unit, and not in the future. Those who may take back a trip or a repair can, and that removes no other | The same, for the repair form, and that the lists of repairs show the ticks |
 | No mutation lets anyone but a mechanic add or remove a repair, a driver change the units, or anyone but its driver or a manager remove a trip. Editing a unit changes only its number and description, and retiring or returning one changes only that | That mechanics and managers can add, edit and retire units, that a unit gets the details that were typed, and all that's done to accounts |
 | No mutation records a trip or a repair in someone else's name, dates one in the future or rewrites one. None deletes a unit, adds over 1,000 at once, saves a trip that isn't a tractor and a trailer of the fleet, saves one that gives a unit a second partner at the same moment, or saves a note as anyone's but its trip's driver's | That each of these rules refuses a change that breaks it |
-| The trip log lists only trips that are in the chosen scope, pass the filter and have units that the search finds. When its total fits on one page, it lists every such trip | That total, the order, that each is listed once, and that longer logs lose none between pages \*. Which spellings find a number |
-| Each row of the trip log has a saved trip's units, time and symptoms, and shows a driver no name or note on someone else's trip. Changing such a name or note changes nothing in that reply, not even a search, a total or a refusal. A note can only be opened by way of that query | That staff see the note's text. That no reply depends on *who* drove, and that no other reply gives a name away |
+| The trip log lists only trips that are in the chosen scope, pass the filter and are found by the search. That is, each word is in one of the trip's units, or in a name or note that this person may see, or else the whole search spells one of its units. When its total fits on one page, it lists every such trip. A trip that its units alone would find is still found, and searching never repeats a trip | That total, the order, that the scope has each trip once, and that longer logs lose or repeat none between pages \*. Which spellings find a number, that case and accents make no difference, and that a disabled driver keeps their name |
+| Each row of the trip log has a saved trip's units, time and symptoms, and its driver's name and note, except that a driver gets neither on someone else's trip. Changing such a name or note changes nothing in that reply, not even a search, a total or a refusal. A note can only be opened by way of that query | That no reply depends on *who* drove, and that no other reply gives a name away |
 
-\* Compared with a slow model on generated histories (src/model.tests), as are the drawing's lines.
+\* Compared with a slow model on generated histories (src/model.tests), as are the drawing's lines. The model searches the log as a driver, and src/trip_search.tests has examples for mechanics and managers.
 
 **Checked at each change, and not proved:** two units of one kind aren't given the same number, and only a manager sets someone else's name. Which spellings are the same number is only tested, and so is that rows from before these rules still open and count, and that old repairs have no ticks (src/old_data.tests).
 
 **Where the proofs stop.** They say nothing of a call that panics, or of how long a reply takes. They trust Stet's store, and that sign-in found the right person. The drawing and the whole page are only tested, and so are lost replies, races and crashes.
 
 The board reads every trip each time it's shown. With 700 units, its queries each took about 60 ms for 20,000 trips, and up to 0.4 s for 100,000 (test/big_fleet.mjs). For each reported symptom it also goes through the partner's repairs that tick it. The board and the list of repairs aren't paged, so 5,000 undecided pairs make a reply of about 3 MB, and 10,000 long repairs about 6 MB.
+
+A search of trips reads the name and note of each trip in its scope that its units don't already match. For 100,000 trips that took about 0.2 s with short notes, and up to 2 s when every note had 500 characters, many of them accented.
 
 ## Reading the code
 Start with src/state.stet for the data and its rules, and src/access.stet for who may do what. src/definitions.stet defines the terms for the claims. src/evidence.stet judges one unit, src/findings.stet the whole fleet, and src/swaps.stet plans the swaps. src/board.stet serves those findings, src/pairings.stet feeds the drawing, and src/privacy.stet proves that the trip log keeps its secrets. share/numbering.stet compares units' numbers, for the fleet's list and for every search. The page is in site/src/.
