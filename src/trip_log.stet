@@ -228,6 +228,8 @@ spec fn is_in_scope(log: Trips, user: User, scope: Scope, id: Str) -> Bool {
 }
 
 spec fn is_match(db: State, user: User, query: Query, id: Str) -> Bool {
+  opaque
+
   db.trips.row(id) is some(trip)
     and passes_filter(trip, query)
     and is_found(db, user, id, trip, query)
@@ -260,6 +262,8 @@ spec fn is_found_by_units(fleet: Units, trip: Trip, query: Query) -> Bool {
 }
 
 spec fn Search.is_ready_for(self, fleet: Units) -> Bool {
+  opaque
+
   typed = @query.search_words()
   @outcomes == @query.filter_values("outcome")
     and (every text in typed {
