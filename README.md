@@ -17,28 +17,39 @@ NOTES.md has the rules, and who may do what.
 ## What's proved, and what's only tested
 Run `stet prove --thorough` and `stet test --thorough --scripts`.
 
-The proofs are about the server's queries and mutations, from the arguments that they're given to the values that they return. src/definitions.stet says what their words mean. A trip's symptom is *explained* if a repair of either unit ticks it, and was finished after the trip set off, by 60 days at most. A trip *counts* for a unit that was on it, unless it set off before one of that unit's own repairs, or it was bad and all its symptoms are explained. The unexplained symptoms of a trip that counts *weigh* on that unit.
+The proofs are about what the server saves and what it answers. They use these words, which src/definitions.stet defines.
+- A trip's symptom is *explained* if a repair of either unit ticks it, and was finished after the trip set off, by 60 days at most.
+- A trip *counts* for a unit that was on it, unless it set off before one of that unit's own repairs, or it was bad and all its symptoms are explained.
+- The unexplained symptoms of a trip that counts *weigh* on that unit.
+- A unit is a *suspect* if one symptom weighs on it with two different partners.
+- The evidence *points at both* units of a pair if a symptom of a trip together weighs on both, and either neither is a suspect for it or both are.
 
 | Proved | Only tested |
 |-|-|
-| The board names exactly the units in service on which one symptom weighs with two different partners. A pair's "Both are suspects" and the mark on a unit's tallies go by the same rule | That each is named once, their order, and the partners and figures beside each name \* |
-| A unit whose bad trips all set off before its repair isn't a suspect. More trips never clear a suspect, and nor does another unit's repair that doesn't tick its symptom. A repair lifts from another unit only the symptoms that it ticks, on their trips together in the 60 days before it. A receipt and the trip log list exactly those of a trip's units that have been repaired since, and exactly which unit's repair explains which symptom | The names in those "discounted" and "explains" labels, and that the screens are as before once a repair is taken back |
-| The board and a unit's screen call a suspect quiet exactly when, since its symptom last weighed on it, it has set off at 10 different times on trips that count and that nobody reported with that symptom. They call a pair quiet exactly when each of its units in service is. Neither is quiet while that symptom weighs on the latest trip of one of its units in service. Being quiet takes nothing off a list, and changes no standing | That the page folds or marks just those. That quiet pairs pick partners last, and which trips the drawing then chooses \* |
-| The board lists exactly the pairs that point at both, unless both units are retired, and a unit's screen has exactly those that it's in. So while a bad trip counts for two units in service, one is named or the pair is listed | That each is listed once, their order, and each one's count and date \* |
-| The fleet's table has every unit. There and on its own screen, each has the one standing that fits it | The counts of trips and partners beside it \* |
-| Mechanics and managers get a run for each unit in service of each such pair. Its partner is in service, is of the other kind, and has trips that count, none with a symptom. A partner is offered whenever there is one. Drivers get no runs | Which of those partners is chosen, its count of good trips, and which run comes first \* |
+| The board names exactly the suspects that are in service. A unit's own screen and a pair's "Both are suspects" agree with it | That each is named once, their order, and the partners and figures beside each name \* |
+| A unit whose bad trips all set off before its repair isn't a suspect. More trips never clear a suspect. Another unit's repair lifts only the symptoms that it ticks, on their trips together in the 60 days before | That the screens are as before once a repair is taken back |
+| A driver's receipt and the trip log say exactly which of a trip's units have been repaired since, and which unit's repair explains which symptom | |
+| A suspect is quiet exactly when it has made 10 or more trips that count, without its symptom, since that last weighed on it. Reports with the same time are one trip, and none of them may have the symptom. A pair is quiet exactly when each of its units in service is. So nothing is quiet while its symptom weighs on the latest trip of one of its units in service. Being quiet takes nothing off a list, and changes no standing | That the page folds or marks just those. That quiet pairs pick partners last, and which trips the drawing then chooses \* |
+| The board lists exactly the pairs where the evidence points at both, unless both are retired. A unit's screen has exactly those that it's in. So while a bad trip counts for two units in service, one is named or the pair is listed | That each is listed once, their order, and each one's count and date \* |
+| The fleet's table has every unit. There and on its own screen, each has the one standing that fits it, such as Suspect or Trouble-free | The counts of trips and partners beside it \* |
+| Mechanics and managers get a suggested swap for each unit in service of each listed pair, and drivers get none. The new partner is in service, is of the other kind, and has trips that count, none with a symptom. One is offered whenever the fleet has one | Which of those partners is chosen, its count of good trips, and which unit is sent out first \* |
 | A report adds one trip with the units, time and symptoms that were sent, and saves its note as the sender's. It's refused exactly when it isn't of a listed tractor and trailer, either had been retired by then, it's in the future, the sender has already reported that pair at that time, or a saved trip has either unit with another partner at that time | That the form sends what was typed, by the device's clock, and what a refusal says |
-| Recording a repair adds just that repair, with the unit, work, ticks and time that were sent, or else the present time. It's accepted exactly when it's from a mechanic, of a listed unit, and not in the future. Those who may take back a trip or a repair can, and that removes no other | The same, for the repair form, and that the lists of repairs show the ticks |
-| No mutation lets anyone but a mechanic add or remove a repair, a driver change the units, or anyone but its driver or a manager remove a trip. Editing a unit changes only its number and description, and retiring or returning one changes only that | That mechanics and managers can add, edit and retire units, that a unit gets the details that were typed, and all that's done to accounts |
-| No mutation records a trip or a repair in someone else's name, dates one in the future or rewrites one. None deletes a unit, adds over 1,000 at once, saves a trip that isn't a tractor and a trailer of the fleet, saves one that gives a unit a second partner at the same moment, or saves a note as anyone's but its trip's driver's | That each of these rules refuses a change that breaks it |
-| The trip log lists only trips that are in the chosen scope, pass the filter and are found by the search. That is, each word is in one of the trip's units, or in a name or note that this person may see, or else the whole search spells one of its units. When its total fits on one page, it lists every such trip. A trip that its units alone would find is still found, and searching never repeats a trip | That total, the order, that the scope has each trip once, and that longer logs lose or repeat none between pages \*. Which spellings find a number, that case and accents make no difference, and that a disabled driver keeps their name |
-| Each row of the trip log has a saved trip's units, time and symptoms, and its driver's name and note, except that a driver gets neither on someone else's trip. Changing such a name or note changes nothing in that reply, not even a search, a total or a refusal. A note can only be opened by way of that query | That no reply depends on *who* drove, and that no other reply gives a name away |
+| Recording a repair adds just that repair, with the unit, work, ticks and time that were sent, or else the present time. It's accepted exactly when it's from a mechanic, of a listed unit, and not in the future | The same, for the repair form, and that the lists of repairs show the ticks |
+| Only a mechanic can record a repair or take one back. Only its driver or a manager can take a trip back. Those people always can, and that removes no other trip or repair | |
+| A driver can't change the units. Editing a unit changes only its number and description, and retiring or returning one changes only whether it's in service | That mechanics and managers can add, edit and retire units, that a unit gets the details that were typed, and all that's done to accounts and roles |
+| No trip or repair is recorded in someone else's name, dated in the future or rewritten. No unit is deleted, and there's a limit on how many are added at once. Each trip joins a tractor and a trailer of the fleet, and its note belongs to its driver. No new trip gives a unit a second partner at the same moment | That the limit is 1,000, and that each of these rules refuses a change that breaks it |
+| A table of trips lists only those that belong in it, pass the filter and match the search. A trip matches if each word is in one of its units, or in a name or note that this person may see, or if the whole search is one unit's number. So names and notes only add to what units alone would find. When the total fits on one page, every such trip is listed | That the total is right, that each trip is listed once, their order, and that none is lost when there are several pages \*. That only an overlong search is refused. How a word is compared with a number, a name or a note, including spellings, case and accents. That a disabled driver keeps their name |
+| Each row there has a saved trip's units, time and symptoms, and its driver's name and note. A driver gets no name or note on someone else's trip, and changing one changes nothing in that answer, not even what a search finds. The server opens notes for these tables alone | That no answer depends on *who* drove, and that no other answer gives a name away |
 
 \* Compared with a slow model on generated histories (src/model.tests), as are the drawing's lines. The model searches the log as a driver, and src/trip_search.tests has examples for mechanics and managers.
 
 **Checked at each change, and not proved:** two units of one kind aren't given the same number, and only a manager sets someone else's name. Which spellings are the same number is only tested, and so is that rows from before these rules still open and count, and that old repairs have no ticks (src/old_data.tests).
 
-**Where the proofs stop.** They say nothing of a call that panics, or of how long a reply takes. They trust Stet's store, and that sign-in found the right person. The drawing and the whole page are only tested, and so are lost replies, races and crashes.
+**Where the proofs stop.**
+- The drawing and the whole page are only tested, and so are lost replies, races and crashes.
+- For receipts, tables of trips and the fleet's table, it's proved which unit is meant. That it's shown with the right number is only tested.
+- Text is checked before the proved code runs. So a report is also refused if its note is over 500 characters, and a repair if what was done is blank or over 500.
+- The proofs say nothing of a call that panics, or of how long a reply takes. They trust Stet's store, and that sign-in found the right person.
 
 The board reads every trip each time it's shown. With 700 units, its queries each took about 60 ms for 20,000 trips, and up to 0.4 s for 100,000 (test/big_fleet.mjs). For each reported symptom it also goes through the partner's repairs that tick it. The board and the list of repairs aren't paged, so 5,000 undecided pairs make a reply of about 3 MB, and 10,000 long repairs about 6 MB.
 
