@@ -1,11 +1,10 @@
 # Notes
 
 ## Open questions
-- Should a driver's search look at other drivers' names and notes? The search was asked for in every table
-  of trips, but a driver may not see those, and what a search finds would give them away. We kept them
-  hidden. So in Everyone's and on a unit's screen, a driver finds others' trips only by their units.
+None.
 
 ## Rules that always hold
+- Once someone stops being an active manager, no invitation that's on record as theirs can be accepted.
 - Only a mechanic can record a repair or take one back. A manager can't.
 - A trip that set off before a unit's repair never counts for that unit, however late it's reported.
 - A unit is a suspect for a symptom exactly when that same symptom weighs on it with two different
@@ -45,6 +44,9 @@
 
 ## Other rules
 - Nobody joins without an invitation, since a stranger's reports could make any unit a suspect.
+- An invitation is on record as being from whoever last sent it. Changing the invited person's role, or
+  their asking for another link, doesn't send it. When it's withdrawn with its manager, the person goes
+  from People, even if it had expired or they'd been disabled, and their address can be invited again.
 - Drivers pick units from the fleet's list, so that a mistyped number can't pass for a second partner.
 - Two tractors can't share a number, and nor can two trailers. Case, spaces and dashes make no difference,
   and nor do invisible characters or full-width forms. Once those are left out, nor do the leading zeros

@@ -6,6 +6,8 @@ Drivers report how each pairing of tractor and trailer behaved, and the app show
 
 That needs Node 22.15 or later. Open http://127.0.0.1:8081 and sign in with those details, as the fleet's manager. List the units under Fleet, and invite drivers and mechanics under People. `stet run` prints each invitation's link in place of mailing it. A manager can't record repairs, and can demote or disable any other manager.
 
+Disabling a manager, or giving them another role, withdraws every unaccepted invitation that they were the last to send, whatever its role. Restoring the manager doesn't bring those back. That has two limits, so look through People afterwards. Anyone who has already accepted stays. So does an invitation that was sent before the server began to record senders, unless it has been sent again since.
+
 A unit sets off with one partner at a time, so a report that gives it another at the same moment is refused. To correct a report, take it back first. That check has limits. Reports a minute apart are two trips, and can make a suspect. A driver who pulls two trailers reports the front one, and mentions the other in the note.
 
 A table of trips can be searched by units' numbers, drivers' names and notes. A driver can't see anyone else's name or note, so finds others' trips only by their units.
@@ -43,7 +45,7 @@ The proofs are about what the server saves and what it answers. They use these w
 
 \* Compared with a slow model on generated histories (src/model.tests), as are the drawing's lines. The model searches the log as a driver, and src/trip_search.tests has examples for mechanics and managers.
 
-**Checked at each change, and not proved:** two units of one kind aren't given the same number, and only a manager sets someone else's name. Which spellings are the same number is only tested, and so is that rows from before these rules still open and count, and that old repairs have no ticks (src/old_data.tests).
+**Checked at each change, and not proved:** two units of one kind aren't given the same number, and only a manager sets someone else's name. At each change by a manager, every open invitation on record has to be from an active manager. That its sender is recorded, and that just the right ones are withdrawn, is only tested (src/invitations.tests). Which spellings are the same number is only tested, and so is that rows from before these rules still open and count, and that old repairs have no ticks (src/old_data.tests).
 
 **Where the proofs stop.**
 - The drawing and the whole page are only tested, and so are lost replies, races and crashes.

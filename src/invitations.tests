@@ -17,7 +17,7 @@ fn invite(manager: TestClient, name: Str, role: Role) -> Text {
 }
 
 // Follows the link, and says whether it worked.
-fn accepts(code: Str) -> Bool {
+pub fn accepts(code: Str) -> Bool {
   anonymous().send(Server.reset.set_password(code, "a-password")) catch e {
     expect e.code == "bad-link"
     return false
@@ -71,6 +71,33 @@ test "giving a manager another role withdraws them too, and other changes don't"
 
     pat.send(change)
     expect accepts(code) == still_works
+  })
+}
+
+test "an invitation is withdrawn even if it's expired, disabled or was first sent by someone else" {
+  play(() => {
+    (ann, ann_id) = invited("ann", :manager)
+    _ = invite(signed_in("admin"), "bo", :manager)
+    _ = invite(ann, "bo", :manager)
+    match each("open", "expired", "disabled") {
+      "expired" => wait(24h * 8)
+      "disabled" => ann.send(Server.people.set_disabled(id_of(ann, "bo"), true))
+      else => {}
+    }
+
+    pat = signed_in("admin")
+    pat.send(Server.people.set_disabled(ann_id, true))
+    expect people_listed(pat) == ["admin", "ann"]
+  })
+}
+
+test "someone who has accepted stays, and so do the invitations that they've sent" {
+  play(() => {
+    (pat, (ann, ann_id)) = (signed_in("admin"), invited("ann", :manager))
+    expect accepts(invite(ann, "bo", :manager))
+    code = invite(signed_in("bo"), "cy", :driver)
+    pat.send(Server.people.set_disabled(ann_id, true))
+    expect accepts(code) and people_listed(signed_in("bo")) == ["admin", "ann", "bo", "cy"]
   })
 }
 

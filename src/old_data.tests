@@ -2,18 +2,23 @@
 import calls { Edit }
 import system
 import test_tabs { css }
+import server/members
+import server/password_reset
 import server/rules
 import server/saved_state
-import server/scenarios { TestClient, run_command, start }
+import server/scenarios { Checkpoint, TestClient, run_command, start }
 import server/store
 import ../share/terms { Symptom, Work }
-import ./account { signed_in }
+import ./account { mailed_code, signed_in }
 import ./board
 import ./depot { day, hours_ago }
 import ./found_faults { chain_of_shakes }
-import ./main
+import ./invitations { accepts }
+import ./main { scene_settings }
+import ./people { id_of, invited }
 import ./records { Trip, Unit }
 import ./repairs
+import ./state { store_options }
 import ./trips { Report, fill_in_trip }
 import ./units { Details }
 
@@ -32,6 +37,9 @@ type OldState {
 OldState is store.Tables
 
 OldState is saved_state.Stored {
+  keeps_members = true
+  keeps_jobs = true
+
   fn rules(_before: OldState, _after: OldState, edit _tx: saved_state.Tx) {}
 }
 
@@ -65,11 +73,14 @@ fn add_trip(edit db: OldState, pair: Str, hours: Int, symptoms: List<Symptom>) {
 }
 
 fn save_old_rows() {
-  has_repairs = Env.get("ROWS") == "repairs"
+  rows = Env.get("ROWS") else ""
   database = saved_state.Database<OldState>.new()
-  with saved_state.Store = database.open() {
-    database.change(rules.no_caller(), (db, _) => {
-      if has_repairs { add_repairs(edit db) } else { add_clashes(edit db) }
+  with saved_state.Store = database.open(store_options) {
+    database.change(rules.no_caller(), (db, tx) => match rows {
+      "repairs" => add_repairs(edit db)
+      "invitation" =>
+        _ = password_reset.invite(edit tx, "bo@example.com", members.allowed_by_app(), database)
+      else => add_clashes(edit db)
     })
   }
 }
@@ -82,8 +93,7 @@ fn either_build() -> u8 {
 
 // The scene is given the manager.
 fn play_on_old_rows(scene: fn(TestClient), rows: Str = "clashes") {
-  settings: [Str] = ["ADMIN_EMAIL=admin@example.com", "ADMIN_PASSWORD=a-password"]
-  scenarios.run(either_build, autostart: false, settings: settings, () => {
+  scenarios.run(either_build, autostart: false, settings: scene_settings(), () => {
     expect run_command("BUILD=old ROWS={rows}").exit_code == 0
     start([])
     scene(signed_in("admin"))
@@ -132,4 +142,13 @@ test "old repairs have no ticks, so they clear no partner" with test_tabs {
     expect manager.send(Server.board.verdict("B")).standing == :had_trouble
     expect manager.send(Server.repairs.list(none)).map(it => it.found.size) == [0, 0]
   }, rows: "repairs")
+}
+
+test "an old invitation has no sender on record, so it outlasts any manager" {
+  play_on_old_rows(first => {
+    code = mailed_code("bo", Checkpoint {})
+    (pat, _) = invited("pat", :manager)
+    pat.send(Server.people.set_disabled(id_of(first, "admin"), true))
+    expect accepts(code)
+  }, rows: "invitation")
 }

@@ -21,6 +21,10 @@ pub type State {
 
   // What drivers wrote, by trip id. Only access.note can read one.
   pub notes: store.Table<Text, Private<Note>> = store.Table(),
+
+  // The id of the manager who last sent each unaccepted invitation, by the invited person's id.
+  // Those that an older release sent aren't here.
+  pub inviters: store.Table<Text, Text> = store.Table(),
 }
 
 pub State is store.Tables
@@ -44,12 +48,21 @@ pub State is saved_state.Stored {
   // This runs after every change, whichever mutation made it. If a rule is broken, nothing is
   // saved. Each `proved require` has `stet prove` show that no mutation breaks that rule.
   fn rules(before: State, after: State, edit tx: saved_state.Tx) {
-    State { names, units, trips, repairs, notes } = after
+    State { names, units, trips, repairs, notes, inviters } = after
     is_manager = tx.role >= Role.manager.rank()
     is_mechanic = tx.role == Role.mechanic.rank()
 
     only_own_name = names.all_changes(before.names, (member_id, _, _) => member_id == tx.user_id)
     tx.guard_rule("only a manager can set someone else's name", only_own_name or is_manager)
+
+    // Only a manager can change an account, so other people's changes are spared this walk.
+    are_from_managers = not is_manager or inviters.all().values().all(id => {
+      tx.members.get(id) is some(sender)
+        and sender.role == Role.manager.rank()
+        and not sender.disabled
+    })
+
+    tx.guard_rule("an open invitation is from an active manager", are_from_managers)
 
     kept_unit_roles = tx.keeps_rule(
       "only mechanics and managers change the list of units",

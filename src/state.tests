@@ -44,6 +44,20 @@ test "only a manager can set someone else's name" {
   expect not is_allowed(each("dan", "mo"), db => db.names.put("dee", "Dee"))
 }
 
+test "an open invitation is from an active manager" {
+  (role, is_disabled) = (each(Role.all), each(false, true))
+  var db = State {}, tx = saved_state.fake_tx("boss", now, Role.manager.rank())
+  id = members.add_account(edit tx, "ann", members.no_password(), database).id
+  members.set_role(edit tx, id, role.rank(), members.allowed_by_app(), database)
+  if is_disabled {
+    members.disable(edit tx, id, members.allowed_by_app(), database)
+  }
+
+  db.inviters.insert("bo", id)
+  saved_state.run_rules(db, db, edit tx)
+  expect (tx.broken_rule is none) == (role == :manager and not is_disabled)
+}
+
 test "only mechanics and managers change the list of units" {
   (id, unit) = (each("a", "new"), Unit { kind: :tractor, number: "B" })
   expect is_allowed(each("mo", "boss"), db => db.units.put(id, unit))
