@@ -7,7 +7,7 @@ import ./definitions {
   weighs_on,
 }
 import ./findings { Survey, Suspect, are_the_suspects, are_the_toss_ups }
-import ./records { Trip }
+import ./records { Repair, Trip }
 import ./roles { Role }
 import ./state { State }
 import ./swaps { Swap }
@@ -167,4 +167,29 @@ pub proof fn fresh_trouble_is_never_folded(
   if is_quiet(db, id, symptom) {
     definitions.a_quiet_unit_has_run_since(db, id, latest, symptom)
   }
+}
+
+// A repair with no ticks never takes another unit in service off the board, for any symptom.
+pub proof fn finding_nothing_clears_no_other_unit(
+  user: User,
+  before: State,
+  after: State,
+  repair_id: Text,
+  repair: Repair,
+  id: Str,
+  symptom: Symptom,
+) {
+  require before.is_valid() and identical(after, State { ..before, repairs: after.repairs })
+  require before.repairs.row(repair_id) is none and after.repairs.row(repair_id) == repair
+  require after.repairs.differs_only_at(before.repairs, repair_id)
+  require repair.found.is_empty() and repair.unit_id != id and is_in_service(before, id)
+
+  claim if current(user, before) returns was and current(user, after) returns shown {
+    if was.lists(id, symptom) { shown.lists(id, symptom) }
+  }
+}
+
+spec fn Findings.lists(self, id: Str, symptom: Symptom) -> Bool {
+  (any it in @suspects { it.unit.id == id and it.symptom == symptom })
+    or any it in @swaps { it.pair.involves(id) and it.pair.symptom == symptom }
 }
