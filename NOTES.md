@@ -11,13 +11,14 @@ None.
   partners. No number of bad trips with one partner is enough.
 - A repair lifts from another unit only the symptoms that it ticks, on their trips together in the 60 days
   before it. Taking it back leaves everything as if it had never been recorded.
-- Going quiet clears nobody, and changes no standing. A quiet suspect or pair is still on the board, and
+- Going quiet clears nobody, and changes no standing. Whatever is quiet is still on the board, and
   nothing is folded away while that symptom weighs on the latest trip of one of its units in service.
 - Everything that an older release saved still opens, with the same suspects, pairs and standings. Its
   repairs have no ticks.
 - A suggested partner is trouble-free: some trip counts for it, and none that counts had any symptom.
   It's also in service, and of the other kind. One is offered whenever the fleet has one.
 - While a bad trip counts for two units in service, the board names one as a suspect or lists the pair.
+- A repair with no ticks never takes another unit in service off the board.
 - Every trip joins one tractor and one trailer of the fleet, and every repair is of a unit in the fleet.
 - No new report puts a unit with two different partners at the same moment, whoever reported the other
   trip, and even if two are sent at once. Such trips that an older release saved stay, and count.
@@ -88,9 +89,14 @@ None.
   the last trip on which that symptom weighs on it. Reports with the same set-off time are one trip here,
   which had the symptom if any of them says so. A trip on which the symptom is explained isn't one of the
   10, and doesn't restart them. A pair is quiet when each of its units in service is.
-- On the board, quiet suspects and pairs are in a fold headed "Gone quiet" at the foot of their card, in
-  full and in the usual order. It starts closed, and is absent when empty. A unit's own screen folds
-  nothing, and says which of its suspicions and pairs are quiet.
+- On the board, quiet suspects, pairs and units to check are in a fold headed "Gone quiet" at the foot of
+  their card, in full and in the usual order. It starts closed, and is absent when empty. A unit's own
+  screen folds nothing, and says which of its suspicions and pairs are quiet.
+- A unit in service is under "Still to check" for a symptom when that weighs on it from a trip whose
+  partner has been repaired since, even if that partner is now retired. It isn't while it's a suspect for
+  that symptom, or those two are listed as a pair for it. An entry has the unit, the symptom, the partner
+  and the latest such trip's date, with the latest first. The card is only on the board, where everyone
+  sees it, and is absent when empty. It changes no standing, swap or drawing.
 - The evidence points at both when a trip with a symptom still counts for both of its units, and either
   neither is a suspect for that symptom, or both are. A swap is suggested even if both are.
 - A unit whose partner has taken the blame isn't trouble-free again until its own repair, or until

@@ -19,7 +19,7 @@
 
 .symptom-cards { display: grid; grid-template-columns: repeat(auto-fit, minmax(16rem, 1fr)); gap: 1rem }
 .stats + .board { margin-top: 1.5rem }
-.board { display: grid; grid-template-columns: minmax(0, 1fr); gap: 1rem; align-items: start }
+.board, .findings { display: grid; grid-template-columns: minmax(0, 1fr); gap: 1rem; align-items: start }
 @media (width >= 60rem) {
   .board { grid-template-columns: repeat(3, minmax(0, 1fr)) }
   .board > * { grid-row: 1 }

@@ -11,13 +11,20 @@ import ./records { Repair, Trip }
 import ./roles { Role }
 import ./state { State }
 import ./swaps { Swap }
+import ./to_check { ToCheck, are_those_to_check }
 import ./units
 
-pub data Findings { has_units: Bool, suspects: List<Suspect>, swaps: List<Swap> }
+pub data Findings {
+  has_units: Bool,
+  suspects: List<Suspect>,
+  swaps: List<Swap>,
+  to_check: List<ToCheck>,
+}
 
 export query current(user: User, db: State) -> Findings {
   claim succeeds and are_the_suspects(db, result.suspects)
   claim if succeeds and db.is_valid() { are_the_toss_ups(db, result.swaps.map(swap => swap.pair)) }
+  claim if succeeds and db.is_valid() { are_those_to_check(db, result.to_check) }
 
   claim if succeeds and db.is_valid() {
     every swap in result.swaps { is_right_for(user, db, swap) }
@@ -28,6 +35,7 @@ export query current(user: User, db: State) -> Findings {
     has_units: db.units.size() > 0,
     suspects: survey.suspects(),
     swaps: swaps_for(user, survey),
+    to_check: to_check.find_all(survey),
   }
 }
 
@@ -157,6 +165,9 @@ pub proof fn fresh_trouble_is_never_folded(
     (every it in shown.suspects {
       if it.unit.id == id and it.symptom == symptom { not it.is_quiet }
     })
+      and (every it in shown.to_check {
+        if it.unit.id == id and it.symptom == symptom { not it.is_quiet }
+      })
       and every it in shown.swaps {
         if (it.pair.tractor.id == id or it.pair.trailer.id == id) and it.pair.symptom == symptom {
           not it.pair.is_quiet
@@ -191,5 +202,6 @@ pub proof fn finding_nothing_clears_no_other_unit(
 
 spec fn Findings.lists(self, id: Str, symptom: Symptom) -> Bool {
   (any it in @suspects { it.unit.id == id and it.symptom == symptom })
-    or any it in @swaps { it.pair.involves(id) and it.pair.symptom == symptom }
+    or (any it in @swaps { it.pair.involves(id) and it.pair.symptom == symptom })
+    or any it in @to_check { it.unit.id == id and it.symptom == symptom }
 }

@@ -105,7 +105,7 @@ pub spec fn is_named_suspect(db: State, unit_id: Str, symptom: Symptom) -> Bool 
   is_in_service(db, unit_id) and is_suspect(db, unit_id, symptom)
 }
 
-spec fn other_unit(trip: Trip, unit_id: Str) -> Text {
+pub spec fn other_unit(trip: Trip, unit_id: Str) -> Text {
   if trip.trailer_id == unit_id { trip.tractor_id } else { trip.trailer_id }
 }
 
@@ -151,6 +151,16 @@ pub proof fn what_counts_for_both_weighs_on_both(db: State, trip: Trip, symptom:
 pub spec fn is_toss_up(db: State, tractor_id: Str, trailer_id: Str, symptom: Symptom) -> Bool {
   points_at_both(db, tractor_id, trailer_id, symptom)
     and (is_in_service(db, tractor_id) or is_in_service(db, trailer_id))
+}
+
+// This trip's symptom weighs on the unit, and its partner has been repaired since. The board
+// doesn't already have it for that symptom, as a suspect or in a pair with that partner.
+pub spec fn is_to_check_for(db: State, unit_id: Str, trip: Trip, symptom: Symptom) -> Bool {
+  is_in_service(db, unit_id)
+    and weighs_on(db, unit_id, trip, symptom)
+    and precedes_a_repair(db, other_unit(trip, unit_id), trip)
+    and not is_suspect(db, unit_id, symptom)
+    and not is_toss_up(db, trip.tractor_id, trip.trailer_id, symptom)
 }
 
 // ## Going quiet

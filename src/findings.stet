@@ -2,10 +2,10 @@
 import ../share/terms { Standing, Symptom, UnitTag }
 import ./definitions {
   counts_for, has_standing, is_in_a_toss_up, is_in_service, is_listed, is_named_suspect, is_quiet,
-  is_quiet_pair, is_suspect, is_toss_up, is_trouble_free, weighs_on,
+  is_quiet_pair, is_suspect, is_toss_up, is_trouble_free, precedes_a_repair, weighs_on,
 }
 import ./evidence
-import ./evidence { Evidence }
+import ./evidence { Evidence, is_discounted }
 import ./records { Trip }
 import ./state { State }
 import ./units
@@ -35,6 +35,9 @@ pub spec fn Dossier.agrees_with(self, db: State) -> Bool {
     and @evidence.unit_id == id
     and (every trip: Trip { @evidence.trips.has(trip) == counts_for(db, id, trip) })
     and @evidence.weighs_as(db)
+    and (every trip: Trip {
+      is_discounted(trip, @evidence.repaired_at) == precedes_a_repair(db, id, trip)
+    })
     and (every symptom: Symptom { @evidence.is_suspect(symptom) == is_suspect(db, id, symptom) })
     and (every symptom: Symptom { @quiet_for.has(symptom) == is_quiet(db, id, symptom) })
     and @evidence.is_trouble_free() == is_trouble_free(db, id)
@@ -264,7 +267,7 @@ spec fn has_all_of(db: State, pairs: [TossUp], tractor_id: Str, symptom: Symptom
   }
 }
 
-fn Survey.toss_up(self, tractor: Dossier, trailer: Dossier, symptom: Symptom) -> TossUp? {
+pub fn Survey.toss_up(self, tractor: Dossier, trailer: Dossier, symptom: Symptom) -> TossUp? {
   proved require tractor.agrees_with(@db) and tractor.unit.kind == :tractor
   proved require trailer.agrees_with(@db)
   claim if @db.is_valid() {

@@ -12,7 +12,7 @@ import ./trips { fill_in_trip }
 
 with scenarios
 
-// The suspects on the board, and then the pairs.
+// The suspects on the board, then the pairs, and then the units that are still to check.
 pub fn named(viewer: TestClient) -> List<Text> { viewer.open_tab("/").texts(css("article h3")) }
 
 const all_in_question: List<Text> = [
@@ -73,7 +73,8 @@ test "repairs that found nothing, or something else, clear no partner" with test
     found: List<Symptom> = if each(true, false) { [] } else { [:pull] }
     depot.mend("X", day(6), found)
     depot.mend("Y", day(7), found)
-    expect named(depot.dee) == ["Tractor A"] and depot.standings("B") == [:had_trouble]
+    expect named(depot.dee) == ["Tractor A", "Tractor C", "Tractor B"]
+    expect depot.standings("ABC") == [:suspect, :had_trouble, :had_trouble]
     expect tallies(depot, "A")[0] == "Shake 2 partners On 2 of 3 trips"
   })
 }
@@ -173,7 +174,7 @@ test "a fault explains late reports of the 60 days before it, whatever else happ
       if step == 1 { depot.mend("X", day(40)) }
       if step == 2 { depot.retire("X") }
       expect depot.standings("AB") == [:untested, :had_trouble]
-      expect named(depot.dee) == ["Tractor C or Trailer X?"]
+      expect named(depot.dee) == ["Tractor C or Trailer X?", "Tractor B"]
     }
   })
 }

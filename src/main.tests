@@ -27,6 +27,8 @@ test "no screen is wider than a phone or a tablet" with scenarios, test_tabs {
 
     depot.drive("DZ", 5, Symptom.all)
     depot.mend("Z", 1, Symptom.all)
+    depot.drive("DW", 4, [:flicker])
+    depot.mend("W", 1)
     tab = depot.manager.open_tab("/")
     for address in [
       "/",

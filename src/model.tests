@@ -216,6 +216,41 @@ test "each toss-up is listed once, with its figures, and the latest is first" (h
   expect times == times.sorted().reversed()
 }
 
+test "each unit that's still to check is listed once, with its partner, and the latest is first" (
+  history: History,
+) {
+  found = board.current(fake_user("dee"), history.saved())
+  var expected = List<Text>()
+  for unit in (tractors + trailers).filter(it => history.is_in_service(it)) {
+    for symptom in Symptom.all.filter(it => not history.is_suspect(unit, it)) {
+      for partner in history.partners(unit, symptom) {
+        is_listed_as_pair = found.swaps.any(it => {
+          it.pair.symptom == symptom and it.pair.involves(unit) and it.pair.involves(partner)
+        })
+
+        if is_listed_as_pair { continue }
+        last = history.showing(unit, symptom)
+            .map(trip => trip.hour)
+            .filter(
+              hour => history.mendings.any(it => it.unit.id() == partner and it.finished() > hour)
+            )
+            .max()
+          else continue
+        is_quiet = history.is_quiet(unit, symptom)
+        expected.push("{unit} {symptom.name} with {partner} at {at_hour(last)}, {is_quiet}")
+      }
+    }
+  }
+
+  shown = found.to_check.map(it => {
+    "{it.unit.id} {it.symptom.name} with {it.partner.id} at {it.last_seen}, {it.is_quiet}"
+  })
+
+  times = found.to_check.map(it => it.last_seen)
+  expect shown.sorted() == expected.sorted()
+  expect times == times.sorted().reversed()
+}
+
 test "a suspect or a pair is quiet once each of its units in service is" (history: History) {
   (dee, db) = (fake_user("dee"), history.saved())
   found = board.current(dee, db)

@@ -137,8 +137,11 @@ test "one of two old spellings can be renumbered, but not to a third" {
 test "old repairs have no ticks, so they clear no partner" with test_tabs {
   play_on_old_rows(manager => {
     tab = manager.open_tab("/")
-    expect tab.texts(css("article"))
-      == ["Tractor A It shook with trailers X and Y, on 2 of 3 trips."]
+    expect tab.texts(css("article")) == [
+      "Tractor A It shook with trailers X and Y, on 2 of 3 trips.",
+      "Tractor C Shake It shook with Trailer Y on Nov 24, 2026. That trailer has been repaired since.",
+      "Tractor B Shake It shook with Trailer X on Nov 22, 2026. That trailer has been repaired since.",
+    ]
     expect manager.send(Server.board.verdict("B")).standing == :had_trouble
     expect manager.send(Server.repairs.list(none)).map(it => it.found.size) == [0, 0]
   }, rows: "repairs")

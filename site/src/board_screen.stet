@@ -1,9 +1,10 @@
-// The first screen: the suspects for each symptom, and the pairs where the evidence points at both.
+// The first screen: the suspects for each symptom, the pairs where the evidence points at both, and
+// the units that are still to check.
 import icons { Icon }
 import ../../share/terms { Symptom, UnitTag }
 import ../../src/account
 import ../../src/board
-import ./finding_cards { SuspectsCard, TossUps }
+import ./finding_cards { StillToCheck, SuspectsCard, TossUps }
 import ./layout { Shell }
 import ./pairings_panel { PairingsPanel }
 import ./repair_form { RecordRepair }
@@ -40,7 +41,10 @@ view BoardScreen() at "/" in Shell {
     }
   </div>
   <div class="board">
-    <TossUps swaps={@found.swaps} folds_quiet={true}/>
+    <div class="findings">
+      <TossUps swaps={@found.swaps} folds_quiet={true}/>
+      if not @found.to_check.is_empty() { <StillToCheck entries={@found.to_check}/> }
+    </div>
     <PairingsPanel/>
   </div>
   if @repairing is some(unit) { <RecordRepair unit={unit} on.close={@repairing = none}/> }

@@ -1,6 +1,6 @@
 section { display: grid; gap: 0.75rem; align-content: start; --tone: var(--muted-foreground) }
 .has-suspects { --tone: var(--bad) }
-.has-toss-ups { --tone: var(--undecided) }
+.has-toss-ups, .has-units-to-check { --tone: var(--undecided) }
 
 h2 { display: flex; align-items: center; gap: 0.625rem; margin: 0; font-size: 1rem }
 h3 { margin: 0; font-size: 1rem; font-weight: 400 }

@@ -1,9 +1,10 @@
-// The cards that name suspects and toss-ups, with the evidence for each.
+// The cards that name suspects, toss-ups and units to check, with the evidence for each.
 import icons { Icon }
 import locale
 import ../../share/terms { Symptom, UnitTag }
 import ../../src/findings { Suspect, TossUp }
 import ../../src/swaps { Swap, TrialRun }
+import ../../src/to_check { ToCheck }
 import ./labels { QuietBadge, SymptomBadge, UnitLink }
 import ./swap_advice { SwapAdvice }
 
@@ -105,4 +106,30 @@ view TossUpCard(pair: TossUp, runs: List<TrialRun>, says_quiet: Bool) {
     </p>
     if not runs.is_empty() { <SwapAdvice runs={runs}/> }
   </article>
+}
+
+pub view StillToCheck(entries: List<ToCheck>) {
+  live fresh = entries.filter(it => not it.is_quiet)
+  live quiet = entries.filter(it => it.is_quiet)
+
+  <section class="card to-check" class.has-units-to-check={not @fresh.is_empty()}>
+    <h2><span class="emblem"><Icon name={icons.search}/></span>"Still to check"</h2>
+    <UnitsToCheck entries={@fresh}/>
+    <QuietFold count={@quiet.size}><UnitsToCheck entries={@quiet}/></QuietFold>
+  </section>
+}
+
+view UnitsToCheck(entries: List<ToCheck>) {
+  for entry in entries key (entry.unit.id, entry.symptom) {
+    <article>
+      <div class="title">
+        <h3><UnitLink unit={entry.unit}/></h3>
+        <SymptomBadge symptom={entry.symptom}/>
+      </div>
+      <p class="muted">
+        "It {entry.symptom.past} with "<UnitLink unit={entry.partner}/>
+        " on {locale.moment_date(entry.last_seen)}. That {entry.partner.kind.name} has been repaired since."
+      </p>
+    </article>
+  }
 }
