@@ -1,0 +1,95 @@
+// Two drivers' reports of one trip.
+import test_tabs { BrowserTab, css }
+import extra/data_table { Query }
+import server/scenarios { TestClient }
+import ../share/terms { Symptom }
+import ./depot { Depot, day, hours_ago, open_depot }
+import ./main { play }
+import ./people { invited }
+import ./trip_log
+import ./trips { Report }
+
+with scenarios
+
+// Has Dee and Eve both report the trip, and returns the id of Eve's report.
+fn drive_both(
+  depot: Depot,
+  eve: TestClient,
+  pair: Str,
+  hours: Int,
+  symptoms: List<Symptom> = [],
+) -> Text {
+  depot.drive(pair, hours, symptoms)
+  eve.send(Server.trips.report(depot.trip(pair, hours, symptoms))).id
+}
+
+// The titles of the lines in the drawing of the whole fleet.
+fn lines(tab: BrowserTab) -> List<Text> {
+  tab.visit("/")
+  tab.type("Period", "All time")
+  tab.click("Whole fleet")
+  List
+    .filled_by(tab.count(css(".line")), i => tab.name_of(css(".line:nth-of-type({i + 1})")))
+    .sorted()
+}
+
+fn fleet_rows(tab: BrowserTab) -> List<Text> {
+  tab.visit("/fleet")
+  tab.texts(css("tbody tr"))
+}
+
+test "a trip that two drivers report counts once, everywhere but in a table of trips"
+    with test_tabs {
+  play(() => {
+    (depot, (eve, _)) = (open_depot(), invited("eve"))
+    for number in 1..=2 { _ = drive_both(depot, eve, "BY", day(number)) }
+    for number in 1..=3 { depot.drive("CZ", day(number)) }
+    pull_id = drive_both(depot, eve, "AX", day(4), [:pull])
+    is_taken_back = each(false, true)
+    if is_taken_back { eve.send(Server.trips.take_back(pull_id)) }
+
+    tab = depot.mo.open_tab("/")
+    expect tab.texts(css(".toss-up > p")) == ["One bad trip together, on Nov 24, 2026."]
+    expect tab.texts(css(".swap p")) == [
+      "Send Tractor A out with Trailer Z Trailer Z has had 3 good trips and no trouble.",
+      "Send Trailer X out with Tractor C Tractor C has had 3 good trips and no trouble.",
+    ]
+    expect lines(tab) == [
+      "Tractor A with Trailer X: 1 bad trip",
+      "Tractor B with Trailer Y: 2 good trips",
+      "Tractor C with Trailer Z: 3 good trips",
+    ]
+
+    rows = fleet_rows(tab)
+    expect rows.has("Y Trailer Dry van Trouble-free 2 0")
+    expect rows.has("A Tractor Sleeper Undecided 1 1")
+    tab.visit("/fleet/{depot.id("A")}")
+    expect tab.texts(css(".stats div"))[1] == "Sideways pull 1 partner On 1 of 1 trip"
+
+    log = depot.dee.send(Server.trip_log.page(:everyone, Query {}))
+    expect log.total == (if is_taken_back { 8 } else { 9 }) and log.rows.size == log.total
+  })
+}
+
+test "a trip has a symptom if either driver says so, and one a minute later is another"
+    with test_tabs {
+  play(() => {
+    (depot, (eve, _)) = (open_depot(), invited("eve"))
+    depot.drive("AX", day(1), [:shake])
+    _ = eve.send(Server.trips.report(depot.trip("AX", day(1))))
+    _ = drive_both(depot, eve, "AY", day(2), [:shake])
+    tab = depot.dee.open_tab("/")
+    expect tab.texts(css(".suspects p"))[0] == "It shook with trailers X and Y, on 2 of 2 trips."
+    expect fleet_rows(tab).has("X Trailer Dry van Had trouble 1 1")
+    expect lines(tab) == [
+      "Tractor A with Trailer X: 1 bad trip",
+      "Tractor A with Trailer X: 1 good trip",
+      "Tractor A with Trailer Y: 1 bad trip",
+    ]
+
+    later = Report { ..depot.trip("AY", day(2)), set_off: hours_ago(day(2)) + 1m }
+    _ = eve.send(Server.trips.report(later))
+    tab.reload()
+    expect tab.texts(css(".suspects p"))[0] == "It shook with trailers X and Y, on 2 of 3 trips."
+  })
+}
