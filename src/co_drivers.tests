@@ -1,13 +1,21 @@
 // Two drivers' reports of one trip.
 import test_tabs { BrowserTab, css }
 import extra/data_table { Query }
+import server/backend { fake_user }
 import server/scenarios { TestClient }
 import ../share/terms { Symptom }
+import ./board
 import ./depot { Depot, day, hours_ago, open_depot }
+import ./findings { Survey }
 import ./main { play }
+import ./model { History }
+import ./pairings
 import ./people { invited }
+import ./records { Trip }
+import ./swaps
 import ./trip_log
 import ./trips { Report }
+import ./units
 
 with scenarios
 
@@ -92,4 +100,22 @@ test "a trip has a symptom if either driver says so, and one a minute later is a
     tab.reload()
     expect tab.texts(css(".suspects p"))[0] == "It shook with trailers X and Y, on 2 of 3 trips."
   })
+}
+
+// This compares whole answers, so it covers any figure that's added to them later.
+test "a co-driver who repeats reports changes no finding, figure or line" (history: History) {
+  alone = history.saved()
+  var together = copy alone
+  for (id, trip) in alone.trips.all().to_list() {
+    together.trips.insert("{id} again", Trip { ..trip, driver_id: "eve" })
+  }
+
+  dee = fake_user("dee")
+  expect board.current(dee, together) == board.current(dee, alone)
+  expect swaps.plan(Survey(together)) == swaps.plan(Survey(alone))
+  expect units.list(dee, together) == units.list(dee, alone)
+  expect pairings.whole_fleet(together) == pairings.whole_fleet(alone)
+  for id in alone.units.all().keys() {
+    expect board.verdict(dee, together, id) == board.verdict(dee, alone, id)
+  }
 }

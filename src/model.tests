@@ -104,6 +104,16 @@ const trailers: List<Text> = ["W", "X", "Y", "Z"]
 
 fn History.is_in_service(self, unit: Str) -> Bool { @retired.all(it => it.id() != unit) }
 
+// A report is another trip unless an earlier one has its pair and its hour.
+pub fn trips_among(reports: [Run]) -> Int {
+  var count = 0
+  for i, report in reports {
+    if reports[..i].all(it => it.pair() != report.pair() or it.hour != report.hour) { count += 1 }
+  }
+
+  count
+}
+
 // The units whose repairs explain this symptom of this trip.
 fn History.explainers(self, trip: Run, symptom: Symptom) -> List<Text> {
   units: List<Text> = [trip.tractor.id, trip.trailer.id]
@@ -163,7 +173,8 @@ test "each suspect is named once, with its figures, and the strongest case is fi
   for unit in (tractors + trailers).filter(it => history.is_in_service(it)) {
     for symptom in Symptom.all.filter(it => history.is_suspect(unit, it)) {
       partners = history.partners(unit, symptom).join("")
-      (bad, all) = (history.showing(unit, symptom).size, history.counting(unit).size)
+      (bad, all) =
+        (trips_among(history.showing(unit, symptom)), trips_among(history.counting(unit)))
       expected.push("{unit} {symptom.name} with {partners}, {bad} of {all}")
     }
   }
@@ -183,10 +194,10 @@ test "a unit's figures are of the trips that count for it" (history: History) {
   (dee, db) = (fake_user("dee"), history.saved())
   for listed in units.list(dee, db) {
     (trips, verdict) = (history.counting(listed.id), board.verdict(dee, db, listed.id))
-    expect listed.trips == trips.size and verdict.trips == trips.size
-    expect listed.bad_trips == trips.count(trip => trip.symptoms.size > 0)
+    expect listed.trips == trips_among(trips) and verdict.trips == trips_among(trips)
+    expect listed.bad_trips == trips_among(trips.filter(trip => trip.symptoms.size > 0))
     for tally in verdict.tallies {
-      expect tally.bad_trips == history.showing(listed.id, tally.symptom).size
+      expect tally.bad_trips == trips_among(history.showing(listed.id, tally.symptom))
       expect tally.partners == history.partners(listed.id, tally.symptom).size
     }
   }
@@ -202,7 +213,8 @@ test "each toss-up is listed once, with its figures, and the latest is first" (h
       against_trailer = history.showing(trailer, symptom)
       together = history.showing(tractor, symptom).filter(it => against_trailer.has(it))
       last = together.map(it => it.hour).max() else continue
-      expected.add("{trip.pair()} {symptom.name} on {together.size}, last at {at_hour(last)}")
+      count = trips_among(together)
+      expected.add("{trip.pair()} {symptom.name} on {count}, last at {at_hour(last)}")
     }
   }
 
@@ -281,13 +293,13 @@ test "going down the board, a unit gets the best of the spares that were offered
     spares = history.spares_for(run.unit.id)
     expect (run.partner is none) == spares.is_empty()
     partner = run.partner else continue
-    expect partner.good_trips == history.counting(partner.unit.id).size
+    expect partner.good_trips == trips_among(history.counting(partner.unit.id))
     if not given.has(run.unit.id) {
       offered = given.values()
       fewest = spares.map(spare => offered.count(it => it == spare)).min()
       free = spares.filter(spare => offered.count(it => it == spare) == fewest)
       expect free.has(partner.unit.id)
-      expect free.all(spare => history.counting(spare).size <= partner.good_trips)
+      expect free.all(spare => trips_among(history.counting(spare)) <= partner.good_trips)
       given[run.unit.id] = partner.unit.id
     }
 

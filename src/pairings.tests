@@ -4,7 +4,7 @@ import ./depot { open_depot }
 import ./evidence { at_hour, drive, lettered_fleet, mend }
 import ./findings { retire }
 import ./main { play }
-import ./model { History, Hour }
+import ./model { History, Hour, trips_among }
 import ./units
 
 // A unit is in brackets if the link doesn't count for it.
@@ -14,6 +14,8 @@ fn lines(db: State, choice: Choice = Choice {}, limit: Size = 100) -> List<Text>
     "{ends} {link.trips} {if link.is_bad { "bad" } else { "good" }}"
   })
 }
+
+pub fn whole_fleet(db: State) -> Drawing { draw(db, Choice {}, max_links) }
 
 fn end(unit: UnitTag, counts: Bool) -> Text {
   if counts { unit.number } else { "[{unit.number}]" }
@@ -140,7 +142,7 @@ test "each line has a pair's trips, and is dashed for a unit that none of them c
       if held.any(it => alike.has(it)) { "{unit}" } else { "[{unit}]" }
     })
 
-    expected.add("{ends.join("")} {alike.size} {if is_bad { "bad" } else { "good" }}")
+    expected.add("{ends.join("")} {trips_among(alike)} {if is_bad { "bad" } else { "good" }}")
   }
 
   drawn = lines(history.saved(), Choice { symptom })
