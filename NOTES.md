@@ -78,6 +78,9 @@ None.
 - A trip's symptom weighs on each of its units, unless it's explained or that unit has been repaired since.
   Tallies and figures go by the symptoms that weigh. A bad trip whose symptoms are all explained doesn't
   count for either unit, as good or as bad.
+- Of the reports that a figure counts, those with the same pair and set-off time are one trip, which has
+  a symptom if any of them does. That goes for the board, the choice of a swap's partner, Fleet and a
+  unit's screen. A table of trips lists and totals every report.
 - The trip log shows and filters symptoms as they were reported. It and the driver's receipt say which are
   explained, and by which unit's repair. If both units' repairs explain one, both are named.
 - A trip goes by when it set off, so it's earlier than a repair that was made halfway through it. One that
@@ -121,9 +124,9 @@ None.
   that's asked for. It covers the chosen period, and any older trip that a suspect or such a pair rests on.
   It chooses as if quiet suspects and pairs weren't listed, but marks their units if it draws them anyway.
   So a quiet suspect's trips in the period are still drawn while it's in a pair that isn't quiet.
-- A pair has one line for its bad trips and one for its good ones. A line is dashed at a unit's end if
-  none of its trips counts for that unit. A bad line also is if none of the symptoms that it's drawn for
-  weighs on that unit.
+- A pair has one line for its bad trips and one for its good ones. Each counts a trip once, and a trip that
+  co-drivers disagree about is on both. A line is dashed at a unit's end if none of its trips counts for
+  that unit. A bad line also is if none of the symptoms that it's drawn for weighs on that unit.
 - The drawing has at most 150 lines, and says how many it left out. Those that a suspect or an undecided
   pair rests on come first, then other bad ones, and then good ones, each with the most recent first.
   If there's too much evidence to fit, a suspect may be drawn without all of its own.

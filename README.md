@@ -8,7 +8,7 @@ That needs Node 22.15 or later. Open http://127.0.0.1:8081 and sign in with thos
 
 Disabling a manager, or giving them another role, withdraws every unaccepted invitation that they were the last to send, whatever its role. Restoring the manager doesn't bring those back. That has two limits, so look through People afterwards. Anyone who has already accepted stays. So does an invitation that was sent before the server began to record senders, unless it has been sent again since.
 
-A unit sets off with one partner at a time, so a report that gives it another at the same moment is refused. To correct a report, take it back first. That check has limits. Reports a minute apart are two trips, and can make a suspect. A driver who pulls two trailers reports the front one, and mentions the other in the note.
+A unit sets off with one partner at a time, so a report that gives it another at the same moment is refused. To correct a report, take it back first. That check has limits. Co-drivers' reports with the same pair and time count as one trip, but reports a minute apart are two, and can make a suspect. A driver who pulls two trailers reports the front one, and mentions the other in the note.
 
 A table of trips can be searched by units' numbers, drivers' names and notes. A driver can't see anyone else's name or note, so finds others' trips only by their units.
 

@@ -6,6 +6,7 @@ import ./definitions {
   counts_for, has_standing, is_in_service, is_named_suspect, is_quiet, is_toss_up, was_on,
   weighs_on,
 }
+import ./evidence { count_trips }
 import ./findings { Survey, Suspect, are_the_suspects, are_the_toss_ups }
 import ./records { Repair, Trip }
 import ./roles { Role }
@@ -86,10 +87,10 @@ export query verdict(user: User, db: State, id: Text) -> Verdict {
   known = survey.dossier(id).evidence
   Verdict {
     standing: survey.standings().get(id) else panic("every unit has one"),
-    trips: known.trips.size,
+    trips: count_trips(known.trips),
     tallies: Symptom.all.map(symptom => Tally {
       symptom,
-      bad_trips: known.trips.count(trip => known.weighs(trip, symptom)),
+      bad_trips: known.trips_with(symptom),
       partners: known.partners_with(symptom).size,
       is_suspect: survey.dossier(id).is_named_suspect(symptom),
       is_quiet: survey.dossier(id).is_named_suspect(symptom)

@@ -9,6 +9,7 @@ import ./records { Repair, Trip }
 import ./state { State }
 
 // `trips` has just those that count, with their symptoms as reported, so ask `weighs` about those.
+// It has a row for each report, so for a figure use `count_trips` and not its size.
 // `explained` has what partners' repairs explain, of each trip since the unit's own last repair.
 // Only claims can read `db`, which is the rows that it was gathered from.
 pub type Evidence {
@@ -146,6 +147,22 @@ pub fn Evidence.weighs(self, trip: Trip, symptom: Symptom) -> Bool {
   trip.symptoms.has(symptom)
     and not is_discounted(trip, @repaired_at)
     and not is_in(@explained, trip, symptom)
+}
+
+// How many trips these reports are of. Those with the same pair and time are co-drivers' reports
+// of one.
+pub fn count_trips(reports: [Trip]) -> Size {
+  var trips = Set<(Str, Str, Moment)>()
+  for report in reports {
+    trips.add((report.tractor_id, report.trailer_id, report.set_off))
+  }
+
+  trips.size
+}
+
+// On how many trips the symptom weighs on the unit.
+pub fn Evidence.trips_with(self, symptom: Symptom) -> Size {
+  count_trips(@trips.filter(trip => @weighs(trip, symptom)))
 }
 
 pub fn Evidence.partner_on(self, trip: Trip) -> Text { partner_of(@unit_id, trip) }

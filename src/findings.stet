@@ -5,7 +5,7 @@ import ./definitions {
   is_quiet_pair, is_suspect, is_toss_up, is_trouble_free, precedes_a_repair, weighs_on,
 }
 import ./evidence
-import ./evidence { Evidence, is_discounted }
+import ./evidence { Evidence, count_trips, is_discounted }
 import ./records { Trip }
 import ./state { State }
 import ./units
@@ -133,8 +133,8 @@ fn Survey.case_against(self, dossier: Dossier, symptom: Symptom) -> Suspect {
     unit: dossier.unit,
     symptom,
     partners,
-    bad_trips: dossier.evidence.trips.count(trip => dossier.evidence.weighs(trip, symptom)),
-    trips: dossier.evidence.trips.size,
+    bad_trips: dossier.evidence.trips_with(symptom),
+    trips: count_trips(dossier.evidence.trips),
     is_quiet: dossier.quiet_for.has(symptom),
   }
 }
@@ -308,7 +308,7 @@ pub fn Survey.toss_up(self, tractor: Dossier, trailer: Dossier, symptom: Symptom
     trailer: trailer.unit,
     symptom,
     are_suspects: tractor.is_named_suspect(symptom) and trailer.is_named_suspect(symptom),
-    bad_trips: against_both.size,
+    bad_trips: count_trips(against_both),
     last_seen: try against_both.map(trip => trip.set_off).max(),
     is_quiet: (tractor.is_retired or tractor.quiet_for.has(symptom))
       and (trailer.is_retired or trailer.quiet_for.has(symptom)),

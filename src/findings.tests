@@ -23,8 +23,8 @@ test "an empty fleet has no findings" {
 
 test "the suspect with the most partners comes first" {
   var db = lettered_fleet()
-  for pair in ["AY", "AZ", "AZ", "AZ"] { drive(edit db, pair, 1, [:pull]) }
-  for pair in ["AX", "BX", "CX"] { drive(edit db, pair, 2, [:shake]) }
+  for hour, pair in ["AY", "AZ", "AZ", "AZ"] { drive(edit db, pair, hour, [:pull]) }
+  for pair in ["AX", "BX", "CX"] { drive(edit db, pair, 4, [:shake]) }
   expect suspects(db) == ["X shake with ABC, 3 of 3", "A pull with YZ, 4 of 5"]
 }
 

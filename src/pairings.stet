@@ -93,9 +93,12 @@ fn nodes_in_question(survey: Survey, suspects: [Suspect], pairs: [TossUp]) -> Ma
   nodes
 }
 
+// `last_counted` is when the trip that was last added to the link set off.
+data GrowingLink { link: Link, last_counted: Moment? = none }
+
 // The links that were last driven come first.
 fn links_of(db: State, survey: Survey, choice: Choice, in_question: Map<Text, Node>) -> List<Link> {
-  var links = Map<(Text, Text, Bool), Link>()
+  var links = Map<(Text, Text, Bool), GrowingLink>()
   for row in db.trips.all_by(it => it.time).reversed() {
     trip = row.value()
     if not is_in_focus(trip, choice.focus, in_question) { continue }
@@ -107,13 +110,15 @@ fn links_of(db: State, survey: Survey, choice: Choice, in_question: Map<Text, No
     trailer = survey.dossier(trip.trailer_id)
     drawn_for = trip.symptoms.filter(symptom => choice.covers(symptom))
     is_bad = not drawn_for.is_empty()
-    edit link = links.get_or_insert((trip.tractor_id, trip.trailer_id, is_bad), Link {
-      tractor: tractor.unit,
-      trailer: trailer.unit,
-      is_bad,
+    edit growing = links.get_or_insert((trip.tractor_id, trip.trailer_id, is_bad), GrowingLink {
+      link: Link { tractor: tractor.unit, trailer: trailer.unit, is_bad },
     })
 
-    link.trips += 1
+    // The walk is in order of time, so a link gets co-drivers' reports one after the other.
+    if growing.last_counted != trip.set_off { growing.link.trips += 1 }
+    growing.last_counted = trip.set_off
+
+    edit link = growing.link
     if is_evidence { link.is_evidence = true }
     if is_solid(tractor.evidence, trip, drawn_for) {
       link.counts_for_tractor = true
@@ -128,7 +133,7 @@ fn links_of(db: State, survey: Survey, choice: Choice, in_question: Map<Text, No
     }
   }
 
-  links.values()
+  links.map((_, growing) => growing.link)
 }
 
 fn is_solid(known: Evidence, trip: Trip, drawn_for: [Symptom]) -> Bool {

@@ -32,7 +32,7 @@ test "a suspect folds away after ten trips without its symptom, and is still a s
     depot = open_nearly_quiet_depot()
     _ = invited("eve").0.send(Server.trips.report(depot.trip("AW", day(11))))
     tab = depot.dee.open_tab("/")
-    expect comes_to_show(tab, "Tractor A It shook with trailers X and Y, on 2 of 12 trips.")
+    expect comes_to_show(tab, "Tractor A It shook with trailers X and Y, on 2 of 11 trips.")
     expect tab.count(css("details")) == 0
 
     depot.drive("AW", day(12), [:flicker])
@@ -40,16 +40,16 @@ test "a suspect folds away after ten trips without its symptom, and is still a s
     tab.click("Gone quiet (1)")
     expect comes_to_show(
       tab,
-      "Gone quiet (1) Tractor A It shook with trailers X and Y, on 2 of 13 trips.",
+      "Gone quiet (1) Tractor A It shook with trailers X and Y, on 2 of 12 trips.",
     )
 
     depot.drive("AZ", day(2) - 4, [:shake])
     expect comes_to_show(
       tab,
-      "Gone quiet (1) Tractor A It shook with trailers X, Y, and Z, on 3 of 14 trips.",
+      "Gone quiet (1) Tractor A It shook with trailers X, Y, and Z, on 3 of 13 trips.",
     )
     depot.drive("AZ", day(3) - 4, [:shake])
-    expect comes_to_show(tab, "Tractor A It shook with trailers X, Y, and Z, on 4 of 15 trips.")
+    expect comes_to_show(tab, "Tractor A It shook with trailers X, Y, and Z, on 4 of 14 trips.")
   })
 }
 

@@ -2,6 +2,7 @@
 // which one the symptom follows.
 import ../share/terms { Kind, UnitTag }
 import ./definitions { is_in_service, is_listed, is_spare_for, is_trouble_free }
+import ./evidence { count_trips }
 import ./findings { Dossier, Survey, TossUp, are_the_toss_ups }
 import ./state { State }
 
@@ -142,7 +143,7 @@ fn trouble_free(survey: Survey) -> List<Partner> {
   var found = List<Partner>()
   for _, it in survey.dossiers {
     if not it.is_retired and it.evidence.is_trouble_free() {
-      found.push(Partner { unit: it.unit, good_trips: it.evidence.trips.size })
+      found.push(Partner { unit: it.unit, good_trips: count_trips(it.evidence.trips) })
     }
   }
 

@@ -6,6 +6,7 @@ import server/backend { Tx, User }
 import ../share/terms { Description, Kind, Standing, UnitNumber, UnitTag, max_added_at_once }
 import ./access
 import ./definitions { has_standing }
+import ./evidence { count_trips }
 import ./findings { Survey }
 import ./records { Unit }
 import ./state { State }
@@ -43,8 +44,8 @@ export query list(_: User, db: State) -> List<ListedUnit> {
       number: unit.number,
       description: unit.description,
       standing,
-      trips: known.trips.size,
-      bad_trips: known.trips.count(trip => not trip.symptoms.is_empty()),
+      trips: count_trips(known.trips),
+      bad_trips: count_trips(known.trips.filter(trip => not trip.symptoms.is_empty())),
       repaired_at: known.repaired_at,
     }
   })
