@@ -1,0 +1,59 @@
+// Searching a table of repairs by what its rows show.
+import test_tabs { BrowserTab, css, open_blank_tab }
+import time
+import server/scenarios
+import ../share/terms { Work }
+import ./account { sign_in_by_form }
+import ./depot { Depot, open_depot }
+import ./main { play }
+import ./repairs
+import ./units
+
+with scenarios
+
+fn Depot.record(self, number: Str, work: Work, finished: Str) {
+  @mo.send(Server.repairs.record(@id(number), work, time.parse(finished) else never))
+}
+
+// The times are 8:15 PM and 10:40 AM in Chicago.
+fn open_brake_depot() -> Depot {
+  var depot = open_depot()
+  depot.mo.send(Server.units.add(:tractor, ["101"], ""))
+  depot.add_trailers(["5301"])
+  depot.record("101", "Replaced brake pads", "2026-11-04T20:15:00-06:00")
+  depot.record("5301", "New brake hose", "2026-12-09T10:40:00-06:00")
+  depot
+}
+
+fn open_repairs_in(zone: Str) -> BrowserTab {
+  tab = open_blank_tab()
+  tab.set_time_zone(zone)
+  tab.visit("/repairs")
+  sign_in_by_form(tab, "dee", "a-password")
+  tab
+}
+
+// The units of the repairs that the table shows for this search, newest first.
+fn found(tab: BrowserTab, search: Str) -> List<Text> {
+  tab.type(css(":has(> .repairs) input[type=search]"), search)
+  scenarios.wait(1s)
+  tab.texts(css(".repairs tbody .unit-link"))
+}
+
+test "a repair is found by its unit's kind, beside other words or alone" with test_tabs {
+  play(() => {
+    depot = open_brake_depot()
+    tab = open_repairs_in("America/Chicago")
+    for search in ["Tractor 101 brake", "brake tractor 0101", "tractor"] {
+      expect found(tab, search) == ["Tractor 101"]
+    }
+
+    expect found(tab, "Trailer 5301 hose") == ["Trailer 5301"]
+    expect found(tab, "brake") == ["Trailer 5301", "Tractor 101"]
+    expect found(tab, "Trailer 101 brake").is_empty()
+
+    tab.visit("/fleet/{depot.id("101")}")
+    expect found(tab, "Tractor 101 brake") == ["Tractor 101"]
+    expect found(tab, "Trailer 101 brake").is_empty()
+  })
+}
