@@ -57,3 +57,37 @@ test "a repair is found by its unit's kind, beside other words or alone" with te
     expect found(tab, "Trailer 101 brake").is_empty()
   })
 }
+
+// `rows` has the last digit of each unit whose repair the word is in, worked out by hand.
+table Term | text: Str | rows: Str {
+  tractor  | "Tractor" | "12"
+  trailer  | "trailer" | "23"
+  rail     | "rail"    | "2"
+  trac     | "trac"    | "1"
+  brake    | "BRAKE"   | "13"
+  mechanic | "mo"      | "123"
+  padded   | "0071"    | "1"
+  zeros    | "007"     | ""
+  dashed   | "r7-3"    | "3"
+}
+
+test "a search finds just the repairs that have each of its words" with test_tabs {
+  set_time_limit(3m)
+  play(() => {
+    var depot = open_depot()
+    depot.mo.send(Server.units.add(:tractor, ["71", "72"], ""))
+    depot.add_trailers(["R73"])
+    depot.record("R73", "New brake hose", "2026-12-02T12:00:00Z")
+    depot.record("71", "Brake traction light", "2026-12-04T12:00:00Z")
+    depot.record("72", "Trailer hitch rail", "2026-12-03T12:00:00Z")
+    tab = depot.dee.open_tab("/repairs")
+    for i, first in Term.all {
+      for second in Term.all[i..] {
+        expected =
+          ["1", "2", "3"].filter(it => first.rows.contains(it) and second.rows.contains(it))
+        search = "{first.text} {second.text}"
+        expect (search, found(tab, search).map(name => name[name.size - 1..])) == (search, expected)
+      }
+    }
+  })
+}
