@@ -86,7 +86,7 @@ test "a search finds just the repairs that have each of its words" with test_tab
         expected =
           ["1", "2", "3"].filter(it => first.rows.contains(it) and second.rows.contains(it))
         search = "{first.text} {second.text}"
-        expect (search, found(tab, search).map(name => name[name.size - 1..])) == (search, expected)
+        expect found(tab, search).map(name => name[name.size - 1..]) == expected
       }
     }
   })

@@ -61,11 +61,13 @@ test "the other columns are searched as they're shown, beside a number or not" w
     expect found(tab, "dry VAN") == ["W", "X", "Y", "Z"] and found(tab, "bay-09") == ["S-7"]
     expect found(tab, "bay09").is_empty() and found(tab, "bay-9").is_empty()
     expect found(tab, "s07 bay") == ["S-7"] and found(tab, "s7 van").is_empty()
+    expect found(tab, "s07 trail untested") == ["S-7"] and found(tab, "r012 r01").is_empty()
     expect found(tab, "-") == ["5301", "A", "R-12", "S-7"]  // Two are "Trouble-free".
 
     tab.click("Repairs")
     expect found(tab, "fixed mo") == ["12", "5301", "R-12"] and found(tab, "realigned").is_empty()
-    expect found(tab, "trailer") == ["12"] and found(tab, "r12 fixed") == ["R-12"]
+    expect found(tab, "trailer") == ["12", "12", "5301", "R-12"]
+    expect found(tab, "trail") == ["12"] and found(tab, "r12 fixed") == ["R-12"]
   })
 }
 

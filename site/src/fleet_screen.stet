@@ -15,11 +15,12 @@ view FleetScreen() at "/fleet" in Shell {
   live fleet = await Server.units.list()
   var query = Query {}
   live search = @query.search
-  live rows = number_search.rows(@fleet, @search, it => UnitTag {
-    id: it.id,
-    kind: it.kind,
-    number: it.number,
-  })
+  live rows = number_search.rows(
+    @fleet,
+    @search,
+    unit_of: it => UnitTag { id: it.id, kind: it.kind, number: it.number },
+    text_of: it => "{it.kind.title} {it.description} {it.standing.title}",
+  )
 
   live table = data_table.table(
     @rows,

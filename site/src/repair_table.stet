@@ -24,7 +24,12 @@ pub view RepairTable(listed: List<ListedRepair>, may_take_back: Bool) {
   ]
   var query = Query {}
   live search = @query.search
-  live rows = number_search.rows(listed, @search, repair => repair.unit)
+  live rows = number_search.rows(
+    listed,
+    @search,
+    unit_of: it => it.unit,
+    text_of: it => "{locale.moment_date(it.done_at)} {it.work} {it.mechanic}",
+  )
   live table = data_table.table(
     @rows,
     it => it.row.id,

@@ -22,6 +22,6 @@ test "a table is told to find whatever a picker offers" (listed: Spelling, typed
   whole = each("", "trailer ") + typed.text()
   search = each(copy whole, whole.replace("2", ""))
   if not matches(fleet, search).is_empty() {
-    expect number_search.rows(fleet, search, unit => copy unit)[0].found_by == search
+    expect number_search.rows(fleet, search, unit => copy unit, _ => "")[0].found_by == search
   }
 }
