@@ -91,3 +91,22 @@ test "a search finds just the repairs that have each of its words" with test_tab
     }
   })
 }
+
+test "a repair is found by its time, as that device shows it" with test_tabs {
+  play(() => {
+    depot = open_brake_depot()
+    (zone, shown, other) =
+      each(("America/Chicago", "8:15", "7:15"), ("America/Denver", "7:15", "8:15"))
+    tab = open_repairs_in(zone)
+    expect found(tab, shown) == ["Tractor 101"]
+    expect found(tab, "10:40 am") == if zone == "America/Chicago" { ["Trailer 5301"] } else { [] }
+    for address in ["/repairs", "/fleet/{depot.id("101")}"] {
+      tab.visit(address)
+      for search in [shown, "Nov 4, 2026, {shown} PM", "101 {shown}", "tractor 0101 {shown}"] {
+        expect found(tab, search) == ["Tractor 101"]
+      }
+
+      expect found(tab, other).is_empty() and found(tab, "{shown} AM").is_empty()
+    }
+  })
+}
