@@ -110,3 +110,19 @@ test "a repair is found by its time, as that device shows it" with test_tabs {
     }
   })
 }
+
+// The words are read from the page, so this covers whatever those columns come to show.
+test "a repair is found by all that its row shows, and by each word of it, in any time zone"
+    with test_tabs {
+  set_time_limit(3m)
+  play(() => {
+    _ = open_brake_depot()
+    tab = open_repairs_in(each("UTC", "America/St_Johns", "Pacific/Kiritimati"))
+    (units_shown, rows) = (found(tab, ""), tab.texts(css(".repairs tbody tr")))
+    expect rows.size == 2
+    for i, row in rows {
+      expect found(tab, row) == [units_shown[i]]
+      for word in row.words() { expect found(tab, word).has(units_shown[i]) }
+    }
+  })
+}
