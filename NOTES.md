@@ -60,7 +60,8 @@ None.
   finds a part of one too, but only with the zeros that it has, so "01" finds 5301 and not 12.
 - A table's search also finds a row that has each of its words, in any column that's searched. Each word
   is then taken by itself, so "r012 reefer" finds R-12, and "r 012 reefer" doesn't. Columns other than
-  the number go by what's shown. The trip log refuses a search of over about 500 bytes.
+  the number go by what's shown, so a repair is found by its date and time in that device's time zone.
+  The trip log refuses a search of over about 500 bytes.
 - In a table of trips or of repairs, the whole word "tractor" or "trailer" matches a unit of that kind,
   even by itself. A part of it doesn't, so "trailer rail" finds only the repairs that mention a rail.
 - A table of trips finds each word in either unit, the driver's name or the note, in any order. In a name

@@ -10,7 +10,7 @@ Disabling a manager, or giving them another role, withdraws every unaccepted inv
 
 A unit sets off with one partner at a time, so a report that gives it another at the same moment is refused. To correct a report, take it back first. That check has limits. Co-drivers' reports with the same pair and time count as one trip, but reports a minute apart are two, and can make a suspect. A driver who pulls two trailers reports the front one, and mentions the other in the note.
 
-A table of trips can be searched by units' numbers, drivers' names and notes. A driver can't see anyone else's name or note, so finds others' trips only by their units.
+A table of trips can be searched by units' numbers, drivers' names and notes. A driver can't see anyone else's name or note, so finds others' trips only by their units. A table of repairs can be searched by units' names, the work, the mechanic, and the date and time as they're shown.
 
 Times go by the device's time zone, which the form names. A driver who set off in another zone has to convert, or the trip may land on the wrong side of a repair.
 

@@ -106,6 +106,8 @@ test "a repair is found by its time, as that device shows it" with test_tabs {
         expect found(tab, search) == ["Tractor 101"]
       }
 
+      // Some browsers put a narrow space there, which is copied with the text.
+      expect found(tab, "{shown}\u{202f}PM") == ["Tractor 101"]
       expect found(tab, other).is_empty() and found(tab, "{shown} AM").is_empty()
     }
   })

@@ -28,7 +28,7 @@ pub view RepairTable(listed: List<ListedRepair>, may_take_back: Bool) {
     listed,
     @search,
     unit_of: it => it.unit,
-    text_of: it => "{locale.moment_date(it.done_at)} {it.work} {it.mechanic}",
+    text_of: it => "{finished(it)} {it.work} {it.mechanic}",
   )
   live table = data_table.table(
     @rows,
@@ -48,7 +48,7 @@ pub view RepairTable(listed: List<ListedRepair>, may_take_back: Bool) {
     view cell(searched, field) {
       repair = searched.row
       match field {
-        "row.done_at" => "{locale.date_time(repair.done_at)}"
+        "row.done_at" => "{finished(repair)}"
         "row.unit.number" => <UnitLink unit={repair.unit}/>
         "row.found" => if not repair.found.is_empty() {
           <div class="badges">
@@ -61,6 +61,9 @@ pub view RepairTable(listed: List<ListedRepair>, may_take_back: Bool) {
     }
   </data_table.DataTable>
 }
+
+// The search goes by this too, since the table would only look at the date.
+fn finished(repair: ListedRepair) -> Text { locale.date_time(repair.done_at) }
 
 // A repair is never edited, so its id is enough to say what was seen.
 view TakeBack(repair: ListedRepair) {
