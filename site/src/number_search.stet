@@ -1,6 +1,6 @@
 // Lets a data table's search find a unit by its kind, and its number by the spellings that a picker
-// does. A table only looks for the words in its rows' fields, so each row that's found here gets a
-// field with the whole search. With only some words there, "trailer" would also pass for "rail".
+// does. A table only looks for the words in its rows' fields, so each row gets a field with the
+// words that find it.
 import fields
 import text_search
 import extra/data_table { Query }
@@ -23,13 +23,18 @@ pub fn rows<T: Owned + Copy>(
   whole = Wanted(search)
   listed.map(row => {
     unit = unit_of(row)
-    others = words.filter(((word, wanted)) => not is_of_unit(word, wanted, unit))
-    is_found = others.is_empty() or (not whole.text.is_empty() and whole.finds(unit)) or {
-      shown = text_search.fold("{unit.number} {text_of(row)}")
-      others.all(((word, _)) => shown.contains(word))
-    }
+    if not whole.text.is_empty() and whole.finds(unit) { return Searched { row, found_by: search } }
 
-    Searched { row, found_by: if is_found { Text(search) } else { "" } }
+    found_by = words.filter(it => is_of_unit(it.0, it.1, unit)).map(it => it.0).join(" ")
+
+    // The table looks for any part of that field, so "trailer" there would pass for "rail" too.
+    has_false_match = words.any(((word, wanted)) => {
+      found_by.contains(word)
+        and not is_of_unit(word, wanted, unit)
+        and not text_search.contains("{unit.number} {text_of(row)}", word)
+    })
+
+    Searched { row, found_by: if has_false_match { "" } else { found_by } }
   })
 }
 

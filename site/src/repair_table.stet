@@ -5,7 +5,7 @@ import extra/data_table { Query }
 import widgets/dialog
 import ../../src/repairs { ListedRepair }
 import ./labels { SymptomBadge, UnitLink }
-import ./number_search
+import ./number_search { Searched }
 
 pub view RepairTable(listed: List<ListedRepair>, may_take_back: Bool) {
   live columns = [
@@ -24,12 +24,14 @@ pub view RepairTable(listed: List<ListedRepair>, may_take_back: Bool) {
   ]
   var query = Query {}
   live search = @query.search
-  live rows = number_search.rows(
-    listed,
-    @search,
-    unit_of: it => it.unit,
-    text_of: it => "{finished(it)} {it.work} {it.mechanic}",
-  )
+  live rows = number_search
+    .rows(
+      listed,
+      @search,
+      unit_of: it => it.unit,
+      text_of: it => "{finished(it)} {it.work} {it.mechanic}",
+    )
+    .map(it => Searched { ..it, found_by: "{it.found_by} {finished(it.row)}" })
   live table = data_table.table(
     @rows,
     it => it.row.id,
@@ -62,7 +64,7 @@ pub view RepairTable(listed: List<ListedRepair>, may_take_back: Bool) {
   </data_table.DataTable>
 }
 
-// The search goes by this too, since the table would only look at the date.
+// Each row's `found_by` has this too, since the table would only search the date.
 fn finished(repair: ListedRepair) -> Text { locale.date_time(repair.done_at) }
 
 // A repair is never edited, so its id is enough to say what was seen.
