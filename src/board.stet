@@ -3,12 +3,12 @@ import server/backend { User }
 import ../share/terms { Standing, Symptom }
 import ./access
 import ./definitions {
-  counts_for, has_standing, is_in_service, is_named_suspect, is_quiet, is_toss_up, was_on,
-  weighs_on,
+  counts_for, finds_nothing_elsewhere, has_standing, is_in_service, is_named_suspect, is_on_board,
+  is_quiet, is_toss_up, was_on, weighs_on,
 }
 import ./evidence { count_trips }
 import ./findings { Survey, Suspect, are_the_suspects, are_the_toss_ups }
-import ./records { Repair, Trip }
+import ./records { Trip }
 import ./roles { Role }
 import ./state { State }
 import ./swaps { Swap }
@@ -186,18 +186,26 @@ pub proof fn finding_nothing_clears_no_other_unit(
   user: User,
   before: State,
   after: State,
-  repair_id: Text,
-  repair: Repair,
   id: Str,
   symptom: Symptom,
 ) {
-  require before.is_valid() and identical(after, State { ..before, repairs: after.repairs })
-  require before.repairs.row(repair_id) is none and after.repairs.row(repair_id) == repair
-  require after.repairs.differs_only_at(before.repairs, repair_id)
-  require repair.found.is_empty() and repair.unit_id != id and is_in_service(before, id)
+  require before.is_valid() and is_in_service(before, id)
+  require finds_nothing_elsewhere(before, after, id)
 
   claim if current(user, before) returns was and current(user, after) returns shown {
     if was.lists(id, symptom) { shown.lists(id, symptom) }
+  }
+
+  definitions.finding_nothing_elsewhere_leaves_it_on_the_board(before, after, id, symptom)
+  lists_those_on_the_board(user, before, id, symptom)
+  lists_those_on_the_board(user, after, id, symptom)
+}
+
+proof fn lists_those_on_the_board(user: User, db: State, id: Str, symptom: Symptom) {
+  require db.is_valid()
+
+  claim if current(user, db) returns shown {
+    shown.lists(id, symptom) == is_on_board(db, id, symptom)
   }
 }
 

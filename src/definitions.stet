@@ -163,6 +163,74 @@ pub spec fn is_to_check_for(db: State, unit_id: Str, trip: Trip, symptom: Sympto
     and not is_toss_up(db, trip.tractor_id, trip.trailer_id, symptom)
 }
 
+pub spec fn is_on_board(db: State, unit_id: Str, symptom: Symptom) -> Bool {
+  is_named_suspect(db, unit_id, symptom)
+    or (any other: Text {
+      is_toss_up(db, unit_id, other, symptom) or is_toss_up(db, other, unit_id, symptom)
+    })
+    or any trip: Trip { is_to_check_for(db, unit_id, trip, symptom) }
+}
+
+// The symptom weighs on the unit from this trip, and its partner doesn't take the blame alone.
+spec fn is_left_in_question(db: State, unit_id: Str, trip: Trip, symptom: Symptom) -> Bool {
+  weighs_on(db, unit_id, trip, symptom)
+    and (is_suspect(db, unit_id, symptom)
+      or not is_suspect(db, other_unit(trip, unit_id), symptom)
+      or precedes_a_repair(db, other_unit(trip, unit_id), trip))
+}
+
+proof fn the_board_has_those_left_in_question(db: State, unit_id: Str, symptom: Symptom) {
+  require is_in_service(db, unit_id)
+
+  claim is_on_board(db, unit_id, symptom)
+    == any trip: Trip { is_left_in_question(db, unit_id, trip, symptom) }
+}
+
+// `after` has one more repair than `before`, of another unit and with no ticks.
+pub spec fn finds_nothing_elsewhere(before: State, after: State, unit_id: Str) -> Bool {
+  identical(after, State { ..before, repairs: after.repairs }) and any id: Text {
+    before.repairs.row(id) is none
+      and after.repairs.differs_only_at(before.repairs, id)
+      and after.repairs.row(id) is some(repair)
+      and repair.found.is_empty()
+      and repair.unit_id != unit_id
+  }
+}
+
+pub proof fn finding_nothing_elsewhere_leaves_it_on_the_board(
+  before: State,
+  after: State,
+  unit_id: Str,
+  symptom: Symptom,
+) {
+  require finds_nothing_elsewhere(before, after, unit_id) and is_in_service(before, unit_id)
+
+  claim if is_on_board(before, unit_id, symptom) { is_on_board(after, unit_id, symptom) }
+
+  prove every trip: Trip {
+    every it: Symptom {
+      is_explained(after, trip, it) == is_explained(before, trip, it)
+    }
+  }
+
+  prove every trip: Trip {
+    weighs_on(after, unit_id, trip, symptom) == weighs_on(before, unit_id, trip, symptom)
+  }
+
+  prove every id: Text {
+    every trip: Trip {
+      if precedes_a_repair(before, id, trip) { precedes_a_repair(after, id, trip) }
+    }
+  }
+
+  prove every id: Text {
+    if is_suspect(after, id, symptom) { is_suspect(before, id, symptom) }
+  }
+
+  the_board_has_those_left_in_question(before, unit_id, symptom)
+  the_board_has_those_left_in_question(after, unit_id, symptom)
+}
+
 // ## Going quiet
 
 // Trips are told apart by when they set off, so two reports of one trip count once.

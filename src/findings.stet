@@ -268,8 +268,8 @@ spec fn has_all_of(db: State, pairs: [TossUp], tractor_id: Str, symptom: Symptom
 }
 
 pub fn Survey.toss_up(self, tractor: Dossier, trailer: Dossier, symptom: Symptom) -> TossUp? {
-  proved require tractor.agrees_with(@db) and tractor.unit.kind == :tractor
-  proved require trailer.agrees_with(@db)
+  proved require tractor.agrees_with(@db) and trailer.agrees_with(@db)
+  proved require if @db.is_valid() { tractor.unit.kind == :tractor }
   claim if @db.is_valid() {
     if result is some(pair) {
       pair.agrees_with(@db) and pair.is_of(tractor.unit.id, trailer.unit.id, symptom)

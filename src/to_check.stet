@@ -1,6 +1,8 @@
 // The units that are still to check: a partner has been repaired, and left them with the symptom.
 import ../share/terms { Symptom, UnitTag }
-import ./definitions { is_listed, is_quiet, is_to_check_for, other_unit }
+import ./definitions {
+  is_listed, is_quiet, is_to_check_for, other_unit, precedes_a_repair, weighs_on,
+}
 import ./evidence { is_discounted }
 import ./findings { Dossier, Survey }
 import ./records { Trip }
@@ -21,10 +23,30 @@ pub fn find_all(survey: Survey) -> List<ToCheck> {
 
   var found = List<ToCheck>()
   for _, dossier in survey.dossiers {
-    found.append(Symptom.all.filter_map(symptom => find(survey, dossier, symptom)))
+    invariant if survey.db.is_valid() {
+      every entry in found { entry.agrees_with(survey.db) }
+    }
+
+    invariant if survey.db.is_valid() {
+      every id: Text {
+        every symptom: Symptom { _rest.has(id) or has_if_due(survey.db, found, id, symptom) }
+      }
+    }
+
+    found.append(entries_for(survey, dossier))
   }
 
   found.sorted_by(entry => -entry.last_seen.ms())
+}
+
+fn entries_for(survey: Survey, dossier: Dossier) -> List<ToCheck> {
+  proved require dossier.agrees_with(survey.db)
+  claim if survey.db.is_valid() {
+    (every entry in result { entry.agrees_with(survey.db) })
+      and every symptom: Symptom { has_if_due(survey.db, result, dossier.unit.id, symptom) }
+  }
+
+  Symptom.all.filter_map(symptom => find(survey, dossier, symptom))
 }
 
 fn find(survey: Survey, dossier: Dossier, symptom: Symptom) -> ToCheck? {
@@ -42,11 +64,22 @@ fn find(survey: Survey, dossier: Dossier, symptom: Symptom) -> ToCheck? {
   known = dossier.evidence
   if dossier.is_retired or known.is_suspect(symptom) { return none }
   left_with = known.trips.filter(trip => {
-    known.weighs(trip, symptom)
-      and is_discounted(trip, survey.dossier(known.partner_on(trip)).evidence.repaired_at)
+    known.weighs(trip, symptom) and is_repaired_since(survey, known.partner_on(trip), trip)
   })
 
+  prove every trip: Trip {
+    left_with.has(trip)
+      == (weighs_on(survey.db, dossier.unit.id, trip, symptom)
+        and precedes_a_repair(survey.db, other_unit(trip, dossier.unit.id), trip))
+  }
+
   latest = try left_with.max_by(trip => trip.set_off)
+  prove if survey.db.is_valid() {
+    every trip in left_with {
+      trip.tractor_id == latest.tractor_id and trip.trailer_id == latest.trailer_id
+    }
+  }
+
   (tractor, trailer) = (survey.dossier(latest.tractor_id), survey.dossier(latest.trailer_id))
   if survey.toss_up(tractor, trailer, symptom) is not none { return none }
   ToCheck {
@@ -56,6 +89,12 @@ fn find(survey: Survey, dossier: Dossier, symptom: Symptom) -> ToCheck? {
     last_seen: latest.set_off,
     is_quiet: dossier.quiet_for.has(symptom),
   }
+}
+
+fn is_repaired_since(survey: Survey, unit_id: Str, trip: Trip) -> Bool {
+  claim result == precedes_a_repair(survey.db, unit_id, trip)
+
+  is_discounted(trip, survey.dossier(unit_id).evidence.repaired_at)
 }
 
 // ## What's proved
