@@ -1,7 +1,8 @@
 #!/usr/bin/env node
 // Reports a large fleet's trips to the built server, with one trailer that always shakes. It checks
 // that the board names just that trailer, and that finding its fault clears its partners of the last
-// 60 days. It searches the longest notes, and prints how long the heaviest queries take.
+// 60 days, and leaves the rest to check. It searches the longest notes, and prints how long the
+// heaviest queries take.
 import assert from "node:assert/strict";
 import { spawn } from "node:child_process";
 import { setTimeout as sleep } from "node:timers/promises";
@@ -105,7 +106,9 @@ try {
   const { unit, partners } = board.suspects[0];
   const repair = { unit_id: unit.id, work: "x".repeat(500), found: ["shake", "pull", "flicker"] };
   for (let i = 0; i < 1000; i++) await call("repairs/record", repair);
-  assert.deepEqual((await timed("board/current")).suspects, []);
+  const repaired = await timed("board/current");
+  assert.deepEqual(repaired.suspects, []);
+  assert.equal(repaired.to_check.length, partners.length - 18);
   const fleet = await timed("units/list");
   assert.equal(fleet.filter((it) => it.standing === "had_trouble").length, partners.length - 18);
 
