@@ -25,6 +25,7 @@ The proofs are about what the server saves and what it answers. They use these w
 - The unexplained symptoms of a trip that counts *weigh* on that unit.
 - A unit is a *suspect* if one symptom weighs on it with two different partners.
 - The evidence *points at both* units of a pair if a symptom of a trip together weighs on both, and either neither is a suspect for it or both are.
+- A unit in service is *still to check* if a symptom weighs on it from a trip whose partner has been repaired since, unless it's a suspect for that symptom or the evidence points at both of them for it.
 
 | Proved | Only tested |
 |-|-|
@@ -33,6 +34,7 @@ The proofs are about what the server saves and what it answers. They use these w
 | A driver's receipt and the trip log say exactly which of a trip's units have been repaired since, and which unit's repair explains which symptom | |
 | A suspect is quiet exactly when it has made 10 or more trips that count, without its symptom, since that last weighed on it. Reports with the same time are one trip, and none of them may have the symptom. A pair is quiet exactly when each of its units in service is. So nothing is quiet while its symptom weighs on the latest trip of one of its units in service. Being quiet takes nothing off a list, and changes no standing | That the page folds or marks just those. That quiet pairs pick partners last, and which trips the drawing then chooses \* |
 | The board lists exactly the pairs where the evidence points at both, unless both are retired. A unit's screen has exactly those that it's in. So while a bad trip counts for two units in service, one is named or the pair is listed | That each is listed once, their order, and each one's count and date \* |
+| The board lists exactly the units that are still to check, each with its symptom, its partner and the time of the latest such trip. One is quiet by the same rule as a suspect. A repair with no ticks never takes another unit in service off the board: whatever symptom it was listed for, it's still a suspect, in a pair or to check for that | That each is listed once, and their order \*. That the page shows them, and folds the quiet ones |
 | The fleet's table has every unit. There and on its own screen, each has the one standing that fits it, such as Suspect or Trouble-free | The counts of trips and partners beside it \* |
 | Mechanics and managers get a suggested swap for each unit in service of each listed pair, and drivers get none. The new partner is in service, is of the other kind, and has trips that count, none with a symptom. One is offered whenever the fleet has one | Which of those partners is chosen, its count of good trips, and which unit is sent out first \* |
 | A report adds one trip with the units, time and symptoms that were sent, and saves its note as the sender's. It's refused exactly when it isn't of a listed tractor and trailer, either had been retired by then, it's in the future, the sender has already reported that pair at that time, or a saved trip has either unit with another partner at that time | That the form sends what was typed, by the device's clock, and what a refusal says |
@@ -43,12 +45,12 @@ The proofs are about what the server saves and what it answers. They use these w
 | A table of trips lists only those that belong in it, pass the filter and match the search. A trip matches if each word is in one of its units, or in a name or note that this person may see, or if the whole search is one unit's number. So names and notes only add to what units alone would find. When the total fits on one page, every such trip is listed | That the total is right, that each trip is listed once, their order, and that none is lost when there are several pages \*. That only an overlong search is refused. How a word is compared with a number, a name or a note, including spellings, case and accents. That a disabled driver keeps their name |
 | Each row there has a saved trip's units, time and symptoms, and its driver's name and note. A driver gets no name or note on someone else's trip, and changing one changes nothing in that answer, not even what a search finds. The server opens notes for these tables alone | That no answer depends on *who* drove, and that no other answer gives a name away |
 
-\* Compared with a slow model on generated histories (src/model.tests), as are the drawing's lines. The model searches the log as a driver, and src/trip_search.tests has examples for mechanics and managers.
+\* Compared with a slow model on generated histories (src/model.tests), as are the drawing's lines. That co-drivers' reports count as one trip in those figures is only tested too (src/co_drivers.tests). The model searches the log as a driver, and src/trip_search.tests has examples for mechanics and managers.
 
 **Checked at each change, and not proved:** two units of one kind aren't given the same number, and only a manager sets someone else's name. At each change by a manager, every open invitation on record has to be from an active manager. That its sender is recorded, and that just the right ones are withdrawn, is only tested (src/invitations.tests). Which spellings are the same number is only tested, and so is that rows from before these rules still open and count, and that old repairs have no ticks (src/old_data.tests).
 
 **Where the proofs stop.**
-- The drawing and the whole page are only tested, and so are lost replies, races and crashes.
+- The drawing and the whole page, with its searches of Fleet and Repairs, are only tested, and so are lost replies, races and crashes.
 - For receipts, tables of trips and the fleet's table, it's proved which unit is meant. That it's shown with the right number is only tested.
 - Text is checked before the proved code runs. So a report is also refused if its note is over 500 characters, and a repair if what was done is blank or over 500.
 - The proofs say nothing of a call that panics, or of how long a reply takes. They trust Stet's store, and that sign-in found the right person.
