@@ -1,15 +1,15 @@
 import server/access_test { Customer }
 import server/scenarios { anonymous }
 import server/two_worlds
-import ./account { joined, signed_in }
+import ./account { joined }
 import ./board
-import ./depot { hours_ago, open_depot }
+import ./helpers/accounts { invited, signed_in }
+import ./helpers/depot { all_trips, hours_ago, open_depot }
 import ./main { play }
-import ./people { invited }
-import ./trip_log { all_trips }
+import ./people
+import ./repairs
 import ./trips { Report }
 import ./units
-import ./repairs
 
 // This fails if a driver can see or change what's another's, or use what's only for mechanics and
 // managers. It finds each export by itself.

@@ -1,10 +1,9 @@
 import tasks
 import test_tabs { BrowserTab, css }
 import server/scenarios { becomes_true, kill, start, wait }
-import ./depot { open_depot }
+import ./helpers/depot { all_trips, open_depot }
 import ./main { play }
 import ./repairs
-import ./trip_log { all_trips }
 import ./trips
 
 with scenarios

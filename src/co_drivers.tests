@@ -5,12 +5,12 @@ import server/backend { fake_user }
 import server/scenarios { TestClient }
 import ../share/terms { Symptom }
 import ./board
-import ./depot { Depot, day, hours_ago, open_depot }
 import ./findings { Survey }
+import ./helpers/accounts { invited }
+import ./helpers/depot { Depot, day, hours_ago, open_depot }
 import ./main { play }
 import ./model { History }
 import ./pairings
-import ./people { invited }
 import ./records { Trip }
 import ./swaps
 import ./trip_log

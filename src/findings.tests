@@ -1,8 +1,4 @@
-import ./evidence { at_hour, drive, lettered_fleet, mend }
-
-pub fn retire(edit db: State, id: Str) {
-  _ = db.units.update(id, unit => { unit.retired_at = at_hour(100) })
-}
+import ./helpers/rows { drive, lettered_fleet, mend, retire }
 
 fn suspects(db: State) -> List<Text> {
   Survey(db).suspects().map(it => {

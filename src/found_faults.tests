@@ -4,16 +4,15 @@ import test_tabs { css }
 import server/scenarios { TestClient, becomes_true, kill, start }
 import ../share/terms { Symptom }
 import ./board
-import ./depot { Depot, day, hours_ago, open_depot }
+import ./helpers/browsing { fill_in_trip, trip_rows }
+import ./helpers/depot { Depot, chain_of_shakes, day, hours_ago, open_depot }
 import ./main { play }
 import ./repairs
-import ./trip_log { trip_rows }
-import ./trips { fill_in_trip }
 
 with scenarios
 
 // The suspects on the board, then the pairs, and then the units that are still to check.
-pub fn named(viewer: TestClient) -> List<Text> { viewer.open_tab("/").texts(css("article h3")) }
+fn named(viewer: TestClient) -> List<Text> { viewer.open_tab("/").texts(css("article h3")) }
 
 const all_in_question: List<Text> = [
   "Tractor A",
@@ -22,9 +21,6 @@ const all_in_question: List<Text> = [
   "Tractor A or Trailer Y?",
   "Tractor A or Trailer X?",
 ]
-
-// A is sound, but has shaken with both X and Y, which have each shaken with another tractor too.
-pub const chain_of_shakes: List<Text> = ["AX", "BX", "AY", "CY"]
 
 fn open_shaky_depot() -> Depot {
   depot = open_depot()

@@ -1,30 +1,14 @@
 // What becomes of a manager's invitations when they stop being a manager.
 import tasks
 import server/scenarios { TestClient, anonymous, checkpoint, kill, start, wait }
-import ./account { mailed_code, signed_in }
+import ./account
+import ./helpers/accounts { accepts, id_of, invite, invited, signed_in }
 import ./main { play }
-import ./people { id_of, invited }
+import ./people
 import ./reset
 import ./roles { Role }
 
 with scenarios
-
-// Returns the code in the link that's mailed to them.
-fn invite(manager: TestClient, name: Str, role: Role) -> Text {
-  since = checkpoint()
-  manager.send(Server.people.invite(name, "{name}@example.com", role))
-  mailed_code(name, since)
-}
-
-// Follows the link, and says whether it worked.
-pub fn accepts(code: Str) -> Bool {
-  anonymous().send(Server.reset.set_password(code, "a-password")) catch e {
-    expect e.code == "bad-link"
-    return false
-  }
-
-  true
-}
 
 fn people_listed(manager: TestClient) -> List<Text> {
   manager.send(Server.people.list()).map(person => person.email.replace("@example.com", ""))

@@ -2,7 +2,7 @@
 import test_tabs { css }
 import server/scenarios { TestClient }
 import ../share/terms { Symptom }
-import ./depot { open_depot }
+import ./helpers/depot { open_depot }
 
 pub fn scene_settings() -> List<Text> {
   [

@@ -5,14 +5,14 @@ import server/backend { fake_user }
 import server/private_rows { Private }
 import ../share/terms { Symptom }
 import ./board
-import ./evidence { at_hour, drive, lettered_fleet, mend }
-import ./findings { Survey, retire }
+import ./findings { Survey }
+import ./helpers/rows { at_hour, drive, lettered_fleet, mend, retire }
+import ./records { Trip }
 import ./state { State }
 import ./swaps { Swap }
 import ./trip_log { Scope }
 import ./trips { explanations }
 import ./units
-import ./records { Trip }
 
 // ## Histories
 

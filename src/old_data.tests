@@ -1,6 +1,5 @@
 // Starts the server on rows that an older release let in, and that today's rules would refuse.
 import calls { Edit }
-import system
 import test_tabs { css }
 import server/members
 import server/password_reset
@@ -9,17 +8,16 @@ import server/saved_state
 import server/scenarios { Checkpoint, TestClient, run_command, start }
 import server/store
 import ../share/terms { Symptom, Work }
-import ./account { mailed_code, signed_in }
 import ./board
-import ./depot { day, hours_ago }
-import ./found_faults { chain_of_shakes }
-import ./invitations { accepts }
+import ./helpers/accounts { accepts, id_of, invited, mailed_code, signed_in }
+import ./helpers/browsing { fill_in_trip }
+import ./helpers/depot { chain_of_shakes, day, hours_ago }
 import ./main { scene_settings }
-import ./people { id_of, invited }
+import ./people
 import ./records { Trip, Unit }
 import ./repairs
 import ./state { store_options }
-import ./trips { Report, fill_in_trip }
+import ./trips { Report }
 import ./units { Details }
 
 with scenarios

@@ -1,8 +1,7 @@
 import test_tabs { BrowserTab, css }
 import server/scenarios
-import ./depot { open_depot }
-import ./evidence { at_hour, drive, lettered_fleet, mend }
-import ./findings { retire }
+import ./helpers/depot { open_depot }
+import ./helpers/rows { at_hour, drive, lettered_fleet, mend, retire }
 import ./main { play }
 import ./model { History, Hour, trips_among }
 import ./units

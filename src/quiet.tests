@@ -1,9 +1,9 @@
 // Suspects and pairs that have gone quiet, as people see them.
 import test_tabs { BrowserTab, css }
 import server/scenarios { becomes_true }
-import ./depot { Depot, day, open_depot }
+import ./helpers/accounts { invited }
+import ./helpers/depot { Depot, day, open_depot }
 import ./main { play }
-import ./people { invited }
 import ./trips
 
 with scenarios

@@ -1,7 +1,7 @@
 import ../share/spellings { Spelling }
 
 // Every character that Unicode gives this property, rather than those that we've thought of.
-pub fn chars_with(property: Str) -> List<Char> {
+fn chars_with(property: Str) -> List<Char> {
   var chars = List<Char>()
   for range in (unicode.property_ranges(property) else panic("no such property")).chunks(2) {
     for code in range[0]..=range[1] { chars.push(Char.of(u32(code)) else panic("not a character")) }

@@ -3,8 +3,8 @@ import test_tabs { BrowserTab, css, open_blank_tab }
 import time
 import server/scenarios
 import ../share/terms { Work }
-import ./account { sign_in_by_form }
-import ./depot { Depot, open_depot }
+import ./helpers/browsing { sign_in_by_form }
+import ./helpers/depot { Depot, open_depot }
 import ./main { play }
 import ./repairs
 import ./units

@@ -1,11 +1,10 @@
 import test_tabs { css, open_blank_tab }
 import server/scenarios { anonymous, wait }
-import ./account { sign_in_by_form }
-import ./depot { hours_ago, open_depot }
+import ./helpers/accounts { invited }
+import ./helpers/browsing { fill_in_trip, sign_in_by_form, trip_rows }
+import ./helpers/depot { hours_ago, open_depot }
 import ./main { play }
-import ./people { invited }
-import ./trip_log { trip_rows }
-import ./trips { fill_in_trip }
+import ./people
 
 with scenarios
 

@@ -2,10 +2,10 @@
 import test_tabs { BrowserTab, css }
 import server/scenarios
 import ../share/spellings { Gap, Spelling }
-import ./depot { open_depot_with_lookalikes }
+import ./helpers/depot { open_depot_with_lookalikes }
 import ./main { play }
-import ./units
 import ./repairs
+import ./units
 
 with scenarios
 

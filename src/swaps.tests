@@ -1,11 +1,10 @@
 import test_tabs { css }
 import server/scenarios
-import ./depot { open_depot }
-import ./evidence { drive, lettered_fleet, mend }
-import ./findings { retire }
+import ./board
+import ./helpers/depot { open_depot }
+import ./helpers/rows { drive, lettered_fleet, mend, retire }
 import ./main { play }
 import ./state { State }
-import ./board
 
 // Each run is the unit, its partner or a dash, and a star if it has run clean.
 fn advice(db: State) -> List<Text> {

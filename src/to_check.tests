@@ -1,7 +1,7 @@
 // Units that are still to check, as people see them.
 import test_tabs { BrowserTab, css }
 import server/scenarios { becomes_true }
-import ./depot { day, open_depot }
+import ./helpers/depot { day, open_depot }
 import ./main { play }
 import ./repairs
 

@@ -1,25 +1,18 @@
-import test_tabs { BrowserTab, css, open_blank_tab }
+import test_tabs { css, open_blank_tab }
 import server/backend { fake_user }
 import server/scenarios { TestClient }
 import ../share/spellings { Spelling }
-import ./account { sign_in_by_form }
-import ./depot { open_depot, open_depot_with_lookalikes }
-import ./evidence { drive, lettered_fleet }
+import ./helpers/accounts { invited }
+import ./helpers/browsing { fill_in_trip, sign_in_by_form, trip_rows }
+import ./helpers/depot { all_trips, open_depot, open_depot_with_lookalikes }
+import ./helpers/rows { drive, lettered_fleet }
 import ./main { play }
-import ./people { invited }
-import ./trips { fill_in_trip }
 
 with scenarios
-
-pub fn all_trips(viewer: TestClient, query: Query = Query {}) -> List<LoggedTrip> {
-  viewer.send(Server.trip_log.page(:everyone, query)).rows
-}
 
 fn pairs(viewer: TestClient, query: Query) -> Text {
   all_trips(viewer, query).map(trip => "{trip.tractor.number}{trip.trailer.number}").join(" ")
 }
-
-pub fn trip_rows(tab: BrowserTab) -> List<Text> { tab.texts(css(".trips tbody tr")) }
 
 test "a trip is logged as it was reported, by the driver's own clock" with test_tabs {
   play(() => {

@@ -3,11 +3,12 @@ import test_tabs { BrowserTab, css }
 import extra/data_table { Query }
 import server/scenarios { TestClient, becomes_true, kill, start }
 import ../share/terms { Note, Symptom }
-import ./account { signed_in }
-import ./depot { Depot, day, hours_ago }
+import ./helpers/accounts { invited, signed_in }
+import ./helpers/browsing { trip_rows }
+import ./helpers/depot { Depot, day, hours_ago }
 import ./main { play }
-import ./people { invited }
-import ./trip_log { Scope, all_trips, trip_rows }
+import ./people
+import ./trip_log { Scope }
 import ./trips { Report }
 import ./units
 

@@ -1,19 +1,13 @@
 import tasks
-import test_tabs { BrowserTab, css }
+import test_tabs { css }
 import server/scenarios { anonymous, wait }
 import ./board
-import ./depot { Depot, open_depot, open_depot_with_lookalikes }
+import ./helpers/accounts { invited }
+import ./helpers/browsing { fill_in_trip }
+import ./helpers/depot { Depot, all_trips, open_depot, open_depot_with_lookalikes }
 import ./main { play }
-import ./people { invited }
-import ./trip_log { all_trips }
 
 with scenarios
-
-pub fn fill_in_trip(tab: BrowserTab, tractor: Str, trailer: Str, set_off: Str) {
-  tab.type("Tractor", tractor)
-  tab.type("Trailer", trailer)
-  tab.type("When did you set off?", set_off)
-}
 
 test "a driver reports a trip, and the form is cleared for the next" with test_tabs {
   play(() => {

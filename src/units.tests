@@ -1,10 +1,9 @@
 import test_tabs { css }
 import server/scenarios
-import ./account { signed_in }
-import ./depot { open_depot }
+import ./helpers/accounts { invited, signed_in }
+import ./helpers/browsing { trip_rows }
+import ./helpers/depot { open_depot }
 import ./main { play }
-import ./people { invited }
-import ./trip_log { trip_rows }
 
 test "a mechanic pastes in several trailers at once" with scenarios, test_tabs {
   play(() => {

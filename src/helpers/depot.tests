@@ -1,13 +1,14 @@
 // A small fleet and its people, for scenes to start from.
 import calls { Seen }
 import time
+import extra/data_table { Query }
 import server/scenarios { TestClient }
-import ../share/terms { Note, Standing, Symptom }
-import ./account { signed_in }
-import ./people { invited }
-import ./repairs
-import ./trips { Report }
-import ./units
+import ../../share/terms { Note, Standing, Symptom }
+import ../repairs
+import ../trip_log { LoggedTrip }
+import ../trips { Report }
+import ../units
+import ./accounts { invited, signed_in }
 
 // Mo is a mechanic and Dee is a driver. `ids` has each unit's id by its number.
 pub data Depot { manager: TestClient, mo: TestClient, dee: TestClient, ids: Map<Text, Text> }
@@ -81,3 +82,10 @@ pub fn open_depot_with_lookalikes() -> Depot {
 
   depot
 }
+
+pub fn all_trips(viewer: TestClient, query: Query = Query {}) -> List<LoggedTrip> {
+  viewer.send(Server.trip_log.page(:everyone, query)).rows
+}
+
+// A is sound, but has shaken with both X and Y, which have each shaken with another tractor too.
+pub const chain_of_shakes: List<Text> = ["AX", "BX", "AY", "CY"]
