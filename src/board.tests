@@ -48,8 +48,7 @@ test "the board names each symptom's suspects and the toss-ups, with the evidenc
 test "a suspect's partners are counted when there are too many to name" with test_tabs {
   play(() => {
     var depot = open_depot()
-    depot.mo.send(Server.units.add(:tractor, ["E", "F"], ""))
-    depot.ids = Map.of(depot.mo.send(Server.units.tags()), unit => (unit.number, unit.id))
+    depot.add(:tractor, ["E", "F"])
     for hours, tractor in ["A", "A", "B", "C", "D", "E", "F"] {
       depot.drive("{tractor}X", hours, [:shake])
     }

@@ -4,7 +4,6 @@ import ./helpers/depot { open_depot }
 import ./helpers/rows { at_hour, drive, lettered_fleet, mend, retire }
 import ./main { play }
 import ./model { History, Hour, trips_among }
-import ./units
 
 // A unit is in brackets if the link doesn't count for it.
 fn lines(db: State, choice: Choice = Choice {}, limit: Size = 100) -> List<Text> {
@@ -245,8 +244,7 @@ test "a suspect's whole number is on its plate, however narrow the screen"
   play(() => {
     number = each("530112", "MSKU12345678")
     var depot = open_depot()
-    depot.mo.send(Server.units.add(:trailer, [number], ""))
-    depot.ids = Map.of(depot.mo.send(Server.units.tags()), unit => (unit.number, unit.id))
+    depot.add(:trailer, [number])
     for hours, tractor in ["A", "B"] { depot.drive("{tractor}{number}", hours, Symptom.all) }
     tab = depot.dee.open_tab("/")
     for width in [360, 780, 1280] {

@@ -7,7 +7,6 @@ import ./helpers/browsing { sign_in_by_form }
 import ./helpers/depot { Depot, open_depot }
 import ./main { play }
 import ./repairs
-import ./units
 
 with scenarios
 
@@ -18,8 +17,8 @@ fn Depot.record(self, number: Str, work: Work, finished: Str) {
 // The times are 8:15 PM and 10:40 AM in Chicago.
 fn open_brake_depot() -> Depot {
   var depot = open_depot()
-  depot.mo.send(Server.units.add(:tractor, ["101"], ""))
-  depot.add_trailers(["5301"])
+  depot.add(:tractor, ["101"])
+  depot.add(:trailer, ["5301"])
   depot.record("101", "Replaced brake pads", "2026-11-04T20:15:00-06:00")
   depot.record("5301", "New brake hose", "2026-12-09T10:40:00-06:00")
   depot
@@ -75,8 +74,8 @@ test "a search finds just the repairs that have each of its words" with test_tab
   set_time_limit(3m)
   play(() => {
     var depot = open_depot()
-    depot.mo.send(Server.units.add(:tractor, ["71", "72"], ""))
-    depot.add_trailers(["R73"])
+    depot.add(:tractor, ["71", "72"])
+    depot.add(:trailer, ["R73"])
     depot.record("R73", "New brake hose", "2026-12-02T12:00:00Z")
     depot.record("71", "Brake traction light", "2026-12-04T12:00:00Z")
     depot.record("72", "Trailer hitch rail", "2026-12-03T12:00:00Z")

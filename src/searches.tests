@@ -5,7 +5,6 @@ import ../share/spellings { Gap, Spelling }
 import ./helpers/depot { open_depot_with_lookalikes }
 import ./main { play }
 import ./repairs
-import ./units
 
 with scenarios
 
@@ -54,8 +53,8 @@ test "Fleet and Repairs find a number, or the start of one, by any spelling" wit
 
 test "the other columns are searched as they're shown, beside a number or not" with test_tabs {
   play(() => {
-    depot = open_depot_with_lookalikes()
-    depot.mo.send(Server.units.add(:trailer, ["S-7"], "Bay-09"))
+    var depot = open_depot_with_lookalikes()
+    depot.add(:trailer, ["S-7"], "Bay-09")
     depot.mo.send(Server.repairs.record(depot.id("12"), "Re-aligned trailer", none))
     tab = depot.dee.open_tab("/fleet")
     expect found(tab, "dry VAN") == ["W", "X", "Y", "Z"] and found(tab, "bay-09") == ["S-7"]
@@ -73,8 +72,8 @@ test "the other columns are searched as they're shown, beside a number or not" w
 
 test "a search keeps to the table's filter and order" with test_tabs {
   play(() => {
-    depot = open_depot_with_lookalikes()
-    depot.mo.send(Server.units.add(:tractor, ["R12"], ""))
+    var depot = open_depot_with_lookalikes()
+    depot.add(:tractor, ["R12"])
     tab = depot.dee.open_tab("/fleet")
     _ = found(tab, "r 1-2")
     tab.click(css("th button", showing: "Kind"))

@@ -78,8 +78,7 @@ test "a trip with two symptoms is listed once under either, and not under a thir
 test "the log finds a unit without its dash, or by the name that it shows" {
   play(() => {
     var depot = open_depot()
-    depot.mo.send(Server.units.add(:trailer, ["R-12"], ""))
-    depot.ids = Map.of(depot.mo.send(Server.units.tags()), unit => (unit.number, unit.id))
+    depot.add(:trailer, ["R-12"])
     for pair in ["AR-12", "BX"] { depot.drive(pair, 1) }
     expect pairs(depot.mo, Query { search: each("r12", "Trailer R-12") }) == "AR-12"
   })

@@ -3,14 +3,13 @@ import test_tabs { BrowserTab, css }
 import extra/data_table { Query }
 import server/scenarios { TestClient, becomes_true, kill, start }
 import ../share/terms { Note, Symptom }
-import ./helpers/accounts { invited, signed_in }
+import ./helpers/accounts { invited }
 import ./helpers/browsing { trip_rows }
-import ./helpers/depot { Depot, day, hours_ago }
+import ./helpers/depot { Depot, day, hours_ago, open_empty_depot }
 import ./main { play }
 import ./people
 import ./trip_log { Scope }
-import ./trips { Report }
-import ./units
+import ./trips
 
 with scenarios
 
@@ -18,34 +17,21 @@ with scenarios
 data Yard { depot: Depot, jose: TestClient, jose_id: Text }
 
 fn open_yard() -> Yard {
-  manager = signed_in("admin")
-  manager.send(Server.units.add(:tractor, ["101", "102"], ""))
-  manager.send(Server.units.add(:trailer, ["5301", "5302", "R-12"], ""))
-  ids = Map.of(manager.send(Server.units.tags()), unit => (unit.number, unit.id))
-  (dee, _) = invited("dee", full_name: "Dee Okafor")
+  var depot = open_empty_depot(dees_name: "Dee Okafor")
+  depot.add(:tractor, ["101", "102"])
+  depot.add(:trailer, ["5301", "5302", "R-12"])
   (jose, jose_id) = invited("jose", full_name: "José Marín")
-  depot = Depot { manager, mo: invited("mo", :mechanic).0, dee: copy dee, ids }
-  yard = Yard { depot, jose: copy jose, jose_id }
-  yard.report(1, dee, "101", "5301", [:shake], "Worse in the wet, above 55 mph")
-  yard.report(2, jose, "102", "5301", [:shake], "Only when WET and loaded")
-  yard.report(3, dee, "102", "R-12", [], "")
-  yard.report(4, jose, "101", "5302", [:pull], "Off-ramp at Reno. 5302 in front, 5301 behind")
-  yard.report(5, dee, "101", "R-12", [], "Wet roads, no trouble")
+  yard = Yard { depot: copy depot, jose, jose_id }
+  depot.drive("101 5301", day(1), [:shake], "Worse in the wet, above 55 mph")
+  yard.jose_drives("102 5301", day(2), [:shake], "Only when WET and loaded")
+  depot.drive("102 R-12", day(3))
+  yard.jose_drives("101 5302", day(4), [:pull], "Off-ramp at Reno. 5302 in front, 5301 behind")
+  depot.drive("101 R-12", day(5), [], "Wet roads, no trouble")
   yard
 }
 
-fn Yard.report(
-  self,
-  number: Int,
-  driver: TestClient,
-  tractor: Str,
-  trailer: Str,
-  symptoms: List<Symptom>,
-  note: Note,
-) {
-  (tractor_id, trailer_id) = (@depot.id(tractor), @depot.id(trailer))
-  sent = Report { tractor_id, trailer_id, set_off: hours_ago(day(number)), symptoms, note }
-  _ = driver.send(Server.trips.report(sent))
+fn Yard.jose_drives(self, pair: Str, hours: Int, symptoms: List<Symptom>, note: Note) {
+  _ = @jose.send(Server.trips.report(@depot.trip(pair, hours, symptoms, note)))
 }
 
 // The numbers of the trips on a page, and the total.
@@ -146,9 +132,7 @@ test "a driver searches their own notes, and an open search follows a take-back"
 test "what's found comes in pages, also after a restart" with test_tabs {
   play(() => {
     yard = open_yard()
-    for number in 6..=25 {
-      yard.report(number, yard.jose, "102", "5302", [], "Wet again")
-    }
+    for number in 6..=25 { yard.jose_drives("102 5302", day(number), [], "Wet again") }
 
     for is_restarted in [false, true] {
       if is_restarted {

@@ -23,8 +23,8 @@ test "a driver reports a trip, and the form is cleared for the next" with test_t
 
 test "a driver finds a trailer however they space its number" with test_tabs {
   play(() => {
-    depot = open_depot()
-    depot.mo.send(Server.units.add(:trailer, ["R-12"], ""))
+    var depot = open_depot()
+    depot.add(:trailer, ["R-12"])
     tab = depot.dee.open_tab("/report")
     tab.type("Trailer", each("r12", "R 12", "R-12 "))
     expect tab.texts(css("[role=option]")) == ["R-12"]

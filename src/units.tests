@@ -51,16 +51,16 @@ test "a number is listed once for each kind, however it's spelled" with scenario
 test "leading zeros don't make a new number, but a number is shown as it was typed" with scenarios {
   play(() => {
     var depot = open_depot()
-    depot.add_trailers(["12", "R-12"])
-    expect depot.add_trailers(["012"]) fails e and e.message == "Trailer 12 is already listed."
-    expect depot.add_trailers(["r0012"]) fails e and e.message == "Trailer R-12 is already listed."
+    depot.add(:trailer, ["12", "R-12"])
+    expect depot.add(:trailer, ["012"]) fails e and e.message == "Trailer 12 is already listed."
+    expect depot.add(:trailer, ["r0012"]) fails e and e.message == "Trailer R-12 is already listed."
     was = depot.mo.send(Server.units.profile(depot.id("X"))).details
     renumbering =
       Server.units.update(depot.id("X"), Edit.of(was, Details { ..was, number: "0012" }))
     expect depot.mo.send(renumbering) fails e and e.message == "Trailer 12 is already listed."
 
-    depot.add_trailers(["102", "120"])
-    depot.mo.send(Server.units.add(:tractor, ["012"], ""))
+    depot.add(:trailer, ["102", "120"])
+    depot.add(:tractor, ["012"])
     expect depot.mo.send(Server.units.tags())[8..].map(unit => unit.name())
       == ["Trailer 12", "Trailer R-12", "Trailer 102", "Trailer 120", "Tractor 012"]
   })

@@ -3,7 +3,7 @@ import calls { Seen }
 import time
 import extra/data_table { Query }
 import server/scenarios { TestClient }
-import ../../share/terms { Note, Standing, Symptom }
+import ../../share/terms { Description, Kind, Note, Standing, Symptom }
 import ../repairs
 import ../trip_log { LoggedTrip }
 import ../trips { Report }
@@ -15,17 +15,23 @@ pub data Depot { manager: TestClient, mo: TestClient, dee: TestClient, ids: Map<
 
 // The tractors are A to D, and the trailers are W to Z.
 pub fn open_depot() -> Depot {
-  manager = signed_in("admin")
-  manager.send(Server.units.add(:tractor, ["A", "B", "C", "D"], "Sleeper"))
-  manager.send(Server.units.add(:trailer, ["W", "X", "Y", "Z"], "Dry van"))
-  ids = Map.of(manager.send(Server.units.tags()), unit => (unit.number, unit.id))
-  Depot { manager, mo: invited("mo", :mechanic).0, dee: invited("dee").0, ids }
+  var depot = open_empty_depot()
+  depot.add(:tractor, ["A", "B", "C", "D"], "Sleeper")
+  depot.add(:trailer, ["W", "X", "Y", "Z"], "Dry van")
+  depot
+}
+
+// It has its people, and no units yet.
+pub fn open_empty_depot(dees_name: Str = "dee") -> Depot {
+  (mo, dee) = (invited("mo", :mechanic).0, invited("dee", full_name: dees_name).0)
+  Depot { manager: signed_in("admin"), mo, dee, ids: Map() }
 }
 
 pub fn Depot.id(self, number: Str) -> Text { @ids.get(number) else panic("no such unit") }
 
-pub fn Depot.add_trailers(edit self, numbers: List<Text>) {
-  @mo.send(Server.units.add(:trailer, numbers, ""))
+// Has Mo add these units.
+pub fn Depot.add(edit self, kind: Kind, numbers: List<Text>, description: Description = "") {
+  @mo.send(Server.units.add(kind, numbers, description))
   @ids = Map.of(@mo.send(Server.units.tags()), unit => (unit.number, unit.id))
 }
 
@@ -37,7 +43,8 @@ pub fn hours_ago(hours: Int) -> Moment {
 // How many hours ago 8:00 UTC was on that day, where day 1 was 100 days ago.
 pub fn day(number: Int) -> Int { (101 - number) * 24 + 1 }
 
-// `pair` is a tractor's letter and then a trailer's, as in "AX".
+// `pair` is a tractor's number and then a trailer's, as in "101 5301". A tractor with one letter
+// needs no space after it, as in "AX".
 pub fn Depot.trip(
   self,
   pair: Str,
@@ -45,7 +52,12 @@ pub fn Depot.trip(
   symptoms: List<Symptom> = [],
   note: Note = "",
 ) -> Report {
-  (tractor_id, trailer_id) = (@id(pair[..1]), @id(pair[1..]))
+  (tractor, trailer) = match pair.cut(' ') {
+    (first, some(second)) => (first, second)
+    else => (pair[..1], pair[1..])
+  }
+
+  (tractor_id, trailer_id) = (@id(tractor), @id(trailer))
   Report { tractor_id, trailer_id, set_off: hours_ago(hours), symptoms, note }
 }
 
@@ -74,7 +86,7 @@ pub fn Depot.retire(self, number: Str) {
 pub fn open_depot_with_lookalikes() -> Depot {
   var depot = open_depot()
   numbers: List<Text> = ["12", "R-12", "5301"]
-  depot.add_trailers(numbers)
+  depot.add(:trailer, numbers)
   for i, number in numbers {
     depot.drive("A{number}", 25 + i)
     depot.mend(number, 30 + i)
