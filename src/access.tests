@@ -35,7 +35,7 @@ test "only a manager can tell what someone's email address is" with scenarios {
   two_worlds.run(play, worlds => {
     depot = open_depot()
     (admin, bo) = (depot.manager, depot.dee)
-    depot.drive("AX", 1)
+    depot.drive("AX", hours_ago(1))
     _ = worlds.secretly_either(
       owner: admin,
       outsiders: [bo, anonymous()],
@@ -52,11 +52,15 @@ test "a driver can't tell who drove someone else's trip, or what they wrote" wit
     _ = worlds.secretly_either(
       owner: depot.mo,
       outsiders: [depot.dee, anonymous()],
-      () => dan.post_call(Server.trips.report(depot.trip("AX", 5, [:shake], "Slept in Reno"))),
-      () => di.post_call(Server.trips.report(depot.trip("AX", 5, [:shake], "Hit a curb"))),
+      () => dan.post_call(
+        Server.trips.report(depot.trip("AX", hours_ago(5), [:shake], "Slept in Reno"))
+      ),
+      () => di.post_call(
+        Server.trips.report(depot.trip("AX", hours_ago(5), [:shake], "Hit a curb"))
+      ),
     )
 
-    depot.drive("AX", 5, [:shake])
+    depot.drive("AX", hours_ago(5), [:shake])
     expect all_trips(depot.dee).size == 2
   })
 }
@@ -65,7 +69,7 @@ test "a driver can't tell who drove someone else's trip, or what they wrote" wit
 test "a disabled mechanic can't read or take back even their own records" with scenarios {
   play(() => {
     (depot, (max, max_id)) = (open_depot(), invited("max", :mechanic))
-    trip_id = max.send(Server.trips.report(depot.trip("AX", 1))).id
+    trip_id = max.send(Server.trips.report(depot.trip("AX", hours_ago(1)))).id
     max.send(Server.repairs.record(depot.id("X"), "Fixed it", none))
     repair_id = copy max.send(Server.repairs.list(none))[0].id
     depot.manager.send(Server.people.set_disabled(max_id, true))

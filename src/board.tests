@@ -1,7 +1,7 @@
 import tasks
 import test_tabs { BrowserTab, css }
 import server/scenarios { becomes_true, kill, start, wait }
-import ./helpers/depot { all_trips, open_depot }
+import ./helpers/depot { all_trips, hours_ago, open_depot }
 import ./main { play }
 import ./repairs
 import ./trips
@@ -27,12 +27,12 @@ test "a board with no trips says that there's nothing to look into" with test_ta
 test "the board names each symptom's suspects and the toss-ups, with the evidence" with test_tabs {
   play(() => {
     depot = open_depot()
-    depot.drive("BX", 90, [:shake])
-    depot.drive("AX", 80, [:shake, :flicker])
-    depot.drive("AX", 70, [:shake])
-    depot.drive("DX", 60)
-    depot.drive("AW", 50, [:flicker])
-    for hours in [20, 40] { depot.drive("CY", hours, [:pull]) }
+    depot.drive("BX", hours_ago(90), [:shake])
+    depot.drive("AX", hours_ago(80), [:shake, :flicker])
+    depot.drive("AX", hours_ago(70), [:shake])
+    depot.drive("DX", hours_ago(60))
+    depot.drive("AW", hours_ago(50), [:flicker])
+    for hours in [20, 40] { depot.drive("CY", hours_ago(hours), [:pull]) }
     tab = depot.dee.open_tab("/")
     expect suspect_cards(tab) == [
       "Shake Trailer X It shook with tractors A and B, on 3 of 4 trips.",
@@ -50,7 +50,7 @@ test "a suspect's partners are counted when there are too many to name" with tes
     var depot = open_depot()
     depot.add(:tractor, ["E", "F"])
     for hours, tractor in ["A", "A", "B", "C", "D", "E", "F"] {
-      depot.drive("{tractor}X", hours, [:shake])
+      depot.drive("{tractor}X", hours_ago(hours), [:shake])
     }
 
     expect suspect_cards(depot.dee.open_tab("/"))[0]
@@ -62,7 +62,7 @@ test "a repair clears a suspect on everyone's board, and late reports don't brin
     with test_tabs {
   play(() => {
     depot = open_depot()
-    for i, pair in ["AX", "BX"] { depot.drive(pair, 9 + i, [:shake]) }
+    for i, pair in ["AX", "BX"] { depot.drive(pair, hours_ago(9 + i), [:shake]) }
     (shop, cab) = (depot.mo.open_tab("/"), depot.dee.open_tab("/"))
     shop.click("Repair Trailer X")
     shop.type("What was done?", "Replaced a bent rim")
@@ -70,10 +70,10 @@ test "a repair clears a suspect on everyone's board, and late reports don't brin
     expect comes_to_name(cab, [])
 
     wait(3h)
-    for i, pair in ["CX", "DX"] { depot.drive(pair, 1 + i, [:shake]) }
-    depot.drive("AX", -1, [:shake])
+    for i, pair in ["CX", "DX"] { depot.drive(pair, hours_ago(1 + i), [:shake]) }
+    depot.drive("AX", hours_ago(-1), [:shake])
     expect depot.dee.send(Server.board.current()).suspects.is_empty()
-    depot.drive("BX", -2, [:shake])
+    depot.drive("BX", hours_ago(-2), [:shake])
     expect comes_to_name(shop, ["Trailer X"])
   })
 }
@@ -81,8 +81,8 @@ test "a repair clears a suspect on everyone's board, and late reports don't brin
 test "taking back a repair or a report changes the verdict" with test_tabs {
   play(() => {
     depot = open_depot()
-    for i, pair in ["AX", "BX"] { depot.drive(pair, 9 + i, [:shake]) }
-    depot.mend("X", 1)
+    for i, pair in ["AX", "BX"] { depot.drive(pair, hours_ago(9 + i), [:shake]) }
+    depot.mend("X", hours_ago(1))
     tab = depot.manager.open_tab("/")
     depot.mo.send(Server.repairs.take_back(depot.mo.send(Server.repairs.list(none))[0].id))
     expect comes_to_name(tab, ["Trailer X"]) and not tab.is_visible("Repair Trailer X")
@@ -94,12 +94,12 @@ test "taking back a repair or a report changes the verdict" with test_tabs {
 test "a unit's screen has its standing, its tallies and its own toss-ups" with test_tabs {
   play(() => {
     depot = open_depot()
-    depot.drive("DX", 99, [:shake, :flicker])
-    depot.mend("X", 50)
-    for hours in [10, 20] { depot.drive("AX", hours, [:shake]) }
-    depot.drive("BX", 30, [:shake, :pull])
-    depot.drive("CX", 40)
-    depot.drive("CY", 5, [:flicker])
+    depot.drive("DX", hours_ago(99), [:shake, :flicker])
+    depot.mend("X", hours_ago(50))
+    for hours in [10, 20] { depot.drive("AX", hours_ago(hours), [:shake]) }
+    depot.drive("BX", hours_ago(30), [:shake, :pull])
+    depot.drive("CX", hours_ago(40))
+    depot.drive("CY", hours_ago(5), [:flicker])
     tab = depot.mo.open_tab("/fleet/{depot.id("X")}")
     expect tab.texts(css("h1 .badge")) == ["Suspect"]
     expect tab.texts(css(".stats div")) == [
@@ -115,7 +115,7 @@ test "a unit's screen has its standing, its tallies and its own toss-ups" with t
 test "a retired unit isn't called a suspect, even beside one that's in service" with test_tabs {
   play(() => {
     depot = open_depot()
-    for hours, pair in ["AX", "AY", "BX"] { depot.drive(pair, hours, [:shake]) }
+    for hours, pair in ["AX", "AY", "BX"] { depot.drive(pair, hours_ago(hours), [:shake]) }
     tab = depot.manager.open_tab("/fleet/{depot.id("A")}")
     expect tab.has_text(css(".toss-up"), "Both are suspects.")
     expect tab.texts(css(".stats .danger")) == ["2 partners"]
@@ -134,9 +134,9 @@ test "reports that race a repair give one verdict in any order, which survives a
     pairs = ["AX", "BX", "AY"]
     simulate(only: [], () => {
       _ = tasks.map_index(4, i => if i == 3 {
-        depot.mend("X", 1)
+        depot.mend("X", hours_ago(1))
       } else {
-        depot.drive(pairs[i], 9 + i, [:shake])
+        depot.drive(pairs[i], hours_ago(9 + i), [:shake])
       })
     })
 

@@ -7,14 +7,14 @@ import ../share/terms { Symptom }
 import ./board
 import ./findings { Survey }
 import ./helpers/accounts { invited }
-import ./helpers/depot { Depot, day, hours_ago, open_depot }
+import ./helpers/depot { Depot, day, open_depot }
 import ./main { play }
 import ./model { History }
 import ./pairings
 import ./records { Trip }
 import ./swaps
 import ./trip_log
-import ./trips { Report }
+import ./trips
 import ./units
 
 with scenarios
@@ -24,11 +24,11 @@ fn drive_both(
   depot: Depot,
   eve: TestClient,
   pair: Str,
-  hours: Int,
+  set_off: Moment,
   symptoms: List<Symptom> = [],
 ) -> Text {
-  depot.drive(pair, hours, symptoms)
-  eve.send(Server.trips.report(depot.trip(pair, hours, symptoms))).id
+  depot.drive(pair, set_off, symptoms)
+  eve.send(Server.trips.report(depot.trip(pair, set_off, symptoms))).id
 }
 
 // The titles of the lines in the drawing of the whole fleet.
@@ -95,7 +95,7 @@ test "a trip has a symptom if either driver says so, and one a minute later is a
       "Tractor A with Trailer Y: 1 bad trip",
     ]
 
-    later = Report { ..depot.trip("AY", day(2)), set_off: hours_ago(day(2)) + 1m }
+    later = depot.trip("AY", day(2) + 1m)
     _ = eve.send(Server.trips.report(later))
     tab.reload()
     expect tab.texts(css(".suspects p"))[0] == "It shook with trailers X and Y, on 2 of 3 trips."

@@ -133,8 +133,8 @@ test "a line is dashed at the partner's end only for the symptom that's explaine
 test "a receipt names each unit whose repair explains a symptom" with test_tabs {
   play(() => {
     depot = open_depot()
-    depot.mend("A", 1, [:shake, :pull])
-    depot.mend("X", 2, [:shake, :flicker])
+    depot.mend("A", hours_ago(1), [:shake, :pull])
+    depot.mend("X", hours_ago(2), [:shake, :flicker])
     tab = depot.dee.open_tab("/report")
     fill_in_trip(tab, "A", "X", "2027-02-28T08:00")
     for symptom in ["Shake", "Flickering lights"] { tab.click(symptom) }
@@ -191,8 +191,7 @@ test "a mechanic's ticks clear the partners on everyone's board, and survive a r
     expect becomes_true(15s, () => cab.count(css(".suspects h3")) == 0)
 
     for other in [depot.dee, depot.manager] {
-      again =
-        Server.repairs.record(depot.id("X"), "New axle", hours_ago(day(3)), [:shake, :flicker])
+      again = Server.repairs.record(depot.id("X"), "New axle", day(3), [:shake, :flicker])
       expect other.send(again) fails e and e.kind is :forbidden
     }
 
@@ -219,9 +218,9 @@ test "reports that race two found faults clear the sound unit in any order" {
     trailers = ["X", "Y"]
     simulate(only: [], () => {
       _ = tasks.map_index(4, i => if i < 2 {
-        depot.mend(trailers[i], 1, [:shake])
+        depot.mend(trailers[i], hours_ago(1), [:shake])
       } else {
-        depot.drive("A{trailers[i - 2]}", 9 + i, [:shake])
+        depot.drive("A{trailers[i - 2]}", hours_ago(9 + i), [:shake])
       })
     })
 

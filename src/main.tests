@@ -2,7 +2,7 @@
 import test_tabs { css }
 import server/scenarios { TestClient }
 import ../share/terms { Symptom }
-import ./helpers/depot { open_depot }
+import ./helpers/depot { hours_ago, open_depot }
 
 pub fn scene_settings() -> List<Text> {
   [
@@ -22,13 +22,13 @@ test "no screen is wider than a phone or a tablet" with scenarios, test_tabs {
   play(() => {
     depot = open_depot()
     for i, pair in ["AX", "BX", "CY"] {
-      depot.drive(pair, 9 + i, [:shake, :flicker], "Worse in the wet")
+      depot.drive(pair, hours_ago(9 + i), [:shake, :flicker], "Worse in the wet")
     }
 
-    depot.drive("DZ", 5, Symptom.all)
-    depot.mend("Z", 1, Symptom.all)
-    depot.drive("DW", 4, [:flicker])
-    depot.mend("W", 1)
+    depot.drive("DZ", hours_ago(5), Symptom.all)
+    depot.mend("Z", hours_ago(1), Symptom.all)
+    depot.drive("DW", hours_ago(4), [:flicker])
+    depot.mend("W", hours_ago(1))
     tab = depot.manager.open_tab("/")
     for address in [
       "/",

@@ -45,7 +45,7 @@ OldState is saved_state.Stored {
 fn add_clashes(edit db: OldState) {
   for id in ["A", "B"] { db.units.insert(id, Unit { kind: :tractor, number: id }) }
   for id in ["X", "Y", "12", "012"] { db.units.insert(id, Unit { kind: :trailer, number: id }) }
-  for pair in ["AX", "AY"] { add_trip(edit db, pair, 25, [:shake]) }
+  for pair in ["AX", "AY"] { add_trip(edit db, pair, hours_ago(25), [:shake]) }
 }
 
 // X and Y have both been repaired since they shook.
@@ -55,17 +55,17 @@ fn add_repairs(edit db: OldState) {
   for i, pair in chain_of_shakes { add_trip(edit db, pair, day(i + 1), [:shake]) }
   add_trip(edit db, "AW", day(5), [])
   for i, unit_id in ["X", "Y"] {
-    done_at = hours_ago(day(6 + i))
+    done_at = day(6 + i)
     db.repairs.insert(unit_id, OldRepair { unit_id, mechanic_id: "mo", done_at, work: "Fixed it" })
   }
 }
 
-fn add_trip(edit db: OldState, pair: Str, hours: Int, symptoms: List<Symptom>) {
+fn add_trip(edit db: OldState, pair: Str, set_off: Moment, symptoms: List<Symptom>) {
   db.trips.insert(pair, Trip {
     tractor_id: pair[..1],
     trailer_id: pair[1..],
     driver_id: "dee",
-    set_off: hours_ago(hours),
+    set_off,
     symptoms,
   })
 }

@@ -1,6 +1,6 @@
 import test_tabs { BrowserTab, css }
 import server/scenarios
-import ./helpers/depot { open_depot }
+import ./helpers/depot { hours_ago, open_depot }
 import ./helpers/rows { at_hour, drive, lettered_fleet, mend, retire }
 import ./main { play }
 import ./model { History, Hour, trips_among }
@@ -201,10 +201,10 @@ test "the board draws the units and their trips, and follows its filters"
     with scenarios, test_tabs {
   play(() => {
     depot = open_depot()
-    for i, pair in ["AX", "BX"] { depot.drive(pair, 9 + i, [:shake]) }
-    depot.drive("CY", 8, [:pull])
-    depot.drive("DZ", 7)
-    depot.drive("DX", 8 * 24)
+    for i, pair in ["AX", "BX"] { depot.drive(pair, hours_ago(9 + i), [:shake]) }
+    depot.drive("CY", hours_ago(8), [:pull])
+    depot.drive("DZ", hours_ago(7))
+    depot.drive("DX", hours_ago(8 * 24))
     tab = depot.dee.open_tab("/")
     expect plates(tab, ".tractor") == "ABCD" and plates(tab, ".trailer") == "XY"
     expect plates(tab, ".suspect") == "X" and plates(tab, ".undecided") == "CY"
@@ -225,9 +225,9 @@ test "a line joins its two units, and is dashed at the end that was repaired"
     with scenarios, test_tabs {
   play(() => {
     depot = open_depot()
-    depot.drive("AX", 9, [:shake])
-    depot.drive("BX", 8)
-    depot.mend("A", 1)
+    depot.drive("AX", hours_ago(9), [:shake])
+    depot.drive("BX", hours_ago(8))
+    depot.mend("A", hours_ago(1))
     tab = depot.dee.open_tab("/")
     expect tab.attribute(css(".plate", text: "A"), "style") == "top: 24px;"
     expect tab.attribute(css(".plate", text: "X"), "style") == "top: 48px;"
@@ -245,7 +245,10 @@ test "a suspect's whole number is on its plate, however narrow the screen"
     number = each("530112", "MSKU12345678")
     var depot = open_depot()
     depot.add(:trailer, [number])
-    for hours, tractor in ["A", "B"] { depot.drive("{tractor}{number}", hours, Symptom.all) }
+    for hours, tractor in ["A", "B"] {
+      depot.drive("{tractor}{number}", hours_ago(hours), Symptom.all)
+    }
+
     tab = depot.dee.open_tab("/")
     for width in [360, 780, 1280] {
       tab.resize(width, 800)

@@ -2,7 +2,7 @@
 import test_tabs { BrowserTab, css }
 import server/scenarios { becomes_true }
 import ./helpers/accounts { invited }
-import ./helpers/depot { Depot, day, open_depot }
+import ./helpers/depot { Depot, day, noon, open_depot }
 import ./main { play }
 import ./trips
 
@@ -43,12 +43,12 @@ test "a suspect folds away after ten trips without its symptom, and is still a s
       "Gone quiet (1) Tractor A It shook with trailers X and Y, on 2 of 12 trips.",
     )
 
-    depot.drive("AZ", day(2) - 4, [:shake])
+    depot.drive("AZ", noon(2), [:shake])
     expect comes_to_show(
       tab,
       "Gone quiet (1) Tractor A It shook with trailers X, Y, and Z, on 3 of 13 trips.",
     )
-    depot.drive("AZ", day(3) - 4, [:shake])
+    depot.drive("AZ", noon(3), [:shake])
     expect comes_to_show(tab, "Tractor A It shook with trailers X, Y, and Z, on 4 of 14 trips.")
   })
 }

@@ -53,7 +53,7 @@ test "the ticks show in Repairs and on the unit's screen" with test_tabs {
 test "each tick is saved once, in the usual order" {
   play(() => {
     depot = open_depot()
-    depot.mend("X", 1, [:flicker, :shake, :flicker])
+    depot.mend("X", hours_ago(1), [:flicker, :shake, :flicker])
     expect depot.dee.send(Server.repairs.list(none))[0].found == [:shake, :flicker]
   })
 }
@@ -75,7 +75,7 @@ test "a tick isn't carried over from the last form, whether that was sent or not
 test "a form that's left open doesn't pass its ticks to another unit's" with test_tabs {
   play(() => {
     depot = open_depot()
-    for i, pair in ["AX", "BX", "AY"] { depot.drive(pair, 9 + i, [:shake]) }
+    for i, pair in ["AX", "BX", "AY"] { depot.drive(pair, hours_ago(9 + i), [:shake]) }
     tab = depot.mo.open_tab("/")
     tab.click("Repair Trailer X")
     tab.click(css("dialog [value=shake]"))
@@ -120,7 +120,7 @@ test "a repair's time goes by the mechanic's own clock" with test_tabs {
 test "a driver or a manager isn't offered repairs, and is refused" with test_tabs {
   play(() => {
     depot = open_depot()
-    depot.mend("X", 1)
+    depot.mend("X", hours_ago(1))
     recording = Server.repairs.record(depot.id("A"), "Kicked the tires", none)
     taking_back = Server.repairs.take_back(depot.mo.send(Server.repairs.list(none))[0].id)
     for other in [depot.dee, depot.manager] {
@@ -161,14 +161,14 @@ test "a repair of a unit that isn't in the fleet is refused" {
 test "a driver who reports late is told that a repair discounts their trip" with test_tabs {
   play(() => {
     depot = open_depot()
-    depot.mend("X", 3)
+    depot.mend("X", hours_ago(3))
     tab = depot.dee.open_tab("/report")
     fill_in_trip(tab, "A", "X", "2027-03-01T05:59")
     tab.click("Shake")
     tab.click("Send report")
     expect tab.is_visible("Trailer X has been repaired since, so this trip doesn't count for it.")
 
-    depot.drive("BX", 3, [:shake])
+    depot.drive("BX", hours_ago(3), [:shake])
     tab.click("Trips")
     expect trip_rows(tab) == [
       "Mar 1, 2027, 6:00 AM Tractor B Trailer X Shake dee",

@@ -1,7 +1,7 @@
 import test_tabs { css }
 import server/scenarios
 import ./board
-import ./helpers/depot { open_depot }
+import ./helpers/depot { hours_ago, open_depot }
 import ./helpers/rows { drive, lettered_fleet, mend, retire }
 import ./main { play }
 import ./state { State }
@@ -96,18 +96,18 @@ test "a run on which the symptom is explained is neither clean nor held against 
 test "a mechanic sees the swap, and following it finds the suspect" with scenarios, test_tabs {
   play(() => {
     depot = open_depot()
-    depot.drive("AX", 9, [:shake])
+    depot.drive("AX", hours_ago(9), [:shake])
     tab = depot.mo.open_tab("/")
     expect tab.has_text(css(".swap"), "No trailer is known to be trouble-free")
-    depot.drive("BY", 8)
-    depot.drive("AY", 7)
+    depot.drive("BY", hours_ago(8))
+    depot.drive("AY", hours_ago(7))
     tab.reload()
     expect tab.texts(css(".swap p")) == [
       "Send Trailer X out with Tractor B Tractor B has had 1 good trip and no trouble.",
       "Send Tractor A out with Trailer Y Trailer Y has had 2 good trips and no trouble. Tractor A has since run without this symptom.",
     ]
 
-    depot.drive("BX", 1, [:shake])
+    depot.drive("BX", hours_ago(1), [:shake])
     tab.reload()
     expect tab.count(css(".swap")) == 0 and tab.texts(css(".suspects h3")) == ["Trailer X"]
   })
@@ -116,7 +116,7 @@ test "a mechanic sees the swap, and following it finds the suspect" with scenari
 test "a driver sees the toss-up, but not the swap" with scenarios, test_tabs {
   play(() => {
     depot = open_depot()
-    depot.drive("AX", 9, [:shake])
+    depot.drive("AX", hours_ago(9), [:shake])
     tab = depot.dee.open_tab("/")
     expect tab.count(css(".toss-up")) == 1 and tab.count(css(".swap")) == 0
     expect depot.dee.send(Server.board.current()).swaps[0].runs.is_empty()

@@ -1,13 +1,11 @@
 // Units that are still to check, as people see them.
 import test_tabs { BrowserTab, css }
 import server/scenarios { becomes_true }
-import ./helpers/depot { day, open_depot }
+import ./helpers/depot { day, noon, open_depot }
 import ./main { play }
 import ./repairs
 
 with scenarios
-
-fn noon(number: Int) -> Int { day(number) - 4 }
 
 fn entries(tab: BrowserTab) -> List<Text> { tab.texts(css(".to-check article")) }
 

@@ -4,7 +4,7 @@ import server/scenarios { TestClient }
 import ../share/spellings { Spelling }
 import ./helpers/accounts { invited }
 import ./helpers/browsing { fill_in_trip, sign_in_by_form, trip_rows }
-import ./helpers/depot { all_trips, open_depot, open_depot_with_lookalikes }
+import ./helpers/depot { all_trips, hours_ago, open_depot, open_depot_with_lookalikes }
 import ./helpers/rows { drive, lettered_fleet }
 import ./main { play }
 
@@ -37,9 +37,9 @@ test "a trip is logged as it was reported, by the driver's own clock" with test_
 test "the log goes by when trips set off, and can be searched, filtered and paged" {
   play(() => {
     depot = open_depot()
-    depot.drive("AX", 2, [:shake, :pull])
-    depot.drive("BX", 900_000, [:pull])
-    depot.drive("AY", 1)
+    depot.drive("AX", hours_ago(2), [:shake, :pull])
+    depot.drive("BX", hours_ago(900_000), [:pull])
+    depot.drive("AY", hours_ago(1))
     expect pairs(depot.mo, Query {}) == "AY AX BX"
     expect pairs(depot.mo, Query { sort: "set_off" }) == "BX AX AY"
     expect pairs(depot.mo, Query { search: "x" }) == "AX BX"
@@ -52,8 +52,8 @@ test "the log goes by when trips set off, and can be searched, filtered and page
 test "a search or a filter stays within the chosen scope" {
   play(() => {
     depot = open_depot()
-    depot.drive("AX", 25, [:shake])
-    _ = invited("eve").0.send(Server.trips.report(depot.trip("AY", 24, [:shake])))
+    depot.drive("AX", hours_ago(25), [:shake])
+    _ = invited("eve").0.send(Server.trips.report(depot.trip("AY", hours_ago(24), [:shake])))
     for query in [Query { filter: "outcome:shake" }, Query { search: "a" }] {
       for (scope, trailer) in [(Scope.mine, "X"), (Scope.of_unit(depot.id("Y")), "Y")] {
         found = depot.dee.send(Server.trip_log.page(scope, query))
@@ -66,7 +66,7 @@ test "a search or a filter stays within the chosen scope" {
 test "a trip with two symptoms is listed once under either, and not under a third" {
   play(() => {
     depot = open_depot()
-    depot.drive("AX", 25, [:shake, :pull])
+    depot.drive("AX", hours_ago(25), [:shake, :pull])
     for filter in ["outcome:pull", "outcome:shake", "outcome:shake,outcome:pull"] {
       expect pairs(depot.dee, Query { filter }) == "AX"
     }
@@ -79,7 +79,7 @@ test "the log finds a unit without its dash, or by the name that it shows" {
   play(() => {
     var depot = open_depot()
     depot.add(:trailer, ["R-12"])
-    for pair in ["AR-12", "BX"] { depot.drive(pair, 1) }
+    for pair in ["AR-12", "BX"] { depot.drive(pair, hours_ago(1)) }
     expect pairs(depot.mo, Query { search: each("r12", "Trailer R-12") }) == "AR-12"
   })
 }
@@ -107,7 +107,7 @@ test "any spelling of a number finds just that unit's trips" (listed: Spelling, 
 test "a query that would keep the server busy is refused, but not the longest that's any use" {
   play(() => {
     depot = open_depot()
-    depot.drive("AX", 1)
+    depot.drive("AX", hours_ago(1))
     every_outcome = "outcome:fine,outcome:shake,outcome:pull,outcome:flicker"
     longest = "Tractor {"車".repeat(12)} Trailer {"車".repeat(12)}"
     expect pairs(depot.dee, Query { search: longest, filter: every_outcome, sort: "-set_off" })
@@ -127,7 +127,7 @@ test "a query that would keep the server busy is refused, but not the longest th
 test "a long log says how many trips there are, and shows ten at a time" with test_tabs {
   play(() => {
     depot = open_depot()
-    for hours in 1..=11 { depot.drive("AX", hours) }
+    for hours in 1..=11 { depot.drive("AX", hours_ago(hours)) }
     tab = depot.dee.open_tab("/trips")
     expect trip_rows(tab).size == 10 and tab.is_visible("1–10 of 11")
     tab.click("Next page")
@@ -138,7 +138,7 @@ test "a long log says how many trips there are, and shows ten at a time" with te
 test "a driver sees another's trip without its name or note, which the staff see" with test_tabs {
   play(() => {
     depot = open_depot()
-    depot.drive("AX", 1, [], "Slept in Reno")
+    depot.drive("AX", hours_ago(1), [], "Slept in Reno")
     tab = invited("dan").0.open_tab("/trips")
     expect tab.is_visible("No trips have been reported yet.")
     tab.click("Everyone's")
@@ -152,7 +152,7 @@ test "a driver sees another's trip without its name or note, which the staff see
 test "a trip is taken back by its driver or a manager, once they've confirmed it" with test_tabs {
   play(() => {
     depot = open_depot()
-    depot.drive("AX", 1, [:shake], "Wrong trailer")
+    depot.drive("AX", hours_ago(1), [:shake], "Wrong trailer")
     tab = each(depot.dee, depot.manager).open_tab("/trips")
     tab.click("Take back Tractor A with Trailer X")
     tab.click("Cancel")
@@ -166,7 +166,7 @@ test "a trip is taken back by its driver or a manager, once they've confirmed it
 test "nobody else is offered to take a trip back, or can" {
   play(() => {
     depot = open_depot()
-    depot.drive("AX", 1)
+    depot.drive("AX", hours_ago(1))
     for other in [copy depot.mo, invited("dan").0] {
       trip = copy all_trips(other)[0]
       expect not trip.may_take_back

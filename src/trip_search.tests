@@ -5,7 +5,7 @@ import server/scenarios { TestClient, becomes_true, kill, start }
 import ../share/terms { Note, Symptom }
 import ./helpers/accounts { invited }
 import ./helpers/browsing { trip_rows }
-import ./helpers/depot { Depot, day, hours_ago, open_empty_depot }
+import ./helpers/depot { Depot, day, open_empty_depot }
 import ./main { play }
 import ./people
 import ./trip_log { Scope }
@@ -30,14 +30,14 @@ fn open_yard() -> Yard {
   yard
 }
 
-fn Yard.jose_drives(self, pair: Str, hours: Int, symptoms: List<Symptom>, note: Note) {
-  _ = @jose.send(Server.trips.report(@depot.trip(pair, hours, symptoms, note)))
+fn Yard.jose_drives(self, pair: Str, set_off: Moment, symptoms: List<Symptom>, note: Note) {
+  _ = @jose.send(Server.trips.report(@depot.trip(pair, set_off, symptoms, note)))
 }
 
 // The numbers of the trips on a page, and the total.
 fn page_of(viewer: TestClient, query: Query, scope: Scope = :everyone) -> (List<Int>, Int) {
   page = viewer.send(Server.trip_log.page(scope, query))
-  numbers = page.rows.map(trip => (trip.set_off - hours_ago(day(0))).ms() / 24h.ms())
+  numbers = page.rows.map(trip => (trip.set_off - day(0)).ms() / 24h.ms())
   (numbers, page.total)
 }
 

@@ -4,7 +4,7 @@ import server/scenarios { anonymous, wait }
 import ./board
 import ./helpers/accounts { invited }
 import ./helpers/browsing { fill_in_trip }
-import ./helpers/depot { Depot, all_trips, open_depot, open_depot_with_lookalikes }
+import ./helpers/depot { Depot, all_trips, hours_ago, open_depot, open_depot_with_lookalikes }
 import ./main { play }
 
 with scenarios
@@ -62,11 +62,13 @@ test "a mistake in a report is explained, and what was typed stays" with test_ta
 test "the server refuses a trip that isn't a tractor and a trailer, or is a visitor's" {
   play(() => {
     depot = open_depot()
-    expect depot.drive("XY", 1) fails e and e.message == "Choose a tractor from the list."
-    expect depot.drive("AA", 1) fails e and e.message == "Choose a trailer from the list."
-    unknown = Report { ..depot.trip("AX", 1), trailer_id: "unknown" }
+    expect depot.drive("XY", hours_ago(1)) fails e
+      and e.message == "Choose a tractor from the list."
+    expect depot.drive("AA", hours_ago(1)) fails e
+      and e.message == "Choose a trailer from the list."
+    unknown = Report { ..depot.trip("AX", hours_ago(1)), trailer_id: "unknown" }
     expect depot.dee.send(Server.trips.report(unknown)) fails e and e.kind is :invalid
-    expect anonymous().send(Server.trips.report(depot.trip("AX", 1))) fails e
+    expect anonymous().send(Server.trips.report(depot.trip("AX", hours_ago(1)))) fails e
       and e.kind is :signed_out
   })
 }
@@ -74,9 +76,10 @@ test "the server refuses a trip that isn't a tractor and a trailer, or is a visi
 test "a driver can't report the same trip twice, but their co-driver can report it too" {
   play(() => {
     depot = open_depot()
-    depot.drive("AX", 5)
-    expect depot.drive("AX", 5, [:pull]) fails e and e.message.contains("already reported")
-    _ = depot.mo.send(Server.trips.report(depot.trip("AX", 5)))
+    depot.drive("AX", hours_ago(5))
+    expect depot.drive("AX", hours_ago(5), [:pull]) fails e
+      and e.message.contains("already reported")
+    _ = depot.mo.send(Server.trips.report(depot.trip("AX", hours_ago(5))))
   })
 }
 
@@ -93,7 +96,7 @@ test "a second partner at the same time is refused, in the same words whoever dr
     with test_tabs {
   play(() => {
     (depot, (eve, _)) = (open_depot(), invited("eve"))
-    depot.drive("AX", 25, [:shake])
+    depot.drive("AX", hours_ago(25), [:shake])
     for driver in [depot.dee, eve] {
       tab = driver.open_tab("/report")
       tab.click("Shake")
@@ -108,15 +111,15 @@ test "a second partner at the same time is refused, in the same words whoever dr
 
     expect suspects(depot).is_empty()
     expect depot.mo.open_tab("/").texts(css(".toss-up h3")) == ["Tractor A or Trailer X?"]
-    _ = eve.send(Server.trips.report(depot.trip("AX", 25)))
-    _ = depot.manager.send(Server.trips.report(depot.trip("BY", 25)))
+    _ = eve.send(Server.trips.report(depot.trip("AX", hours_ago(25))))
+    _ = depot.manager.send(Server.trips.report(depot.trip("BY", hours_ago(25))))
   })
 }
 
 test "a phone's bottom bar doesn't cover the refusal" with test_tabs {
   play(() => {
     depot = open_depot()
-    depot.drive("AX", 25)
+    depot.drive("AX", hours_ago(25))
     tab = depot.dee.open_tab("/report")
     tab.resize(390, 667)
     fill_in_trip(tab, "A", "Y", "2027-02-28T08:00")
@@ -130,9 +133,9 @@ test "a phone's bottom bar doesn't cover the refusal" with test_tabs {
 test "taking a report back frees its units, and reports a minute apart are two trips" {
   play(() => {
     depot = open_depot()
-    mistake = depot.trip("AX", 25, [:shake])
+    mistake = depot.trip("AX", hours_ago(25), [:shake])
     depot.dee.send(Server.trips.take_back(depot.dee.send(Server.trips.report(mistake)).id))
-    depot.drive("AY", 25, [:shake])
+    depot.drive("AY", hours_ago(25), [:shake])
     expect suspects(depot).is_empty()
     _ = depot.dee.send(Server.trips.report(Report { ..mistake, set_off: mistake.set_off + 1m }))
     expect suspects(depot) == ["A for shake"]
@@ -148,7 +151,7 @@ test "of two drivers who give a unit different partners at once, one is refused"
     (drivers, pairs) = ([depot.dee, invited("eve").0], ["AX", each("AY", "BX")])
     simulate(only: [], () => {
       replies = tasks.map_index(2, i => {
-        drivers[i].post_call(Server.trips.report(depot.trip(pairs[i], 25, [:shake])))
+        drivers[i].post_call(Server.trips.report(depot.trip(pairs[i], hours_ago(25), [:shake])))
       })
 
       expect replies.count(reply => reply.contains("are on record")) == 1
@@ -192,7 +195,7 @@ test "a trip and its note are saved once, even if the server crashes or its disk
   play(() => {
     depot = open_depot()
     same_call = depot.dee.with_header("idempotency-key", "first-report")
-    reporting = Server.trips.report(depot.trip("AX", 1, [:pull], "To the left"))
+    reporting = Server.trips.report(depot.trip("AX", hours_ago(1), [:pull], "To the left"))
     _ = simulate(() => same_call.post_call(reporting))
     _ = same_call.send(reporting)
     expect all_trips(depot.mo).map(trip => trip.note) == ["To the left"]
@@ -203,7 +206,7 @@ test "of a driver and a manager who take a trip back at once, one is told that i
   set_time_limit(3m)
   play(() => {
     depot = open_depot()
-    id = depot.dee.send(Server.trips.report(depot.trip("AX", 1))).id
+    id = depot.dee.send(Server.trips.report(depot.trip("AX", hours_ago(1)))).id
     callers = [depot.dee, depot.manager]
     simulate(only: [], () => {
       replies = tasks.map_index(2, i => callers[i].post_call(Server.trips.take_back(id)))

@@ -2,7 +2,7 @@ import test_tabs { css }
 import server/scenarios
 import ./helpers/accounts { invited, signed_in }
 import ./helpers/browsing { trip_rows }
-import ./helpers/depot { open_depot }
+import ./helpers/depot { hours_ago, open_depot }
 import ./main { play }
 
 test "a mechanic pastes in several trailers at once" with scenarios, test_tabs {
@@ -106,11 +106,11 @@ test "a driver isn't offered to add units, and is refused" with scenarios, test_
 test "a unit's screen has just its own trips and repairs" with scenarios, test_tabs {
   play(() => {
     depot = open_depot()
-    depot.drive("AX", 1, [:pull])
-    depot.drive("AY", 2)
-    depot.drive("BX", 3)
-    depot.mend("X", 5)
-    depot.mend("Z", 6)
+    depot.drive("AX", hours_ago(1), [:pull])
+    depot.drive("AY", hours_ago(2))
+    depot.drive("BX", hours_ago(3))
+    depot.mend("X", hours_ago(5))
+    depot.mend("Z", hours_ago(6))
     tab = depot.mo.open_tab("/fleet/{depot.id("X")}")
     expect trip_rows(tab) == [
       "Mar 1, 2027, 8:00 AM Tractor A Trailer X Sideways pull dee",
@@ -150,10 +150,11 @@ test "a retired unit takes late reports, but no new trips until it returns"
     tab = depot.manager.open_tab("/fleet/{depot.id("X")}")
     tab.click("Retire")
     scenarios.wait(3h)
-    depot.drive("AX", 1)
-    expect depot.drive("AX", -1) fails e and e.message == "That trailer had been retired by then."
+    depot.drive("AX", hours_ago(1))
+    expect depot.drive("AX", hours_ago(-1)) fails e
+      and e.message == "That trailer had been retired by then."
     tab.click("Return to service")
-    depot.drive("AX", -1)
+    depot.drive("AX", hours_ago(-1))
   })
 }
 
@@ -175,9 +176,9 @@ test "the fleet's table has each unit's standing and the trips that count"
     with scenarios, test_tabs {
   play(() => {
     depot = open_depot()
-    for i, pair in ["AX", "BX", "CY"] { depot.drive(pair, 30 + i, [:shake]) }
-    depot.drive("DX", 5)
-    depot.mend("B", 24)
+    for i, pair in ["AX", "BX", "CY"] { depot.drive(pair, hours_ago(30 + i), [:shake]) }
+    depot.drive("DX", hours_ago(5))
+    depot.mend("B", hours_ago(24))
     expect depot.dee.open_tab("/fleet").texts(css("tbody tr")) == [
       "X Trailer Dry van Suspect 3 2",
       "C Tractor Sleeper Undecided 1 1",

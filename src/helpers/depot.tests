@@ -40,15 +40,17 @@ pub fn hours_ago(hours: Int) -> Moment {
   (time.parse("2027-03-01T09:00:00Z") else never) - 1h * hours
 }
 
-// How many hours ago 8:00 UTC was on that day, where day 1 was 100 days ago.
-pub fn day(number: Int) -> Int { (101 - number) * 24 + 1 }
+// 8:00 UTC on that day, where day 1 was 100 days ago, on 2026-11-21.
+pub fn day(number: Int) -> Moment { hours_ago(1) - 24h * (101 - number) }
+
+pub fn noon(number: Int) -> Moment { day(number) + 4h }
 
 // `pair` is a tractor's number and then a trailer's, as in "101 5301". A tractor with one letter
 // needs no space after it, as in "AX".
 pub fn Depot.trip(
   self,
   pair: Str,
-  hours: Int,
+  set_off: Moment,
   symptoms: List<Symptom> = [],
   note: Note = "",
 ) -> Report {
@@ -58,17 +60,23 @@ pub fn Depot.trip(
   }
 
   (tractor_id, trailer_id) = (@id(tractor), @id(trailer))
-  Report { tractor_id, trailer_id, set_off: hours_ago(hours), symptoms, note }
+  Report { tractor_id, trailer_id, set_off, symptoms, note }
 }
 
-// Has Dee report a trip that set off so many hours ago.
-pub fn Depot.drive(self, pair: Str, hours: Int, symptoms: List<Symptom> = [], note: Note = "") {
-  _ = @dee.send(Server.trips.report(@trip(pair, hours, symptoms, note)))
+// Has Dee report a trip.
+pub fn Depot.drive(
+  self,
+  pair: Str,
+  set_off: Moment,
+  symptoms: List<Symptom> = [],
+  note: Note = "",
+) {
+  _ = @dee.send(Server.trips.report(@trip(pair, set_off, symptoms, note)))
 }
 
-// Has Mo record a repair that was finished so many hours ago.
-pub fn Depot.mend(self, number: Str, hours: Int, found: List<Symptom> = []) {
-  @mo.send(Server.repairs.record(@id(number), "Fixed it", hours_ago(hours), found))
+// Has Mo record a repair.
+pub fn Depot.mend(self, number: Str, done_at: Moment, found: List<Symptom> = []) {
+  @mo.send(Server.repairs.record(@id(number), "Fixed it", done_at, found))
 }
 
 // The standings that Dee is sent for these units, each named by its letter.
@@ -88,8 +96,8 @@ pub fn open_depot_with_lookalikes() -> Depot {
   numbers: List<Text> = ["12", "R-12", "5301"]
   depot.add(:trailer, numbers)
   for i, number in numbers {
-    depot.drive("A{number}", 25 + i)
-    depot.mend(number, 30 + i)
+    depot.drive("A{number}", hours_ago(25 + i))
+    depot.mend(number, hours_ago(30 + i))
   }
 
   depot
