@@ -1,9 +1,9 @@
 // Searching a table of repairs by what its rows show.
-import test_tabs { BrowserTab, css, open_blank_tab }
+import test_tabs { css }
 import time
 import server/scenarios
 import ../share/terms { Work }
-import ./helpers/browsing { sign_in_by_form }
+import ./helpers/browsing { open_tab_in, units_found }
 import ./helpers/depot { Depot, open_depot }
 import ./main { play }
 import ./repairs
@@ -24,36 +24,21 @@ fn open_brake_depot() -> Depot {
   depot
 }
 
-fn open_repairs_in(zone: Str) -> BrowserTab {
-  tab = open_blank_tab()
-  tab.set_time_zone(zone)
-  tab.visit("/repairs")
-  sign_in_by_form(tab, "dee", "a-password")
-  tab
-}
-
-// The units of the repairs that the table shows for this search, newest first.
-fn found(tab: BrowserTab, search: Str) -> List<Text> {
-  tab.type(css(":has(> .repairs) input[type=search]"), search)
-  scenarios.wait(1s)
-  tab.texts(css(".repairs tbody .unit-link"))
-}
-
 test "a repair is found by its unit's kind, beside other words or alone" with test_tabs {
   play(() => {
     depot = open_brake_depot()
-    tab = open_repairs_in("America/Chicago")
+    tab = open_tab_in("America/Chicago", "dee", "/repairs")
     for search in ["Tractor 101 brake", "brake tractor 0101", "tractor"] {
-      expect found(tab, search) == ["Tractor 101"]
+      expect units_found(tab, :repairs, search) == ["Tractor 101"]
     }
 
-    expect found(tab, "Trailer 5301 hose") == ["Trailer 5301"]
-    expect found(tab, "brake") == ["Trailer 5301", "Tractor 101"]
-    expect found(tab, "Trailer 101 brake").is_empty()
+    expect units_found(tab, :repairs, "Trailer 5301 hose") == ["Trailer 5301"]
+    expect units_found(tab, :repairs, "brake") == ["Trailer 5301", "Tractor 101"]
+    expect units_found(tab, :repairs, "Trailer 101 brake").is_empty()
 
     tab.visit("/fleet/{depot.id("101")}")
-    expect found(tab, "Tractor 101 brake") == ["Tractor 101"]
-    expect found(tab, "Trailer 101 brake").is_empty()
+    expect units_found(tab, :repairs, "Tractor 101 brake") == ["Tractor 101"]
+    expect units_found(tab, :repairs, "Trailer 101 brake").is_empty()
   })
 }
 
@@ -85,7 +70,7 @@ test "a search finds just the repairs that have each of its words" with test_tab
         expected =
           ["1", "2", "3"].filter(it => first.rows.contains(it) and second.rows.contains(it))
         search = "{first.text} {second.text}"
-        expect found(tab, search).map(name => name[name.size - 1..]) == expected
+        expect units_found(tab, :repairs, search).map(name => name[name.size - 1..]) == expected
       }
     }
   })
@@ -96,18 +81,20 @@ test "a repair is found by its time, as that device shows it" with test_tabs {
     depot = open_brake_depot()
     (zone, shown, other) =
       each(("America/Chicago", "8:15", "7:15"), ("America/Denver", "7:15", "8:15"))
-    tab = open_repairs_in(zone)
-    expect found(tab, shown) == ["Tractor 101"]
-    expect found(tab, "10:40 am") == if zone == "America/Chicago" { ["Trailer 5301"] } else { [] }
+    tab = open_tab_in(zone, "dee", "/repairs")
+    expect units_found(tab, :repairs, shown) == ["Tractor 101"]
+    expect units_found(tab, :repairs, "10:40 am")
+      == if zone == "America/Chicago" { ["Trailer 5301"] } else { [] }
     for address in ["/repairs", "/fleet/{depot.id("101")}"] {
       tab.visit(address)
       for search in [shown, "Nov 4, 2026, {shown} PM", "101 {shown}", "tractor 0101 {shown}"] {
-        expect found(tab, search) == ["Tractor 101"]
+        expect units_found(tab, :repairs, search) == ["Tractor 101"]
       }
 
       // Some browsers put a narrow space there, which is copied with the text.
-      expect found(tab, "{shown}\u{202f}PM") == ["Tractor 101"]
-      expect found(tab, other).is_empty() and found(tab, "{shown} AM").is_empty()
+      expect units_found(tab, :repairs, "{shown}\u{202f}PM") == ["Tractor 101"]
+      expect units_found(tab, :repairs, other).is_empty()
+        and units_found(tab, :repairs, "{shown} AM").is_empty()
     }
   })
 }
@@ -118,12 +105,12 @@ test "a repair is found by all that its row shows, and by each word of it, in an
   set_time_limit(3m)
   play(() => {
     _ = open_brake_depot()
-    tab = open_repairs_in(each("UTC", "America/St_Johns", "Pacific/Kiritimati"))
-    (units_shown, rows) = (found(tab, ""), tab.texts(css(".repairs tbody tr")))
+    tab = open_tab_in(each("UTC", "America/St_Johns", "Pacific/Kiritimati"), "dee", "/repairs")
+    (units_shown, rows) = (units_found(tab, :repairs, ""), tab.texts(css(".repairs tbody tr")))
     expect rows.size == 2
     for i, row in rows {
-      expect found(tab, row) == [units_shown[i]]
-      for word in row.words() { expect found(tab, word).has(units_shown[i]) }
+      expect units_found(tab, :repairs, row) == [units_shown[i]]
+      for word in row.words() { expect units_found(tab, :repairs, word).has(units_shown[i]) }
     }
   })
 }

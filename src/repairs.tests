@@ -1,7 +1,7 @@
-import test_tabs { css, open_blank_tab }
+import test_tabs { css }
 import server/scenarios { anonymous, wait }
 import ./helpers/accounts { invited }
-import ./helpers/browsing { fill_in_trip, sign_in_by_form, trip_rows }
+import ./helpers/browsing { fill_in_trip, open_tab_in, trip_rows }
 import ./helpers/depot { hours_ago, open_depot }
 import ./main { play }
 import ./people
@@ -103,10 +103,7 @@ test "a mechanic finds a unit by its number, even if a great many others contain
 test "a repair's time goes by the mechanic's own clock" with test_tabs {
   play(() => {
     depot = open_depot()
-    tab = open_blank_tab()
-    tab.set_time_zone("America/Denver")
-    tab.visit("/fleet/{depot.id("X")}")
-    sign_in_by_form(tab, "mo", "a-password")
+    tab = open_tab_in("America/Denver", "mo", "/fleet/{depot.id("X")}")
     tab.click("Record a repair")
     tab.type("What was done?", "New shocks")
     expect tab.has_text(css("dialog form"), "this device's time zone, America/Denver")

@@ -1,9 +1,9 @@
-import test_tabs { css, open_blank_tab }
+import test_tabs { css }
 import server/backend { fake_user }
 import server/scenarios { TestClient }
 import ../share/spellings { Spelling }
 import ./helpers/accounts { invited }
-import ./helpers/browsing { fill_in_trip, sign_in_by_form, trip_rows }
+import ./helpers/browsing { fill_in_trip, open_tab_in, trip_rows }
 import ./helpers/depot { all_trips, hours_ago, open_depot, open_depot_with_lookalikes }
 import ./helpers/rows { drive, lettered_fleet }
 import ./main { play }
@@ -17,10 +17,7 @@ fn pairs(viewer: TestClient, query: Query) -> Text {
 test "a trip is logged as it was reported, by the driver's own clock" with test_tabs {
   play(() => {
     depot = open_depot()
-    tab = open_blank_tab()
-    tab.set_time_zone("America/Denver")
-    tab.visit("/report")
-    sign_in_by_form(tab, "dee", "a-password")
+    tab = open_tab_in("America/Denver", "dee", "/report")
     expect tab.has_text(css("form"), "this device's time zone, America/Denver")
     fill_in_trip(tab, "B", "Y", "2027-02-28T06:30")
     tab.click("Flickering lights")

@@ -4,7 +4,7 @@ import extra/data_table { Query }
 import server/scenarios { TestClient, becomes_true, kill, start }
 import ../share/terms { Note, Symptom }
 import ./helpers/accounts { invited }
-import ./helpers/browsing { trip_rows }
+import ./helpers/browsing { search_in, trip_rows }
 import ./helpers/depot { Depot, day, open_empty_depot }
 import ./main { play }
 import ./people
@@ -41,15 +41,10 @@ fn page_of(viewer: TestClient, query: Query, scope: Scope = :everyone) -> (List<
   (numbers, page.total)
 }
 
-fn found(viewer: TestClient, search: Str, scope: Scope = :everyone) -> List<Int> {
+fn trips_found(viewer: TestClient, search: Str, scope: Scope = :everyone) -> List<Int> {
   (numbers, total) = page_of(viewer, Query { search }, scope)
   expect total == numbers.size
   numbers
-}
-
-fn search_in(tab: BrowserTab, search: Str) {
-  tab.type(css(":is(section, [role=tabpanel]):has(.trips) input[type=search]"), search)
-  scenarios.wait(1s)
 }
 
 fn notes_shown(tab: BrowserTab) -> List<Text> { tab.texts(css(".trips tbody small")) }
@@ -58,7 +53,7 @@ test "a mechanic or a manager finds a word in anyone's note, and can filter thos
   play(() => {
     depot = open_yard().depot
     for viewer in [depot.mo, depot.manager] {
-      expect found(viewer, "wet") == [5, 2, 1]
+      expect trips_found(viewer, "wet") == [5, 2, 1]
       expect page_of(viewer, Query { search: "wet", filter: "outcome:shake" }) == ([2, 1], 2)
       expect page_of(viewer, Query { search: "wet", sort: "set_off" }) == ([1, 2, 5], 3)
     }
@@ -73,8 +68,11 @@ test "any part of a name finds its trips, even once that account is disabled" {
         depot.manager.send(Server.people.set_disabled(jose_id, true))
       }
 
-      for search in ["jose", "MARÍN", "Jose\u{301}"] { expect found(depot.mo, search) == [4, 2] }
-      expect found(depot.mo, "okaf") == [5, 3, 1]
+      for search in ["jose", "MARÍN", "Jose\u{301}"] {
+        expect trips_found(depot.mo, search) == [4, 2]
+      }
+
+      expect trips_found(depot.mo, "okaf") == [5, 3, 1]
     }
   })
 }
@@ -82,21 +80,23 @@ test "any part of a name finds its trips, even once that account is disabled" {
 test "each word has to be somewhere, in any place and any order" {
   play(() => {
     mo = open_yard().depot.mo
-    expect found(mo, "dee wet") == [5, 1]
-    expect found(mo, "wet 102") == [2] and found(mo, "loaded 5301 jose wet") == [2]
-    expect found(mo, "dee loaded").is_empty()
-    expect found(mo, "r012 wet") == [5]
-    expect found(mo, "okaforworse").is_empty()  // A word can't run from the name into the note.
+    expect trips_found(mo, "dee wet") == [5, 1]
+    expect trips_found(mo, "wet 102") == [2] and trips_found(mo, "loaded 5301 jose wet") == [2]
+    expect trips_found(mo, "dee loaded").is_empty()
+    expect trips_found(mo, "r012 wet") == [5]
+
+    // A word can't run from the name into the note.
+    expect trips_found(mo, "okaforworse").is_empty()
   })
 }
 
 test "dashes and leading zeros make a difference in a note, but not in a unit's number" {
   play(() => {
     mo = open_yard().depot.mo
-    expect found(mo, "5301") == [4, 2, 1] and found(mo, "05301") == [2, 1]
-    expect found(mo, "5302") == [4]
-    expect found(mo, "R 012") == [5, 3]
-    expect found(mo, "off-ramp") == [4] and found(mo, "offramp").is_empty()
+    expect trips_found(mo, "5301") == [4, 2, 1] and trips_found(mo, "05301") == [2, 1]
+    expect trips_found(mo, "5302") == [4]
+    expect trips_found(mo, "R 012") == [5, 3]
+    expect trips_found(mo, "off-ramp") == [4] and trips_found(mo, "offramp").is_empty()
   })
 }
 
@@ -104,9 +104,9 @@ test "a unit's screen searches the notes of its own trips" with test_tabs {
   play(() => {
     depot = open_yard().depot
     tab = depot.mo.open_tab("/fleet/{depot.id("5301")}")
-    search_in(tab, "wet")
+    search_in(tab, :trips, "wet")
     expect notes_shown(tab) == ["“Only when WET and loaded”", "“Worse in the wet, above 55 mph”"]
-    search_in(tab, "reno")
+    search_in(tab, :trips, "reno")
     expect notes_shown(tab).is_empty()
   })
 }
@@ -115,12 +115,12 @@ test "a driver searches their own notes, and an open search follows a take-back"
   play(() => {
     depot = open_yard().depot
     (hers, his) = (depot.dee.open_tab("/trips"), depot.mo.open_tab("/trips"))
-    search_in(hers, "wet")
+    search_in(hers, :trips, "wet")
     expect notes_shown(hers) == ["“Wet roads, no trouble”", "“Worse in the wet, above 55 mph”"]
-    search_in(hers, "55 mph")
+    search_in(hers, :trips, "55 mph")
     expect notes_shown(hers) == ["“Worse in the wet, above 55 mph”"]
 
-    search_in(his, "wet")
+    search_in(his, :trips, "wet")
     expect trip_rows(his).size == 3
     hers.click("Take back Tractor 101 with Trailer 5301")
     hers.click(css("dialog button", text: "Take back"))
@@ -150,7 +150,7 @@ test "what's found comes in pages, also after a restart" with test_tabs {
     }
 
     tab = yard.depot.mo.open_tab("/trips")
-    search_in(tab, "wet")
+    search_in(tab, :trips, "wet")
     for _ in 0..2 { tab.click("Next page") }
     expect tab.is_visible("21–23 of 23") and trip_rows(tab).size == 3
   })
@@ -159,24 +159,24 @@ test "what's found comes in pages, also after a restart" with test_tabs {
 test "a driver finds someone else's trip only by its units" {
   play(() => {
     depot = open_yard().depot
-    expect found(depot.dee, "wet") == [5, 1] and found(depot.dee, "okaf") == [5, 3, 1]
-    expect found(depot.dee, "5301") == [2, 1] and found(depot.dee, "102") == [3, 2]
+    expect trips_found(depot.dee, "wet") == [5, 1] and trips_found(depot.dee, "okaf") == [5, 3, 1]
+    expect trips_found(depot.dee, "5301") == [2, 1] and trips_found(depot.dee, "102") == [3, 2]
     for search in ["jose", "reno", "102 wet", "5302 marin", "someone else"] {
-      expect found(depot.dee, search).is_empty()
+      expect trips_found(depot.dee, search).is_empty()
     }
 
     on_its_screen = Scope.of_unit(depot.id("5301"))
-    expect found(depot.dee, "wet", on_its_screen) == [1]
-    expect found(depot.dee, "jose", on_its_screen).is_empty()
+    expect trips_found(depot.dee, "wet", on_its_screen) == [1]
+    expect trips_found(depot.dee, "jose", on_its_screen).is_empty()
   })
 }
 
 test "a mechanic who is made a driver can no longer search others' names and notes" {
   play(() => {
     (depot, (max, max_id)) = (open_yard().depot, invited("max", :mechanic))
-    expect found(max, "jose wet") == [2]
+    expect trips_found(max, "jose wet") == [2]
     depot.manager.send(Server.people.set_role(max_id, :driver))
-    expect found(max, "jose").is_empty() and found(max, "wet").is_empty()
+    expect trips_found(max, "jose").is_empty() and trips_found(max, "wet").is_empty()
   })
 }
 
