@@ -1,5 +1,5 @@
-import test_tabs { open_tab }
-import server/scenarios { Reply, TestClient, anonymous, as_user, checkpoint }
+import test_tabs { css, open_tab }
+import server/scenarios { Reply, TestClient, anonymous, as_user, checkpoint, wait }
 import ./helpers/accounts { invited, mailed_code }
 import ./helpers/browsing { sign_in_by_form }
 import ./main { play }
@@ -37,5 +37,20 @@ test "nobody joins without the code that was mailed to their address" with scena
     refusal = if anyone_may_join { "That code is wrong" } else { "You need an invitation" }
     expect post_join("bo", code).contains(refusal)
     expect anonymous().send(Server.account.sign_in("bo@example.com", "a-password")) fails _
+  })
+}
+
+test "a visitor is told to ask for an invitation, and a call to join is refused"
+    with scenarios, test_tabs {
+  play(() => {
+    tab = open_tab("/")
+    expect tab.is_visible("No account yet? Ask your fleet manager for an invitation.")
+    expect tab.texts(css("button, a")) == ["Sign in", "Forgot your password?"]
+
+    since = checkpoint()
+    reply = post_join("bo", none)
+    expect reply.status() == 403 and reply.contains("You need an invitation to join.")
+    wait(1m)
+    expect since.outgoing_calls("MAIL").is_empty()
   })
 }

@@ -7,7 +7,8 @@ import ../share/terms { Symptom }
 import ./board
 import ./findings { Survey }
 import ./helpers/accounts { invited }
-import ./helpers/depot { Depot, day, open_depot }
+import ./helpers/browsing { line_titles }
+import ./helpers/depot { Depot, day, open_depot, open_numbered_depot }
 import ./main { play }
 import ./model { History }
 import ./pairings
@@ -36,9 +37,7 @@ fn lines(tab: BrowserTab) -> List<Text> {
   tab.visit("/")
   tab.type("Period", "All time")
   tab.click("Whole fleet")
-  List
-    .filled_by(tab.count(css(".line")), i => tab.name_of(css(".line:nth-of-type({i + 1})")))
-    .sorted()
+  line_titles(tab)
 }
 
 fn fleet_rows(tab: BrowserTab) -> List<Text> {
@@ -99,6 +98,26 @@ test "a trip has a symptom if either driver says so, and one a minute later is a
     _ = eve.send(Server.trips.report(later))
     tab.reload()
     expect tab.texts(css(".suspects p"))[0] == "It shook with trailers X and Y, on 2 of 3 trips."
+  })
+}
+
+test "once a shake is explained, a co-driver's good report of that trip still counts"
+    with test_tabs {
+  play(() => {
+    (depot, (eve, _)) = (open_numbered_depot(), invited("eve"))
+    depot.drive("101 5301", day(91), [:shake])
+    _ = eve.send(Server.trips.report(depot.trip("101 5301", day(91))))
+    depot.mend("5301", day(92), [:shake])
+    tab = depot.mo.open_tab("/")
+    expect tab.count(css("article")) == 0
+    expect line_titles(tab) == [
+      "Tractor 101 with Trailer 5301: 1 bad trip, before the trailer's repair, which explains what went wrong",
+      "Tractor 101 with Trailer 5301: 1 good trip, before the trailer's repair",
+    ]
+
+    rows = fleet_rows(tab)
+    expect rows.has("101 Tractor Trouble-free 1 0")
+    expect rows.has("5301 Trailer Untested 0 0 Feb 20, 2027")
   })
 }
 

@@ -2,7 +2,7 @@
 import tasks
 import server/scenarios { TestClient, anonymous, checkpoint, kill, start, wait }
 import ./account
-import ./helpers/accounts { accepts, id_of, invite, invited, signed_in }
+import ./helpers/accounts { accepts, id_of, invite, invited, mailed_code, signed_in }
 import ./main { play }
 import ./people
 import ./reset
@@ -71,6 +71,22 @@ test "an invitation is withdrawn even if it's expired, disabled or was first sen
 
     pat = signed_in("admin")
     pat.send(Server.people.set_disabled(ann_id, true))
+    expect people_listed(pat) == ["admin", "ann"]
+  })
+}
+
+test "a new role or another link doesn't make an invitation someone else's" {
+  play(() => {
+    (pat, (ann, ann_id)) = (signed_in("admin"), invited("ann", :manager))
+    first_code = invite(ann, "bo", :driver)
+    pat.send(Server.people.set_role(id_of(pat, "bo"), :mechanic))
+    wait(11m)
+    since = checkpoint()
+    anonymous().send(Server.reset.send_link("bo@example.com"))
+    second_code = mailed_code("bo", since)
+
+    pat.send(Server.people.set_disabled(ann_id, true))
+    expect not accepts(first_code) and not accepts(second_code)
     expect people_listed(pat) == ["admin", "ann"]
   })
 }

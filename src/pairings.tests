@@ -1,9 +1,11 @@
 import test_tabs { BrowserTab, css }
 import server/scenarios
-import ./helpers/depot { hours_ago, open_depot }
+import ./helpers/browsing { line_titles }
+import ./helpers/depot { day, hours_ago, open_depot, open_numbered_depot }
 import ./helpers/rows { at_hour, drive, lettered_fleet, mend, retire }
 import ./main { play }
 import ./model { History, Hour, trips_among }
+import ./trips { Report }
 
 // A unit is in brackets if the link doesn't count for it.
 fn lines(db: State, choice: Choice = Choice {}, limit: Size = 100) -> List<Text> {
@@ -235,6 +237,58 @@ test "a line joins its two units, and is dashed at the end that was repaired"
     expect tab.attribute(css(".line.bad path:not(.discounted)"), "d") == "M 100 44 Q 72 44 50 32"
     expect tab.name_of(css(".line.bad"))
       == "Tractor A with Trailer X: 1 bad trip, before the tractor's repair"
+  })
+}
+
+test "a line's title says that a repair explains it, until the partner is repaired too"
+    with scenarios, test_tabs {
+  play(() => {
+    depot = open_numbered_depot()
+    depot.drive("101 5301", day(91), [:shake])
+    depot.mend("101", day(92), [:shake])
+    tab = depot.dee.open_tab("/")
+    start = "Tractor 101 with Trailer 5301: 1 bad trip, before the tractor's repair"
+    expect tab.count(css(".line .discounted")) == 2
+    expect line_titles(tab) == ["{start}, which explains what went wrong"]
+
+    depot.mend("5301", day(93))
+    tab.reload()
+    expect tab.count(css(".line .discounted")) == 2
+    expect line_titles(tab) == ["{start}, before the trailer's repair"]
+  })
+}
+
+test "the board draws the latest 150 lines, and says how many it left out"
+    with scenarios, test_tabs {
+  set_time_limit(3m)
+  play(() => {
+    var depot = open_numbered_depot()
+    numbers = List.filled_by(152, i => "{i + 1}")
+    tractor_id = depot.id("101")  // There's about to be a trailer with that number too.
+    depot.add(:trailer, numbers)
+    for i, number in numbers {
+      sent = Report { tractor_id, trailer_id: depot.id(number), set_off: hours_ago(152 - i) }
+      _ = depot.dee.send(Server.trips.report(sent))
+    }
+
+    tab = depot.dee.open_tab("/")
+    expect tab.count(css(".line")) == 150
+    expect tab.texts(css(".plate.trailer b")).sorted() == numbers[2..].sorted()
+    expect tab.is_visible(
+      "There's no room for 2 more lines. Choose a symptom or a shorter period, or open a unit."
+    )
+  })
+}
+
+test "a period with no trips says so" with scenarios, test_tabs {
+  play(() => {
+    depot = open_numbered_depot()
+    depot.drive("101 5301", hours_ago(10 * 24))
+    tab = depot.dee.open_tab("/")
+    expect line_titles(tab) == ["Tractor 101 with Trailer 5301: 1 good trip"]
+    tab.type("Period", "Last 7 days")
+    expect tab.count(css(".line")) == 0
+    expect tab.is_visible("No trips were reported for this period.")
   })
 }
 

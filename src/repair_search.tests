@@ -3,8 +3,8 @@ import test_tabs { css }
 import time
 import server/scenarios
 import ../share/terms { Work }
-import ./helpers/browsing { open_tab_in, units_found }
-import ./helpers/depot { Depot, open_depot }
+import ./helpers/browsing { open_tab_in, search_in, trip_rows, units_found }
+import ./helpers/depot { Depot, day, open_depot, open_numbered_depot }
 import ./main { play }
 import ./repairs
 
@@ -39,6 +39,32 @@ test "a repair is found by its unit's kind, beside other words or alone" with te
     tab.visit("/fleet/{depot.id("101")}")
     expect units_found(tab, :repairs, "Tractor 101 brake") == ["Tractor 101"]
     expect units_found(tab, :repairs, "Trailer 101 brake").is_empty()
+  })
+}
+
+test "ticks aren't searched, and a dash finds just the repairs that show one, but every trip"
+    with test_tabs {
+  play(() => {
+    depot = open_numbered_depot()
+    depot.mo.send(Server.repairs.record(depot.id("101"), "Replaced brake pads", none, [:shake]))
+    depot.mo.send(Server.repairs.record(depot.id("5301"), "Cured a shake", none))
+    depot.mo.send(Server.repairs.record(depot.id("R-12"), "New hose", none))
+    for pair in ["101 5301", "102 R-12"] { depot.drive(pair, day(91)) }
+    tab = depot.dee.open_tab("/repairs")
+    expect units_found(tab, :repairs, "shake") == ["Trailer 5301"]
+    expect units_found(tab, :repairs, "-") == ["Trailer R-12"]
+
+    tab.click("Trips")
+    search_in(tab, :trips, "-")
+    expect trip_rows(tab).size == 2
+  })
+}
+
+test "a number can match a repair's date, so it may find other units' repairs" with test_tabs {
+  play(() => {
+    depot = open_numbered_depot()
+    for number in ["101", "5301"] { depot.mend(number, day(91)) }
+    expect units_found(depot.dee.open_tab("/repairs"), :repairs, "Tractor 202") == ["Tractor 101"]
   })
 }
 

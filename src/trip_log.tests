@@ -4,7 +4,9 @@ import server/scenarios { TestClient }
 import ../share/spellings { Spelling }
 import ./helpers/accounts { invited }
 import ./helpers/browsing { fill_in_trip, open_tab_in, trip_rows }
-import ./helpers/depot { all_trips, hours_ago, open_depot, open_depot_with_lookalikes }
+import ./helpers/depot {
+  all_trips, hours_ago, open_depot, open_depot_with_lookalikes, open_numbered_depot,
+}
 import ./helpers/rows { drive, lettered_fleet }
 import ./main { play }
 
@@ -28,6 +30,16 @@ test "a trip is logged as it was reported, by the driver's own clock" with test_
     expect trip_rows(tab)
       == ["Feb 28, 2027, 6:30 AM Tractor B Trailer Y Shake Flickering lights dee “Over 60 mph”"]
     expect "{all_trips(depot.mo)[0].set_off}" == "2027-02-28T13:30:00.000Z"
+  })
+}
+
+test "a time that happened twice, as the clocks went back, is taken as the first" with test_tabs {
+  play(() => {
+    depot = open_numbered_depot()
+    tab = open_tab_in("America/Chicago", "dee", "/report")
+    fill_in_trip(tab, "101", "5301", "2026-11-01T01:30")
+    tab.click("Send report")
+    expect all_trips(depot.mo).map(trip => "{trip.set_off}") == ["2026-11-01T06:30:00.000Z"]
   })
 }
 

@@ -25,13 +25,20 @@ pub fn fill_in_trip(tab: BrowserTab, tractor: Str, trailer: Str, set_off: Str) {
 
 pub fn trip_rows(tab: BrowserTab) -> List<Text> { tab.texts(css(".trips tbody tr")) }
 
+// The titles of the drawing's lines, sorted.
+pub fn line_titles(tab: BrowserTab) -> List<Text> {
+  List
+    .filled_by(tab.count(css(".line")), i => tab.name_of(css(".line:nth-of-type({i + 1})")))
+    .sorted()
+}
+
 // ## Searching
 
 // The tables that have a search box. A unit's screen has both its trips and its repairs.
 pub table Listing | label: Str {
-  fleet | "Units"
-  repairs | "Repairs"
-  trips | "Trips"
+  fleet           | "Units"
+  repairs         | "Repairs"
+  trips           | "Trips"
 }
 
 // Types in that table's search box, and waits for its rows.

@@ -21,6 +21,14 @@ pub fn open_depot() -> Depot {
   depot
 }
 
+// The tractors are 101 and 102, and the trailers are 5301 and R-12.
+pub fn open_numbered_depot() -> Depot {
+  var depot = open_empty_depot()
+  depot.add(:tractor, ["101", "102"])
+  depot.add(:trailer, ["5301", "R-12"])
+  depot
+}
+
 // It has its people, and no units yet.
 pub fn open_empty_depot(dees_name: Str = "dee") -> Depot {
   (mo, dee) = (invited("mo", :mechanic).0, invited("dee", full_name: dees_name).0)
