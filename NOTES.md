@@ -98,6 +98,8 @@ None.
   - Fleet has the number, kind, description and standing.
   - A table of repairs has the number, work and mechanic, and the date and time as that device shows them.
     It doesn't search the ticks.
+  - In those two, a word is also tried without its thousands' marks, and with a point for any other comma.
+    So "5,301" finds 5301, and "2,5" finds 2.5.
   - A table of trips has the driver's name and note, if this person may see them, and the line under the
     Trips heading says whose those are. A disabled driver's name is still found, and "Someone else" finds
     nothing. Each trip that's found is listed once, on one page. A search of over about 500 bytes is refused.

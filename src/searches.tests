@@ -80,6 +80,37 @@ test "the other columns are searched as they're shown, beside a number or not" w
   })
 }
 
+test "a word is also looked for without its thousands' marks, and with a point for a comma"
+    with test_tabs {
+  play(() => {
+    var depot = open_depot_with_lookalikes()
+    depot.add(:trailer, ["S-7"], "Takes 1,200 lb, 2.5 m, 0.125 t")
+    depot.add(:trailer, ["S-8"], "Takes 1200.5 lb, 25 m, 0125")
+    tab = depot.dee.open_tab("/fleet")
+    for search in ["5,301", "5.301"] { expect numbers_found(tab, :fleet, search) == ["5301"] }
+    expect numbers_found(tab, :fleet, "1,200") == ["S-7", "S-8"]
+    for search in ["1200", "1,200.5", "1.200,5"] {
+      expect numbers_found(tab, :fleet, search) == ["S-8"]
+    }
+
+    for search in ["2,5", "0,125"] { expect numbers_found(tab, :fleet, search) == ["S-7"] }
+  })
+}
+
+test "a column that's hidden is still searched, and Reset ends a search" with test_tabs {
+  play(() => {
+    tab = open_depot_with_lookalikes().dee.open_tab("/fleet")
+    tab.click("Columns")
+    tab.click(css("label", showing: "Description"))
+    tab.press("escape")
+    expect numbers_found(tab, :fleet, "sleeper") == ["A", "B", "C", "D"]
+    expect numbers_found(tab, :fleet, "sleeper van").is_empty()
+    expect tab.is_visible("Try other words, or fewer filters.")
+    tab.click("Reset")
+    expect tab.count(css("tbody .unit-link")) == 11
+  })
+}
+
 test "a search keeps to the table's filter and order" with test_tabs {
   play(() => {
     var depot = open_depot_with_lookalikes()
