@@ -60,7 +60,7 @@ The board reads every trip each time it's shown. With 700 units, its queries eac
 A search of trips reads the name and note of each trip in its scope that its units don't already match. For 100,000 trips that took about 0.2 s with short notes, and up to 2 s when every note had 500 characters, many of them accented.
 
 ## Reading the code
-Start with src/state.stet for the data and its rules, and src/access.stet for who may do what. src/definitions.stet defines the terms for the claims. src/evidence.stet judges one unit, src/findings.stet the whole fleet, src/swaps.stet plans the swaps, and src/to_check.stet lists the units that are still to check. src/board.stet serves those findings, src/pairings.stet feeds the drawing, and src/privacy.stet proves that the trip log keeps its secrets. share/numbering.stet compares units' numbers, for the fleet's list and for every search. The page is in site/src/.
+Start with src/state.stet for the data and its rules, and src/access.stet for who may do what. src/definitions.stet defines the terms for the claims. src/evidence.stet judges one unit, src/findings.stet the whole fleet, src/swaps.stet plans the swaps, and src/to_check.stet lists the units that are still to check. src/board.stet serves those findings, src/pairings.stet feeds the drawing, and src/privacy.stet proves that the trip log keeps its secrets. share/numbering.stet compares units' numbers, for the fleet's list and for every search. The page is in site/src/, where table_search.stet has the search of Fleet and Repairs.
 
 The page uses Stet's look, data tables, comboboxes, dialogs, menus, tabs, toasts and icons, and the browser's own `details` for the folds. Stet has no part for charts, so the drawing is our own SVG. We left extra/zoomable, since the drawing fits a phone's width and scrolls with the page, and tooltips, since a plain title only repeats what a label already says. The drawing's symptom filter is the look's `segmented` and not tabs, since it's one of three filters on the same picture.
 

@@ -7,7 +7,7 @@ import ../../src/account
 import ../../src/units { ListedUnit }
 import ./labels { StandingBadge }
 import ./layout { Shell }
-import ./number_search { Searched }
+import ./table_search { Found }
 import ./unit_forms { AddUnits }
 
 view FleetScreen() at "/fleet" in Shell {
@@ -15,17 +15,17 @@ view FleetScreen() at "/fleet" in Shell {
   live fleet = await Server.units.list()
   var query = Query {}
   live search = @query.search
-  live rows = number_search.rows(
+  live searchable = table_search.searchable(
     @fleet,
-    @search,
     unit_of: it => UnitTag { id: it.id, kind: it.kind, number: it.number },
     text_of: it => "{it.kind.title} {it.description} {it.standing.title}",
   )
 
+  live rows = @searchable.rows_found(@search)
   live table = data_table.table(
     @rows,
     it => it.row.id,
-    columns(),
+    table_search.columns(columns(), number_field: "row.number"),
     @query,
     default_sort: "row.standing,row.kind,row.number",
     on.query: @query = value,
@@ -57,18 +57,18 @@ fn columns() -> List<Column> {
   kinds = Kind.all.map(kind => FilterOption { value: kind.name, label: kind.title })
   standings = Standing.all.map(it => FilterOption { value: it.name, label: it.title })
   [
-    data_table.column("row.number", "Number", also_shows: ["found_by"]),
+    data_table.column("row.number", "Number"),
     data_table.column("row.kind", "Kind", options: kinds),
     data_table.column("row.description", "Description", cell_class: "wrap"),
     data_table.column("row.standing", "Standing", options: standings, cell_class: "card-top"),
-    data_table.column("row.trips", "Trips that count", searchable: false),
-    data_table.column("row.bad_trips", "Bad trips", searchable: false),
-    data_table.column("row.repaired_at", "Last repair", searchable: false),
+    data_table.column("row.trips", "Trips that count"),
+    data_table.column("row.bad_trips", "Bad trips"),
+    data_table.column("row.repaired_at", "Last repair"),
   ]
 }
 
-view UnitCell(searched: Searched<ListedUnit>, field: Text) {
-  unit = searched.row
+view UnitCell(found: Found<ListedUnit>, field: Text) {
+  unit = found.row
 
   match field {
     "row.number" => <a class="row-link unit-link" href="/fleet/{unit.id}">{unit.number}</a>

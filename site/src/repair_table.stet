@@ -1,41 +1,26 @@
 // A table of repairs, newest first.
 import icons { Icon }
 import locale
-import extra/data_table { Query }
+import extra/data_table { Column, Query }
 import widgets/dialog
 import ../../src/repairs { ListedRepair }
 import ./labels { SymptomBadge, UnitLink }
-import ./number_search { Searched }
+import ./table_search
 
 pub view RepairTable(listed: List<ListedRepair>, may_take_back: Bool) {
-  live columns = [
-    data_table.column("row.done_at", "Finished"),
-    data_table.column("row.unit.number", "Unit", also_shows: ["found_by"]),
-    data_table.column("row.work", "What was done", sortable: false, cell_class: "wrap"),
-    data_table.column(
-      "row.found",
-      "Cause found",
-      sortable: false,
-      cell_class: "wrap",
-      searchable: false,
-    ),
-    data_table.column("row.mechanic", "Mechanic"),
-    data_table.actions_column("Take back"),
-  ]
   var query = Query {}
   live search = @query.search
-  live rows = number_search
-    .rows(
-      listed,
-      @search,
-      unit_of: it => it.unit,
-      text_of: it => "{finished(it)} {it.work} {it.mechanic}",
-    )
-    .map(it => Searched { ..it, found_by: "{it.found_by} {finished(it.row)}" })
+  live searchable = table_search.searchable(
+    listed,
+    unit_of: it => it.unit,
+    text_of: it => "{finished(it)} {it.work} {it.mechanic}",
+  )
+
+  live rows = @searchable.rows_found(@search)
   live table = data_table.table(
     @rows,
     it => it.row.id,
-    @columns,
+    table_search.columns(columns(), number_field: "row.unit.number"),
     @query,
     default_sort: "-row.done_at",
     on.query: @query = value,
@@ -47,8 +32,8 @@ pub view RepairTable(listed: List<ListedRepair>, may_take_back: Bool) {
     class="repairs"
     empty="No repairs have been recorded yet."
   >
-    view cell(searched, field) {
-      repair = searched.row
+    view cell(found, field) {
+      repair = found.row
       match field {
         "row.done_at" => "{finished(repair)}"
         "row.unit.number" => <UnitLink unit={repair.unit}/>
@@ -58,13 +43,23 @@ pub view RepairTable(listed: List<ListedRepair>, may_take_back: Bool) {
           </div>
         }
         "actions" => if may_take_back { <TakeBack repair={repair}/> }
-        else => "{@table.cell_text(searched, field)}"
+        else => "{@table.cell_text(found, field)}"
       }
     }
   </data_table.DataTable>
 }
 
-// Each row's `found_by` has this too, since the table would only search the date.
+fn columns() -> List<Column> {
+  [
+    data_table.column("row.done_at", "Finished"),
+    data_table.column("row.unit.number", "Unit"),
+    data_table.column("row.work", "What was done", sortable: false, cell_class: "wrap"),
+    data_table.column("row.found", "Cause found", sortable: false, cell_class: "wrap"),
+    data_table.column("row.mechanic", "Mechanic"),
+    data_table.actions_column("Take back"),
+  ]
+}
+
 fn finished(repair: ListedRepair) -> Text { locale.date_time(repair.done_at) }
 
 // A repair is never edited, so its id is enough to say what was seen.

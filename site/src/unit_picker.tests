@@ -1,6 +1,6 @@
 import messages { Intl }
 import ../../share/spellings { Spelling }
-import ./number_search
+import ./table_search { Entry, Search }
 
 with Intl = messages.English {}
 
@@ -17,11 +17,9 @@ test "of two old spellings of a number, both are offered, and the one that was t
   expect matches(fleet, "12").map(unit => unit.id) == ["12", "012"]
 }
 
-test "a table is told to find whatever a picker offers" (listed: Spelling, typed: Spelling) {
+test "a table finds whatever a picker offers" (listed: Spelling, typed: Spelling) {
   fleet = [UnitTag { id: "1", kind: :trailer, number: listed.text() }]
   whole = each("", "trailer ") + typed.text()
   search = each(copy whole, whole.replace("2", ""))
-  if not matches(fleet, search).is_empty() {
-    expect number_search.rows(fleet, search, unit => copy unit, _ => "")[0].found_by == search
-  }
+  if not matches(fleet, search).is_empty() { expect Search(search).finds(Entry(fleet[0], "")) }
 }
