@@ -126,6 +126,10 @@ fn History.unexplained(self, trip: Run) -> List<Symptom> {
   trip.symptoms.filter(symptom => @explainers(trip, symptom).is_empty())
 }
 
+pub fn History.is_repaired_since(self, unit: Str, trip: Run) -> Bool {
+  @mendings.any(it => it.unit.id() == unit and it.finished() > trip.hour)
+}
+
 pub fn History.counting(self, unit: Str) -> List<Run> {
   own = @mendings.filter(it => it.unit.id() == unit)
   @trips()

@@ -1,8 +1,8 @@
 // Which tractors ran with which trailers, for the page to draw in two columns.
 import server/backend { Now, User }
-import ../share/terms { Kind, Period, Symptom, UnitTag }
-import ./evidence { Evidence, is_discounted }
-import ./findings { Survey, Suspect, TossUp }
+import ../share/terms { Period, Symptom, UnitTag }
+import ./evidence { count_trips, is_discounted }
+import ./findings { Dossier, Survey, Suspect, TossUp }
 import ./records { Trip }
 import ./state { State }
 
@@ -12,18 +12,16 @@ pub type Focus = trouble | fleet | unit(Text)
 
 pub data Node { unit: UnitTag, suspect_for: List<Symptom> = [], undecided_for: List<Symptom> = [] }
 
-// All of one pair's bad trips, or all of its good ones. A good link counts for a unit if any of its
-// trips does, and a bad one if any symptom that it's drawn for weighs on the unit.
-pub data Link {
-  tractor: UnitTag,
-  trailer: UnitTag,
-  is_bad: Bool,
-  trips: Size = 0,
-  counts_for_tractor: Bool = false,
-  counts_for_trailer: Bool = false,
-  explained_by: Kind? = none,  // Its repair is why one of the trips doesn't count for the other.
-  is_evidence: Bool = false,   // A suspect or a toss-up rests on one of its trips.
-}
+// All of one pair's bad trips, or all of its good ones.
+pub data Link { tractor: End, trailer: End, is_bad: Bool, trips: Size }
+
+pub data End { unit: UnitTag, bearing: Bearing }
+
+// How a link's trips bear on the unit at one end. The line is dashed there unless they count.
+pub type Bearing =
+  | counts          // One of them counts for it. If it's bad, a symptom that's drawn weighs on it.
+  | repaired_since  // They all set off before its own repair.
+  | explained       // Some didn't, but its partner has been repaired since, and that explains them.
 
 // `left_out` is how many more links there were than could be drawn.
 pub data Drawing { nodes: List<Node>, links: List<Link>, left_out: Int }
@@ -60,13 +58,15 @@ fn draw(db: State, choice: Choice, limit: Size) -> Drawing {
     pairs.retain(it => not it.is_quiet)
   }
 
-  var links = links_of(db, survey, choice, nodes_in_question(survey, suspects, pairs))
-  left_out = max(0, links.size - limit)
-  links.sort_by(link => (not link.is_evidence, not link.is_bad))
-  links.truncate(limit)
+  in_question = nodes_in_question(survey, suspects, pairs)
+  var bundles = bundled(chosen_reports(db, survey, choice, in_question), choice)
+  left_out = max(0, bundles.size - limit)
+  bundles.sort_by(it => (not it.is_evidence(survey, in_question), not it.is_bad))
+  bundles.truncate(limit)
+  links = bundles.map(it => it.link(survey, choice))
 
   var nodes = Map<Text, Node>()
-  for unit in links.flat_map(link => [link.tractor, link.trailer]) {
+  for unit in links.flat_map(link => [link.tractor.unit, link.trailer.unit]) {
     nodes[unit.id] = marked.get(unit.id) else Node { unit }
   }
 
@@ -93,71 +93,92 @@ fn nodes_in_question(survey: Survey, suspects: [Suspect], pairs: [TossUp]) -> Ma
   nodes
 }
 
-// `last_counted` is when the trip that was last added to the link set off.
-data GrowingLink { link: Link, last_counted: Moment? = none }
+// ## Choosing the reports
 
-// The links that were last driven come first.
-fn links_of(db: State, survey: Survey, choice: Choice, in_question: Map<Text, Node>) -> List<Link> {
-  var links = Map<(Text, Text, Bool), GrowingLink>()
+// The latest come first.
+fn chosen_reports(
+  db: State,
+  survey: Survey,
+  choice: Choice,
+  in_question: Map<Text, Node>,
+) -> List<Trip> {
+  var chosen = List<Trip>()
   for row in db.trips.all_by(it => it.time).reversed() {
-    trip = row.value()
-    if not is_in_focus(trip, choice.focus, in_question) { continue }
-    is_old = choice.since is some(since) and trip.set_off < since
-    is_evidence = is_behind_a_finding(trip, survey, in_question)
-    if is_old and not is_evidence { continue }
-
-    tractor = survey.dossier(trip.tractor_id)
-    trailer = survey.dossier(trip.trailer_id)
-    drawn_for = trip.symptoms.filter(symptom => choice.covers(symptom))
-    is_bad = not drawn_for.is_empty()
-    edit growing = links.get_or_insert((trip.tractor_id, trip.trailer_id, is_bad), GrowingLink {
-      link: Link { tractor: tractor.unit, trailer: trailer.unit, is_bad },
-    })
-
-    // The walk is in order of time, so a link gets co-drivers' reports one after the other.
-    if growing.last_counted != trip.set_off { growing.link.trips += 1 }
-    growing.last_counted = trip.set_off
-
-    edit link = growing.link
-    if is_evidence { link.is_evidence = true }
-    if is_solid(tractor.evidence, trip, drawn_for) {
-      link.counts_for_tractor = true
-    } else if not is_discounted(trip, tractor.evidence.repaired_at) {
-      link.explained_by = :trailer
-    }
-
-    if is_solid(trailer.evidence, trip, drawn_for) {
-      link.counts_for_trailer = true
-    } else if not is_discounted(trip, trailer.evidence.repaired_at) {
-      link.explained_by = :tractor
-    }
+    report = row.value()
+    if not is_in_focus(report, choice.focus, in_question) { continue }
+    is_old = choice.since is some(since) and report.set_off < since
+    if not is_old or is_behind_a_finding(report, survey, in_question) { chosen.push(report) }
   }
 
-  links.map((_, growing) => growing.link)
+  chosen
 }
 
-fn is_solid(known: Evidence, trip: Trip, drawn_for: [Symptom]) -> Bool {
-  if drawn_for.is_empty() {
-    known.counts(trip)
-  } else {
-    drawn_for.any(it => known.weighs(trip, it))
-  }
-}
-
-fn is_in_focus(trip: Trip, focus: Focus, in_question: Map<Text, Node>) -> Bool {
+fn is_in_focus(report: Trip, focus: Focus, in_question: Map<Text, Node>) -> Bool {
   match focus {
-    :trouble =>
-      in_question.size == 0 or in_question.has(trip.tractor_id) or in_question.has(trip.trailer_id)
+    :trouble => in_question.size == 0
+      or in_question.has(report.tractor_id)
+      or in_question.has(report.trailer_id)
     :fleet => true
-    :unit(id) => trip.tractor_id == id or trip.trailer_id == id
+    :unit(id) => report.tractor_id == id or report.trailer_id == id
   }
 }
 
 // Such a trip is drawn however old it is, and is the last to be left out.
-fn is_behind_a_finding(trip: Trip, survey: Survey, in_question: Map<Text, Node>) -> Bool {
-  trip.symptoms.any(symptom => [trip.tractor_id, trip.trailer_id].any(id => {
+fn is_behind_a_finding(report: Trip, survey: Survey, in_question: Map<Text, Node>) -> Bool {
+  report.symptoms.any(symptom => [report.tractor_id, report.trailer_id].any(id => {
     in_question.get(id) is some(node)
       and (node.suspect_for.has(symptom) or node.undecided_for.has(symptom))
-      and survey.dossier(id).evidence.weighs(trip, symptom)
+      and survey.dossier(id).evidence.weighs(report, symptom)
   }))
+}
+
+// ## Making links of them
+
+// The reports that one link is drawn for. There's always at least one.
+data Bundle { is_bad: Bool, reports: List<Trip> = [] }
+
+// The bundles are in the order of their first reports.
+fn bundled(take reports: List<Trip>, choice: Choice) -> List<Bundle> {
+  var bundles = Map<(Text, Text, Bool), Bundle>()
+  for report in take reports {
+    is_bad = report.symptoms.any(symptom => choice.covers(symptom))
+    key = (report.tractor_id, report.trailer_id, is_bad)
+    bundles.get_or_insert(key, Bundle { is_bad }).reports.push(report)
+  }
+
+  var in_order = List<Bundle>()
+  for _, bundle in take bundles { in_order.push(bundle) }  // `values` would copy every report.
+  in_order
+}
+
+fn Bundle.is_evidence(self, survey: Survey, in_question: Map<Text, Node>) -> Bool {
+  @reports.any(report => is_behind_a_finding(report, survey, in_question))
+}
+
+fn Bundle.link(self, survey: Survey, choice: Choice) -> Link {
+  Link {
+    tractor: @end_at(survey.dossier(@reports[0].tractor_id), choice),
+    trailer: @end_at(survey.dossier(@reports[0].trailer_id), choice),
+    is_bad: @is_bad,
+    trips: count_trips(@reports),
+  }
+}
+
+fn Bundle.end_at(self, dossier: Dossier, choice: Choice) -> End {
+  known = dossier.evidence
+  counts = @reports.any(report => if @is_bad {
+    report.symptoms.any(symptom => choice.covers(symptom) and known.weighs(report, symptom))
+  } else {
+    known.counts(report)
+  })
+
+  bearing: Bearing = if counts {
+    :counts
+  } else if @reports.all(report => is_discounted(report, known.repaired_at)) {
+    :repaired_since
+  } else {
+    :explained
+  }
+
+  End { unit: dossier.unit, bearing }
 }

@@ -10,16 +10,18 @@ import ./trips { Report }
 // A unit is in brackets if the link doesn't count for it.
 fn lines(db: State, choice: Choice = Choice {}, limit: Size = 100) -> List<Text> {
   draw(db, choice, limit).links.map(link => {
-    ends = end(link.tractor, link.counts_for_tractor) + end(link.trailer, link.counts_for_trailer)
+    ends = label(link.tractor) + label(link.trailer)
     "{ends} {link.trips} {if link.is_bad { "bad" } else { "good" }}"
   })
 }
 
 pub fn whole_fleet(db: State) -> Drawing { draw(db, Choice {}, max_links) }
 
-fn end(unit: UnitTag, counts: Bool) -> Text {
-  if counts { unit.number } else { "[{unit.number}]" }
+fn label(end: End) -> Text {
+  if end.bearing == :counts { end.unit.number } else { "[{end.unit.number}]" }
 }
+
+fn Link.pair(self) -> Text { @tractor.unit.id + @trailer.unit.id }
 
 // X is a suspect for a shake, and C and Y are a toss-up for a pull.
 fn busy_fleet() -> State {
@@ -149,6 +151,22 @@ test "each line has a pair's trips, and is dashed for a unit that none of them c
   expect drawn.size == expected.size and Set.of(drawn) == expected
 }
 
+// A title names the repair at one end, and then says that it explains the other.
+test "a dashed end is explained unless its own unit was repaired since, and then its partner was" (
+  history: History,
+  symptom: Symptom?,
+) {
+  for link in draw(history.saved(), Choice { symptom }, max_links).links {
+    alike = history.trips()
+      .filter(it => it.pair() == link.pair() and had(it.symptoms, symptom) == link.is_bad)
+    for (end, other) in [(link.tractor, link.trailer), (link.trailer, link.tractor)] {
+      expect (end.bearing == :repaired_since)
+        == alike.all(it => history.is_repaired_since(end.unit.id, it))
+      if end.bearing == :explained { expect other.bearing == :repaired_since }
+    }
+  }
+}
+
 fn had(symptoms: [Symptom], chosen: Symptom?) -> Bool {
   if chosen is some(symptom) { symptoms.has(symptom) } else { symptoms.size > 0 }
 }
@@ -168,9 +186,7 @@ test "a suspect that isn't quiet is drawn with all the partners that accuse it, 
   for it in named.filter(it => not history.is_quiet(it.unit.id, it.symptom)) {
     expect drawn.nodes.any(node => node.unit == it.unit and node.suspect_for.has(it.symptom))
     for trip in history.showing(it.unit.id, it.symptom) {
-      expect drawn.links.any(
-        link => link.is_bad and link.tractor.id + link.trailer.id == trip.pair()
-      )
+      expect drawn.links.any(link => link.is_bad and link.pair() == trip.pair())
     }
   }
 }
@@ -190,7 +206,7 @@ test "with just enough room, the lines that are drawn are those that fresh findi
   }
 
   bad_links = draw(db, choice, needed.size).links.filter(link => link.is_bad)
-  expect Set.of(bad_links.map(link => link.tractor.id + link.trailer.id)) == needed
+  expect Set.of(bad_links.map(link => link.pair())) == needed
 }
 
 // ## Through the page

@@ -6,7 +6,8 @@ import ./arrangement { Arrangement }
 import ./labels
 
 pub view PairingChart(drawing: Drawing) {
-  live placed = arrangement.arrange(drawing.links.map(link => (link.tractor.id, link.trailer.id)))
+  live placed =
+    arrangement.arrange(drawing.links.map(link => (link.tractor.unit.id, link.trailer.unit.id)))
 
   // The id of the unit that has the pointer or the focus. Other units' lines fade.
   var picked: Text? = none
@@ -16,12 +17,14 @@ pub view PairingChart(drawing: Drawing) {
     <div class="plot" style.height="{@placed.height}px">
       <svg class="lines" viewBox="0 0 100 {@placed.height}" preserveAspectRatio="none">
         // The bad trips are drawn last, so that they're on top.
-        for link in drawing.links.reversed() key (link.tractor.id, link.trailer.id, link.is_bad) {
-          is_faded = @picked is some(id) and id != link.tractor.id and id != link.trailer.id
+        for link in drawing.links.reversed()
+            key (link.tractor.unit.id, link.trailer.unit.id, link.is_bad) {
+          is_faded =
+            @picked is some(id) and id != link.tractor.unit.id and id != link.trailer.unit.id
           <Line
             link={link}
-            left={@placed.center(link.tractor.id)}
-            right={@placed.center(link.trailer.id)}
+            left={@placed.center(link.tractor.unit.id)}
+            right={@placed.center(link.trailer.unit.id)}
             is_faded={is_faded}
           />
         }
@@ -91,10 +94,13 @@ view Line(link: Link, left: Int, right: Int, is_faded: Bool) {
   >
     <title>{describe(link)}</title>
     <path
-      class.discounted={not link.counts_for_tractor}
+      class.discounted={link.tractor.bearing != :counts}
       d="M 0 {@start} Q 28 {@start} 50 {@middle}"
     />
-    <path class.discounted={not link.counts_for_trailer} d="M 100 {@end} Q 72 {@end} 50 {@middle}"/>
+    <path
+      class.discounted={link.trailer.bearing != :counts}
+      d="M 100 {@end} Q 72 {@end} 50 {@middle}"
+    />
   </g>
 }
 
@@ -107,14 +113,12 @@ fn thickness(link: Link) -> F64 {
 fn describe(link: Link) -> Text {
   outcome = if link.is_bad { "bad" } else { "good" }
   trips = link.trips.with_noun("{outcome} trip", "{outcome} trips")
-  var text = "{link.tractor.name()} with {link.trailer.name()}: {trips}"
-  if link.explained_by is some(kind)
-      and not link.counts_for_tractor
-      and not link.counts_for_trailer {
-    return "{text}, before the {kind.name}'s repair, which explains what went wrong"
+  var text = "{link.tractor.unit.name()} with {link.trailer.unit.name()}: {trips}"
+  ends = [link.tractor, link.trailer]
+  for end in ends {
+    if end.bearing == :repaired_since { text.add(", before the {end.unit.kind.name}'s repair") }
   }
 
-  if not link.counts_for_tractor { text.add(", before the tractor's repair") }
-  if not link.counts_for_trailer { text.add(", before the trailer's repair") }
+  if ends.any(end => end.bearing == :explained) { text.add(", which explains what went wrong") }
   text
 }
