@@ -6,7 +6,6 @@ import ./definitions {
   counts_for, finds_nothing_elsewhere, has_standing, is_in_service, is_named_suspect, is_on_board,
   is_quiet, is_toss_up, was_on, weighs_on,
 }
-import ./evidence { count_trips }
 import ./findings { Survey, Suspect, are_the_suspects, are_the_toss_ups }
 import ./records { Trip }
 import ./roles { Role }
@@ -87,7 +86,7 @@ export query verdict(user: User, db: State, id: Text) -> Verdict {
   known = survey.dossier(id).evidence
   Verdict {
     standing: survey.standings().get(id) else panic("every unit has one"),
-    trips: count_trips(known.trips),
+    trips: known.trip_count(),
     tallies: Symptom.all.map(symptom => Tally {
       symptom,
       bad_trips: known.trips_with(symptom),

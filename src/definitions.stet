@@ -233,7 +233,7 @@ pub proof fn finding_nothing_elsewhere_leaves_it_on_the_board(
 
 // ## Going quiet
 
-// Trips are told apart by when they set off, so two reports of one trip count once.
+// Trips are told apart here only by when they set off, even if their pairs differ.
 pub spec fn is_quiet(db: State, unit_id: Str, symptom: Symptom) -> Bool {
   opaque
 

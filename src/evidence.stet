@@ -5,21 +5,20 @@ import ./definitions {
   counts_for, is_explained, is_explained_by, is_quiet, is_suspect, is_trouble_free,
   precedes_a_repair, ran_clear_at, was_on, weighs_on,
 }
-import ./records { Repair, Trip }
+import ./records { Repair, Trip, count_trips }
 import ./state { State }
 
-// `trips` has just those that count, with their symptoms as reported, so ask `weighs` about those.
-// It has a row for each report, so for a figure use `count_trips` and not its size.
-// `explained` has what partners' repairs explain, of each trip since the unit's own last repair.
-// Only claims can read `db`, which is the rows that it was gathered from.
+// `reports` has just those that count, with their symptoms as reported, so ask `weighs` about
+// those. `explained` has what partners' repairs explain, of each trip since the unit's own last
+// repair. Only claims can read `db`, which is the rows that it was gathered from.
 pub type Evidence {
   pub readonly unit_id: Text,
   pub readonly repaired_at: Moment?,
-  pub readonly trips: List<Trip>,
+  pub readonly reports: List<Trip>,
   explained: Explained,
   pub readonly db: ProofOnly<State>,
 }
-  claim every trip: Trip { @trips.has(trip) == counts_for(@db, @unit_id, trip) }
+  claim every trip: Trip { @reports.has(trip) == counts_for(@db, @unit_id, trip) }
   claim every trip: Trip {
     is_discounted(trip, @repaired_at) == precedes_a_repair(@db, @unit_id, trip)
   }
@@ -29,15 +28,15 @@ type Explained = Map<Trip, List<Symptom>>
 
 pub fn about(db: State, unit_id: Str) -> Evidence {
   claim result.unit_id == unit_id and identical(result.db, db)
-  claim every trip: Trip { result.trips.has(trip) == counts_for(db, unit_id, trip) }
+  claim every trip: Trip { result.reports.has(trip) == counts_for(db, unit_id, trip) }
   claim result.weighs_as(db)
 
   repaired_at = last_repaired(db, unit_id)
-  var trips = trips_of(db, unit_id)
-  trips.retain(trip => not is_discounted(trip, repaired_at))
-  explained = explained_by_partners(db, unit_id, trips)
-  trips.retain(trip => not is_all_explained(trip, explained))
-  Evidence { unit_id, repaired_at, trips, explained, db: proof_only(db) }
+  var reports = reports_of(db, unit_id)
+  reports.retain(trip => not is_discounted(trip, repaired_at))
+  explained = explained_by_partners(db, unit_id, reports)
+  reports.retain(trip => not is_all_explained(trip, explained))
+  Evidence { unit_id, repaired_at, reports, explained, db: proof_only(db) }
 }
 
 pub spec fn Evidence.weighs_as(self, db: State) -> Bool {
@@ -49,7 +48,7 @@ pub spec fn Evidence.weighs_as(self, db: State) -> Bool {
   }
 }
 
-fn trips_of(db: State, unit_id: Str) -> List<Trip> {
+fn reports_of(db: State, unit_id: Str) -> List<Trip> {
   claim every trip: Trip { result.has(trip) == was_on(db, unit_id, trip) }
 
   db.trips.all_with_key(it => it.unit, unit_id).values()
@@ -94,18 +93,18 @@ fn has_found(db: State, unit_id: Str, symptom: Symptom, set_off: Moment) -> Bool
   })
 }
 
-fn explained_by_partners(db: State, unit_id: Str, trips: [Trip]) -> Explained {
+fn explained_by_partners(db: State, unit_id: Str, reports: [Trip]) -> Explained {
   proved require every trip: Trip {
-    trips.has(trip) == (was_on(db, unit_id, trip) and not precedes_a_repair(db, unit_id, trip))
+    reports.has(trip) == (was_on(db, unit_id, trip) and not precedes_a_repair(db, unit_id, trip))
   }
 
   claim is_all_that_is_explained(db, unit_id, result)
 
   var explained = Explained()
-  for at, trip in trips {
+  for at, trip in reports {
     invariant every it: Trip {
       every symptom: Symptom {
-        is_in(explained, it, symptom) == (trips[..at].has(it) and is_explained(db, it, symptom))
+        is_in(explained, it, symptom) == (reports[..at].has(it) and is_explained(db, it, symptom))
       }
     }
 
@@ -149,20 +148,17 @@ pub fn Evidence.weighs(self, trip: Trip, symptom: Symptom) -> Bool {
     and not is_in(@explained, trip, symptom)
 }
 
-// How many trips these reports are of. Those with the same pair and time are co-drivers' reports
-// of one.
-pub fn count_trips(reports: [Trip]) -> Size {
-  var trips = Set<(Str, Str, Moment)>()
-  for report in reports {
-    trips.add((report.tractor_id, report.trailer_id, report.set_off))
-  }
+// How many trips count for the unit.
+pub fn Evidence.trip_count(self) -> Size { count_trips(@reports) }
 
-  trips.size
+// On how many of them anything went wrong.
+pub fn Evidence.bad_trip_count(self) -> Size {
+  count_trips(@reports.filter(report => not report.symptoms.is_empty()))
 }
 
-// On how many trips the symptom weighs on the unit.
+// On how many of them the symptom weighs on the unit.
 pub fn Evidence.trips_with(self, symptom: Symptom) -> Size {
-  count_trips(@trips.filter(trip => @weighs(trip, symptom)))
+  count_trips(@reports.filter(trip => @weighs(trip, symptom)))
 }
 
 pub fn Evidence.partner_on(self, trip: Trip) -> Text { partner_of(@unit_id, trip) }
@@ -173,22 +169,22 @@ fn partner_of(unit_id: Str, trip: Trip) -> Text {
 
 // The ids of the different partners with which this symptom weighs on the unit.
 pub fn Evidence.partners_with(self, symptom: Symptom) -> Set<Text> {
-  claim every trip in @trips {
+  claim every trip in @reports {
     if @weighs(trip, symptom) { result.has(@partner_on(trip)) }
   }
 
-  Set.of(@trips.filter(trip => @weighs(trip, symptom)).map(trip => @partner_on(trip)))
+  Set.of(@reports.filter(trip => @weighs(trip, symptom)).map(trip => @partner_on(trip)))
 }
 
 pub fn Evidence.is_suspect(self, symptom: Symptom) -> Bool {
   claim result == is_suspect(@db, @unit_id, symptom)
 
   prove every trip: Trip {
-    weighs_on(@db, @unit_id, trip, symptom) == (@trips.has(trip) and @weighs(trip, symptom))
+    weighs_on(@db, @unit_id, trip, symptom) == (@reports.has(trip) and @weighs(trip, symptom))
   }
 
-  first = @trips.first_where(trip => @weighs(trip, symptom)) else return false
-  @trips.any(trip => @weighs(trip, symptom) and @partner_on(trip) != @partner_on(first))
+  first = @reports.first_where(trip => @weighs(trip, symptom)) else return false
+  @reports.any(trip => @weighs(trip, symptom) and @partner_on(trip) != @partner_on(first))
 }
 
 pub fn Evidence.quiet_symptoms(self) -> List<Symptom> {
@@ -210,6 +206,10 @@ pub fn Evidence.is_quiet(self, symptom: Symptom) -> Bool {
 
 // When it has set off without the symptom, since that last weighed on it. A trip on which the
 // symptom is explained isn't one of those, since the partner's fault would have hidden its own.
+//
+// This goes by time alone, and not by pair and time as `count_trips` does. They differ only where
+// an older release saved a unit with two partners at once. It can have made just one of those
+// trips, so they mustn't take it two steps toward going quiet.
 fn Evidence.clear_runs(self, symptom: Symptom) -> Set<Moment> {
   claim every time: Moment {
     result.has(time) == ran_clear_at(@db, @unit_id, symptom, time)
@@ -252,16 +252,16 @@ fn Evidence.last_seen(self, symptom: Symptom) -> Moment? {
     if weighs_on(@db, @unit_id, trip, symptom) { result is some(time) and trip.set_off <= time }
   }
 
-  @trips.filter_map(trip => if @weighs(trip, symptom) { some(trip.set_off) } else { none }).max()
+  @reports.filter_map(trip => if @weighs(trip, symptom) { some(trip.set_off) } else { none }).max()
 }
 
 fn Evidence.set_offs_after(self, start: Moment) -> Set<Moment> {
   claim every time: Moment {
-    result.has(time) == (time > start and any trip in @trips { trip.set_off == time })
+    result.has(time) == (time > start and any trip in @reports { trip.set_off == time })
   }
 
   var times = Set<Moment>()
-  for trip in @trips {
+  for trip in @reports {
     if trip.set_off > start { times.add(trip.set_off) }
   }
 
@@ -272,7 +272,7 @@ fn Evidence.set_offs_after(self, start: Moment) -> Set<Moment> {
 pub fn Evidence.is_trouble_free(self) -> Bool {
   claim result == is_trouble_free(@db, @unit_id)
 
-  not @trips.is_empty() and @trips.all(trip => trip.symptoms.is_empty())
+  not @reports.is_empty() and @reports.all(trip => trip.symptoms.is_empty())
 }
 
 // ## What's proved

@@ -91,6 +91,12 @@ test "the tenth trip has to set off after the bad one, and at a time of its own"
   expect about(db, "A").is_quiet(:shake) == (hour == 11)
 }
 
+test "two partners at once, as an older release let in, are two trips but one step toward quiet" {
+  var db = nearly_quiet_fleet()
+  drive(edit db, "AY", 10)
+  expect about(db, "A").trip_count() == 11 and not about(db, "A").is_quiet(:shake)
+}
+
 test "a trip isn't without a symptom that one of its reports has, even if that's explained" {
   var db = nearly_quiet_fleet()
   match each("with a pull", "and a co-driver's good report", "alone") {

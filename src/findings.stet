@@ -5,8 +5,8 @@ import ./definitions {
   is_quiet_pair, is_suspect, is_toss_up, is_trouble_free, precedes_a_repair, weighs_on,
 }
 import ./evidence
-import ./evidence { Evidence, count_trips, is_discounted }
-import ./records { Trip }
+import ./evidence { Evidence, is_discounted }
+import ./records { Trip, count_trips }
 import ./state { State }
 import ./units
 
@@ -33,7 +33,7 @@ pub spec fn Dossier.agrees_with(self, db: State) -> Bool {
   is_listed(db, @unit)
     and @is_retired != is_in_service(db, id)
     and @evidence.unit_id == id
-    and (every trip: Trip { @evidence.trips.has(trip) == counts_for(db, id, trip) })
+    and (every trip: Trip { @evidence.reports.has(trip) == counts_for(db, id, trip) })
     and @evidence.weighs_as(db)
     and (every trip: Trip {
       is_discounted(trip, @evidence.repaired_at) == precedes_a_repair(db, id, trip)
@@ -134,7 +134,7 @@ fn Survey.case_against(self, dossier: Dossier, symptom: Symptom) -> Suspect {
     symptom,
     partners,
     bad_trips: dossier.evidence.trips_with(symptom),
-    trips: count_trips(dossier.evidence.trips),
+    trips: dossier.evidence.trip_count(),
     is_quiet: dossier.quiet_for.has(symptom),
   }
 }
@@ -281,7 +281,7 @@ pub fn Survey.toss_up(self, tractor: Dossier, trailer: Dossier, symptom: Symptom
   if tractor.is_retired and trailer.is_retired { return none }
   if tractor.evidence.is_suspect(symptom) != trailer.evidence.is_suspect(symptom) { return none }
 
-  against_both = tractor.evidence.trips.filter(trip => {
+  against_both = tractor.evidence.reports.filter(trip => {
     trip.trailer_id == trailer.unit.id
       and tractor.evidence.weighs(trip, symptom)
       and trailer.evidence.weighs(trip, symptom)
@@ -354,6 +354,6 @@ fn Survey.standing(self, dossier: Dossier, is_undecided: Bool) -> Standing {
   if dossier.is_retired { return :retired }
   if Symptom.all.any(symptom => dossier.evidence.is_suspect(symptom)) { return :suspect }
   if is_undecided { return :undecided }
-  if dossier.evidence.trips.is_empty() { return :untested }
+  if dossier.evidence.reports.is_empty() { return :untested }
   if dossier.evidence.is_trouble_free() { :trouble_free } else { :had_trouble }
 }

@@ -1,9 +1,9 @@
 // Which tractors ran with which trailers, for the page to draw in two columns.
 import server/backend { Now, User }
 import ../share/terms { Period, Symptom, UnitTag }
-import ./evidence { count_trips, is_discounted }
+import ./evidence { is_discounted }
 import ./findings { Dossier, Survey, Suspect, TossUp }
-import ./records { Trip }
+import ./records { Trip, count_trips }
 import ./state { State }
 
 // `trouble` is the suspects and the toss-ups that aren't quiet, or the whole fleet if there are
@@ -142,8 +142,9 @@ fn bundled(take reports: List<Trip>, choice: Choice) -> List<Bundle> {
   var bundles = Map<(Text, Text, Bool), Bundle>()
   for report in take reports {
     is_bad = report.symptoms.any(symptom => choice.covers(symptom))
-    key = (report.tractor_id, report.trailer_id, is_bad)
-    bundles.get_or_insert(key, Bundle { is_bad }).reports.push(report)
+    edit bundle =
+      bundles.get_or_insert((report.tractor_id, report.trailer_id, is_bad), Bundle { is_bad })
+    bundle.reports.push(report)
   }
 
   var in_order = List<Bundle>()

@@ -22,6 +22,7 @@ pub fn number_key(kind: Kind, number: Str) -> (Text, Text) {
   (kind.name, numbering.unpadded(unicode.name_key(numbering.bare(number))))
 }
 
+// One driver's report of a trip, so a trip with co-drivers can have several of these.
 // A good trip has no symptoms. The time of the report isn't here, so no verdict can depend on it.
 pub data Trip {
   tractor_id: Text,
@@ -29,6 +30,14 @@ pub data Trip {
   driver_id: Text,
   set_off: Moment,
   symptoms: List<Symptom>,
+}
+
+// How many trips these reports are of. Those with the same pair and time are of one trip.
+pub fn count_trips(reports: [Trip]) -> Size {
+  var trips = Set<(Str, Str, Moment)>()
+  trips.reserve(reports.size)
+  for it in reports { trips.add((it.tractor_id, it.trailer_id, it.set_off)) }
+  trips.size
 }
 
 pub data TripIndexes {

@@ -2,7 +2,6 @@
 // which one the symptom follows.
 import ../share/terms { Kind, UnitTag }
 import ./definitions { is_in_service, is_listed, is_spare_for, is_trouble_free }
-import ./evidence { count_trips }
 import ./findings { Dossier, Survey, TossUp, are_the_toss_ups }
 import ./state { State }
 
@@ -65,7 +64,7 @@ fn in_service(survey: Survey, pair: TossUp) -> List<UnitTag> {
 }
 
 fn has_run_clean(dossier: Dossier, pair: TossUp) -> Bool {
-  elsewhere = dossier.evidence.trips.filter(trip => {
+  elsewhere = dossier.evidence.reports.filter(trip => {
     trip.set_off > pair.last_seen and not pair.involves(dossier.evidence.partner_on(trip))
   })
 
@@ -123,8 +122,8 @@ fn trouble_free(survey: Survey) -> List<Partner> {
     any _, it in survey.dossiers {
       it.unit == partner.unit
         and not it.is_retired
-        and it.evidence.trips.size > 0
-        and every trip in it.evidence.trips { trip.symptoms.is_empty() }
+        and it.evidence.reports.size > 0
+        and every trip in it.evidence.reports { trip.symptoms.is_empty() }
     }
   }
 
@@ -143,7 +142,7 @@ fn trouble_free(survey: Survey) -> List<Partner> {
   var found = List<Partner>()
   for _, it in survey.dossiers {
     if not it.is_retired and it.evidence.is_trouble_free() {
-      found.push(Partner { unit: it.unit, good_trips: count_trips(it.evidence.trips) })
+      found.push(Partner { unit: it.unit, good_trips: it.evidence.trip_count() })
     }
   }
 

@@ -63,7 +63,7 @@ fn find(survey: Survey, dossier: Dossier, symptom: Symptom) -> ToCheck? {
 
   known = dossier.evidence
   if dossier.is_retired or known.is_suspect(symptom) { return none }
-  left_with = known.trips.filter(trip => {
+  left_with = known.reports.filter(trip => {
     known.weighs(trip, symptom) and is_repaired_since(survey, known.partner_on(trip), trip)
   })
 

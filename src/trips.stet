@@ -31,7 +31,7 @@ export mutation report(edit db: State, edit tx: Tx, sent: Report) -> Receipt {
     (old db).trips.row(result.id) is none
       and db.trips.differs_only_at((old db).trips, result.id)
       and db.trips.row(result.id) is some(saved)
-      and is_same_trip(saved, sent, old tx.user_id)
+      and is_own_report(saved, sent, old tx.user_id)
       and every symptom: Symptom { saved.symptoms.has(symptom) == sent.symptoms.has(symptom) }
   }
 
@@ -85,7 +85,7 @@ spec fn is_acceptable(db: State, sent: Report, driver_id: Str, now: Moment) -> B
     and sent.set_off <= now
     and not any id: Text {
       db.trips.row(id) is some(trip)
-        and (is_same_trip(trip, sent, driver_id) or has_another_partner(trip, sent))
+        and (is_own_report(trip, sent, driver_id) or has_another_partner(trip, sent))
     }
 }
 
@@ -95,7 +95,8 @@ spec fn could_set_off(db: State, picked: Text?, kind: Kind, time: Moment) -> Boo
   unit.kind == kind and time <= (unit.retired_at else time)
 }
 
-spec fn is_same_trip(trip: Trip, sent: Report, driver_id: Str) -> Bool {
+// The row is this driver's report of the trip that was sent, whatever its symptoms.
+spec fn is_own_report(trip: Trip, sent: Report, driver_id: Str) -> Bool {
   trip.tractor_id == sent.tractor_id
     and trip.trailer_id == sent.trailer_id
     and trip.set_off == sent.set_off

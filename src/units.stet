@@ -6,7 +6,6 @@ import server/backend { Tx, User }
 import ../share/terms { Description, Kind, Standing, UnitNumber, UnitTag, max_added_at_once }
 import ./access
 import ./definitions { has_standing }
-import ./evidence { count_trips }
 import ./findings { Survey }
 import ./records { Unit }
 import ./state { State }
@@ -44,8 +43,8 @@ export query list(_: User, db: State) -> List<ListedUnit> {
       number: unit.number,
       description: unit.description,
       standing,
-      trips: count_trips(known.trips),
-      bad_trips: count_trips(known.trips.filter(trip => not trip.symptoms.is_empty())),
+      trips: known.trip_count(),
+      bad_trips: known.bad_trip_count(),
       repaired_at: known.repaired_at,
     }
   })
