@@ -71,8 +71,8 @@ export query verdict(user: User, db: State, id: Text) -> Verdict {
   claim if succeeds and db.is_valid() {
     every other: Text {
       every symptom: Symptom {
-        has_if_due(db, result.swaps, id, other, symptom)
-          and has_if_due(db, result.swaps, other, id, symptom)
+        shows_if_toss_up(db, result.swaps, id, other, symptom)
+          and shows_if_toss_up(db, result.swaps, other, id, symptom)
       }
     }
   }
@@ -100,7 +100,7 @@ export query verdict(user: User, db: State, id: Text) -> Verdict {
 }
 
 // If these two are a toss-up, it's among those shown.
-spec fn has_if_due(
+spec fn shows_if_toss_up(
   db: State,
   shown: [Swap],
   tractor_id: Str,

@@ -1,5 +1,5 @@
-// What a unit's trips say about it. The rules about suspects and repairs are proved at the end, in
-// the terms of definitions.stet.
+// What a unit's trips say about it. Each verdict claims to be the one that definitions.stet gives,
+// and what repairs can and can't change is proved at the end.
 import ../share/terms { Symptom, days_explained, trips_until_quiet }
 import ./definitions {
   counts_for, is_explained, is_explained_by, is_quiet, is_suspect, is_trouble_free,
@@ -275,15 +275,7 @@ pub fn Evidence.is_trouble_free(self) -> Bool {
   not @reports.is_empty() and @reports.all(trip => trip.symptoms.is_empty())
 }
 
-// ## What's proved
-
-pub proof fn a_suspect_takes_two_partners(db: State, unit_id: Str, symptom: Symptom) {
-  claim about(db, unit_id).is_suspect(symptom) == is_suspect(db, unit_id, symptom)
-}
-
-pub proof fn going_quiet_takes_ten_trips(db: State, unit_id: Str, symptom: Symptom) {
-  claim about(db, unit_id).is_quiet(symptom) == is_quiet(db, unit_id, symptom)
-}
+// ## What's proved of repairs
 
 // A faulty unit never slips off the board because of a later report, or of someone else's repair
 // that doesn't tick its symptom.
@@ -351,8 +343,4 @@ pub proof fn a_repair_clears_old_trouble(
   }
 
   claim not about(db, repair.unit_id).is_suspect(symptom)
-}
-
-pub proof fn trouble_free_means_only_good_trips(db: State, unit_id: Str) {
-  claim about(db, unit_id).is_trouble_free() == is_trouble_free(db, unit_id)
 }

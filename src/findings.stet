@@ -83,40 +83,45 @@ pub data Suspect {
 
 // The list names every suspect that's in service, and no other unit, and says which are quiet.
 pub spec fn are_the_suspects(db: State, named: [Suspect]) -> Bool {
-  (every it in named {
-    is_listed(db, it.unit)
-      and is_named_suspect(db, it.unit.id, it.symptom)
-      and it.is_quiet == is_quiet(db, it.unit.id, it.symptom)
-  })
-    and every id: Text {
-      every symptom: Symptom {
-        if is_named_suspect(db, id, symptom) {
-          any it in named { it.unit.id == id and it.symptom == symptom }
-        }
-      }
-    }
+  (every it in named { it.agrees_with(db) }) and every id: Text {
+    every symptom: Symptom { names_if_suspect(db, named, id, symptom) }
+  }
+}
+
+spec fn Suspect.agrees_with(self, db: State) -> Bool {
+  is_listed(db, @unit)
+    and is_named_suspect(db, @unit.id, @symptom)
+    and @is_quiet == is_quiet(db, @unit.id, @symptom)
+}
+
+spec fn names_if_suspect(db: State, named: [Suspect], id: Str, symptom: Symptom) -> Bool {
+  if is_named_suspect(db, id, symptom) {
+    any it in named { it.unit.id == id and it.symptom == symptom }
+  }
 }
 
 // Those that showed their symptom with the most partners come first.
 pub fn Survey.suspects(self) -> List<Suspect> {
-  claim every suspect in result { @bears_out(suspect) }
-  claim every _, dossier in @dossiers { dossier.is_named_in(result) }
   claim are_the_suspects(@db, result)
 
   var found = List<Suspect>()
-  for _, dossier in @dossiers { found.append(@cases_against(dossier)) }
+  for _, dossier in @dossiers {
+    invariant every it in found { it.agrees_with(@db) }
+    invariant every id: Text {
+      every symptom: Symptom { _rest.has(id) or names_if_suspect(@db, found, id, symptom) }
+    }
+
+    found.append(@cases_against(dossier))
+  }
 
   found.sorted_by(suspect => (-suspect.partners.size, -suspect.bad_trips))
 }
 
+// The claims here are only steps toward the one above, which they make for a single unit.
 fn Survey.cases_against(self, dossier: Dossier) -> List<Suspect> {
-  claim every it in result {
-    it.unit == dossier.unit
-      and dossier.should_be_named(it.symptom)
-      and it.is_quiet == dossier.quiet_for.has(it.symptom)
-  }
-
-  claim dossier.is_named_in(result)
+  proved require dossier.agrees_with(@db)
+  claim every it in result { it.agrees_with(@db) }
+  claim every symptom: Symptom { names_if_suspect(@db, result, dossier.unit.id, symptom) }
 
   Symptom.all
     .filter(symptom => dossier.is_named_suspect(symptom))
@@ -136,26 +141,6 @@ fn Survey.case_against(self, dossier: Dossier, symptom: Symptom) -> Suspect {
     bad_trips: dossier.evidence.trips_with(symptom),
     trips: dossier.evidence.trip_count(),
     is_quiet: dossier.quiet_for.has(symptom),
-  }
-}
-
-spec fn Dossier.should_be_named(self, symptom: Symptom) -> Bool {
-  @evidence.is_suspect(symptom) and not @is_retired
-}
-
-spec fn Survey.bears_out(self, suspect: Suspect) -> Bool {
-  any _, it in @dossiers {
-    it.unit == suspect.unit
-      and it.should_be_named(suspect.symptom)
-      and suspect.is_quiet == it.quiet_for.has(suspect.symptom)
-  }
-}
-
-spec fn Dossier.is_named_in(self, suspects: [Suspect]) -> Bool {
-  every symptom: Symptom {
-    if @should_be_named(symptom) {
-      any it in suspects { it.unit == @unit and it.symptom == symptom }
-    }
   }
 }
 

@@ -118,15 +118,6 @@ fn best_partner(spares: [Partner], for_kind: Kind, offers: Map<Text, Int>) -> Pa
 
 fn trouble_free(survey: Survey) -> List<Partner> {
   // A swap never sends a driver out with a second unit that has had trouble of its own.
-  claim every partner in result {
-    any _, it in survey.dossiers {
-      it.unit == partner.unit
-        and not it.is_retired
-        and it.evidence.reports.size > 0
-        and every trip in it.evidence.reports { trip.symptoms.is_empty() }
-    }
-  }
-
   claim every it in result {
     is_listed(survey.db, it.unit)
       and is_in_service(survey.db, it.unit.id)

@@ -29,7 +29,9 @@ pub fn find_all(survey: Survey) -> List<ToCheck> {
 
     invariant if survey.db.is_valid() {
       every id: Text {
-        every symptom: Symptom { _rest.has(id) or has_if_due(survey.db, found, id, symptom) }
+        every symptom: Symptom {
+          _rest.has(id) or lists_if_to_check(survey.db, found, id, symptom)
+        }
       }
     }
 
@@ -42,8 +44,9 @@ pub fn find_all(survey: Survey) -> List<ToCheck> {
 fn entries_for(survey: Survey, dossier: Dossier) -> List<ToCheck> {
   proved require dossier.agrees_with(survey.db)
   claim if survey.db.is_valid() {
-    (every entry in result { entry.agrees_with(survey.db) })
-      and every symptom: Symptom { has_if_due(survey.db, result, dossier.unit.id, symptom) }
+    (every entry in result { entry.agrees_with(survey.db) }) and every symptom: Symptom {
+      lists_if_to_check(survey.db, result, dossier.unit.id, symptom)
+    }
   }
 
   Symptom.all.filter_map(symptom => find(survey, dossier, symptom))
@@ -102,11 +105,11 @@ fn is_repaired_since(survey: Survey, unit_id: Str, trip: Trip) -> Bool {
 // The list has every unit that's still to check, for each such symptom, and no other.
 pub spec fn are_those_to_check(db: State, listed: [ToCheck]) -> Bool {
   (every entry in listed { entry.agrees_with(db) }) and every id: Text {
-    every symptom: Symptom { has_if_due(db, listed, id, symptom) }
+    every symptom: Symptom { lists_if_to_check(db, listed, id, symptom) }
   }
 }
 
-spec fn has_if_due(db: State, listed: [ToCheck], id: Str, symptom: Symptom) -> Bool {
+spec fn lists_if_to_check(db: State, listed: [ToCheck], id: Str, symptom: Symptom) -> Bool {
   every trip: Trip {
     if is_to_check_for(db, id, trip, symptom) {
       any entry in listed { entry.unit.id == id and entry.symptom == symptom }
