@@ -1,7 +1,6 @@
 import server/access_test { Customer }
 import server/scenarios { anonymous }
 import server/two_worlds
-import ./account { joined }
 import ./board
 import ./helpers/accounts { invited, signed_in }
 import ./helpers/depot { all_trips, hours_ago, open_depot }
@@ -84,7 +83,7 @@ test "a disabled mechanic can't read or take back even their own records" with s
 // This is called for each of two users, on one server. If the test can't make an export work, it
 // prints a line to add here, and a release waits for that.
 fn set_up_users(name: Str) -> Customer {
-  (user, signed_out, admin) = (joined(name), joined("old-{name}"), signed_in("admin"))
+  (user, signed_out, admin) = (invited(name).0, invited("old-{name}").0, signed_in("admin"))
   expect signed_out.post("/_calls/sign_out", "").status() == 204
   (mechanic, _) = invited("mechanic-{name}", :mechanic)
   (leaver, leaver_id) = invited("left-{name}", :mechanic)

@@ -1,23 +1,12 @@
 import test_tabs { css, open_tab }
-import server/scenarios { Reply, TestClient, anonymous, as_user, checkpoint, wait }
-import ./helpers/accounts { invited, mailed_code }
+import server/scenarios { anonymous, checkpoint, wait }
+import ./helpers/accounts { invited }
 import ./helpers/browsing { sign_in_by_form }
 import ./main { play }
 
-pub fn joined(name: Str) -> TestClient {
-  if not anyone_may_join { return invited(name).0 }
-  since = checkpoint()
-  _ = post_join(name, none)
-  as_user(name).with_login(post_join(name, mailed_code(name, since)))
-}
-
-fn post_join(name: Str, code: Text?) -> Reply {
-  anonymous().post_call(Server.account.join(name, "{name}@example.com", "a-password", code))
-}
-
 test "signing in takes the right password, which its owner can change" with scenarios, test_tabs {
   play(() => {
-    (_, tab) = (joined("ann"), open_tab("/"))
+    (_, tab) = (invited("ann"), open_tab("/"))
     sign_in_by_form(tab, "ann", "a-wrong-one")
     expect tab.is_visible("Those details don't match an account.")
     sign_in_by_form(tab, "ann", "a-password")
@@ -29,17 +18,6 @@ test "signing in takes the right password, which its owner can change" with scen
   })
 }
 
-test "nobody joins without the code that was mailed to their address" with scenarios {
-  play(() => {
-    since = checkpoint()
-    _ = post_join("ann", none)
-    code = if anyone_may_join { mailed_code("ann", since) } else { "" }
-    refusal = if anyone_may_join { "That code is wrong" } else { "You need an invitation" }
-    expect post_join("bo", code).contains(refusal)
-    expect anonymous().send(Server.account.sign_in("bo@example.com", "a-password")) fails _
-  })
-}
-
 test "a visitor is told to ask for an invitation, and a call to join is refused"
     with scenarios, test_tabs {
   play(() => {
@@ -48,9 +26,11 @@ test "a visitor is told to ask for an invitation, and a call to join is refused"
     expect tab.texts(css("button, a")) == ["Sign in", "Forgot your password?"]
 
     since = checkpoint()
-    reply = post_join("bo", none)
+    code: Text? = each(none, some(""))
+    reply = anonymous().post_call(Server.account.join("bo", "bo@example.com", "a-password", code))
     expect reply.status() == 403 and reply.contains("You need an invitation to join.")
     wait(1m)
     expect since.outgoing_calls("MAIL").is_empty()
+    expect anonymous().send(Server.account.sign_in("bo@example.com", "a-password")) fails _
   })
 }

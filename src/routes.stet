@@ -31,7 +31,6 @@ pub fn add(edit router: backend.Router) {
   trips.add_routes(edit router)
   units.add_routes(edit router)
   backend.add_sign_out(edit router, database)
-  router.background(() => account_mail.send_codes(database))
   router.background(() => account_mail.send_links(database))
 }
 

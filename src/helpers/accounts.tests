@@ -40,13 +40,12 @@ pub fn accepts(code: Str) -> Bool {
   true
 }
 
-// Returns the code in the newest mail to them, which starts with that or with a link that ends in
-// it.
+// The newest mail to them starts with a link, and this returns the code at its end.
 pub fn mailed_code(name: Str, since: Checkpoint) -> Text {
   to_them: Text = "MAIL {name.lower_ascii()}@example.com"
   expect becomes_true(20s, () => not since.outgoing_calls(to_them).is_empty())
   line = copy last_as_reply(since.outgoing_calls(to_them)).body.lines()[0]
-  Text(line.cut('#').1 else line)
+  Text(line.cut('#').1 else panic("that isn't a link"))
 }
 
 pub fn id_of(staff: TestClient, name: Str) -> Text {
