@@ -2,6 +2,7 @@
 import test_tabs { css }
 import server/scenarios { TestClient }
 import ../share/terms { Symptom }
+import ./helpers/accounts { signed_in }
 import ./helpers/depot { hours_ago, open_depot }
 
 pub fn scene_settings() -> List<Text> {
@@ -16,6 +17,19 @@ pub fn scene_settings() -> List<Text> {
 
 // Starts the server and runs a scene.
 pub fn play(scene: fn()) { scenarios.run(main, settings: scene_settings(), scene) }
+
+test "each link in the bar opens its screen" with scenarios, test_tabs {
+  play(() => {
+    tab = signed_in("admin").open_tab("/account")
+    for (label, address) in [
+      ("Board", "/"), ("Report", "/report"), ("Trips", "/trips"),
+      ("Fleet", "/fleet"), ("Repairs", "/repairs"), ("People", "/people"),
+    ] {
+      tab.click(css("nav a", text: label))
+      expect tab.address() == address
+    }
+  })
+}
 
 test "no screen is wider than a phone or a tablet" with scenarios, test_tabs {
   set_time_limit(3m)

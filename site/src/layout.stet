@@ -79,7 +79,10 @@ pub view Shell(children: view()) in Layout {
 view NavLink(section: Str, label: Str, icon: icons.Drawing) {
   live is_current = (router.segments().first() else "") == section
 
-  <a href="/{section}" aria-current={if @is_current { "page" }}>
+  // A link can't have an empty part in its path, so the board's is written out.
+  live address: Href = if section.is_empty() { "/" } else { "/{section}" }
+
+  <a href={@address} aria-current={if @is_current { "page" }}>
     <Icon name={icon}/>{label}
   </a>
 }
