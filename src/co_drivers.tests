@@ -133,7 +133,8 @@ test "a co-driver who repeats reports changes no finding, figure or line" (histo
   expect board.current(dee, together) == board.current(dee, alone)
   expect swaps.plan(Survey(together)) == swaps.plan(Survey(alone))
   expect units.list(dee, together) == units.list(dee, alone)
-  expect pairings.whole_fleet(together) == pairings.whole_fleet(alone)
+  expect pairings.drawing(dee, together, day(1), :fleet, none, :ever)
+    == pairings.drawing(dee, alone, day(1), :fleet, none, :ever)
   for id in alone.units.all().keys() {
     expect board.verdict(dee, together, id) == board.verdict(dee, alone, id)
   }

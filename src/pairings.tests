@@ -15,8 +15,6 @@ fn lines(db: State, choice: Choice = Choice {}, limit: Size = 100) -> List<Text>
   })
 }
 
-pub fn whole_fleet(db: State) -> Drawing { draw(db, Choice {}, max_links) }
-
 fn label(end: End) -> Text {
   if end.bearing == :counts { end.unit.number } else { "[{end.unit.number}]" }
 }
