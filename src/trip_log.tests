@@ -4,7 +4,9 @@ import server/scenarios { TestClient }
 import ../share/spellings { Spelling }
 import ./helpers/accounts { invited }
 import ./helpers/browsing { fill_in_trip, open_tab_in, trip_rows }
-import ./helpers/depot { all_trips, hours_ago, open_depot, open_depot_with_lookalikes, open_numbered_depot }
+import ./helpers/depot {
+  all_trips, hours_ago, open_depot, open_depot_with_lookalikes, open_numbered_depot,
+}
 import ./helpers/rows { drive, lettered_fleet }
 import ./main { play }
 
